@@ -1,0 +1,87 @@
+// Reduces text to its letters and digits, so that case, accents, punctuation and layout can't
+// disguise a phrase.
+import text_search
+import unicode
+import ./spans { Span }
+
+// What stands before a letter. Punctuation and line breaks are soft, since they may be inside a
+// word.
+pub type Gap = nothing | soft | space
+
+pub data Letter { char: Char, gap: Gap, source: Span }
+
+fn is_letter_or_digit(char: Char) -> Bool {
+  // Modifier letters serve as apostrophes, as in OʼBrien.
+  if unicode.category(char) is :modifier_letter or unicode.is_default_ignorable(char) {
+    return false
+  }
+
+  unicode.is_letter(char) or unicode.is_digit(char)
+}
+
+fn is_accent(char: Char) -> Bool {
+  unicode.category(char) is :nonspacing_mark | :spacing_mark | :enclosing_mark
+}
+
+fn is_line_break(char: Char) -> Bool {
+  char is '\n' | '\r' | '\u{b}' | '\u{c}' | '\u{85}' | '\u{2028}' | '\u{2029}'
+}
+
+fn gap_of(between: Str) -> Gap {
+  var gap = if between.is_empty() { Gap.nothing } else { Gap.soft }
+  for char in between.chars {
+    if is_line_break(char) { return :soft }
+    if char.is_space() { gap = :space }
+  }
+
+  gap
+}
+
+fn add_letter(edit letters: List<Letter>, text: Str, char: Char, source: Span) {
+  // The letters of a ligature share one source.
+  gap_start = min(letters.last()?.source.end else 0, source.start)
+  letters.push(Letter { char, gap: gap_of(text[gap_start..source.start]), source })
+}
+
+pub fn letters_of(text: Str) -> List<Letter> {
+  var letters = List<Letter>()
+  for (start, char) in unicode.char_indices(text) {
+    source = Span { start, end: start + char.utf8_size() }
+    if char.utf8_size() == 1 {
+      lower = char.lower_ascii()
+      if lower is 'a'..='z' | '0'..='9' { add_letter(edit letters, text, lower, source) }
+    } else if is_accent(char) {
+      if letters.last()?.source.end == start { letters[letters.size - 1].source.end = source.end }
+    } else {
+      for plain in text_search.fold(unicode.fold_full(unicode.nfkd("{char}"))).chars {
+        if is_letter_or_digit(plain) { add_letter(edit letters, text, plain, source) }
+      }
+    }
+  }
+
+  letters
+}
+
+// Puts spaces over the digits that begin each line, as they do in a transcript. Offsets don't
+// change.
+pub fn without_line_numbers(text: Str) -> Text {
+  var blanked = "", is_in_margin = true, has_number = false
+  for char in text.chars {
+    if is_in_margin and char is '0'..='9' {
+      blanked.push(' ')
+      has_number = true
+      continue
+    }
+
+    blanked.push_char(char)
+    is_in_margin = is_line_break(char) or (is_in_margin and char.is_space() and not has_number)
+    has_number = false
+  }
+
+  blanked
+}
+
+expect without_line_numbers(" 9 12 High St\n10. at 4") == "   12 High St\n  . at 4"
+
+expect letters_of("A-b ç\n9").map(letter => (letter.char, letter.gap))
+  == [('a', :nothing), ('b', :soft), ('c', :space), ('9', :soft)]

@@ -1,0 +1,65 @@
+import ./views { View }
+
+// Shows each redaction as #.
+fn redact(text: Str, wording: Str, reach: Reach = :anywhere) -> Text {
+  phrase = Phrase.parse(wording, reach) else panic("the phrase has letters")
+  View.shown(spans.merge(Search(text).find(phrase))).render(text).replace("█████", "#")
+}
+
+expect Phrase.parse(" -- ", :anywhere) is none
+
+test "a phrase is found across line breaks" {
+  expect redact("Ms Jane\nCitizen said", "Jane Citizen") == "Ms #\n# said"
+  expect redact("Ms Jane Citi-\r\n   zen said", "Jane Citizen") == "Ms #\r\n# said"
+  expect redact("> Jane\n> Citizen's car", "Jane Citizen") == "> #\n#'s car"
+}
+
+test "a number that begins a line may be a line number or part of the phrase" {
+  expect redact(" 9  Ms Jane\n10  Citizen said", "Jane Citizen") == " 9  Ms #\n# said"
+  expect redact("at Unit\n12 High St", "Unit 12") == "at #\n# High St"
+  expect redact("8 at Unit\n9 12 High St", "Unit 12") == "8 at #\n# High St"
+}
+
+test "case, accents, ligatures, punctuation and invisible characters don't hide a phrase" {
+  expect redact("JANE.CITIZEN@example.org", "Jane Citizen") == "#@example.org"
+  expect redact("Nguyễn, Zoe\u{308}!", "nguyen zoë") == "#!"
+  expect redact("Griﬃn", "Griffin") == "#"
+  expect redact("Søren Łoś STRAUSS", "Soren Los Strauß") == "#"
+  expect redact("O’Brien, OʼBrien, OBrien", "O'Brien") == "#, #, #"
+  expect redact("Ja\u{ad}ne\u{a0}Ci\u{200b}tizen", "Jane Citizen") == "#"
+}
+
+test "whole words are found however they're spaced" {
+  expect redact("ring 0491 570 156.", "0491570156") == "ring #."
+  expect redact("J A N E", "Jane") == "#"
+}
+
+test "a phrase is found inside longer words, unless it's for whole words" {
+  expect redact("Ann can not plan, Joanne", "Ann") == "# can not plan, Jo#e"
+  expect redact("Dr Ng's hearing, Ngaire", "Ng", :whole_words) == "Dr #'s hearing, Ngaire"
+}
+
+test "occurrences that overlap are all found" { expect redact("Lee Lee Lee", "Lee Lee") == "#" }
+
+table Break | text: Str {
+  unbroken  | ""
+  line      | "\n"
+  windows   | " \r\n  "
+  hyphen    | "-\n"
+  page      | "\n\u{c}"
+  numbered  | "\n 14  "
+}
+
+test "no letter of a name survives, wherever it's broken and whatever surrounds it" (
+  before: Text,
+  breaks: [Break; 4],
+  after: Text,
+) {
+  var text = "{before}x"
+  for at, piece in ["Q", "ui", "n ", "Vo"] { text.add("{piece}{breaks[at].text}") }
+
+  text.add("ss")
+  phrase = Phrase.parse("Quin Voss", :anywhere) else panic("the phrase has letters")
+  found = Search(text + after).find(phrase)
+  expect found.any(span => span.start <= before.size + 1 and span.end >= text.size)
+}
