@@ -1,0 +1,118 @@
+// Confidentiality orders: what each restricts, for whom and when.
+import time { Date }
+import ./audiences { Audience, parse_audiences }
+import ./entries { Entry, Field, NumberRange }
+import ./exhibits { Number, parse_number }
+import ./phrases { Phrase, Reach }
+
+pub type HiddenFrom = only(List<Audience>) | everyone_except(List<Audience>)
+
+// If `pages` is none, every page is withheld.
+pub data Withholding { exhibit: Number, pages: List<NumberRange>? }
+
+// Reports name a phrase by its line, so that they needn't repeat it.
+pub data RestrictedPhrase { line: Int, phrase: Phrase }
+
+pub data Order {
+  number: Number,
+  hidden_from: HiddenFrom,
+  first_day: Date?,
+  last_day: Date?,
+  withholdings: List<Withholding>,
+  phrases: List<RestrictedPhrase>,
+}
+
+pub fn Order.is_in_force(self, date: Date) -> Bool {
+  (@first_day else date) <= date <= (@last_day else date)
+}
+
+pub fn Order.binds(self, audience: Audience, date: Date) -> Bool {
+  is_named = match @hidden_from {
+    :only(audiences) => audiences.has(audience)
+    :everyone_except(audiences) => not audiences.has(audience)
+  }
+
+  is_named and @is_in_force(date)
+}
+
+pub fn Order.withholds(self, exhibit: Number, page: Int) -> Bool {
+  @withholdings.any(withholding => withholding.exhibit == exhibit and withholding.has_page(page))
+}
+
+fn Withholding.has_page(self, page: Int) -> Bool {
+  ranges = @pages else return true
+  ranges.any(range => range.has(page))
+}
+
+// What an order may refer to. Anything else is probably a slip that would leave text uncovered.
+pub data Known { audiences: List<Audience>, page_counts: Map<Number, Int> }
+
+pub fn parse(text: Str, known: Known) -> List<Order> {
+  field_names = ["hide from", "first day", "last day", "withhold", "phrase", "word"]
+  entries.parse(text, "order", field_names).map(entry => parse_order(entry, known))
+}
+
+fn parse_order(entry: Entry, known: Known) -> Order {
+  order = Order {
+    number: entry.number,
+    hidden_from: parse_hidden_from(entry.required("hide from"), known),
+    first_day: entry.optional_date("first day"),
+    last_day: entry.optional_date("last day"),
+    withholdings: entry.all("withhold").map(field => parse_withholding(field, known)),
+    phrases: entry.all("phrase").map(field => parse_phrase(field, :anywhere))
+      + entry.all("word").map(field => parse_phrase(field, :whole_words)),
+  }
+
+  if order.withholdings.is_empty() and order.phrases.is_empty() {
+    fail entry.mistake("the order restricts nothing: give it 'withhold', 'phrase' or 'word'")
+  }
+
+  if order.first_day is some(first) and order.last_day is some(last) and last < first {
+    fail entry.mistake("the order's last day is before its first")
+  }
+
+  order
+}
+
+fn parse_hidden_from(field: Field, known: Known) -> HiddenFrom {
+  value = field.value.lower_ascii()
+  if value == "everyone" { return :everyone_except([]) }
+
+  exceptions = value.strip_prefix("everyone except ")
+  named = parse_audiences(field, exceptions else value)
+  if named.first_where(audience => not known.audiences.has(audience)) is some(unknown) {
+    fail field.mistake("no recipient or installment has the audience '{unknown}'")
+  }
+
+  if exceptions is none { :only(named) } else { :everyone_except(named) }
+}
+
+fn parse_withholding(field: Field, known: Known) -> Withholding {
+  withholding = read_withholding(field.value.lower_ascii())
+    else fail field.mistake("expected the likes of 'exhibit 3' or 'exhibit 3 pages 2, 5-7'")
+  page_count = known.page_counts.get(withholding.exhibit)
+    else fail field.mistake("there's no exhibit {withholding.exhibit}")
+  if withholding.pages is some(ranges) and ranges.any(range => range.last > page_count) {
+    fail field.mistake("exhibit {withholding.exhibit} ends at page {page_count}")
+  }
+
+  withholding
+}
+
+fn read_withholding(text: Str) -> Withholding? {
+  words = text.words().list()
+  match words {
+    ["exhibit", number] => Withholding { exhibit: try parse_number(number), pages: none }
+    ["exhibit", number, "page" | "pages", ..] => {
+      pages = try entries.parse_ranges(words[3..].join(" "))
+      Withholding { exhibit: try parse_number(number), pages }
+    }
+    else => none
+  }
+}
+
+fn parse_phrase(field: Field, reach: Reach) -> RestrictedPhrase {
+  phrase = Phrase.parse(field.value, reach)
+    else fail field.mistake("a {field.name} needs a letter or a digit")
+  RestrictedPhrase { line: field.line, phrase }
+}
