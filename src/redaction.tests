@@ -1,0 +1,42 @@
+const today = Date { year: 2027, month: 3, day: 1 }
+
+// Each item is the fields of one order against the public.
+fn orders_of(restrictions: [Str]) -> List<Order> {
+  var text = ""
+  for index, fields in restrictions { text.add("order {index + 1}\nhide from: public\n{fields}\n") }
+  orders.parse(text, orders.Known { audiences: ["public"], page_counts: Map.of_pairs([(1, 2)]) })
+}
+
+fn pages_seen(text: Str, restrictions: [Str], audience: Audience = "public") -> List<Text> {
+  exhibit = Exhibit(1, text)
+  findings = orders_of(restrictions).map(order => find_phrases(Search(exhibit.text()), order))
+  allowed = allowed_views(exhibit, findings, audience, today)
+  List.filled_by(
+    allowed.size,
+    at => allowed[at].render(exhibit.pages[at].text).replace("█████", "#"),
+  )
+}
+
+test "lifting either of two overlapping orders leaves the other's phrase hidden" {
+  text = "Dr Jane Citizen Smith"
+  expect pages_seen(text, ["phrase: Jane Citizen", "phrase: Citizen Smith"]) == ["Dr #"]
+  expect pages_seen(text, ["phrase: Jane Citizen"]) == ["Dr # Smith"]
+  expect pages_seen(text, ["phrase: Citizen Smith"]) == ["Dr Jane #"]
+}
+
+test "a phrase that runs off a withheld page is hidden on the next" {
+  text = "Ms Jane\n\u{c}Citizen said"
+  expect pages_seen(text, ["phrase: Jane Citizen", "withhold: exhibit 1 page 1"])
+    == ["[This page is withheld.]\n", "# said"]
+  expect pages_seen(text, ["phrase: Jane Citizen"]) == ["Ms #\n", "# said"]
+}
+
+test "an order hides nothing from other audiences, or on other dates" {
+  expect pages_seen("Jane", ["word: Jane"], "lawyers") == ["Jane"]
+  dates = each("first day: 2027-03-02", "last day: 2027-02-28")
+  expect pages_seen("Jane", ["word: Jane\n{dates}"]) == ["Jane"]
+}
+
+test "a recipient's name is redacted too" {
+  expect redact_name("Counsel for Jane", orders_of(["word: Jane"]), today) == "Counsel for █████"
+}
