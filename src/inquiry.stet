@@ -1,0 +1,91 @@
+// All that staff have set down: who receives what from when, the exhibits and the orders.
+import time { Date }
+import ./audiences { Audience, parse_audience, parse_audiences }
+import ./entries { Field }
+import ./exhibits { Exhibit, Number }
+import ./orders { Order }
+
+pub data Recipient { number: Number, name: Text, former_names: List<Text>, audience: Audience }
+
+pub data Installment { audiences: List<Audience>, first_day: Date?, exhibits: Set<Number> }
+
+pub data Inquiry {
+  recipients: List<Recipient>,
+  installments: List<Installment>,
+  orders: List<Order>,
+  exhibits: List<Exhibit>,
+}
+
+// The contents of the three files that staff write.
+pub data Sources { recipients: Text, installments: Text, orders: Text }
+
+pub data InvalidFile { name: Text, mistake: entries.Mistake }
+
+pub fn Inquiry.parse(sources: Sources, take all_exhibits: List<Exhibit>) -> Inquiry {
+  page_counts = Map.of(all_exhibits, exhibit => (exhibit.number, exhibit.pages.size))
+  numbers = Set.of(page_counts.keys())
+  recipients = parse_recipients(sources.recipients) catch mistake {
+    fail InvalidFile { name: "recipients.txt", mistake }
+  }
+
+  installments = parse_installments(sources.installments, numbers) catch mistake {
+    fail InvalidFile { name: "installments.txt", mistake }
+  }
+
+  known = orders.Known {
+    audiences: recipients.map(recipient => recipient.audience)
+      + installments.flat_map(installment => installment.audiences),
+    page_counts,
+  }
+
+  all_orders = orders.parse(sources.orders, known) catch mistake {
+    fail InvalidFile { name: "orders.txt", mistake }
+  }
+
+  Inquiry { recipients, installments, orders: all_orders, exhibits: all_exhibits }
+}
+
+pub fn Inquiry.is_released_to(self, audience: Audience, exhibit: Number, date: Date) -> Bool {
+  @installments.any(installment => {
+    installment.audiences.has(audience)
+      and installment.exhibits.has(exhibit)
+      and (installment.first_day else date) <= date
+  })
+}
+
+fn parse_recipients(text: Str) -> List<Recipient> {
+  entries.parse(text, "recipient", ["name", "formerly", "audience"]).map(entry => {
+    audience = entry.required("audience")
+    Recipient {
+      number: entry.number,
+      name: entry.required("name").value,
+      former_names: entry.all("formerly").map(field => field.value),
+      audience: parse_audience(audience, audience.value),
+    }
+  })
+}
+
+fn parse_installments(text: Str, existing: Set<Number>) -> List<Installment> {
+  entries.parse(text, "installment", ["to", "first day", "exhibits"]).map(entry => {
+    to = entry.required("to")
+    Installment {
+      audiences: parse_audiences(to, to.value),
+      first_day: entry.optional_date("first day"),
+      exhibits: parse_exhibit_numbers(entry.required("exhibits"), existing),
+    }
+  })
+}
+
+fn parse_exhibit_numbers(field: Field, existing: Set<Number>) -> Set<Number> {
+  ranges = entries.parse_ranges(field.value)
+    else fail field.mistake("expected exhibit numbers such as '2, 5-7'")
+  var numbers = Set<Number>()
+  for range in ranges {
+    for number in range.first..=range.last {
+      if not existing.has(number) { fail field.mistake("there's no exhibit {number}") }
+      numbers.add(number)
+    }
+  }
+
+  numbers
+}
