@@ -15,6 +15,8 @@ pub data Sent { version: Number, pages: List<Number>, is_replacement: Bool }
 // What one bundle did about one exhibit for one recipient.
 pub data Update { exhibit: Number, recalls: List<Recall>, sent: Sent? }
 
+pub fn Update.is_empty(self) -> Bool { @recalls.is_empty() and @sent is none }
+
 // Someone who has been taken off the list has no audience.
 pub data Addressee { number: Number, name: Text, audience: Audience? }
 
