@@ -22,6 +22,8 @@ pub data Addressee { number: Number, name: Text, audience: Audience? }
 
 pub data Delivery { to: Addressee, updates: List<Update> }
 
+pub fn Delivery.has_recalls(self) -> Bool { @updates.any(update => not update.recalls.is_empty()) }
+
 pub data Bundle {
   number: Number,
   date: Date,
