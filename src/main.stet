@@ -15,6 +15,7 @@ data Arguments { command: Command }
 
 type Command =
   | plan(folder: cli.File, PlanOptions)  // show what the next bundle would hold, and write nothing
+  | release(folder: cli.File)            // write today's bundle, and record it in the register
 
 data PlanOptions {
   date: Date?,  // look ahead to this date, such as 2027-03-31
@@ -25,19 +26,38 @@ PlanOptions is cli.Cli { date as "--date DATE" }
 
 fn today() -> Date { zone.local(system.time_zone()).to_local(Clock.now()).date }
 
-fn up_to_date(date: Date) -> Text { "Everyone is up to date on {date}.\n" }
-
 fn plan(folder: Path, options: PlanOptions) -> Text {
+  claim never uses files except [files.read, io.lock]
+
+  _lock = io.lock("{folder}/", shared: true)
   date = options.date else today()
-  bundle = planning.next_bundle(storage.load_inquiry(folder), storage.load_register(folder), date)
-  if bundle.deliveries.is_empty() { return up_to_date(date) }
+  earlier = storage.load_register(folder)
+  bundle = planning.next_bundle(storage.load_inquiry(folder), earlier, date)
+  if bundle.deliveries.is_empty() { return reports.nothing_new(earlier, date) }
   "{reports.describe_bundle(bundle)}This is only a plan. Nothing was written.\n"
+}
+
+// There's no way to choose the date, since any but today's could leave out an order that's in
+// force.
+fn release(folder: Path) -> Text {
+  _lock = io.lock("{folder}/")
+  date = today()
+  earlier = storage.load_register(folder)
+  storage.finish_publishing(folder, earlier)
+  current = storage.load_inquiry(folder)
+  bundle = planning.next_bundle(current, earlier, date)
+  if bundle.deliveries.is_empty() { return reports.nothing_new(earlier, date) }
+
+  storage.publish(folder, current, earlier, bundle)
+  name = storage.bundle_name(bundle.number)
+  "{reports.describe_bundle(bundle)}Send each recipient their own folder from bundles/{name}.\n"
 }
 
 // Returns what to print.
 fn run(command: Command) -> Text {
   match command {
     :plan(folder, options) => plan(folder.path(), options)
+    :release(folder) => release(folder.path())
   }
 }
 
@@ -55,6 +75,7 @@ fn describe_folder_error(error: storage.FolderError) -> Text {
   match error {
     :unnumbered_exhibit(name) => "exhibits/{name}: expected a name such as 12.txt or 12-title.txt"
     :repeated_exhibit(number) => "two files in exhibits have the number {number}"
+    :unrecorded_bundle(number) => "the register has no bundle {number}: restore register.json"
   }
 }
 

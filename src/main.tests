@@ -1,5 +1,8 @@
 // These tests run the real main on a simulated machine.
-import server/scenarios { CommandResult, read_file, remove_file, run_command, write_file }
+import server/scenarios {
+  CommandResult, check_all_or_nothing, check_concurrent, read_file, remove_file, run_command,
+  write_file,
+}
 
 const recipients = """
   recipient 1
@@ -9,6 +12,13 @@ const recipients = """
     name: Website
     audience: public
   """
+
+const name_order = "order 1\nhide from: public\nphrase: Jane Citizen\n"
+
+fn set_clock(to: Str) {
+  moment = time.parse(to) else panic("that's a time")
+  scenarios.move_clock(moment - scenarios.main_host().run_function(() => Clock.now()))
+}
 
 fn with_inquiry(scene: fn()) {
   scenarios.run(
@@ -20,7 +30,10 @@ fn with_inquiry(scene: fn()) {
       ("inquiry/orders.txt", ""),
       ("inquiry/exhibits/1-jane-citizen.txt", "Statement\n\u{c}I am Jane\nCitizen.\n"),
     ],
-    scene,
+    () => {
+      set_clock("2027-03-01T00:00:00Z")
+      scene()
+    },
   )
 }
 
@@ -71,4 +84,77 @@ test "a damaged register stops the command" with scenarios {
     outcome = run_command("plan inquiry")
     expect outcome.exit_code == 1 and outcome.stderr.contains("the register is damaged")
   })
+}
+
+fn run_release() -> Text {
+  outcome = run_command("release inquiry")
+  expect outcome.exit_code == 0
+  outcome.stdout
+}
+
+test "an exhibit is released, restricted, and restored when the order ends" with scenarios {
+  with_inquiry(() => {
+    expect run_release().ends_with("Send each recipient their own folder from bundles/0001.\n")
+    expect run_release() == "Nothing new on 2027-03-01. The last bundle is 1, of 2027-03-01.\n"
+
+    write_file("inquiry/orders.txt", "{name_order}last day: 2027-03-01")
+    expect run_release() == """
+      Bundle 2, 2027-03-01
+        recipient 2: Website (public)
+          exhibit 1: recall page 2 from bundle 1
+          exhibit 1: replace page 2 (version 2)
+      Send each recipient their own folder from bundles/0002.
+
+      """
+    expect read_file("inquiry/bundles/0002/recipient-2/recall-notice.txt") is not none
+    expect read_file("inquiry/bundles/0002/recipient-2/exhibit-1-replacement-pages.txt")
+      == "Exhibit 1, page 2 of 2 (bundle 2, replacement)\n\nI am █████\n█████.\n"
+
+    set_clock("2027-03-02T00:00:00Z")
+    expect run_release().contains("exhibit 1: replace page 2 (version 1)")
+    expect read_file("inquiry/bundles/0003/recipient-2/recall-notice.txt") is none
+  })
+}
+
+test "an order begins at midnight in the machine's time zone" with scenarios {
+  with_inquiry(() => {
+    write_file("inquiry/orders.txt", "{name_order}first day: 2027-03-02")
+    set_clock("2027-03-01T13:59:00Z")
+    expect run_command("TZ=AEST-10 release inquiry").stdout.starts_with("Bundle 1, 2027-03-01")
+    set_clock("2027-03-01T14:00:00Z")
+    expect run_command("TZ=AEST-10 release inquiry").stdout.contains("recall page 2")
+  })
+}
+
+test "the register outlasts bundles that are taken away" with scenarios {
+  with_inquiry(() => {
+    _ = run_release()
+    scenarios.main_host()
+      .run_function(() => io.remove_tree("inquiry/bundles") catch e { panic("{e}") })
+    write_file("inquiry/orders.txt", name_order)
+    expect run_release().contains("recall page 2 from bundle 1")
+  })
+}
+
+test "a lost register stops the command" with scenarios {
+  with_inquiry(() => {
+    _ = run_release()
+    remove_file("inquiry/register.json")
+    expect run_command("release inquiry")
+      == refusal("the register has no bundle 1: restore register.json")
+  })
+}
+
+test "whatever fails, a release happens whole or not at all" with scenarios {
+  is_first = each(true, false)
+  with_inquiry(() => {
+    if not is_first { _ = run_release() }
+    write_file("inquiry/orders.txt", name_order)
+    check_all_or_nothing("release inquiry", reads: ["plan inquiry"])
+  })
+}
+
+test "two commands at once act as if one ran after the other" with scenarios {
+  (first, second) = each(("release", "release"), ("release", "plan"), ("plan", "release"))
+  with_inquiry(() => check_concurrent("{first} inquiry", "{second} inquiry"))
 }

@@ -1,6 +1,13 @@
 // What the commands print for staff.
-import ./register { Addressee, Bundle, Update }
+import time { Date }
+import ./register { Addressee, Bundle, Register, Update }
 import ./wording { numbered, recalled_pages }
+
+// Names the last bundle, in case the run that wrote it was cut off before it could say so.
+pub fn nothing_new(register: Register, date: Date) -> Text {
+  last = register.bundles.last() else return "Nothing to release on {date}.\n"
+  "Nothing new on {date}. The last bundle is {last.number}, of {last.date}.\n"
+}
 
 pub fn describe_bundle(bundle: Bundle) -> Text {
   var text = "Bundle {bundle.number}, {bundle.date}\n"

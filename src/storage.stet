@@ -1,10 +1,20 @@
-// Reads an inquiry's folder.
+// Reads an inquiry's folder, and writes its bundles.
+//
+// A bundle is built in a draft folder, along with the register that records it, so that one rename
+// publishes both. The register is then moved up to the inquiry's folder, where it outlasts the
+// bundle. If a run stops between those two steps, the register in the bundle is the true one.
 import io
-import ./exhibits { Exhibit }
+import ./documents
+import ./exhibits { Exhibit, Number }
 import ./inquiry { Inquiry, Sources }
-import ./register { Register }
+import ./register { Bundle, Register }
 
-pub type FolderError = unnumbered_exhibit(file_name: Text) | repeated_exhibit(Int)
+pub type FolderError =
+  | unnumbered_exhibit(file_name: Text)
+  | repeated_exhibit(Number)
+  | unrecorded_bundle(Number)
+
+pub fn bundle_name(number: Int) -> Text { number.zero_pad(4) }
 
 pub fn load_inquiry(folder: Path) -> Inquiry {
   // A missing orders.txt is an error. Taking it as empty would lift every order.
@@ -31,10 +41,66 @@ fn load_exhibits(folder: Path) -> List<Exhibit> {
 }
 
 pub fn load_register(folder: Path) -> Register {
-  read_register("{folder}/register.json") else Register()
+  filed = read_register("{folder}/register.json") else Register()
+  latest =
+    read_register("{folder}/bundles/{bundle_name(filed.next_number())}/register.json") else filed
+
+  // A register that was lost, or restored from an old backup, has forgotten some recipients.
+  names = io.list_names("{folder}/bundles") catch io.Error { reason: :missing, .. } {
+    return latest
+  }
+
+  for name in names {
+    if exhibits.parse_number(name) is some(number) and number >= latest.next_number() {
+      fail FolderError.unrecorded_bundle(number)
+    }
+  }
+
+  latest
 }
 
 fn read_register(path: Path) -> Register? {
   saved = io.read(path) catch io.Error { reason: :missing, .. } { return none }
   Register.decode(saved)
+}
+
+// Writes the bundle, and adds it to the register. The caller holds the folder's lock.
+pub fn publish(folder: Path, inquiry: Inquiry, earlier: Register, bundle: Bundle) {
+  // The record of earlier bundles never changes.
+  claim before write_draft(_, _, saved, _) { saved.bundles == earlier.bundles + [bundle] }
+
+  // A bundle gets its name only once all of it is on the disk.
+  claim before io.rename_new(from, _, _) { io.sync_tree(from) returned _ }
+
+  var updated = copy earlier
+  updated.add(bundle)
+  draft: Path = "{folder}/bundles/.draft"
+  write_draft(draft, inquiry, updated, bundle)
+  io.sync_tree(draft)
+  io.rename_new(draft, "{folder}/bundles/{bundle_name(bundle.number)}")
+  finish_publishing(folder, updated)
+}
+
+fn write_draft(draft: Path, inquiry: Inquiry, updated: Register, bundle: Bundle) {
+  io.remove_tree(draft)
+  io.make_folders(draft)
+  io.save("{draft}/register.json", updated.encode(), durable: false)
+  catalog = updated.catalog()
+  for delivery in bundle.deliveries {
+    parcel: Path = "{draft}/recipient-{delivery.to.number}"
+    io.make_folders(parcel, durable: false)
+    for document in documents.for_delivery(delivery, bundle, inquiry, catalog) {
+      io.save("{parcel}/{document.name}", document.text, durable: false)
+    }
+  }
+}
+
+// Moves the register up out of its last bundle, if it's still there.
+pub fn finish_publishing(folder: Path, latest: Register) {
+  unfiled: Path = "{folder}/bundles/{bundle_name(latest.bundles.size)}/register.json"
+  if not io.exists(unfiled) { return }
+
+  // A run that was killed may not have synced the bundle's name.
+  io.sync("{folder}/bundles")
+  io.rename(unfiled, "{folder}/register.json")
 }
