@@ -4,6 +4,7 @@ import io
 import system
 import time { Date }
 import zone
+import ./exhibits { Number }
 import ./inquiry
 import ./planning
 import ./register
@@ -15,14 +16,21 @@ data Arguments { command: Command }
 
 type Command =
   | plan(folder: cli.File, PlanOptions)  // show what the next bundle would hold, and write nothing
-  | release(folder: cli.File)            // write today's bundle, and record it in the register
+  | release(folder: cli.File)  // write today's bundle, and record it in the register
+  | history(folder: cli.File, HistoryOptions)  // show which version of each exhibit went to whom
 
 data PlanOptions {
   date: Date?,  // look ahead to this date, such as 2027-03-31
 }
 
+data HistoryOptions {
+  exhibit: Number?,    // show only this exhibit
+  recipient: Number?,  // show only this recipient
+}
+
 Arguments is cli.Cli { command as "COMMAND" }
 PlanOptions is cli.Cli { date as "--date DATE" }
+HistoryOptions is cli.Cli
 
 fn today() -> Date { zone.local(system.time_zone()).to_local(Clock.now()).date }
 
@@ -53,11 +61,19 @@ fn release(folder: Path) -> Text {
   "{reports.describe_bundle(bundle)}Send each recipient their own folder from bundles/{name}.\n"
 }
 
+fn history(folder: Path, options: HistoryOptions) -> Text {
+  claim never uses files except [files.read, io.lock]
+
+  _lock = io.lock("{folder}/", shared: true)
+  reports.history(storage.load_register(folder), options.exhibit, options.recipient)
+}
+
 // Returns what to print.
 fn run(command: Command) -> Text {
   match command {
     :plan(folder, options) => plan(folder.path(), options)
     :release(folder) => release(folder.path())
+    :history(folder, options) => history(folder.path(), options)
   }
 }
 

@@ -146,15 +146,40 @@ test "a lost register stops the command" with scenarios {
 }
 
 test "whatever fails, a release happens whole or not at all" with scenarios {
+  set_time_limit(300s)
   is_first = each(true, false)
   with_inquiry(() => {
     if not is_first { _ = run_release() }
     write_file("inquiry/orders.txt", name_order)
-    check_all_or_nothing("release inquiry", reads: ["plan inquiry"])
+    check_all_or_nothing("release inquiry", reads: ["history inquiry", "plan inquiry"])
   })
 }
 
 test "two commands at once act as if one ran after the other" with scenarios {
   (first, second) = each(("release", "release"), ("release", "plan"), ("plan", "release"))
   with_inquiry(() => check_concurrent("{first} inquiry", "{second} inquiry"))
+}
+
+test "history says which version went to whom" with scenarios {
+  with_inquiry(() => {
+    _ = run_release()
+    write_file("inquiry/orders.txt", "{name_order}withhold: exhibit 1 page 1")
+    _ = run_release()
+    expect run_command("history inquiry --exhibit 1 --recipient 2").stdout == """
+      Bundle 1, 2027-03-01
+        recipient 2: Website (public)
+          exhibit 1: release pages 1-2 (version 1)
+      Bundle 2, 2027-03-01
+        recipient 2: Website (public)
+          exhibit 1: recall pages 1-2 from bundle 1
+          exhibit 1: replace pages 1-2 (version 2)
+      Versions
+        exhibit 1, version 1: in full
+        exhibit 1, version 2: page 2 redacted; page 1 withheld
+
+      """
+    expect run_command("history inquiry").stdout.contains("Mei Chen")
+    expect run_command("history inquiry --exhibit 2").stdout
+      == "The register has no such release.\n"
+  })
 }

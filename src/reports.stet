@@ -1,6 +1,7 @@
 // What the commands print for staff.
 import time { Date }
-import ./register { Addressee, Bundle, Register, Update }
+import ./exhibits { Number }
+import ./register { Addressee, Bundle, Delivery, Register, Update, Version }
 import ./wording { numbered, recalled_pages }
 
 // Names the last bundle, in case the run that wrote it was cut off before it could say so.
@@ -34,4 +35,51 @@ fn actions(update: Update) -> List<Text> {
   }
 
   lines
+}
+
+// Lists the bundles, and then says what's hidden in each version that they mention.
+pub fn history(register: Register, exhibit: Number?, recipient: Number?) -> Text {
+  bundles = register.bundles.filter_map(bundle => narrow(bundle, exhibit, recipient))
+  if bundles.is_empty() { return "The register has no such release.\n" }
+
+  "{bundles.map(describe_bundle).join("")}Versions\n{versions_sent(bundles, register)}"
+}
+
+fn narrow(bundle: Bundle, exhibit: Number?, recipient: Number?) -> Bundle? {
+  var deliveries = List<Delivery>()
+  for delivery in bundle.deliveries {
+    if recipient is some(number) and number != delivery.to.number { continue }
+    updates = delivery.updates.filter(update => exhibit is none or exhibit == update.exhibit)
+    if not updates.is_empty() { deliveries.push(Delivery { ..delivery, updates }) }
+  }
+
+  if deliveries.is_empty() { none } else { Bundle { ..bundle, deliveries } }
+}
+
+fn versions_sent(bundles: [Bundle], register: Register) -> Text {
+  updates = bundles.flat_map(bundle => bundle.deliveries.flat_map(delivery => delivery.updates))
+  sent = Set.of(updates.filter_map(update => (update.exhibit, (try update.sent).version)))
+  catalog = register.catalog()
+  var text = ""
+  for (exhibit, version) in sent.keys().sorted() {
+    versions = catalog.get(exhibit) else panic("a sent exhibit has a version")
+    text.add("  exhibit {exhibit}, version {version}: {describe_version(versions[version - 1])}\n")
+  }
+
+  text
+}
+
+fn describe_version(version: Version) -> Text {
+  var withheld = List<Number>(), redacted = List<Number>()
+  for index, view in version.views {
+    match view {
+      :withheld => withheld.push(index + 1)
+      :shown(hidden) => if not hidden.is_empty() { redacted.push(index + 1) }
+    }
+  }
+
+  var parts = List<Text>()
+  if not redacted.is_empty() { parts.push("{numbered("page", redacted)} redacted") }
+  if not withheld.is_empty() { parts.push("{numbered("page", withheld)} withheld") }
+  if parts.is_empty() { "in full" } else { parts.join("; ") }
 }
