@@ -34,15 +34,20 @@ pub fn number_in_name(file_name: Str) -> Number? {
   parse_number(stem.cut('-').0)
 }
 
-// Takes spans of the whole exhibit, and returns their parts on this page, as offsets in the page.
+// Takes spans of the whole exhibit, and returns one for each of their bytes on this page.
+// White space is left out, or hiding just the gap between two hidden words would recall the page.
 pub fn Page.clip(self, found: [Span]) -> List<Span> {
-  claim every at in 0..@text.size { covers(result, at) == covers(found, @start + at) }
+  claim every at in 0..@text.size {
+    covers(result, at) == (covers(found, @start + at) and not @text[at].is_space())
+  }
 
   var clipped = List<Span>()
   for span in found {
     start = max(span.start - @start, 0)
     end = min(span.end - @start, @text.size)
-    if start < end { clipped.push(Span { start, end }) }
+    for at in start..end {
+      if not @text[at].is_space() { clipped.push(Span { start: at, end: at + 1 }) }
+    }
   }
 
   clipped

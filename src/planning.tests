@@ -71,3 +71,12 @@ test "the date can't go back" {
   yesterday = Date { year: 2027, month: 2, day: 28 }
   expect plan(after_first_release(), unrestricted, date: yesterday) fails :before_last_bundle(_)
 }
+
+test "an order that hides no more words changes nothing" {
+  text = "Jane" + each(" ", "\n", "\n\u{c}") + "Citizen"
+  orders = "order 1\nhide from: public\nword: Jane\nword: Citizen\n"
+  var register = Register()
+  register.add(plan(register, Sources { ..unrestricted, orders }, text))
+  widened = Sources { ..unrestricted, orders: "{orders}phrase: Jane Citizen" }
+  expect plan(register, widened, text).deliveries.is_empty()
+}

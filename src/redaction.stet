@@ -23,8 +23,9 @@ pub fn find_phrases(search: Search, order: Order) -> Finding {
 }
 
 spec fn protects(finding: Finding, exhibit: Exhibit, index: Int, at: Int) -> Bool {
+  page = exhibit.pages[index]
   finding.order.withholds(exhibit.number, index + 1)
-    or covers(finding.found, exhibit.pages[index].start + at)
+    or (covers(finding.found, page.start + at) and not page.text[at].is_space())
 }
 
 // Returns a view of each page.

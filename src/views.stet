@@ -47,13 +47,18 @@ fn erase(page: [u8], hidden: [Span]) -> List<u8> {
   bytes
 }
 
+// Hidden words that stand together on a line share one redaction.
 fn draw_redactions(bytes: [u8]) -> Text {
-  var drawn = List<u8>()
-  for at, byte in bytes {
+  var drawn = List<u8>(), redaction_end: Size? = none
+  for byte in bytes {
     if byte != erased {
       drawn.push(byte)
-    } else if at == 0 or bytes[at - 1] != erased {
+      if byte is not ' ' | '\t' { redaction_end = none }
+    } else if redaction_end is some(end) {
+      drawn.truncate(end)
+    } else {
       drawn.extend(redaction)
+      redaction_end = drawn.size
     }
   }
 

@@ -7,6 +7,7 @@ fn hiding(ranges: [(Int, Int)]) -> View {
 test "a redaction has one width, and keeps line breaks" {
   expect hiding([]).render("Jo met Alexandra") == "Jo met Alexandra"
   expect hiding([(0, 2), (7, 16)]).render("Jo met Alexandra") == "█████ met █████"
+  expect hiding([(0, 2), (4, 6)]).render("Jo  Ng left") == "█████ left"
   expect hiding([(3, 16)]).render("Ms Jane\r\nCitizen.") == "Ms █████\r\n█████."
 }
 
