@@ -10,6 +10,7 @@ import ./planning
 import ./register
 import ./reports
 import ./storage
+import ./warnings
 
 // Releases an inquiry's exhibits under its confidentiality orders, and remembers who got what.
 data Arguments { command: Command }
@@ -34,13 +35,19 @@ HistoryOptions is cli.Cli
 
 fn today() -> Date { zone.local(system.time_zone()).to_local(Clock.now()).date }
 
+fn warn(current: inquiry.Inquiry, date: Date) {
+  for warning in warnings.find(current, date) { io.print_error("exhibits: warning: {warning}") }
+}
+
 fn plan(folder: Path, options: PlanOptions) -> Text {
   claim never uses files except [files.read, io.lock]
 
   _lock = io.lock("{folder}/", shared: true)
   date = options.date else today()
   earlier = storage.load_register(folder)
-  bundle = planning.next_bundle(storage.load_inquiry(folder), earlier, date)
+  current = storage.load_inquiry(folder)
+  warn(current, date)
+  bundle = planning.next_bundle(current, earlier, date)
   if bundle.deliveries.is_empty() { return reports.nothing_new(earlier, date) }
   "{reports.describe_bundle(bundle)}This is only a plan. Nothing was written.\n"
 }
@@ -53,6 +60,7 @@ fn release(folder: Path) -> Text {
   earlier = storage.load_register(folder)
   storage.finish_publishing(folder, earlier)
   current = storage.load_inquiry(folder)
+  warn(current, date)
   bundle = planning.next_bundle(current, earlier, date)
   if bundle.deliveries.is_empty() { return reports.nothing_new(earlier, date) }
 

@@ -183,3 +183,13 @@ test "history says which version went to whom" with scenarios {
       == "The register has no such release.\n"
   })
 }
+
+test "a warning doesn't stop the command" with scenarios {
+  command = each("plan", "release")
+  with_inquiry(() => {
+    write_file("inquiry/orders.txt", "{name_order}phrase: Jnae")
+    outcome = run_command("{command} inquiry")
+    expect outcome.exit_code == 0 and outcome.stdout.starts_with("Bundle 1")
+    expect outcome.stderr == "exhibits: warning: orders.txt line 4 matches nothing in any exhibit\n"
+  })
+}

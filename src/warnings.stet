@@ -1,0 +1,35 @@
+// Things that are allowed, but that staff should look at before they send a bundle.
+import time { Date }
+import ./inquiry { Inquiry }
+import ./phrases { Search }
+
+pub fn find(inquiry: Inquiry, date: Date) -> List<Text> {
+  unmatched_phrases(inquiry) + future_orders(inquiry, date) + unmatched_audiences(inquiry)
+}
+
+// A phrase that's found nowhere may be misspelled.
+fn unmatched_phrases(inquiry: Inquiry) -> List<Text> {
+  var unmatched = inquiry.orders.flat_map(order => order.phrases)
+  for exhibit in inquiry.exhibits {
+    if unmatched.is_empty() { break }
+    search = Search(exhibit.text())
+    unmatched.retain(restricted => search.find(restricted.phrase).is_empty())
+  }
+
+  unmatched.map(restricted => "orders.txt line {restricted.line} matches nothing in any exhibit")
+}
+
+fn future_orders(inquiry: Inquiry, date: Date) -> List<Text> {
+  inquiry.orders.filter_map(order => {
+    first_day = try order.first_day
+    if first_day <= date { return none }
+    "order {order.number} hides nothing until {first_day}, so release again on that day"
+  })
+}
+
+fn unmatched_audiences(inquiry: Inquiry) -> List<Text> {
+  listed = Set.of(inquiry.recipients.map(recipient => recipient.audience))
+  scheduled = Set.of(inquiry.installments.flat_map(installment => installment.audiences))
+  listed.difference(scheduled).map(audience => "the audience '{audience}' has no installments")
+    + scheduled.difference(listed).map(audience => "the audience '{audience}' has no recipients")
+}
