@@ -2,7 +2,6 @@
 
 ## Open questions
 - **Does a phrase count when it's only in the program's own wording?** A witness may be called Page. Blacking that word out of every page heading would give the name away, and refusing to release would hold up recalls. So fixed wording, dates and numbering are left alone. Exhibit text and recipients' names are redacted, and no other text of the staff's goes into a bundle.
-- **Should a phrase be found across a running header or footer?** It's found across line breaks, page breaks and line numbers, but not when other words stand between its halves. Restricting each half as well covers that.
 - **What may someone keep once they're taken off the list?** Nothing, for now: all that they hold is recalled. The same goes for an exhibit that's taken out of an audience's installments.
 
 ## Rules that must always hold
@@ -12,3 +11,6 @@
 4. Everyone who holds a copy of a page that now reveals too much gets a recall notice for it.
 5. After a release, everyone has what they may now see, and nobody is sent a page that hasn't changed for them.
 6. A bundle is written and recorded whole or not at all, its number is never used again, and the record of earlier bundles never changes.
+
+## Other rules
+- A running header or footer is a line among a page's first or last three that recurs, digits aside, at the edge of another page. One that interrupts a restricted phrase is redacted with it, and so is a line number.

@@ -93,12 +93,44 @@ fn Model.as_inquiry(self) -> Inquiry {
   Inquiry.parse(sources, [Exhibit(1, "{text}end")])
 }
 
+data Line { page: Int, text: Text = "", positions: List<Int> = [] }
+
+// The positions of the words on lines that could be running headers or footers.
+fn Model.words_in_headers(self) -> List<Int> {
+  var lines: List<Line> = [Line { page: 1 }]
+  for at, token in @tokens {
+    edit line = lines[lines.size - 1]
+    line.text.add(token.word.name)
+    line.positions.push(at)
+    page = if token.separator is :page { line.page + 1 } else { line.page }
+    if token.separator is not :space { lines.push(Line { page }) }
+  }
+
+  lines[lines.size - 1].text.add("end")
+  pages = lines.group_by(line => line.page).values()
+  edges = pages.flat_map(page => page.first_items(3) + page.last_items(3))
+  edges
+    .filter(line => edges.any(other => other.page != line.page and other.text == line.text))
+    .flat_map(line => line.positions)
+}
+
+fn Model.words_in_phrase(self, first: Word, second: Word, skipped: [Int]) -> List<Int> {
+  kept = List.filled_by(@tokens.size, at => at).filter(at => not skipped.has(at))
+  var found = List<Int>()
+  for i in 1..kept.size {
+    if @tokens[kept[i - 1]].word == first and @tokens[kept[i]].word == second {
+      for at in kept[i - 1]..=kept[i] { found.push(at) }
+    }
+  }
+
+  found
+}
+
 fn Model.hides_word(self, restriction: Restriction, at: Int) -> Bool {
   match restriction {
     :one(word) => @tokens[at].word == word
-    :two(first, second) => [at - 1, at].any(start => {
-      @tokens.get(start)?.word == first and @tokens.get(start + 1)?.word == second
-    })
+    :two(first, second) => @words_in_phrase(first, second, []).has(at)
+      or @words_in_phrase(first, second, @words_in_headers()).has(at)
     :first_page => false
   }
 }

@@ -1,4 +1,5 @@
 // Finds restricted phrases in a text.
+import ./headers { without_headers }
 import ./letters { Letter, letters_of, without_line_numbers }
 import ./spans { Span }
 
@@ -63,20 +64,20 @@ fn Reading.find(self, phrase: Phrase) -> List<Span> {
   starts.filter(at => phrase.occurs_at(@letters, at)).map(at => phrase.span_at(@letters, at))
 }
 
-// A number that begins a line may be a line number or part of a phrase, so both readings are kept.
-pub type Search { as_written: Reading, unnumbered: Reading }
+// What looks like a line number or a running header may be part of a phrase, or may interrupt one.
+// So the text is read both with and without them.
+pub type Search { readings: List<Reading> }
 
 pub fn Search.new(text: Str) -> Search {
-  Search {
-    as_written: Reading(letters_of(text)),
-    unnumbered: Reading(letters_of(without_line_numbers(text))),
-  }
+  var texts: List<Text> = [text]
+  texts.push_unique(without_line_numbers(text))
+  texts.push_unique(without_line_numbers(without_headers(text)))
+  Search { readings: texts.map(variant => Reading(letters_of(variant))) }
 }
 
 // The spans may overlap or repeat.
 pub fn Search.find(self, phrase: Phrase) -> List<Span> {
-  claim has_every_occurrence(result, phrase, @as_written.letters)
-  claim has_every_occurrence(result, phrase, @unnumbered.letters)
+  claim every reading in @readings { has_every_occurrence(result, phrase, reading.letters) }
 
-  @as_written.find(phrase) + @unnumbered.find(phrase)
+  @readings.flat_map(reading => reading.find(phrase))
 }

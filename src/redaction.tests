@@ -31,6 +31,16 @@ test "a phrase that runs off a withheld page is hidden on the next" {
   expect pages_seen(text, ["phrase: Jane Citizen"]) == ["Ms #\n", "# said"]
 }
 
+test "a phrase is found across a running footer and header, which are hidden with it" {
+  text = "WIT.01\nMs Jane\nPage 1 of 2\n\u{c}WIT.02\nCitizen said\nPage 2 of 2\n"
+  expect pages_seen(text, ["phrase: Jane Citizen"])
+    == ["WIT.01\nMs #\n#\n", "#\n# said\nPage 2 of 2\n"]
+}
+
+test "a phrase is found in a running header" {
+  expect pages_seen("By Jane\na\u{c}By Jane\nb", ["word: Jane"]) == ["By #\na", "By #\nb"]
+}
+
 test "an order hides nothing from other audiences, or on other dates" {
   expect pages_seen("Jane", ["word: Jane"], "lawyers") == ["Jane"]
   dates = each("first day: 2027-03-02", "last day: 2027-02-28")

@@ -1,0 +1,46 @@
+// Running headers and footers, which stand between the halves of a phrase at a page break.
+import ./spans { Span }
+
+// How many lines at the top of a page, and at the bottom, may be part of one.
+const edge_lines = 3
+
+fn lines_at_edges(page: Str) -> List<Span> {
+  var lines = List<Span>(), start = 0
+  for line in page.split('\n') {
+    if not line.is_blank() { lines.push(Span { start, end: start + line.size }) }
+    start += line.size + 1
+  }
+
+  if lines.size > 2 * edge_lines { lines.remove_range(edge_lines, lines.size - edge_lines) }
+  lines
+}
+
+// Leaves out digits and spaces, so that "Page 9 of 12" is the same as "Page 10 of 12".
+fn wording_of(page: Str, line: Span) -> List<u8> {
+  page.bytes[line.start..line.end].filter(byte => not byte.is_digit() and not byte.is_space())
+}
+
+// Puts spaces over each line that recurs at the edge of another page. Offsets don't change.
+pub fn without_headers(text: Str) -> Text {
+  pages = text.split('\u{c}').list()
+  var page_counts = Map<List<u8>, Int>()
+  for page in pages {
+    wordings = Set.of(lines_at_edges(page).map(line => wording_of(page, line)))
+    for wording in wordings { page_counts.increment(wording) }
+  }
+
+  var blanked = copy text.bytes, page_start = 0
+  for page in pages {
+    for line in lines_at_edges(page) {
+      if page_counts.get(wording_of(page, line)) == 1 { continue }
+      for at in line.start..line.end { blanked[page_start + at] = ' ' }
+    }
+
+    page_start += page.size + 1
+  }
+
+  blanked.into_text() else panic("only whole lines were blanked")
+}
+
+expect without_headers("a\np. 9\n\u{c}b\np. 10\n") == "a\n    \n\u{c}b\n     \n"
+expect without_headers("a\na\n\u{c}b") == "a\na\n\u{c}b"
