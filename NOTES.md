@@ -14,3 +14,10 @@
 
 ## Other rules
 - A running header or footer is a line among a page's first or last three that recurs, digits aside, at the edge of another page. One that interrupts a restricted phrase is redacted with it, and so is a line number.
+- A redaction is always five blocks wide, and keeps the page's line breaks. A withheld page is sent as a placeholder under its own number.
+- A recipient's name is redacted in their documents by every order in force, whatever its audience.
+- A copy that was replaced counts as held until it's recalled. Each copy is recalled once, and whether it came back isn't tracked.
+- Someone who joins or changes audience is brought up to date with all of that audience's installments.
+- An order that names an unknown audience, exhibit or page stops the command, as does any line that isn't understood.
+- A date before the last bundle's is refused, and so is a register that lacks a bundle that's in bundles/.
+- A form feed at the end of an exhibit starts no page. Files in exhibits/ whose names begin with a dot are ignored.

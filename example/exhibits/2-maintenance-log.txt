@@ -1,0 +1,3 @@
+MAINTENANCE LOG
+
+3 May: Ms Citizen reports bilge alarm. Deferred. TOM NGUYEN
