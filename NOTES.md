@@ -14,6 +14,7 @@
 
 ## Other rules
 - A running header or footer is a line among a page's first or last three that recurs, digits aside, at the edge of another page. One that interrupts a restricted phrase is redacted with it, and so is a line number.
+- A word ends where letters meet digits, so `word: Ng` is found in "Ng4".
 - A redaction is always five blocks wide, and keeps the page's line breaks. A withheld page is sent as a placeholder under its own number.
 - A recipient's name is redacted in their documents by every order in force, whatever its audience.
 - A copy that was replaced counts as held until it's recalled. Each copy is recalled once, and whether it came back isn't tracked.

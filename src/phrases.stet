@@ -13,8 +13,10 @@ pub fn Phrase.parse(text: Str, reach: Reach) -> Phrase? {
   if wanted.is_empty() { none } else { Phrase { letters: wanted, reach } }
 }
 
+// A word also ends where digits begin, since a footnote's mark is often run on to a name.
 fn is_word_edge(text: [Letter], at: Size) -> Bool {
-  at == 0 or at >= text.size or text[at].gap is not :nothing
+  if at == 0 or at >= text.size { return true }
+  text[at].gap is not :nothing or text[at].char.is_digit() != text[at - 1].char.is_digit()
 }
 
 fn Phrase.occurs_at(self, text: [Letter], at: Size) -> Bool {

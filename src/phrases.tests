@@ -39,6 +39,10 @@ test "a phrase is found inside longer words, unless it's for whole words" {
   expect redact("Dr Ng's hearing, Ngaire", "Ng", :whole_words) == "Dr #'s hearing, Ngaire"
 }
 
+test "a footnote's mark doesn't hide a whole word" {
+  expect redact("Ng4 and Ng¹", "Ng", :whole_words) == "#4 and #¹"
+}
+
 test "occurrences that overlap are all found" { expect redact("Lee Lee Lee", "Lee Lee") == "#" }
 
 table Break | text: Str {
