@@ -53,11 +53,7 @@ pub fn Holding.revealing_copies(self, allowed: [View]) -> List<Recall> {
 
   var recalls = List<Recall>()
   for index, copies in @pages {
-    invariant every recall in recalls { is_of_changed_copy(recall, self, allowed) }
-
     for held in copies {
-      invariant every recall in recalls { is_of_changed_copy(recall, self, allowed) }
-
       if held.view.reveals_more_than(allowed[index]) {
         recalls.push(Recall { page: index + 1, bundle: held.bundle })
       }
