@@ -1,9 +1,5 @@
 # Notes
 
-## Open questions
-- **Does a phrase count when it's only in the program's own wording?** A witness may be called Page. Blacking that word out of every page heading would give the name away, and refusing to release would hold up recalls. So fixed wording, dates and numbering are left alone. Exhibit text and recipients' names are redacted, and no other text of the staff's goes into a bundle.
-- **What may someone keep once they're taken off the list?** Nothing, for now: all that they hold is recalled. The same goes for an exhibit that's taken out of an audience's installments.
-
 ## Rules that must always hold
 1. A restricted phrase or page never appears in a new bundle for an audience that it's hidden from, even across line breaks.
 2. Lifting one order never uncovers text that another protects.
@@ -16,6 +12,7 @@
 - A running header or footer is a line among a page's first or last three that recurs, digits aside, at the edge of another page. One that interrupts a restricted phrase is redacted with it, and so is a line number.
 - A word ends where letters meet digits, so `word: Ng` is found in "Ng4".
 - A redaction is always five blocks wide, and keeps the page's line breaks. A withheld page is sent as a placeholder under its own number.
+- The program's own wording, dates and numbering are never redacted, since blacking out "page" for a Mr Page would give the name away. Of the staff's text, only exhibits and recipients' names go into a bundle.
 - A recipient's name is redacted in their documents by every order in force, whatever its audience.
 - A copy that was replaced counts as held until it's recalled. Each copy is recalled once, and whether it came back isn't tracked.
 - Someone who joins or changes audience is brought up to date with all of that audience's installments.
