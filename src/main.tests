@@ -156,6 +156,7 @@ test "whatever fails, a release happens whole or not at all" with scenarios {
 }
 
 test "two commands at once act as if one ran after the other" with scenarios {
+  set_time_limit(120s)
   (first, second) = each(("release", "release"), ("release", "plan"), ("plan", "release"))
   with_inquiry(() => check_concurrent("{first} inquiry", "{second} inquiry"))
 }
