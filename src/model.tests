@@ -1,5 +1,6 @@
 // Follows an inquiry through generated changes, and compares the documents that each recipient gets
 // with a slow model. The model works on whole words, and shares no code with the program.
+import random
 import time { Date }
 import ./documents { Document }
 import ./exhibits { Exhibit }
@@ -7,19 +8,25 @@ import ./inquiry { Inquiry, Sources }
 import ./planning
 import ./register { Register }
 
-type Word = jane | citizen | smith
+table Word | text: Str {
+  jane     | "jane"
+  citizen  | "citizen"
+  smith    | "smith"
+  number   | "12"
+}
 
 table Separator | text: Str {
   space         | " "
   line          | "\n"
   page          | "\n\u{c}"
+  blank_line    | "\n\n"
 }
 
 data Token { word: Word, separator: Separator }
 
 type Group = lawyers | public
 type Small = Int where 0 <= it <= 2
-type Restriction = one(Word) | two(Word, Word) | first_page
+type Restriction = one(Word) | two(Word, Word) | three(Word, Word, Word) | first_page
 
 data ModelOrder { group: Group, restriction: Restriction, first_day: Int, last_day: Int }
 
@@ -83,13 +90,14 @@ fn Model.as_inquiry(self) -> Inquiry {
       "first day: {date_of(order.first_day)}\nlast day: {date_of(order.last_day)}\n"
     )
     sources.orders.add(match order.restriction {
-      :one(word) => "word: {word.name}\n"
-      :two(first, second) => "phrase: {first.name} {second.name}\n"
+      :one(word) => "word: {word.text}\n"
+      :two(first, second) => "phrase: {first.text} {second.text}\n"
+      :three(first, second, third) => "word: {first.text} {second.text} {third.text}\n"
       :first_page => "withhold: exhibit 1 page 1\n"
     })
   }
 
-  text = @tokens.map(token => "{token.word.name}{token.separator.text}").join("")
+  text = @tokens.map(token => "{token.word.text}{token.separator.text}").join("")
   Inquiry.parse(sources, [Exhibit(1, "{text}end")])
 }
 
@@ -100,7 +108,7 @@ fn Model.words_in_headers(self) -> List<Int> {
   var lines: List<Line> = [Line { page: 1 }]
   for at, token in @tokens {
     edit line = lines[lines.size - 1]
-    line.text.add(token.word.name)
+    if token.word is not :number { line.text.add(token.word.text) }
     line.positions.push(at)
     page = if token.separator is :page { line.page + 1 } else { line.page }
     if token.separator is not :space { lines.push(Line { page }) }
@@ -114,25 +122,65 @@ fn Model.words_in_headers(self) -> List<Int> {
     .flat_map(line => line.positions)
 }
 
-fn Model.words_in_phrase(self, first: Word, second: Word, skipped: [Int]) -> List<Int> {
-  kept = List.filled_by(@tokens.size, at => at).filter(at => not skipped.has(at))
+fn positions(from: Int, to: Int) -> List<Int> { List.filled_by(to - from, index => from + index) }
+
+fn Model.begins_line(self, at: Int) -> Bool { at == 0 or @tokens[at - 1].separator is not :space }
+
+fn Model.may_number_line(self, at: Int) -> Bool { @tokens[at].word is :number and @begins_line(at) }
+
+// How many lines these words are on. A line that has only its number is blank.
+fn Model.count_lines(self, words: [Int]) -> Int {
+  worded = words.filter(at => not @may_number_line(at))
+  Set.of(worded.map(at => @tokens[..at].count(token => token.separator is not :space))).size
+}
+
+// Whether the two words are apart by just the foot of one page and the top of the next.
+fn Model.straddle_pages(self, before: Int, after: Int) -> Bool {
+  @begins_line(before + 1)
+    and (@begins_line(after) or @may_number_line(after - 1))
+    and positions(before + 1, after + 1).any(top => {
+      @tokens[top - 1].separator is :page
+        and @count_lines(positions(before + 1, top)) <= 3
+        and @count_lines(positions(top, after)) <= 3
+    })
+}
+
+// The positions of the phrase's words, and of all that interrupts them.
+fn Model.words_in_phrase(self, phrase: [Word], are_joined: fn(Int, Int) -> Bool) -> List<Int> {
   var found = List<Int>()
-  for i in 1..kept.size {
-    if @tokens[kept[i - 1]].word == first and @tokens[kept[i]].word == second {
-      for at in kept[i - 1]..=kept[i] { found.push(at) }
+  for start, token in @tokens {
+    if token.word != phrase[0] { continue }
+    var ends: List<Int> = [start]
+    for word in phrase[1..] {
+      ends = positions(start, @tokens.size).filter(at => {
+        @tokens[at].word == word and ends.any(end => end < at and are_joined(end, at))
+      })
     }
+
+    for end in ends { found.extend(positions(start, end + 1)) }
   }
 
   found
 }
 
-fn Model.hides_word(self, restriction: Restriction, at: Int) -> Bool {
-  match restriction {
-    :one(word) => @tokens[at].word == word
-    :two(first, second) => @words_in_phrase(first, second, []).has(at)
-      or @words_in_phrase(first, second, @words_in_headers()).has(at)
-    :first_page => false
+fn Model.hidden_words(self, restriction: Restriction) -> List<Int> {
+  phrase: List<Word> = match restriction {
+    :one(word) => [word]
+    :two(first, second) => [first, second]
+    :three(first, second, third) => [first, second, third]
+    :first_page => return []
   }
+
+  headers = @words_in_headers()
+  across_headers = @words_in_phrase(phrase, (before, after) => {
+    positions(before + 1, after).all(at => @may_number_line(at) or headers.has(at))
+  })
+
+  across_pages = @words_in_phrase(phrase, (before, after) => {
+    positions(before + 1, after).all(at => @may_number_line(at)) or @straddle_pages(before, after)
+  })
+
+  across_headers + across_pages
 }
 
 fn Model.allowed_sheets(self, listed: Group?) -> List<Sheet> {
@@ -141,17 +189,18 @@ fn Model.allowed_sheets(self, listed: Group?) -> List<Sheet> {
 
   binding =
     @orders.filter(order => order.group == group and order.first_day <= @day <= order.last_day)
+  hidden = binding.flat_map(order => @hidden_words(order.restriction))
   var sheets: List<Sheet> = [Sheet { page: 1, bundle: @bundle }]
   for at, token in @tokens {
     edit sheet = sheets[sheets.size - 1]
-    if binding.any(order => @hides_word(order.restriction, at)) {
+    if hidden.has(at) {
       sheet.text = "{sheet.text.trim_suffix("█████ ")}█████"
     } else {
-      sheet.text.add(token.word.name)
+      sheet.text.add(token.word.text)
       sheet.visible.push(at)
     }
 
-    sheet.text.add(if token.separator is :space { " " } else { "\n" })
+    sheet.text.add(token.separator.text.trim_suffix("\u{c}"))
     if token.separator is :page {
       sheets.push(Sheet { page: sheets.size + 1, bundle: @bundle })
     }
@@ -249,5 +298,29 @@ test "everyone gets exactly the pages and recalls that the model gives them" (
     expected = [0, 1, 2].map(recipient => model.deliver(recipient))
     expect release(edit register, model.as_inquiry(), date_of(model.day)) == expected
     if expected.any(parcel => parcel != Parcel {}) { model.bundle += 1 }
+  }
+}
+
+// The pages are often long enough to have more than three lines on either side of a word.
+fn draw_tokens(edit rng: random.Rng) -> List<Token> {
+  List.filled_by(30, _ => {
+    separator = rng.weighted([5.0, 6.0, 2.0, 1.0]) else panic("there are weights")
+    Token { word: Word.all[rng.below(Word.all.size)], separator: Separator.all[separator] }
+  })
+}
+
+test "an order recalls and hides exactly what the model does, however the exhibit is laid out" (
+  seed: u64,
+  words: [Word; 3],
+) {
+  var rng = random.new(seed)
+  for restriction in [Restriction.two(words[0], words[1]), :three(words[0], words[1], words[2])] {
+    var model = Model { tokens: draw_tokens(edit rng) }, register = Register()
+    for step in [Step.next_day, :make_order(:public, restriction, 0, 0)] {
+      model.take_step(step)
+      expected = [0, 1, 2].map(recipient => model.deliver(recipient))
+      expect release(edit register, model.as_inquiry(), date_of(model.day)) == expected
+      model.bundle += 1
+    }
   }
 }

@@ -67,3 +67,52 @@ test "no letter of a name survives, wherever it's broken and whatever surrounds 
   found = Search(text + after).find(phrase)
   expect found.any(span => span.start <= before.size + 1 and span.end >= text.size)
 }
+
+// Phrases, headers and footers are all made of these, so that each is often mistaken for another.
+table Piece | text: Str {
+  name      | "Jane"
+  surname   | "Citizen"
+  number    | "12"
+  mixed     | "4B"
+}
+
+table Margin                | text: Str {
+  bare                      | ""
+  indented                  | "\t  "
+  numbered                  | " 5   "
+  lookalike                 | "12 "
+  after_blank_line          | " \r\n"
+  after_numbered_blank_line | "9\n10 "
+}
+
+type Edge = List<(Margin, Piece)> where it.size <= 3
+type Split = space | line(Margin) | page(foot: Edge, top: Edge, Margin)
+
+fn lines_of(edge: Edge) -> Text {
+  edge.map(((margin, piece)) => "{margin.text}{piece.text}\n").join("")
+}
+
+fn Split.text(self) -> Text {
+  match self {
+    :space => " "
+    :line(margin) => "\n{margin.text}"
+    :page(foot, top, margin) => "\n{lines_of(foot)}\u{c}{lines_of(top)}{margin.text}"
+  }
+}
+
+test "nothing of a phrase survives, whatever numbers, footers and headers are between its words" (
+  before: Text,
+  first: Piece,
+  rest: [(Split, Piece); 3],
+  after: Text,
+  reach: Reach,
+) {
+  var wording: Text = first.text, text = "{before} {first.text}"
+  for (split, piece) in rest {
+    wording.add(" {piece.text}")
+    text.add("{split.text()}{piece.text}")
+    phrase = Phrase.parse(wording, reach) else panic("the phrase has letters")
+    found = spans.merge(Search("{text} {after}").find(phrase))
+    expect found.any(span => span.start <= before.size + 1 and span.end >= text.size)
+  }
+}
