@@ -45,6 +45,25 @@ test "a footnote's mark doesn't hide a whole word" {
 
 test "occurrences that overlap are all found" { expect redact("Lee Lee Lee", "Lee Lee") == "#" }
 
+test "running headers are crossed inside a word, inside a page, and on a page of their own" {
+  expect redact("Ms Citi-\nPage 1\n\u{c}2 zen said\nPage 2", "Citizen") == "Ms #\n#\n# said\nPage 2"
+  expect redact("Ms Jane\nDraft\nCitizen\u{c}Draft", "Jane Citizen") == "Ms #\n#\n#\u{c}Draft"
+
+  footer = "a\nb\nc\n"
+  expect redact("Jane\n{footer}\u{c}{footer}\u{c}{footer}\u{c}Citizen", "Jane Citizen")
+    == "#\n".repeat(10) + "#"
+}
+
+test "blank pages, punctuation and bare line numbers are crossed, however many there are" {
+  between = each("\u{c}", "* * *", " 7")
+  expect redact("Jane\n{"{between}\n".repeat(9)}Citizen", "Jane Citizen") == "#\n".repeat(10) + "#"
+}
+
+test "a whole word may follow straight on from its line's number" {
+  expect redact("5Ng", "Ng", :whole_words) == "5#"
+  expect redact("5１２", "12", :whole_words) == "5#"
+}
+
 table Break | text: Str {
   unbroken  | ""
   line      | "\n"
