@@ -2,7 +2,7 @@
 import ./spans { Span }
 
 // How many lines at the top of a page, and at the bottom, may be part of one.
-const edge_lines = 3
+pub const edge_lines = 3
 
 fn lines_at_edges(page: Str) -> List<Span> {
   var lines = List<Span>(), start = 0

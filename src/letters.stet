@@ -4,11 +4,13 @@ import text_search
 import unicode
 import ./spans { Span }
 
-// What stands before a letter. Punctuation and line breaks are soft, since they may be inside a
-// word.
-pub type Gap = nothing | soft | space
+// What stands before a letter. Any of these but a space may be inside a word.
+pub type Gap = nothing | punctuation | space | line_break | page_break
 
-pub data Letter { char: Char, gap: Gap, source: Span }
+// `is_in_margin` marks the digits that begin a line, which may be its number.
+pub data Letter { char: Char, gap: Gap, is_in_margin: Bool = false, source: Span }
+
+pub fn Letter.begins_line(self) -> Bool { @gap is :line_break | :page_break }
 
 fn is_letter_or_digit(char: Char) -> Bool {
   // Modifier letters serve as apostrophes, as in OʼBrien.
@@ -28,9 +30,12 @@ fn is_line_break(char: Char) -> Bool {
 }
 
 fn gap_of(between: Str) -> Gap {
-  var gap = if between.is_empty() { Gap.nothing } else { Gap.soft }
+  var gap = if between.is_empty() { Gap.nothing } else { Gap.punctuation }
   for char in between.chars {
-    if is_line_break(char) { return :soft }
+    if is_line_break(char) {
+      return if between.has('\u{c}') { :page_break } else { :line_break }
+    }
+
     if char.is_space() { gap = :space }
   }
 
@@ -59,12 +64,15 @@ pub fn letters_of(text: Str) -> List<Letter> {
     }
   }
 
+  unnumbered = without_line_numbers(text)
+  for edit letter in letters { letter.is_in_margin = unnumbered[letter.source.start] == ' ' }
+
   letters
 }
 
 // Puts spaces over the digits that begin each line, as they do in a transcript. Offsets don't
 // change.
-pub fn without_line_numbers(text: Str) -> Text {
+fn without_line_numbers(text: Str) -> Text {
   var blanked = "", is_in_margin = true, has_number = false
   for char in text.chars {
     if is_in_margin and char is '0'..='9' {
@@ -84,4 +92,4 @@ pub fn without_line_numbers(text: Str) -> Text {
 expect without_line_numbers(" 9 12 High St\n10. at 4") == "   12 High St\n  . at 4"
 
 expect letters_of("A-b ç\n9").map(letter => (letter.char, letter.gap))
-  == [('a', :nothing), ('b', :soft), ('c', :space), ('9', :soft)]
+  == [('a', :nothing), ('b', :punctuation), ('c', :space), ('9', :line_break)]

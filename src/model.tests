@@ -173,6 +173,7 @@ fn Model.hidden_words(self, restriction: Restriction) -> List<Int> {
 
   headers = @words_in_headers()
   across_headers = @words_in_phrase(phrase, (before, after) => {
+    if headers.has(before) or headers.has(after) { return false }
     positions(before + 1, after).all(at => @may_number_line(at) or headers.has(at))
   })
 

@@ -1,7 +1,9 @@
 // Finds restricted phrases in a text.
 import ./headers { without_headers }
-import ./letters { Letter, letters_of, without_line_numbers }
-import ./spans { Span }
+import ./interruptions { may_interrupt }
+import ./letters { Letter, letters_of }
+import ./partial_matches { Match, reaches, resume_all }
+import ./spans { Span, covers }
 
 pub type Reach = anywhere | whole_words
 
@@ -16,70 +18,178 @@ pub fn Phrase.parse(text: Str, reach: Reach) -> Phrase? {
 // A word also ends where digits begin, since a footnote's mark is often run on to a name.
 fn is_word_edge(text: [Letter], at: Size) -> Bool {
   if at == 0 or at >= text.size { return true }
-  text[at].gap is not :nothing or text[at].char.is_digit() != text[at - 1].char.is_digit()
+  text[at].gap is not :nothing
+    or text[at].char.is_digit() != text[at - 1].char.is_digit()
+    or text[at].is_in_margin != text[at - 1].is_in_margin
 }
 
-fn Phrase.occurs_at(self, text: [Letter], at: Size) -> Bool {
-  size = @letters.size
-  if at + size > text.size { return false }
-  if any i in 0..size { text[at + i].char != @letters[i].char } { return false }
-  if is_word_edge(text, at) and is_word_edge(text, at + size) { return true }
-
-  // Inside longer words the spaces have to agree, or "Ann" would be found in "can not".
-  @reach is :anywhere and every i in 1..size {
-    text[at + i].gap is not :space or @letters[i].gap is not :nothing
-  }
-}
-
-fn Phrase.span_at(self, text: [Letter], at: Size) -> Span {
-  Span { start: text[at].source.start, end: text[at + @letters.size - 1].source.end }
+// Inside longer words the spaces have to agree, or "Ann" would be found in "can not".
+fn is_match(found: Letter, wanted: Letter, reach: Reach) -> Bool {
+  found.char == wanted.char
+    and (reach is :whole_words or found.gap is not :space or wanted.gap is not :nothing)
 }
 
 // A text's letters, with the positions of each one so that a search needn't try them all.
-type Reading { letters: List<Letter>, positions: Map<Char, List<Size>> }
+// `edge_lines` is how many lines on each side of a page break may stand between a phrase's words.
+type Reading { letters: List<Letter>, positions: Map<Char, List<Size>>, edge_lines: Size }
   claim every at, letter in @letters {
     @positions.get(letter.char) is some(found) and found.has(at)
   }
 
-fn Reading.new(take letters: List<Letter>) -> Reading {
+fn Reading.new(take letters: List<Letter>, edge_lines: Size) -> Reading {
   var positions = Map<Char, List<Size>>()
   for at, letter in letters { positions.get_or_insert(letter.char, []).push(at) }
 
-  Reading { letters, positions }
+  Reading { letters, positions, edge_lines }
 }
 
-spec fn has_every_occurrence(found: [Span], phrase: Phrase, text: [Letter]) -> Bool {
-  every at in 0..text.size {
-    if phrase.occurs_at(text, at) {
-      any span in found {
-        span.start == text[at].source.start
-          and span.end == text[at + phrase.letters.size - 1].source.end
-      }
+fn Reading.edge_lines_before(self, phrase: Phrase, index: Size) -> Size {
+  if is_word_edge(phrase.letters, index) { @edge_lines } else { 0 }
+}
+
+// Whether the phrase's letter at `index` can be the text's at `to`, for a match that got to `from`.
+spec fn Reading.continues(
+  self,
+  phrase: Phrase,
+  index: Size,
+  reach: Reach,
+  from: Int,
+  to: Int,
+) -> Bool {
+  index < phrase.letters.size
+    and 0 <= to < @letters.size
+    and is_match(@letters[to], phrase.letters[index], reach)
+    and (to == from or may_interrupt(@letters, from, to, @edge_lines_before(phrase, index)))
+}
+
+// Whether the phrase's letters are at these places, with only what may interrupt it between them.
+spec fn Reading.spells(self, phrase: Phrase, places: [Size], reach: Reach) -> Bool {
+  places.size == phrase.letters.size
+    and places[0] < @letters.size
+    and @letters[places[0]].char == phrase.letters[0].char
+    and every i in 1..places.size { @continues(phrase, i, reach, places[i - 1] + 1, places[i]) }
+}
+
+spec fn Reading.has_occurrence(self, phrase: Phrase, places: [Size]) -> Bool {
+  if phrase.reach is :anywhere and @spells(phrase, places, :anywhere) { return true }
+
+  @spells(phrase, places, :whole_words)
+    and is_word_edge(@letters, places[0])
+    and is_word_edge(@letters, places[places.size - 1] + 1)
+}
+
+spec fn has_every_occurrence(found: [Span], phrase: Phrase, reading: Reading) -> Bool {
+  every places: List<Size> {
+    if reading.has_occurrence(phrase, places) {
+      start = reading.letters[places[0]].source.start
+      end = reading.letters[places[places.size - 1]].source.end
+      every at in start..end { covers(found, at) }
     }
   }
 }
 
-fn Reading.find(self, phrase: Phrase) -> List<Span> {
-  claim has_every_occurrence(result, phrase, @letters)
+// Extends each match by the phrase's letter at `index`, in every way that it can be.
+fn Reading.extend(
+  self,
+  matches: [Match],
+  phrase: Phrase,
+  index: Size,
+  reach: Reach,
+) -> List<Match> {
+  require index < phrase.letters.size
+  claim every partial in matches {
+    every at in 0..@letters.size {
+      if @continues(phrase, index, reach, partial.next, at) {
+        reaches(result, partial.start, at + 1)
+      }
+    }
+  }
 
-  starts = @positions.get(phrase.letters[0].char) else return []
-  starts.filter(at => phrase.occurs_at(@letters, at)).map(at => phrase.span_at(@letters, at))
+  wanted = phrase.letters[index]
+  unbroken = matches.filter(partial => {
+    @letters.get(partial.next) is some(letter)
+      and not letter.begins_line()
+      and is_match(letter, wanted, reach)
+  })
+
+  at_line_ends =
+    matches.filter(partial => @letters.get(partial.next) is some(letter) and letter.begins_line())
+  unbroken.map(partial => Match { ..partial, next: partial.next + 1 })
+    + resume_all(@letters, at_line_ends, wanted.char, @edge_lines_before(phrase, index))
 }
 
-// What looks like a line number or a running header may be part of a phrase, or may interrupt one.
-// So the text is read both with and without them.
+fn Reading.matches(self, phrase: Phrase, starts: [Size], reach: Reach) -> List<Match> {
+  claim every places: List<Size> {
+    if @spells(phrase, places, reach) and starts.has(places[0]) {
+      reaches(result, @letters[places[0]].source.start, places[places.size - 1] + 1)
+    }
+  }
+
+  var found = starts.map(at => Match { start: @letters[at].source.start, next: at + 1 })
+  for index in 1..phrase.letters.size {
+    invariant every places: List<Size> {
+      if @spells(phrase, places, reach) and starts.has(places[0]) {
+        reaches(found, @letters[places[0]].source.start, places[index - 1] + 1)
+      }
+    }
+
+    found = @extend(found, phrase, index, reach)
+  }
+
+  found
+}
+
+// Rules out most places quickly, by comparing letters as far as the end of the line.
+fn Reading.may_start(self, phrase: Phrase, at: Size) -> Bool {
+  claim every places: List<Size> {
+    every reach: Reach {
+      if @spells(phrase, places, reach) and places[0] == at { result }
+    }
+  }
+
+  for i in 1..phrase.letters.size {
+    invariant every places: List<Size> {
+      every reach: Reach {
+        if @spells(phrase, places, reach) and places[0] == at { places[i - 1] == at + i - 1 }
+      }
+    }
+
+    letter = @letters.get(at + i) else return false
+    if letter.begins_line() { return true }
+    if letter.char != phrase.letters[i].char { return false }
+  }
+
+  true
+}
+
+fn Reading.find(self, phrase: Phrase) -> List<Span> {
+  claim has_every_occurrence(result, phrase, self)
+
+  initials = @positions.get(phrase.letters[0].char) else return []
+  starts = initials.filter(at => @may_start(phrase, at))
+  word_starts = starts.filter(at => is_word_edge(@letters, at))
+  var found =
+    @matches(phrase, word_starts, :whole_words).filter(whole => is_word_edge(@letters, whole.next))
+  if phrase.reach is :anywhere { found += @matches(phrase, starts, :anywhere) }
+
+  found.map(each => Span { start: each.start, end: @letters[each.next - 1].source.end })
+}
+
+// A running header may be part of a phrase, or may interrupt one, even in the middle of a word. So
+// the text is read both with and without them.
 pub type Search { readings: List<Reading> }
 
 pub fn Search.new(text: Str) -> Search {
-  var texts: List<Text> = [text]
-  texts.push_unique(without_line_numbers(text))
-  texts.push_unique(without_line_numbers(without_headers(text)))
-  Search { readings: texts.map(variant => Reading(letters_of(variant))) }
+  var readings: List<Reading> = [Reading(letters_of(text), headers.edge_lines)]
+  body = without_headers(text)
+
+  // Headers count towards the lines around a page break, so this reading passes over no others.
+  if body != text { readings.push(Reading(letters_of(body), 0)) }
+  Search { readings }
 }
 
-// The spans may overlap or repeat.
 pub fn Search.find(self, phrase: Phrase) -> List<Span> {
-  claim every reading in @readings { has_every_occurrence(result, phrase, reading.letters) }
+  claim every reading in @readings { has_every_occurrence(result, phrase, reading) }
 
-  @readings.flat_map(reading => reading.find(phrase))
+  spans.merge(@readings.flat_map(reading => reading.find(phrase)))
 }

@@ -64,6 +64,29 @@ test "a whole word may follow straight on from its line's number" {
   expect redact("5１２", "12", :whole_words) == "5#"
 }
 
+test "three lines on each side of a page break are crossed, and a fourth isn't" {
+  (foot, top, reach) = (each(0..=4), each(0..=4), each(Reach.all))
+  text = "Jane\n{"note\n\n".repeat(foot)}\u{c}{"title\n\n".repeat(top)}Citizen"
+  expect (redact(text, "Jane Citizen", reach) == text) == (foot == 4 or top == 4)
+}
+
+test "other lines are crossed only whole, at a page break, and between a phrase's words" {
+  text = each(
+    "Jane said\n\u{c}Citizen",
+    "Jane\n\u{c}The Citizen",
+    "Jane\nsaid\nCitizen\n\u{c}Next",
+    "Last\n\u{c}Jane\nsaid\nCitizen",
+    "Jane Citi\nnote\n\u{c}zen",
+    "Jane\n5 6 Citizen",
+  )
+  expect redact(text, "Jane Citizen") == text
+}
+
+test "a phrase's words also part at punctuation, and where letters meet digits" {
+  expect redact("Smith-\nnote\n\u{c}Jones", "Smith-Jones") == "#\n#\n#"
+  expect redact("ABC\nnote\n\u{c}123", "ABC123") == "#\n#\n#"
+}
+
 table Break | text: Str {
   unbroken  | ""
   line      | "\n"
