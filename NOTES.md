@@ -1,7 +1,10 @@
 # Notes
 
+## Open questions
+- **May a whole page stand between two of a phrase's words?** For now, only if one of the page breaks between the words has at most three lines between it and each word, or all the lines are running headers. Allowing three and three at every break would black out any run of short pages between a "Jane" and a later "Citizen".
+
 ## Rules that must always hold
-1. A restricted phrase or page never appears in a new bundle for an audience that it's hidden from, even across line breaks.
+1. A restricted phrase or page never appears in a new bundle for an audience that it's hidden from, even when it's split in any way that README.md's rules allow.
 2. Lifting one order never uncovers text that another protects.
 3. Exhibit and page numbers stay fixed.
 4. Everyone who holds a copy of a page that now reveals too much gets a recall notice for it.
@@ -9,8 +12,10 @@
 6. A bundle is written and recorded whole or not at all, its number is never used again, and the record of earlier bundles never changes.
 
 ## Other rules
-- A running header or footer is a line among a page's first or last three that recurs, digits aside, at the edge of another page. One that interrupts a restricted phrase is redacted with it, and so is a line number.
-- A word ends where letters meet digits, so `word: Ng` is found in "Ng4".
+- A running header or footer is a line among a page's first or last three that recurs, digits aside, at the edge of another page. A match crosses any number of them if no other words are among them, even inside a word or inside a page. Beside other lines, they count towards the three.
+- A line with only a number, or with no letter or digit, counts as blank. So a restricted number is also found down a column of figures, and those in between are redacted with it.
+- Where a phrase could be matched in several ways, all of them are redacted.
+- A word ends where letters meet digits, so `word: Ng` is found in "Ng4". A phrase's own words also part there, and at punctuation.
 - A redaction is always five blocks wide, and keeps the page's line breaks. A withheld page is sent as a placeholder under its own number.
 - The program's own wording, dates and numbering are never redacted, since blacking out "page" for a Mr Page would give the name away. Of the staff's text, only exhibits and recipients' names go into a bundle.
 - A recipient's name is redacted in their documents by every order in force, whatever its audience.

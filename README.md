@@ -45,7 +45,7 @@ Staff write these, in UTF-8. example/ has one of each. In the last three, a line
 - `hide from` takes audiences with commas between them, `everyone`, or the likes of `everyone except lawyers`.
 - Both days are optional, and the order is in force on both.
 - A `phrase` is hidden in every exhibit, even inside longer words. `word` is the same for whole words only, so that "Ng" leaves "hearing" alone. Write one on each line.
-- Matching ignores case, accents and punctuation. It crosses line breaks, hyphenation, page breaks, line numbers, and headers and footers that recur. It doesn't guess: list "Ms Citizen", "Citizen, Jane" and scanning errors yourself, and each half of a name that a footnote or a table's column splits.
+- Matching ignores case, accents and punctuation, and finds [a phrase that's split](#phrases-that-are-split). It doesn't guess: list "Ms Citizen", "Citizen, Jane" and scanning errors yourself.
 
 The command writes these:
 
@@ -53,10 +53,26 @@ The command writes these:
 
 **register.json** is the record. Back it up, and keep it to staff. It has the positions of redactions, but none of their text.
 
+## Phrases that are split
+
+A match crosses line breaks, hyphenation, page breaks, and headers and footers that recur. Two more rules apply, together, to `phrase` and `word` alike:
+
+- Digits that begin a line may be a line number, or may be part of the phrase. Either counts, for each line by itself.
+- Where a page break falls between two of a phrase's words, up to three lines at the foot of the page, and up to three at the top of the next, may stand between those words, whether or not they recur. Blank lines don't count towards the three.
+
+Whatever interrupts a phrase is blacked out with it. The next `release` recalls and replaces any copy that shows part of a match, even if no order has changed.
+
+A phrase is **still missed** when it's split by:
+- four or more lines on one side of a page break, such as a footnote of four lines, or one of three above a footer. The lines of a page in between, such as a photograph's caption, count too.
+- a line of other words inside a page, or by anything else on its own lines, such as a table's other column, a speaker's name or a footnote's mark.
+- a page break inside one of its words, with lines there that don't recur, as in "Citi-", "Second sheet", "zen". The words are those of the order, so write `0491 570 156` and not `0491570156`.
+
+List each half of such a phrase yourself. There's no warning if the phrase is found somewhere else.
+
 ## What's proved, and what's tested
 
 Proved, for each step by itself:
-- Once a text has been reduced to its letters, the search returns every place that counts as a match.
+- Once a text has been reduced to its letters, with its breaks and the digits that begin its lines marked, the search covers every match from its first letter to its last. That includes each mix of line numbers and of lines around page breaks, up to the limit that it's given.
 - Given those matches, text is hidden exactly when an order that binds the audience covers it. So what one order hides stays hidden, whichever others are lifted.
 - Erasing a page's hidden text leaves only its line breaks, and changes nothing else. A withheld page is drawn as a fixed sentence.
 - Given what each recipient holds and may see, every copy that shows hidden text is recalled, for everyone in the register. Exactly those pages of a held exhibit are replaced whose latest copy is out of date. Whoever has a recall has a notice among their documents.
@@ -66,7 +82,7 @@ Proved, for each step by itself:
 Checked on every `plan` and `release`: a released exhibit still has the same SHA-256 and number of pages.
 
 Only tested:
-- Reading the staff's files, the audiences, dates and pages that an order covers, reducing text to letters, what counts as a match, replaying the register, choosing versions, and the wording and page numbers in documents.
+- Reading the staff's files, the audiences, dates and pages that an order covers, reducing text to letters and marking them, finding the headers that recur, what counts as a match, the limit of three lines, that the search finds nothing else, replaying the register, choosing versions, and the wording and page numbers in documents.
 - That the steps fit together. Generated histories are compared with an independent model, down to each recipient's pages and notices.
 - That a release is whole or absent after a kill, a power cut or a disk fault, and that two runs on one machine take turns.
-- Size. A test releases 10,000 pages to 12 recipients in seconds. Searching takes 60 to 90 times the size of the largest exhibit in memory.
+- Size. A test releases 10,000 pages to 12 recipients in seconds, and another a column of 200,000 figures. Searching takes about 60 times the size of the largest exhibit in memory.
