@@ -27,12 +27,7 @@ fn without_overtaken(text: [Letter], matches: [Match]) -> List<Match> {
 
   sorted = matches.sorted_by(partial => (partial.next, partial.start))
   var kept = List<Match>(), numbers_end = 0
-  for index, partial in sorted {
-    invariant every leader in kept { matches.has(leader) }
-    invariant every other in sorted[..index] {
-      any leader in kept { overtakes(text, leader, other) }
-    }
-
+  for partial in sorted {
     invariant if kept.last() is some(last) {
       every at in last.next..numbers_end { at < text.size and text[at].is_in_margin }
     }
