@@ -85,4 +85,4 @@ Only tested:
 - Reading the staff's files, the audiences, dates and pages that an order covers, reducing text to letters and marking them, finding the headers that recur, what counts as a match, the limit of three lines, that the search finds nothing else, replaying the register, choosing versions, and the wording and page numbers in documents.
 - That the steps fit together. Generated histories are compared with an independent model, down to each recipient's pages and notices.
 - That a release is whole or absent after a kill, a power cut or a disk fault, and that two runs on one machine take turns.
-- Size. A test releases 10,000 pages to 12 recipients in seconds, and another a column of 200,000 figures. Searching takes about 60 times the size of the largest exhibit in memory.
+- Size. A test releases 10,000 pages to 12 recipients in seconds, and another a column of 200,000 figures. Searching takes up to about 60 times the size of the largest exhibit in memory.
