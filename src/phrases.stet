@@ -139,7 +139,7 @@ fn Reading.matches(self, phrase: Phrase, starts: [Size], reach: Reach) -> List<M
   found
 }
 
-// Rules out most places quickly, by comparing letters as far as the end of the line.
+// Rules out most places quickly, by comparing letters until the phrase could be interrupted.
 fn Reading.may_start(self, phrase: Phrase, at: Size) -> Bool {
   claim every places: List<Size> {
     every reach: Reach {
@@ -155,7 +155,10 @@ fn Reading.may_start(self, phrase: Phrase, at: Size) -> Bool {
     }
 
     letter = @letters.get(at + i) else return false
-    if letter.begins_line() { return true }
+    if letter.begins_line() and (letter.is_in_margin or @edge_lines_before(phrase, i) > 0) {
+      return true
+    }
+
     if letter.char != phrase.letters[i].char { return false }
   }
 
