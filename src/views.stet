@@ -29,13 +29,16 @@ pub fn View.reveals_more_than(self, allowed: View) -> Bool {
   not required.all(span => hidden.any(outer => outer.start <= span.start and span.end <= outer.end))
 }
 
-// Overwrites the hidden bytes. Line breaks stay, so that a line can still be cited by its position.
+// Line breaks stay, so that a line can still be cited by its position.
+spec fn erasure(page: [u8], hidden: [Span]) -> [u8] {
+  range_list(0, page.size).map(at => {
+    if covers(hidden, at) and page[at] is not '\n' | '\r' { erased } else { page[at] }
+  })
+}
+
 fn erase(page: [u8], hidden: [Span]) -> List<u8> {
   require hidden.all(span => span.end <= page.size)
-  claim result.size == page.size
-  claim every at in 0..page.size {
-    result[at] == if covers(hidden, at) and page[at] is not '\n' | '\r' { erased } else { page[at] }
-  }
+  claim result == erasure(page, hidden)
 
   var bytes = copy page
   for span in hidden {
@@ -47,10 +50,36 @@ fn erase(page: [u8], hidden: [Span]) -> List<u8> {
   bytes
 }
 
-// Hidden words that stand together on a line share one redaction.
+// Where the last erased byte ends, if only spaces and tabs are between it and `end`.
+spec fn open_redaction(bytes: [u8], end: Int) -> Int? {
+  claim if result is some(at) { 0 < at <= end }
+
+  if not (0 < end <= bytes.size) { return none }
+  if bytes[end - 1] == erased { return end }
+  if bytes[end - 1] is ' ' | '\t' { open_redaction(bytes, end - 1) } else { none }
+}
+
+// How bytes[..end] is drawn. Hidden words that stand together on a line share one redaction.
+spec fn drawing(bytes: [u8], end: Int) -> [u8] {
+  decreases max(end, 0)
+
+  if not (0 < end <= bytes.size) { return [] }
+  if bytes[end - 1] != erased { return drawing(bytes, end - 1) + [bytes[end - 1]] }
+  if open_redaction(bytes, end - 1) is some(at) { return drawing(bytes, at) }
+  drawing(bytes, end - 1) + "█████".bytes
+}
+
 fn draw_redactions(bytes: [u8]) -> Text {
+  claim result.bytes == drawing(bytes, bytes.size)
+
   var drawn = List<u8>(), redaction_end: Size? = none
-  for byte in bytes {
+  for at, byte in bytes {
+    invariant drawn == drawing(bytes, at)
+    invariant (redaction_end is none) == (open_redaction(bytes, at) is none)
+    invariant if redaction_end is some(end) and open_redaction(bytes, at) is some(open) {
+      end <= drawn.size and drawn[..end] == drawing(bytes, open)
+    }
+
     if byte != erased {
       drawn.push(byte)
       if byte is not ' ' | '\t' { redaction_end = none }
@@ -65,11 +94,45 @@ fn draw_redactions(bytes: [u8]) -> Text {
   drawn.into_text() else panic("a span never splits a character")
 }
 
+pub spec fn rendering(view: View, page: [u8]) -> [u8] {
+  match view {
+    :withheld => "[This page is withheld.]\n".bytes
+    :shown(hidden) => drawing(erasure(page, hidden), page.size)
+  }
+}
+
 pub fn View.render(self, page: Str) -> Text {
-  claim if self is :withheld { result == "[This page is withheld.]\n" }
+  claim result.bytes == rendering(self, page)
 
   match self {
     :withheld => "[This page is withheld.]\n"
     :shown(hidden) => draw_redactions(erase(page, hidden))
   }
+}
+
+// A reader can't tell two pages apart if they differ only in what's hidden, line breaks aside.
+pub proof fn hidden_text_leaves_no_trace(view: View, page: Str, other: Str) {
+  require page.size == other.size
+  require every at in 0..page.size {
+    page[at] == other[at]
+      or (hides(view, at) and page[at] is not '\n' | '\r' and other[at] is not '\n' | '\r')
+  }
+
+  claim rendering(view, page) == rendering(view, other)
+
+  if view is :shown(hidden) { prove erasure(page, hidden) == erasure(other, hidden) }
+}
+
+pub proof fn an_unrestricted_page_is_unchanged(page: Str) {
+  claim rendering(:shown([]), page) == page.bytes
+
+  prove every at in 0..page.size { page[at] != erased } by {
+    if page[at] == erased {
+      utf8_chars_cut(page, at)
+      utf8_rest(page.bytes[at..])
+    }
+  }
+
+  prove erasure(page, []) == page.bytes
+  prove every end in 0..=page.size { drawing(page, end) == page.bytes[..end] }
 }
