@@ -11,11 +11,34 @@ pub fn parse_number(digits: Str) -> Number? { Number.of(try digits.parse_digits(
 // `start` is the page's offset in the exhibit's text.
 pub data Page { start: Size, text: Text }
 
-pub data Exhibit { number: Number, sha256: Text, pages: List<Page> }
+pub type Exhibit {
+  pub readonly number: Number,
+  pub readonly sha256: Text,
+  pub readonly pages: List<Page>,
+}
+  claim are_consecutive(@pages)
+
+// Each page starts just after the form feed that ends the one before.
+spec fn are_consecutive(pages: [Page]) -> Bool {
+  every index, page in pages {
+    page.start
+      == if index == 0 { 0 } else { pages[index - 1].start + pages[index - 1].text.size + 1 }
+  }
+}
 
 pub fn Exhibit.new(number: Number, text: Str) -> Exhibit {
+  claim result.number == number and result.sha256 == codec.hex(sha256.sha256(text))
+
+  // A page's number is its place in the file, even if pages before it are blank.
+  spec parts = text.bytes.parts('\u{c}')
+  spec ends_blank = parts.size > 1 and utf8_chars(parts[parts.size - 1]).all(is_blank_char)
+  claim result.pages.size == if ends_blank { parts.size - 1 } else { parts.size }
+  claim every index, page in result.pages { parts.get(index) == page.text.bytes }
+
   var pages = List<Page>(), start = 0
   for page in text.split('\u{c}') {
+    invariant pages.map(each => each.text.bytes) + _rest.remaining() == parts
+
     pages.push(Page { start, text: page })
     start += page.size + 1
   }
@@ -26,7 +49,25 @@ pub fn Exhibit.new(number: Number, text: Str) -> Exhibit {
   Exhibit { number, sha256: codec.hex(sha256.sha256(text)), pages }
 }
 
-pub fn Exhibit.text(self) -> Text { @pages.map(page => page.text[..]).join("\u{c}") }
+pub spec fn joined(pages: [Page]) -> [u8] { pages.map(page => page.text.bytes).join("\u{c}") }
+
+proof fn pages_are_at_their_starts(pages: [Page]) {
+  require are_consecutive(pages)
+  claim if pages.last() is some(last) { joined(pages).size == last.start + last.text.size }
+  claim every page in pages { appears_at(joined(pages), page.text, page.start) }
+
+  if pages.size > 1 { pages_are_at_their_starts(pages[..pages.size - 1]) }
+}
+
+pub fn Exhibit.text(self) -> Text {
+  claim result.bytes == joined(@pages)
+
+  // So what's found in this text is hidden at the right place on its page.
+  claim every page in @pages { appears_at(result, page.text, page.start) }
+
+  proof pages_are_at_their_starts(@pages)
+  @pages.map(page => page.text[..]).join("\u{c}")
+}
 
 // Reads the number from a name such as 12.txt or 12-statement.txt.
 pub fn number_in_name(file_name: Str) -> Number? {
