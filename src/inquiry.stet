@@ -45,7 +45,16 @@ pub fn Inquiry.parse(sources: Sources, take all_exhibits: List<Exhibit>) -> Inqu
   Inquiry { recipients, installments, orders: all_orders, exhibits: all_exhibits }
 }
 
+pub spec fn is_due(inquiry: Inquiry, audience: Audience, exhibit: Number, date: Date) -> Bool {
+  any installment in inquiry.installments {
+    is_early = installment.first_day is some(first) and date < first
+    not is_early and installment.audiences.has(audience) and installment.exhibits.has(exhibit)
+  }
+}
+
 pub fn Inquiry.is_released_to(self, audience: Audience, exhibit: Number, date: Date) -> Bool {
+  claim result == is_due(self, audience, exhibit, date)
+
   @installments.any(installment => {
     installment.audiences.has(audience)
       and installment.exhibits.has(exhibit)

@@ -22,11 +22,47 @@ pub data Order {
   phrases: List<RestrictedPhrase>,
 }
 
+pub spec fn applies_on(order: Order, date: Date) -> Bool {
+  is_early = order.first_day is some(first) and date < first
+  is_late = order.last_day is some(last) and last < date
+  not is_early and not is_late
+}
+
+pub spec fn applies_to(order: Order, audience: Audience) -> Bool {
+  match order.hidden_from {
+    :only(named) => any each in named { each == audience }
+    :everyone_except(named) => every each in named { each != audience }
+  }
+}
+
+pub spec fn names_page(order: Order, exhibit: Int, page: Int) -> Bool {
+  any withholding in order.withholdings {
+    withholding.exhibit == exhibit
+      and if withholding.pages is some(ranges) {
+        any range in ranges { range.first <= page <= range.last }
+      } else {
+        true
+      }
+  }
+}
+
 pub fn Order.is_in_force(self, date: Date) -> Bool {
+  claim result == applies_on(self, date)
+
   (@first_day else date) <= date <= (@last_day else date)
 }
 
+// An order never lapses for a while, and one with no last day never ends.
+pub proof fn an_order_stays_in_force(order: Order, earlier: Date, date: Date, later: Date) {
+  require earlier <= date <= later
+  claim if order.is_in_force(earlier) and (order.last_day is none or order.is_in_force(later)) {
+    order.is_in_force(date)
+  }
+}
+
 pub fn Order.binds(self, audience: Audience, date: Date) -> Bool {
+  claim result == (applies_to(self, audience) and applies_on(self, date))
+
   is_named = match @hidden_from {
     :only(audiences) => audiences.has(audience)
     :everyone_except(audiences) => not audiences.has(audience)
@@ -36,6 +72,8 @@ pub fn Order.binds(self, audience: Audience, date: Date) -> Bool {
 }
 
 pub fn Order.withholds(self, exhibit: Number, page: Int) -> Bool {
+  claim result == names_page(self, exhibit, page)
+
   @withholdings.any(withholding => withholding.exhibit == exhibit and withholding.has_page(page))
 }
 
@@ -52,7 +90,44 @@ pub fn parse(text: Str, known: Known) -> List<Order> {
   entries.parse(text, "order", field_names).map(entry => parse_order(entry, known))
 }
 
+spec fn is_day_of(entry: Entry, name: Str, day: Date?) -> Bool {
+  (day is none) == (every field in entry.fields { field.name != name })
+    and every field in entry.fields {
+      if field.name == name { Date.parse(field.value) == day }
+    }
+}
+
 fn parse_order(entry: Entry, known: Known) -> Order {
+  // Each of the entry's days and restrictions is in the order, and it has no other days.
+  claim if succeeds {
+    is_day_of(entry, "first day", result.first_day)
+      and is_day_of(entry, "last day", result.last_day)
+  }
+
+  claim if succeeds {
+    every field in entry.fields {
+      if field.name == "withhold" {
+        any each in result.withholdings { read_withholding(field.value) == each }
+      }
+    }
+  }
+
+  claim if succeeds {
+    every field in entry.fields {
+      if field.name == "phrase" {
+        any each in result.phrases { Phrase.parse(field.value, :anywhere) == each.phrase }
+      }
+    }
+  }
+
+  claim if succeeds {
+    every field in entry.fields {
+      if field.name == "word" {
+        any each in result.phrases { Phrase.parse(field.value, :whole_words) == each.phrase }
+      }
+    }
+  }
+
   order = Order {
     number: entry.number,
     hidden_from: parse_hidden_from(entry.required("hide from"), known),
@@ -88,7 +163,9 @@ fn parse_hidden_from(field: Field, known: Known) -> HiddenFrom {
 }
 
 fn parse_withholding(field: Field, known: Known) -> Withholding {
-  withholding = read_withholding(field.value.lower_ascii())
+  claim if succeeds { read_withholding(field.value) == result }
+
+  withholding = read_withholding(field.value)
     else fail field.mistake("expected the likes of 'exhibit 3' or 'exhibit 3 pages 2, 5-7'")
   page_count = known.page_counts.get(withholding.exhibit)
     else fail field.mistake("there's no exhibit {withholding.exhibit}")
@@ -100,7 +177,8 @@ fn parse_withholding(field: Field, known: Known) -> Withholding {
 }
 
 fn read_withholding(text: Str) -> Withholding? {
-  words = text.words().list()
+  lower = text.lower_ascii()
+  words = lower.words().list()
   match words {
     ["exhibit", number] => Withholding { exhibit: try parse_number(number), pages: none }
     ["exhibit", number, "page" | "pages", ..] => {
@@ -112,6 +190,8 @@ fn read_withholding(text: Str) -> Withholding? {
 }
 
 fn parse_phrase(field: Field, reach: Reach) -> RestrictedPhrase {
+  claim if succeeds { Phrase.parse(field.value, reach) == result.phrase }
+
   phrase = Phrase.parse(field.value, reach)
     else fail field.mistake("a {field.name} needs a letter or a digit")
   RestrictedPhrase { line: field.line, phrase }
