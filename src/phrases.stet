@@ -29,19 +29,8 @@ fn is_match(found: Letter, wanted: Letter, reach: Reach) -> Bool {
     and (reach is :whole_words or found.gap is not :space or wanted.gap is not :nothing)
 }
 
-// A text's letters, with the positions of each one so that a search needn't try them all.
 // `edge_lines` is how many lines on each side of a page break may stand between a phrase's words.
-type Reading { letters: List<Letter>, positions: Map<Char, List<Size>>, edge_lines: Size }
-  claim every at, letter in @letters {
-    @positions.get(letter.char) is some(found) and found.has(at)
-  }
-
-fn Reading.new(take letters: List<Letter>, edge_lines: Size) -> Reading {
-  var positions = Map<Char, List<Size>>()
-  for at, letter in letters { positions.get_or_insert(letter.char, []).push(at) }
-
-  Reading { letters, positions, edge_lines }
-}
+type Reading { letters: List<Letter>, edge_lines: Size }
 
 fn Reading.edge_lines_before(self, phrase: Phrase, index: Size) -> Size {
   if is_word_edge(phrase.letters, index) { @edge_lines } else { 0 }
@@ -78,13 +67,11 @@ spec fn Reading.has_occurrence(self, phrase: Phrase, places: [Size]) -> Bool {
     and is_word_edge(@letters, places[places.size - 1] + 1)
 }
 
-spec fn has_every_occurrence(found: [Span], phrase: Phrase, reading: Reading) -> Bool {
-  every places: List<Size> {
-    if reading.has_occurrence(phrase, places) {
-      start = reading.letters[places[0]].source.start
-      end = reading.letters[places[places.size - 1]].source.end
-      every at in start..end { covers(found, at) }
-    }
+// Whether the byte is between the first letter of an occurrence and its last.
+spec fn Reading.is_in_occurrence(self, phrase: Phrase, at: Int) -> Bool {
+  any places: List<Size> {
+    @has_occurrence(phrase, places)
+      and @letters[places[0]].source.start <= at < @letters[places[places.size - 1]].source.end
   }
 }
 
@@ -165,34 +152,92 @@ fn Reading.may_start(self, phrase: Phrase, at: Size) -> Bool {
   true
 }
 
-fn Reading.find(self, phrase: Phrase) -> List<Span> {
-  claim has_every_occurrence(result, phrase, self)
+// `initials` has the positions of the phrase's first letter.
+fn Reading.find(self, phrase: Phrase, initials: [Size]) -> List<Span> {
+  proved require every at, letter in @letters {
+    if letter.char == phrase.letters[0].char { initials.has(at) }
+  }
 
-  initials = @positions.get(phrase.letters[0].char) else return []
+  claim every at: Int {
+    if @is_in_occurrence(phrase, at) { covers(result, at) }
+  }
+
   starts = initials.filter(at => @may_start(phrase, at))
   word_starts = starts.filter(at => is_word_edge(@letters, at))
   var found =
     @matches(phrase, word_starts, :whole_words).filter(whole => is_word_edge(@letters, whole.next))
   if phrase.reach is :anywhere { found += @matches(phrase, starts, :anywhere) }
 
+  prove every places: List<Size> {
+    if @has_occurrence(phrase, places) {
+      reaches(found, @letters[places[0]].source.start, places[places.size - 1] + 1)
+    }
+  }
+
   found.map(each => Span { start: each.start, end: @letters[each.next - 1].source.end })
 }
 
+// A reading, with the positions of each letter so that a search needn't try them all.
+type Index { reading: Reading, positions: Map<Char, List<Size>> }
+  claim every at, letter in @reading.letters {
+    @positions.get(letter.char) is some(found) and found.has(at)
+  }
+
+fn Index.new(take letters: List<Letter>, edge_lines: Size) -> Index {
+  claim result.reading == Reading { letters: old letters, edge_lines }
+
+  var positions = Map<Char, List<Size>>()
+  for at, letter in letters { positions.get_or_insert(letter.char, []).push(at) }
+
+  Index { reading: Reading { letters, edge_lines }, positions }
+}
+
+fn Index.find(self, phrase: Phrase) -> List<Span> {
+  claim every at: Int {
+    if @reading.is_in_occurrence(phrase, at) { covers(result, at) }
+  }
+
+  initials = @positions.get(phrase.letters[0].char) else return []
+  @reading.find(phrase, initials)
+}
+
+// Whether the text's byte is part of the phrase, or of something that interrupts it.
+//
 // A running header may be part of a phrase, or may interrupt one, even in the middle of a word. So
 // the text is read both with and without them.
-pub type Search { readings: List<Reading> }
+pub spec fn is_in_phrase(text: Str, phrase: Phrase, at: Int) -> Bool {
+  opaque
+
+  body = without_headers(text)
+  Reading { letters: letters_of(text), edge_lines: 3 }.is_in_occurrence(phrase, at)
+    or (body != text
+      and Reading { letters: letters_of(body), edge_lines: 0 }.is_in_occurrence(phrase, at))
+}
+
+pub type Search { pub readonly text: ProofOnly<Text>, whole: Index, body: Index? }
+  claim @whole.reading.letters == letters_of(@text) and @whole.reading.edge_lines == 3
+  claim (@body is none) == (without_headers(@text) == @text)
+  claim if @body is some(index) {
+    index.reading.letters == letters_of(without_headers(@text)) and index.reading.edge_lines == 0
+  }
 
 pub fn Search.new(text: Str) -> Search {
-  var readings: List<Reading> = [Reading(letters_of(text), headers.edge_lines)]
-  body = without_headers(text)
+  claim result.text == text
+
+  whole = Index(letters_of(text), headers.edge_lines)
+  blanked = without_headers(text)
 
   // Headers count towards the lines around a page break, so this reading passes over no others.
-  if body != text { readings.push(Reading(letters_of(body), 0)) }
-  Search { readings }
+  body: Index? = if blanked == text { none } else { Index(letters_of(blanked), 0) }
+  Search { text: proof_only(text), whole, body }
 }
 
 pub fn Search.find(self, phrase: Phrase) -> List<Span> {
-  claim every reading in @readings { has_every_occurrence(result, phrase, reading) }
+  claim every at: Int {
+    if is_in_phrase(@text, phrase, at) { covers(result, at) }
+  }
 
-  spans.merge(@readings.flat_map(reading => reading.find(phrase)))
+  var found = @whole.find(phrase)
+  if @body is some(body) { found += body.find(phrase) }
+  spans.merge(found)
 }
