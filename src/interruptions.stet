@@ -38,6 +38,7 @@ pub spec fn may_interrupt(text: [Letter], from: Int, to: Int, edge_lines: Int) -
 pub fn resumptions(text: [Letter], from: Size, edge_lines: Size) -> List<Size> {
   require from < text.size and text[from].begins_line()
   claim every to in from..text.size { result.has(to) == may_interrupt(text, from, to, edge_lines) }
+  claim every to in result { from <= to < text.size }
 
   var found = List<Size>(), lines = 0, allowed_lines = 0
   for at in from..text.size {

@@ -60,9 +60,22 @@ pub spec fn is_resumed(
   }
 }
 
+spec fn resumes(
+  longer: Match,
+  text: [Letter],
+  partial: Match,
+  wanted: Char,
+  edge_lines: Int,
+) -> Bool {
+  longer.start == partial.start
+    and may_interrupt(text, partial.next, longer.next - 1, edge_lines)
+    and text[longer.next - 1].char == wanted
+}
+
 // Extends a match that has reached the end of a line.
 fn resume(text: [Letter], partial: Match, wanted: Char, edge_lines: Size) -> List<Match> {
   claim is_resumed(result, text, partial, wanted, edge_lines)
+  claim every longer in result { resumes(longer, text, partial, wanted, edge_lines) }
 
   resumptions(text, partial.next, edge_lines)
     .filter(at => text[at].char == wanted)
@@ -75,6 +88,9 @@ pub fn resume_all(text: [Letter], matches: [Match], wanted: Char, edge_lines: Si
   }
 
   claim every partial in matches { is_resumed(result, text, partial, wanted, edge_lines) }
+  claim every longer in result {
+    any partial in matches { resumes(longer, text, partial, wanted, edge_lines) }
+  }
 
   leaders = without_overtaken(text, matches)
   resumed = leaders.flat_map(leader => resume(text, leader, wanted, edge_lines))

@@ -1,4 +1,6 @@
 // Finds restricted phrases in a text.
+part proofs/phrases
+
 import ./headers { without_headers }
 import ./interruptions { may_interrupt }
 import ./letters { Letter, letters_of }
@@ -45,18 +47,25 @@ spec fn Reading.continues(
   from: Int,
   to: Int,
 ) -> Bool {
-  index < phrase.letters.size
-    and 0 <= to < @letters.size
-    and is_match(@letters[to], phrase.letters[index], reach)
-    and (to == from or may_interrupt(@letters, from, to, @edge_lines_before(phrase, index)))
+  wanted = phrase.letters.get(index) else return false
+  found = @letters.get(to) else return false
+  adds_space = reach is :anywhere and found.gap is :space and wanted.gap is :nothing
+  found.char == wanted.char
+    and ((to == from and not adds_space)
+      or may_interrupt(@letters, from, to, @edge_lines_before(phrase, index)))
 }
 
-// Whether the phrase's letters are at these places, with only what may interrupt it between them.
-spec fn Reading.spells(self, phrase: Phrase, places: [Size], reach: Reach) -> Bool {
-  places.size == phrase.letters.size
+// Whether the phrase's first letters are at these places, with only what may interrupt it between
+// them.
+spec fn Reading.begins(self, phrase: Phrase, places: [Size], reach: Reach) -> Bool {
+  places.size > 0
     and places[0] < @letters.size
     and @letters[places[0]].char == phrase.letters[0].char
     and every i in 1..places.size { @continues(phrase, i, reach, places[i - 1] + 1, places[i]) }
+}
+
+spec fn Reading.spells(self, phrase: Phrase, places: [Size], reach: Reach) -> Bool {
+  places.size == phrase.letters.size and @begins(phrase, places, reach)
 }
 
 spec fn Reading.has_occurrence(self, phrase: Phrase, places: [Size]) -> Bool {
@@ -92,6 +101,13 @@ fn Reading.extend(
     }
   }
 
+  claim every longer in result {
+    any partial in matches {
+      longer.start == partial.start
+        and @continues(phrase, index, reach, partial.next, longer.next - 1)
+    }
+  }
+
   wanted = phrase.letters[index]
   unbroken = matches.filter(partial => {
     @letters.get(partial.next) is some(letter)
@@ -105,7 +121,33 @@ fn Reading.extend(
     + resume_all(@letters, at_line_ends, wanted.char, @edge_lines_before(phrase, index))
 }
 
+// Whether `partial` is a match of the phrase's first `count` letters, from one of `starts`.
+spec fn Reading.is_partial(
+  self,
+  partial: Match,
+  phrase: Phrase,
+  count: Int,
+  starts: [Size],
+  reach: Reach,
+) -> Bool {
+  any places: List<Size> {
+    places.size == count
+      and @begins(phrase, places, reach)
+      and starts.has(places[0])
+      and partial.start == @letters[places[0]].source.start
+      and partial.next == places[count - 1] + 1
+  }
+}
+
 fn Reading.matches(self, phrase: Phrase, starts: [Size], reach: Reach) -> List<Match> {
+  proved require every at in starts {
+    at < @letters.size and @letters[at].char == phrase.letters[0].char
+  }
+
+  claim every whole in result {
+    @is_partial(whole, phrase, phrase.letters.size, starts, reach)
+  }
+
   claim every places: List<Size> {
     if @spells(phrase, places, reach) and starts.has(places[0]) {
       reaches(result, @letters[places[0]].source.start, places[places.size - 1] + 1)
@@ -113,14 +155,30 @@ fn Reading.matches(self, phrase: Phrase, starts: [Size], reach: Reach) -> List<M
   }
 
   var found = starts.map(at => Match { start: @letters[at].source.start, next: at + 1 })
+  prove every i, partial in found { @is_partial(partial, phrase, 1, starts, reach) } by {
+    places_make_a_partial(self, partial, phrase, [starts[i]], starts, reach)
+  }
+
   for index in 1..phrase.letters.size {
+    invariant every partial in found { @is_partial(partial, phrase, index, starts, reach) }
     invariant every places: List<Size> {
       if @spells(phrase, places, reach) and starts.has(places[0]) {
         reaches(found, @letters[places[0]].source.start, places[index - 1] + 1)
       }
     }
 
+    spec shorter = found
     found = @extend(found, phrase, index, reach)
+    prove every longer in found {
+      every partial in shorter {
+        if longer.start == partial.start
+            and @continues(phrase, index, reach, partial.next, longer.next - 1) {
+          @is_partial(longer, phrase, index + 1, starts, reach)
+        }
+      }
+    } by {
+      a_partial_grows(self, partial, longer, phrase, index, starts, reach)
+    }
   }
 
   found
@@ -158,9 +216,11 @@ fn Reading.find(self, phrase: Phrase, initials: [Size]) -> List<Span> {
     if letter.char == phrase.letters[0].char { initials.has(at) }
   }
 
-  claim every at: Int {
-    if @is_in_occurrence(phrase, at) { covers(result, at) }
+  proved require every at in initials {
+    at < @letters.size and @letters[at].char == phrase.letters[0].char
   }
+
+  claim every at: Int { covers(result, at) == @is_in_occurrence(phrase, at) }
 
   starts = initials.filter(at => @may_start(phrase, at))
   word_starts = starts.filter(at => is_word_edge(@letters, at))
@@ -182,6 +242,11 @@ type Index { reading: Reading, positions: Map<Char, List<Size>> }
   claim every at, letter in @reading.letters {
     @positions.get(letter.char) is some(found) and found.has(at)
   }
+  claim every char, found in @positions {
+    every at in found {
+      at < @reading.letters.size and @reading.letters[at].char == char
+    }
+  }
 
 fn Index.new(take letters: List<Letter>, edge_lines: Size) -> Index {
   claim result.reading == Reading { letters: old letters, edge_lines }
@@ -193,9 +258,7 @@ fn Index.new(take letters: List<Letter>, edge_lines: Size) -> Index {
 }
 
 fn Index.find(self, phrase: Phrase) -> List<Span> {
-  claim every at: Int {
-    if @reading.is_in_occurrence(phrase, at) { covers(result, at) }
-  }
+  claim every at: Int { covers(result, at) == @reading.is_in_occurrence(phrase, at) }
 
   initials = @positions.get(phrase.letters[0].char) else return []
   @reading.find(phrase, initials)
@@ -233,9 +296,7 @@ pub fn Search.new(text: Str) -> Search {
 }
 
 pub fn Search.find(self, phrase: Phrase) -> List<Span> {
-  claim every at: Int {
-    if is_in_phrase(@text, phrase, at) { covers(result, at) }
-  }
+  claim every at: Int { covers(result, at) == is_in_phrase(@text, phrase, at) }
 
   var found = @whole.find(phrase)
   if @body is some(body) { found += body.find(phrase) }
