@@ -3,7 +3,6 @@ import time { Date }
 import ./audiences { Audience }
 import ./exhibits { Number }
 import ./inquiry { Inquiry }
-import ./phrases { Search }
 import ./redaction
 import ./register { Catalog, Version }
 import ./views { View }
@@ -20,8 +19,7 @@ pub fn Entitlements.new(inquiry: Inquiry, catalog: Catalog, date: Date) -> Entit
   audiences = Set.of(inquiry.recipients.map(recipient => recipient.audience))
   var entitlements = Entitlements {}
   for exhibit in inquiry.exhibits {
-    search = Search(exhibit.text())
-    findings = inquiry.orders.map(order => redaction.find_phrases(search, order))
+    findings = redaction.find_all(exhibit, inquiry.orders)
     var versions: List<Version> = copy (catalog.get(exhibit.number) else [])
     for audience in audiences {
       if not inquiry.is_released_to(audience, exhibit.number, date) { continue }

@@ -5,21 +5,78 @@
 import time { Date }
 import ./audiences { Audience }
 import ./exhibits { Exhibit }
-import ./orders { Order }
-import ./phrases { Search }
+import ./orders { Order, applies_on, applies_to, names_page }
+import ./phrases { Search, is_in_phrase }
 import ./spans { Span, covers }
-import ./views { View, hides }
+import ./views { View, hides, rendering }
+
+spec fn restricts_text(order: Order, text: Str, at: Int) -> Bool {
+  any restricted in order.phrases { is_in_phrase(text, restricted.phrase, at) }
+}
+
+// Whether the order restricts this byte of the exhibit's page at `index`.
+pub spec fn restricts(order: Order, exhibit: Exhibit, index: Int, at: Int) -> Bool {
+  page = exhibit.pages[index]
+  names_page(order, exhibit.number, index + 1)
+    or (restricts_text(order, exhibit.text(), page.start + at) and not page.text[at].is_space())
+}
+
+// Whether the view is what the audience may see of the page at `index`, no more and no less.
+pub spec fn is_allowed(
+  view: View,
+  exhibit: Exhibit,
+  index: Int,
+  all_orders: [Order],
+  audience: Audience,
+  date: Date,
+) -> Bool {
+  opaque
+
+  page = exhibit.pages.get(index) else return false
+  binding = all_orders.filter(order => applies_to(order, audience) and applies_on(order, date))
+  (view is :withheld) == (any order in binding { names_page(order, exhibit.number, index + 1) })
+    and every at in 0..page.text.size {
+      hides(view, at) == any order in binding { restricts(order, exhibit, index, at) }
+    }
+}
+
+pub spec fn are_allowed(
+  allowed: [View],
+  exhibit: Exhibit,
+  all_orders: [Order],
+  audience: Audience,
+  date: Date,
+) -> Bool {
+  allowed.size == exhibit.pages.size and every index, view in allowed {
+    is_allowed(view, exhibit, index, all_orders, audience, date)
+  }
+}
 
 // Where an order's phrases occur in one exhibit.
 pub data Finding { order: Order, found: List<Span> }
 
 pub fn find_phrases(search: Search, order: Order) -> Finding {
   claim result.order == order
-  claim every restricted in order.phrases {
-    every span in search.find(restricted.phrase) { result.found.has(span) }
+  claim every at: Int {
+    covers(result.found, at) == restricts_text(order, search.text, at)
   }
 
   Finding { order, found: order.phrases.flat_map(restricted => search.find(restricted.phrase)) }
+}
+
+pub spec fn are_findings(findings: [Finding], exhibit: Exhibit, all_orders: [Order]) -> Bool {
+  findings.size == all_orders.size and every index, finding in findings {
+    finding.order == all_orders[index] and every at: Int {
+      covers(finding.found, at) == restricts_text(finding.order, exhibit.text(), at)
+    }
+  }
+}
+
+pub fn find_all(exhibit: Exhibit, all_orders: [Order]) -> List<Finding> {
+  claim are_findings(result, exhibit, all_orders)
+
+  search = Search(exhibit.text())
+  all_orders.map(order => find_phrases(search, order))
 }
 
 spec fn protects(finding: Finding, exhibit: Exhibit, index: Int, at: Int) -> Bool {
@@ -46,12 +103,20 @@ pub fn allowed_views(
     }
   }
 
+  claim every all_orders: List<Order> {
+    if are_findings(findings, exhibit, all_orders) {
+      are_allowed(result, exhibit, all_orders, audience, date)
+    }
+  }
+
   binding = findings.filter(finding => finding.order.binds(audience, date))
   List.filled_by(exhibit.pages.size, index => view_of_page(exhibit, index, binding))
 }
 
 fn view_of_page(exhibit: Exhibit, index: Size, binding: [Finding]) -> View {
   require index < exhibit.pages.size
+  claim (result is :withheld)
+    == any finding in binding { names_page(finding.order, exhibit.number, index + 1) }
   claim every at in 0..exhibit.pages[index].text.size {
     hides(result, at) == any finding in binding { protects(finding, exhibit, index, at) }
   }
@@ -79,9 +144,19 @@ pub proof fn an_order_stands_alone(
 }
 
 // Applies every order in force, whatever its audience, since a former recipient has none.
-pub fn redact_name(name: Str, all_orders: [Order], date: Date) -> Text {
+fn view_of_name(name: Str, all_orders: [Order], date: Date) -> View {
+  claim every at: Int {
+    hides(result, at)
+      == any order in all_orders { applies_on(order, date) and restricts_text(order, name, at) }
+  }
+
   search = Search(name)
   in_force = all_orders.filter(order => order.is_in_force(date))
-  found = in_force.flat_map(order => find_phrases(search, order).found)
-  View.shown(spans.merge(found)).render(name)
+  :shown(spans.merge(in_force.flat_map(order => find_phrases(search, order).found)))
+}
+
+pub fn redact_name(name: Str, all_orders: [Order], date: Date) -> Text {
+  claim result.bytes == rendering(view_of_name(name, all_orders, date), name)
+
+  view_of_name(name, all_orders, date).render(name)
 }
