@@ -15,6 +15,8 @@ pub fn Holding.new(page_count: Size) -> Holding {
   Holding { pages: List.filled(page_count, List<PageCopy>()) }
 }
 
+pub spec fn Holding.copies(self, page: Int) -> [PageCopy] { @pages.get(page - 1) else [] }
+
 pub fn Holding.is_empty(self) -> Bool { @pages.all(copies => copies.is_empty()) }
 
 pub spec fn recalls_copy(recalls: [Recall], page: Int, bundle: Int) -> Bool {
@@ -96,9 +98,23 @@ pub fn Holding.outdated_pages(self, allowed: [View]) -> List<Number> {
 }
 
 pub fn Holding.give_back(edit self, recall: Recall) {
+  claim recall.page <= @pages.size and @pages.size == old @pages.size
+  claim every index, copies in old @pages {
+    @pages[index]
+      == if index + 1 == recall.page {
+        copies.filter(held => held.bundle != recall.bundle)
+      } else {
+        copies
+      }
+  }
+
   @pages[recall.page - 1].retain(held => held.bundle != recall.bundle)
 }
 
 pub fn Holding.receive(edit self, page: Number, take received: PageCopy) {
+  claim every each: Number {
+    @copies(each) == (old self).copies(each) + if each == page { [old received] } else { [] }
+  }
+
   @pages[page - 1].push(received)
 }

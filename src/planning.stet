@@ -110,6 +110,8 @@ fn plan_deliveries(
   catalog: Catalog,
   entitlements: Entitlements,
 ) -> List<Delivery> {
+  proved require register.has_catalog(catalog)
+
   // Nobody who holds an exhibit is passed over.
   claim every to in addressees(inquiry, register) {
     every exhibit, holding in register.holdings_of(to.number, catalog) {

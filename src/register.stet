@@ -1,9 +1,11 @@
 // The saved record of every bundle. It holds none of an exhibit's text, and no order's phrases.
+part proofs/register
+
 import json { Json }
 import time { Date }
 import ./audiences { Audience }
 import ./exhibits { Number }
-import ./holdings { Holding, PageCopy, Recall }
+import ./holdings { Holding, PageCopy, Recall, recalls_copy }
 import ./views { View }
 
 // One way in which an exhibit has been shown. Each exhibit's versions are numbered in the order of
@@ -14,6 +16,8 @@ pub data Sent { version: Number, pages: List<Number>, is_replacement: Bool }
 
 // What one bundle did about one exhibit for one recipient.
 pub data Update { exhibit: Number, recalls: List<Recall>, sent: Sent? }
+
+pub spec fn Update.pages(self) -> [Number] { @sent?.pages else [] }
 
 pub fn Update.is_empty(self) -> Bool { @recalls.is_empty() and @sent is none }
 
@@ -48,13 +52,45 @@ pub fn Register.add(edit self, take bundle: Bundle) {
   require bundle.number == @next_number()
   claim @bundles == old @bundles + [old bundle]
 
+  // So every version keeps its number.
+  claim every exhibit: Number {
+    @versions(exhibit)
+      == (old self).versions(exhibit) + versions_of((old bundle).new_versions, exhibit)
+  }
+
   @bundles.push(bundle)
 }
 
+pub spec fn versions_of(versions: [Version], exhibit: Int) -> [Version] {
+  versions.filter(version => version.exhibit == exhibit)
+}
+
+pub spec fn Register.versions(self, exhibit: Int) -> [Version] {
+  versions_of(@bundles.flat_map(bundle => bundle.new_versions), exhibit)
+}
+
+pub spec fn Register.has_catalog(self, catalog: Catalog) -> Bool {
+  every exhibit: Number { (catalog.get(exhibit) else []) == @versions(exhibit) }
+}
+
 pub fn Register.catalog(self) -> Catalog {
+  claim @has_catalog(result)
+
   var catalog: Catalog = Map()
-  for bundle in @bundles {
-    for version in bundle.new_versions { catalog.get_or_insert(version.exhibit, []).push(version) }
+  for index, bundle in @bundles {
+    spec earlier = @bundles[..index].flat_map(each => each.new_versions)
+
+    invariant every exhibit: Number {
+      (catalog.get(exhibit) else []) == versions_of(earlier, exhibit)
+    }
+
+    for at, version in bundle.new_versions {
+      invariant every exhibit: Number {
+        (catalog.get(exhibit) else []) == versions_of(earlier + bundle.new_versions[..at], exhibit)
+      }
+
+      catalog.get_or_insert(version.exhibit, []).push(version)
+    }
   }
 
   catalog
@@ -74,29 +110,183 @@ pub fn Register.recipient_names(self) -> Map<Number, Text> {
   names
 }
 
+// An update, with the number of the bundle that it was in.
+data Issued { bundle: Number, update: Update }
+
+spec fn issued_in(deliveries: [Delivery], bundle: Number, recipient: Int) -> [Issued] {
+  deliveries.flat_map(delivery => {
+    if delivery.to.number == recipient {
+      delivery.updates.map(update => Issued { bundle, update })
+    } else {
+      []
+    }
+  })
+}
+
+spec fn history_of(bundles: [Bundle], recipient: Int) -> [Issued] {
+  bundles.flat_map(bundle => issued_in(bundle.deliveries, bundle.number, recipient))
+}
+
+fn Register.issued_to(self, recipient: Number) -> List<Issued> {
+  claim result == history_of(@bundles, recipient)
+
+  @bundles.flat_map(bundle => bundle.issued_to(recipient))
+}
+
+fn Bundle.issued_to(self, recipient: Number) -> List<Issued> {
+  claim result == issued_in(@deliveries, @number, recipient)
+
+  var issued = List<Issued>()
+  for at, delivery in @deliveries {
+    invariant issued == issued_in(@deliveries[..at], @number, recipient)
+
+    if delivery.to.number != recipient { continue }
+    issued += delivery.updates.map(update => Issued { bundle: @number, update })
+  }
+
+  issued
+}
+
+// The copy of a page that an update sends, if that's one of its pages.
+spec fn copy_of(issued: Issued, versions: [Version], page: Int) -> PageCopy? {
+  version = try versions.get((try issued.update.sent).version - 1)
+  PageCopy { bundle: issued.bundle, view: try version.views.get(page - 1) }
+}
+
+spec fn copies_sent(pages: [Number], page: Int, sent: PageCopy?) -> [PageCopy] {
+  pages.filter_map(each => if each == page { sent } else { none })
+}
+
+spec fn copies_kept(copies: [PageCopy], recalls: [Recall], page: Int) -> [PageCopy] {
+  copies.filter(held => not recalls_copy(recalls, page, held.bundle))
+}
+
+spec fn copies_after(
+  history: [Issued],
+  versions: [Version],
+  exhibit: Int,
+  page: Int,
+) -> [PageCopy] {
+  last = history.last() else return []
+  earlier = copies_after(history[..history.size - 1], versions, exhibit, page)
+  if last.update.exhibit != exhibit { return earlier }
+  copies_kept(earlier, last.update.recalls, page)
+    + copies_sent(last.update.pages(), page, copy_of(last, versions, page))
+}
+
+// The copies of a page that the recipient was sent and that weren't recalled since, oldest first.
+pub spec fn Register.copies_held(self, recipient: Int, exhibit: Int, page: Int) -> [PageCopy] {
+  opaque
+
+  copies_after(history_of(@bundles, recipient), @versions(exhibit), exhibit, page)
+}
+
+pub spec fn Bundle.recalls(self, recipient: Int, exhibit: Int, page: Int, from: Int) -> Bool {
+  any delivery in @deliveries {
+    delivery.to.number == recipient and any update in delivery.updates {
+      update.exhibit == exhibit and recalls_copy(update.recalls, page, from)
+    }
+  }
+}
+
+// A copy that went out counts as held until some bundle recalls it from that recipient, even if it
+// has been replaced.
+pub proof fn no_copy_is_forgotten(
+  register: Register,
+  bundle: Bundle,
+  delivery: Delivery,
+  update: Update,
+  page: Number,
+  view: View,
+) {
+  require register.bundles.has(bundle)
+    and bundle.deliveries.has(delivery)
+    and delivery.updates.has(update)
+  require update.sent is some(sent)
+    and sent.pages.has(page)
+    and register.versions(update.exhibit).get(sent.version - 1) is some(version)
+    and version.views.get(page - 1) == view
+  require every other in register.bundles {
+    not other.recalls(delivery.to.number, update.exhibit, page, bundle.number)
+  }
+
+  claim register.copies_held(delivery.to.number, update.exhibit, page)
+    .has(PageCopy { bundle: bundle.number, view })
+
+  issued = Issued { bundle: bundle.number, update }
+  history = history_of(register.bundles, delivery.to.number)
+  history_has_each_update(register.bundles, delivery.to.number)
+  a_copy_stays(history, register.versions(update.exhibit), issued, page, PageCopy {
+    bundle: bundle.number,
+    view,
+  })
+}
+
+pub spec fn copies_in(held: Map<Number, Holding>, exhibit: Number, page: Int) -> [PageCopy] {
+  holding = held.get(exhibit) else return []
+  holding.copies(page)
+}
+
 // What the recipient holds of each exhibit that they've ever been sent.
 pub fn Register.holdings_of(self, recipient: Number, catalog: Catalog) -> Map<Number, Holding> {
+  proved require @has_catalog(catalog)
+  claim every exhibit: Number {
+    every page: Number {
+      copies_in(result, exhibit, page) == @copies_held(recipient, exhibit, page)
+    }
+  }
+
+  history = @issued_to(recipient)
   var held = Map<Number, Holding>()
-  for bundle in @bundles {
-    for delivery in bundle.deliveries {
-      if delivery.to.number != recipient { continue }
-      for update in delivery.updates {
-        versions = catalog.get(update.exhibit) else panic("a sent exhibit has a version")
-        edit holding = held.get_or_insert_by(update.exhibit, () => Holding(versions[0].views.size))
-        apply(edit holding, update, bundle.number, versions)
+  for at, issued in history {
+    invariant every exhibit: Number {
+      every page: Number {
+        copies_in(held, exhibit, page)
+          == copies_after(history[..at], @versions(exhibit), exhibit, page)
       }
     }
+
+    exhibit = issued.update.exhibit
+    versions = catalog.get(exhibit) else panic("a sent exhibit has a version")
+    edit holding = held.get_or_insert_by(exhibit, () => Holding(versions[0].views.size))
+    apply(edit holding, issued, versions)
   }
 
   held
 }
 
-fn apply(edit holding: Holding, update: Update, bundle: Number, versions: [Version]) {
-  for recall in update.recalls { holding.give_back(recall) }
+fn apply(edit holding: Holding, issued: Issued, versions: [Version]) {
+  claim every page: Number {
+    holding.copies(page)
+      == copies_kept((old holding).copies(page), issued.update.recalls, page)
+        + copies_sent(issued.update.pages(), page, copy_of(issued, versions, page))
+  }
 
-  sent = update.sent else return
-  for page in sent.pages {
-    holding.receive(page, PageCopy { bundle, view: versions[sent.version - 1].views[page - 1] })
+  recalls = issued.update.recalls
+  for at, recall in recalls {
+    invariant holding.pages.size == old holding.pages.size
+    invariant every index, copies in old holding.pages {
+      holding.pages[index] == copies_kept(copies, recalls[..at], index + 1)
+    }
+
+    holding.give_back(recall)
+    prove every index, copies in old holding.pages {
+      holding.pages[index] == copies_kept(copies, recalls[..at + 1], index + 1)
+    } by {
+      recalls_add_up(copies, recalls, at, index + 1)
+    }
+  }
+
+  sent = issued.update.sent else return
+  spec kept = holding
+  for at, page in sent.pages {
+    invariant every each: Number {
+      holding.copies(each)
+        == kept.copies(each) + copies_sent(sent.pages[..at], each, copy_of(issued, versions, each))
+    }
+
+    view = versions[sent.version - 1].views[page - 1]
+    holding.receive(page, PageCopy { bundle: issued.bundle, view })
   }
 }
 
