@@ -4,7 +4,7 @@
 //       hide from: public
 import time
 import unicode
-import ./exhibits { Number, parse_number }
+import ./exhibits { Number, are_distinct, parse_number }
 
 pub data Mistake { line: Int, message: Text }
 
@@ -17,9 +17,14 @@ pub fn NumberRange.has(self, number: Int) -> Bool { @first <= number <= @last }
 
 // Nothing but a comment is skipped, since a misspelled field could be a lost restriction.
 pub fn parse(text: Str, kind: Str, field_names: [Str]) -> List<Entry> {
+  claim if succeeds { are_distinct(result.map(entry => entry.number)) }
+
   var entries = List<Entry>(), numbers = Set<Int>()
   unix_text = text.trim_prefix("\u{feff}").replace("\r\n", "\n").replace("\r", "\n")
   for index, written in unix_text.lines() {
+    invariant every entry in entries { numbers.has(entry.number) }
+    invariant are_distinct(entries.map(entry => entry.number))
+
     line = index + 1
     content = unicode.trim(written)
     if content.is_empty() or content.starts_with("#") { continue }

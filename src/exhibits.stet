@@ -6,6 +6,12 @@ import ./spans { Span, covers }
 // Exhibits, pages, orders, recipients, versions and bundles are all numbered from 1.
 pub type Number = Int where it >= 1
 
+pub spec fn are_distinct(numbers: [Number]) -> Bool {
+  every later, number in numbers {
+    every earlier in 0..later { numbers[earlier] != number }
+  }
+}
+
 pub fn parse_number(digits: Str) -> Number? { Number.of(try digits.parse_digits(10)) }
 
 // `start` is the page's offset in the exhibit's text.

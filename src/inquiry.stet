@@ -2,19 +2,21 @@
 import time { Date }
 import ./audiences { Audience, parse_audience, parse_audiences }
 import ./entries { Field }
-import ./exhibits { Exhibit, Number }
+import ./exhibits { Exhibit, Number, are_distinct }
 import ./orders { Order }
 
 pub data Recipient { number: Number, name: Text, former_names: List<Text>, audience: Audience }
 
 pub data Installment { audiences: List<Audience>, first_day: Date?, exhibits: Set<Number> }
 
-pub data Inquiry {
-  recipients: List<Recipient>,
-  installments: List<Installment>,
-  orders: List<Order>,
-  exhibits: List<Exhibit>,
+pub type Inquiry {
+  pub readonly recipients: List<Recipient>,
+  pub readonly installments: List<Installment>,
+  pub readonly orders: List<Order>,
+  pub readonly exhibits: List<Exhibit>,
 }
+  claim are_distinct(@recipients.map(recipient => recipient.number))
+  claim are_distinct(@exhibits.map(exhibit => exhibit.number))
 
 // The contents of the three files that staff write.
 pub data Sources { recipients: Text, installments: Text, orders: Text }
@@ -22,6 +24,9 @@ pub data Sources { recipients: Text, installments: Text, orders: Text }
 pub data InvalidFile { name: Text, mistake: entries.Mistake }
 
 pub fn Inquiry.parse(sources: Sources, take all_exhibits: List<Exhibit>) -> Inquiry {
+  proved require are_distinct(all_exhibits.map(exhibit => exhibit.number))
+  claim if succeeds { result.exhibits == old all_exhibits }
+
   page_counts = Map.of(all_exhibits, exhibit => (exhibit.number, exhibit.pages.size))
   numbers = Set.of(page_counts.keys())
   recipients = parse_recipients(sources.recipients) catch mistake {
@@ -63,6 +68,8 @@ pub fn Inquiry.is_released_to(self, audience: Audience, exhibit: Number, date: D
 }
 
 fn parse_recipients(text: Str) -> List<Recipient> {
+  claim if succeeds { are_distinct(result.map(recipient => recipient.number)) }
+
   entries.parse(text, "recipient", ["name", "formerly", "audience"]).map(entry => {
     audience = entry.required("audience")
     Recipient {

@@ -5,7 +5,7 @@
 // bundle. If a run stops between those two steps, the register in the bundle is the true one.
 import io
 import ./documents
-import ./exhibits { Exhibit, Number }
+import ./exhibits { Exhibit, Number, are_distinct }
 import ./inquiry { Inquiry, Sources }
 import ./register { Bundle, Register }
 
@@ -15,6 +15,8 @@ pub type FolderError =
   | unrecorded_bundle(Number)
 
 pub fn bundle_name(number: Int) -> Text { number.zero_pad(4) }
+
+fn file_in(folder: Path, name: Str) -> Path { "{folder}/{name}" }
 
 pub fn load_inquiry(folder: Path) -> Inquiry {
   // A missing orders.txt is an error. Taking it as empty would lift every order.
@@ -28,13 +30,27 @@ pub fn load_inquiry(folder: Path) -> Inquiry {
 }
 
 fn load_exhibits(folder: Path) -> List<Exhibit> {
+  claim if succeeds { are_distinct(result.map(exhibit => exhibit.number)) }
+
+  // An exhibit's number comes from its own file's name, whatever other files there are.
+  claim before Exhibit.new(number, text) {
+    last io.read_text(path, _) returned contents
+      and contents == text
+      and last exhibits.number_in_name(name) returned named
+      and named == number
+      and path == file_in(folder, name)
+  }
+
   var loaded = List<Exhibit>(), numbers = Set<Int>()
   for name in io.list_names(folder) {
+    invariant every exhibit in loaded { numbers.has(exhibit.number) }
+    invariant are_distinct(loaded.map(exhibit => exhibit.number))
+
     if name.starts_with(".") { continue }
     number = exhibits.number_in_name(name) else fail FolderError.unnumbered_exhibit(name)
     if numbers.has(number) { fail FolderError.repeated_exhibit(number) }
     numbers.add(number)
-    loaded.push(Exhibit(number, io.read_text("{folder}/{name}")))
+    loaded.push(Exhibit(number, io.read_text(file_in(folder, name))))
   }
 
   loaded
