@@ -41,7 +41,7 @@ pub spec fn recalls_everything(recalls: [Recall], holding: Holding) -> Bool {
   }
 }
 
-spec fn is_of_changed_copy(recall: Recall, holding: Holding, allowed: [View]) -> Bool {
+pub spec fn is_of_changed_copy(recall: Recall, holding: Holding, allowed: [View]) -> Bool {
   copies = holding.pages.get(recall.page - 1) else return false
   any held in copies {
     held.bundle == recall.bundle and allowed.get(recall.page - 1) != held.view
@@ -67,6 +67,7 @@ pub fn Holding.revealing_copies(self, allowed: [View]) -> List<Recall> {
 
 pub fn Holding.all_copies(self) -> List<Recall> {
   claim recalls_everything(result, self)
+  claim every recall in result { is_of_changed_copy(recall, self, []) }
 
   var recalls = List<Recall>()
   for index, copies in @pages {
@@ -88,6 +89,7 @@ pub spec fn lists_outdated(pages: [Number], holding: Holding, allowed: [View]) -
 pub fn Holding.outdated_pages(self, allowed: [View]) -> List<Number> {
   require allowed.size == @pages.size
   claim lists_outdated(result, self, allowed)
+  claim every page in result { page <= @pages.size }
 
   var outdated = List<Number>()
   for index, copies in @pages {

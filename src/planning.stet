@@ -1,10 +1,19 @@
 // Compares what everyone holds with what they may now see, and makes up the next bundle.
+part proofs/planning
+
 import time { Date }
 import ./entitlements { Entitlement, Entitlements }
-import ./exhibits { Exhibit, Number }
-import ./holdings { Holding, Recall, lists_outdated, recalls_every_leak, recalls_everything }
+import ./exhibits { Exhibit, Number, are_distinct }
+import ./holdings {
+  Holding, Recall, is_of_changed_copy, lists_outdated, recalls_every_leak, recalls_everything,
+}
 import ./inquiry { Inquiry }
-import ./register { Addressee, Bundle, Catalog, Delivery, Register, Sent, Update }
+import ./obligations
+import ./register {
+  Addressee, Bundle, Catalog, Delivery, Register, Sent, Update, copies_in,
+  only_addressees_hold_copies,
+}
+import ./views { View, hides }
 
 // Ways in which the inquiry's files, or the date, contradict the register.
 pub type Conflict =
@@ -14,7 +23,10 @@ pub type Conflict =
 
 // The bundle has no deliveries if everyone is up to date.
 pub fn next_bundle(inquiry: Inquiry, register: Register, date: Date) -> Bundle {
-  claim if succeeds { result.number == register.bundles.size + 1 }
+  claim if succeeds {
+    result.date == date and obligations.are_met(result, inquiry, register)
+  }
+
   claim if succeeds {
     every exhibit in inquiry.exhibits { is_unchanged(exhibit, register.catalog()) }
   }
@@ -23,12 +35,19 @@ pub fn next_bundle(inquiry: Inquiry, register: Register, date: Date) -> Bundle {
   if find_conflict(inquiry, register, catalog, date) is some(conflict) { fail conflict }
 
   entitlements = Entitlements(inquiry, catalog, date)
-  Bundle {
+  spec granted = entitlements
+  all = addressees(inquiry, register)
+  bundle = Bundle {
     number: register.next_number(),
     date,
     new_versions: entitlements.new_versions,
-    deliveries: plan_deliveries(inquiry, register, catalog, entitlements),
+    deliveries: plan_deliveries(all, inquiry, register, catalog, entitlements),
   }
+
+  proof only_allowed_pages_are_sent(bundle, inquiry, register, catalog, granted, all)
+  proof revealing_copies_are_recalled(bundle, inquiry, register, catalog, granted, all)
+  proof everyone_is_brought_up_to_date(bundle, inquiry, register, catalog, granted, all)
+  bundle
 }
 
 fn is_unchanged(exhibit: Exhibit, catalog: Catalog) -> Bool {
@@ -58,13 +77,30 @@ fn find_conflict(inquiry: Inquiry, register: Register, catalog: Catalog, date: D
   none
 }
 
-// Everyone on the list, and everyone who has been taken off it.
-fn addressees(inquiry: Inquiry, register: Register) -> List<Addressee> {
-  claim every bundle in register.bundles {
-    every delivery in bundle.deliveries {
-      any to in result { to.number == delivery.to.number }
-    }
+spec fn is_addressee(to: Addressee, inquiry: Inquiry) -> Bool {
+  to.audience is none or any recipient in inquiry.recipients {
+    recipient.number == to.number and to.audience == recipient.audience
   }
+}
+
+// Everyone on the list, and everyone who has been taken off it.
+spec fn are_addressees(all: [Addressee], inquiry: Inquiry, register: Register) -> Bool {
+  (every to in all { is_addressee(to, inquiry) })
+    and (every recipient in inquiry.recipients {
+      any to in all {
+        to.number == recipient.number and to.audience == recipient.audience
+      }
+    })
+    and every bundle in register.bundles {
+      every delivery in bundle.deliveries {
+        any to in all { to.number == delivery.to.number }
+      }
+    }
+}
+
+fn addressees(inquiry: Inquiry, register: Register) -> List<Addressee> {
+  claim are_addressees(result, inquiry, register)
+  claim are_distinct(result.map(to => to.number))
 
   var all = inquiry.recipients.map(recipient => {
     Addressee { number: recipient.number, name: recipient.name, audience: recipient.audience }
@@ -104,28 +140,128 @@ spec fn has_settlement(
   }
 }
 
+// Whether a copy of the page hides all that the entitlement does.
+spec fn is_covered(view: View, page: Int, entitlement: Entitlement?) -> Bool {
+  allowed = entitlement else return false
+  required = allowed.views.get(page - 1) else return false
+  every at: Int {
+    if hides(required, at) { hides(view, at) }
+  }
+}
+
+spec fn recalls_enough(delivery: Delivery, register: Register, entitlements: Entitlements) -> Bool {
+  every exhibit: Number {
+    every page: Number {
+      every held in register.copies_held(delivery.to.number, exhibit, page) {
+        is_covered(held.view, page, entitlements.get(delivery.to.audience, exhibit))
+          or delivery.recalls(exhibit, page, held.bundle)
+      }
+    }
+  }
+}
+
+spec fn sends_enough(
+  delivery: Delivery,
+  inquiry: Inquiry,
+  register: Register,
+  entitlements: Entitlements,
+) -> Bool {
+  every exhibit in inquiry.exhibits {
+    if entitlements.get(delivery.to.audience, exhibit.number) is some(allowed) {
+      every index, view in allowed.views {
+        register.copies_held(delivery.to.number, exhibit.number, index + 1).last()?.view == view
+          or delivery.sends(exhibit.number, index + 1)
+      }
+    }
+  }
+}
+
+spec fn is_enough(
+  delivery: Delivery,
+  inquiry: Inquiry,
+  register: Register,
+  entitlements: Entitlements,
+) -> Bool {
+  recalls_enough(delivery, register, entitlements)
+    and sends_enough(delivery, inquiry, register, entitlements)
+}
+
+spec fn is_served(
+  to: Addressee,
+  deliveries: [Delivery],
+  inquiry: Inquiry,
+  register: Register,
+  entitlements: Entitlements,
+) -> Bool {
+  any delivery: Delivery {
+    delivery.to == to
+      and is_enough(delivery, inquiry, register, entitlements)
+      and (delivery.updates.is_empty() or deliveries.has(delivery))
+  }
+}
+
+// Whether the update recalls and sends only what differs from the entitlement.
+spec fn is_warranted(update: Update, holding: Holding, entitlement: Entitlement?) -> Bool {
+  views = entitlement?.views else []
+  (every recall in update.recalls { is_of_changed_copy(recall, holding, views) })
+    and (update.sent is none or update.sent?.version == entitlement?.version)
+    and every page in update.pages() {
+      views.get(page - 1) is some(view) and holding.copies(page).last()?.view != view
+    }
+}
+
+spec fn is_needed(delivery: Delivery, register: Register, entitlements: Entitlements) -> Bool {
+  every update in delivery.updates {
+    entitlement = entitlements.get(delivery.to.audience, update.exhibit)
+    views = entitlement?.views else []
+    (every recall in update.recalls {
+      any held in register.copies_held(delivery.to.number, update.exhibit, recall.page) {
+        held.bundle == recall.bundle and views.get(recall.page - 1) != held.view
+      }
+    })
+      and (update.sent is none or update.sent?.version == entitlement?.version)
+      and every page in update.pages() {
+        views.get(page - 1) is some(view)
+          and register.copies_held(delivery.to.number, update.exhibit, page).last()?.view != view
+      }
+  }
+}
+
 fn plan_deliveries(
+  all: [Addressee],
   inquiry: Inquiry,
   register: Register,
   catalog: Catalog,
   entitlements: Entitlements,
 ) -> List<Delivery> {
-  proved require register.has_catalog(catalog)
-
-  // Nobody who holds an exhibit is passed over.
-  claim every to in addressees(inquiry, register) {
-    every exhibit, holding in register.holdings_of(to.number, catalog) {
-      entitlement = entitlements.get(to.audience, exhibit)
-      settles([], [], holding, entitlement) or any delivery in result {
-        delivery.to == to and has_settlement(delivery, exhibit, holding, entitlement)
-      }
-    }
+  proved require register.has_catalog(catalog) and are_distinct(all.map(to => to.number))
+  claim every to in all { is_served(to, result, inquiry, register, entitlements) }
+  claim every delivery in result {
+    all.has(delivery.to) and is_needed(delivery, register, entitlements)
   }
 
-  numbers = inquiry.exhibits.map(exhibit => exhibit.number)
-  addressees(inquiry, register)
-    .map(to => plan_delivery(to, register.holdings_of(to.number, catalog), numbers, entitlements))
+  claim are_distinct(result.map(delivery => delivery.to.number))
+
+  all
+    .map(to => serve(to, inquiry, register, catalog, entitlements))
     .filter(delivery => not delivery.updates.is_empty())
+}
+
+fn serve(
+  to: Addressee,
+  inquiry: Inquiry,
+  register: Register,
+  catalog: Catalog,
+  entitlements: Entitlements,
+) -> Delivery {
+  proved require register.has_catalog(catalog)
+  claim result.to == to
+  claim recalls_enough(result, register, entitlements)
+  claim sends_enough(result, inquiry, register, entitlements)
+  claim is_needed(result, register, entitlements)
+
+  numbers = inquiry.exhibits.map(exhibit => exhibit.number)
+  plan_delivery(to, register.holdings_of(to.number, catalog), numbers, entitlements)
 }
 
 fn plan_delivery(
@@ -138,6 +274,20 @@ fn plan_delivery(
   claim every exhibit, holding in held {
     entitlement = entitlements.get(to.audience, exhibit)
     settles([], [], holding, entitlement) or has_settlement(result, exhibit, holding, entitlement)
+  }
+
+  claim every exhibit in exhibit_numbers {
+    if not held.has(exhibit) and entitlements.get(to.audience, exhibit) is some(allowed) {
+      every index in 0..allowed.views.size { result.sends(exhibit, index + 1) }
+    }
+  }
+
+  claim every update in result.updates {
+    is_warranted(
+      update,
+      held.get(update.exhibit) else Holding { pages: [] },
+      entitlements.get(to.audience, update.exhibit),
+    )
   }
 
   var updates = List<Update>()
@@ -157,7 +307,7 @@ fn plan_delivery(
 
 fn plan_update(exhibit: Number, holding: Holding, entitlement: Entitlement?) -> Update {
   require if entitlement is some(allowed) { allowed.views.size == holding.pages.size }
-  claim result.exhibit == exhibit
+  claim result.exhibit == exhibit and is_warranted(result, holding, entitlement)
   claim settles(result.recalls, result.sent?.pages else [], holding, entitlement)
 
   allowed = entitlement else return Update { exhibit, recalls: holding.all_copies(), sent: none }

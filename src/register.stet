@@ -28,11 +28,35 @@ pub data Delivery { to: Addressee, updates: List<Update> }
 
 pub fn Delivery.has_recalls(self) -> Bool { @updates.any(update => not update.recalls.is_empty()) }
 
+pub spec fn Delivery.recalls(self, exhibit: Int, page: Int, from: Int) -> Bool {
+  any update in @updates {
+    update.exhibit == exhibit and recalls_copy(update.recalls, page, from)
+  }
+}
+
+pub spec fn Delivery.sends(self, exhibit: Int, page: Int) -> Bool {
+  any update in @updates {
+    update.exhibit == exhibit and any each in update.pages() { each == page }
+  }
+}
+
 pub data Bundle {
   number: Number,
   date: Date,
   new_versions: List<Version>,
   deliveries: List<Delivery>,
+}
+
+pub spec fn Bundle.recalls(self, recipient: Int, exhibit: Int, page: Int, from: Int) -> Bool {
+  any delivery in @deliveries {
+    delivery.to.number == recipient and delivery.recalls(exhibit, page, from)
+  }
+}
+
+pub spec fn Bundle.sends(self, recipient: Int, exhibit: Int, page: Int) -> Bool {
+  any delivery in @deliveries {
+    delivery.to.number == recipient and delivery.sends(exhibit, page)
+  }
 }
 
 pub type Register { pub readonly bundles: List<Bundle> }
@@ -181,12 +205,17 @@ pub spec fn Register.copies_held(self, recipient: Int, exhibit: Int, page: Int) 
   copies_after(history_of(@bundles, recipient), @versions(exhibit), exhibit, page)
 }
 
-pub spec fn Bundle.recalls(self, recipient: Int, exhibit: Int, page: Int, from: Int) -> Bool {
-  any delivery in @deliveries {
-    delivery.to.number == recipient and any update in delivery.updates {
-      update.exhibit == exhibit and recalls_copy(update.recalls, page, from)
-    }
+pub proof fn only_addressees_hold_copies(
+  register: Register,
+  holder: Number,
+  exhibit: Number,
+  page: Number,
+) {
+  claim register.copies_held(holder, exhibit, page).is_empty() or any bundle in register.bundles {
+    any delivery in bundle.deliveries { delivery.to.number == holder }
   }
+
+  history_has_each_update(register.bundles, holder)
 }
 
 // A copy that went out counts as held until some bundle recalls it from that recipient, even if it
