@@ -28,7 +28,7 @@ fn describe_addressee(to: Addressee) -> Text {
 }
 
 fn actions(update: Update) -> List<Text> {
-  var lines = recalled_pages(update.recalls).map(recalled => "recall {recalled}")
+  var lines = recalled_pages(update.recalls).map(recalled => "recall {recalled.text()}")
   if update.sent is some(sent) {
     verb = if sent.is_replacement { "replace" } else { "release" }
     lines.push("{verb} {numbered("page", sent.pages)} (version {sent.version})")
