@@ -3,15 +3,98 @@
 // They hold only fixed wording, numbers, and text that has been redacted. File names, audiences'
 // names and the like are kept out, since any of them could contain a restricted phrase.
 import ./exhibits { Exhibit, Number }
-import ./inquiry { Inquiry }
-import ./redaction
-import ./register { Addressee, Bundle, Catalog, Delivery, Sent }
-import ./views { View }
+import ./inquiry { Inquiry, is_due }
+import ./obligations { sends_right_version }
+import ./redaction { are_allowed }
+import ./register { Addressee, Bundle, Catalog, Delivery, Sent, Update }
+import ./views { View, rendering }
 import ./wording { RecalledPages, numbered, recalled_pages }
 
 pub data Document { name: Text, text: Text }
 
 const notice_name = "recall-notice.txt"
+
+// Each page is stamped with its own number, and with its bundle, which is how a recall notice
+// identifies a copy.
+spec fn stamped(exhibit: Exhibit, views: [View], page: Int, sent: Sent, bundle: Int) -> [u8] {
+  view = views.get(page - 1) else return []
+  original = exhibit.pages.get(page - 1) else return []
+  "Exhibit {exhibit.number}, page {page} of {exhibit.pages.size} (bundle {bundle}".bytes
+    + (if sent.is_replacement { ", replacement)\n\n" } else { ")\n\n" }).bytes
+    + rendering(view, original.text)
+}
+
+// Whether the document has the update's pages in the version that's recorded, and that version is
+// just what the recipient may see.
+spec fn has_pages(
+  document: Document,
+  update: Update,
+  to: Number,
+  bundle: Bundle,
+  inquiry: Inquiry,
+  catalog: Catalog,
+) -> Bool {
+  opaque
+
+  sent = update.sent else return false
+  version = (catalog.get(update.exhibit) else []).get(sent.version - 1) else return false
+  document.name == file_name(update.exhibit, sent) and any exhibit in inquiry.exhibits {
+    exhibit.number == update.exhibit
+      and document.text.bytes
+        == sent.pages
+          .map(page => stamped(exhibit, version.views, page, sent, bundle.number))
+          .join("\u{c}")
+      and any recipient in inquiry.recipients {
+        recipient.number == to
+          and is_due(inquiry, recipient.audience, exhibit.number, bundle.date)
+          and are_allowed(version.views, exhibit, inquiry.orders, recipient.audience, bundle.date)
+      }
+  }
+}
+
+spec fn is_notice(
+  document: Document,
+  delivery: Delivery,
+  bundle: Bundle,
+  inquiry: Inquiry,
+) -> Bool {
+  document.name == notice_name
+    and words_recalls(document.text, heading_for(delivery.to, bundle, inquiry), delivery)
+}
+
+spec fn is_cover(document: Document, delivery: Delivery, bundle: Bundle, inquiry: Inquiry) -> Bool {
+  heading = heading_for(delivery.to, bundle, inquiry)
+  document.name == "cover.txt"
+    and document.text == cover(heading, delivery.updates, delivery.has_recalls())
+}
+
+// Whether these are all of the delivery's documents, and nothing else.
+pub spec fn are_for(
+  documents: [Document],
+  delivery: Delivery,
+  bundle: Bundle,
+  inquiry: Inquiry,
+  catalog: Catalog,
+) -> Bool {
+  opaque
+
+  to = delivery.to.number
+  has_all_pages = every update in delivery.updates {
+    update.sent is none
+      or any document in documents { has_pages(document, update, to, bundle, inquiry, catalog) }
+  }
+
+  has_notice = any document in documents { is_notice(document, delivery, bundle, inquiry) }
+  has_nothing_else = every document in documents {
+    is_cover(document, delivery, bundle, inquiry)
+      or (delivery.has_recalls() and is_notice(document, delivery, bundle, inquiry))
+      or any update in delivery.updates {
+        has_pages(document, update, to, bundle, inquiry, catalog)
+      }
+  }
+
+  has_all_pages and (has_notice or not delivery.has_recalls()) and has_nothing_else
+}
 
 // The catalog has to include the bundle's new versions.
 pub fn for_delivery(
@@ -20,31 +103,55 @@ pub fn for_delivery(
   inquiry: Inquiry,
   catalog: Catalog,
 ) -> List<Document> {
-  claim if delivery.has_recalls() {
-    any document in result {
-      document.name == notice_name
-        and is_notice(document.text, heading_for(delivery.to, bundle, inquiry), delivery)
-    }
+  proved require every update in delivery.updates {
+    sends_right_version(
+      update,
+      catalog.get(update.exhibit) else [],
+      delivery.to.number,
+      inquiry,
+      bundle.date,
+    )
   }
 
+  claim are_for(result, delivery, bundle, inquiry, catalog)
+
   heading = heading_for(delivery.to, bundle, inquiry)
-  var documents = delivery.updates.filter_map(update => {
-    sent = try update.sent
-    exhibit = inquiry.exhibits.first_where(exhibit => exhibit.number == update.exhibit)
-      else panic("only the inquiry's exhibits are sent")
-    versions = catalog.get(update.exhibit) else panic("a sent exhibit has a version")
-    Document {
-      name: file_name(update.exhibit, sent),
-      text: pages(exhibit, versions[sent.version - 1].views, sent, bundle.number),
-    }
+  var documents = delivery.updates.filter_map(update => pages_for(update, bundle, inquiry, catalog))
+  documents.push(Document {
+    name: "cover.txt",
+    text: cover(heading, delivery.updates, delivery.has_recalls()),
   })
 
-  documents.push(Document { name: "cover.txt", text: cover(heading, delivery) })
   if delivery.has_recalls() {
     documents.push(Document { name: notice_name, text: recall_notice(heading, delivery) })
   }
 
   documents
+}
+
+fn pages_for(update: Update, bundle: Bundle, inquiry: Inquiry, catalog: Catalog) -> Document? {
+  claim (result is none) == (update.sent is none)
+  claim every to: Number {
+    if result is some(document)
+        and sends_right_version(
+          update,
+          catalog.get(update.exhibit) else [],
+          to,
+          inquiry,
+          bundle.date,
+        ) {
+      has_pages(document, update, to, bundle, inquiry, catalog)
+    }
+  }
+
+  sent = try update.sent
+  exhibit = inquiry.exhibits.first_where(exhibit => exhibit.number == update.exhibit)
+    else panic("only the inquiry's exhibits are sent")
+  versions = catalog.get(update.exhibit) else panic("a sent exhibit has a version")
+  Document {
+    name: file_name(update.exhibit, sent),
+    text: pages(exhibit, versions[sent.version - 1].views, sent, bundle.number),
+  }
 }
 
 fn heading_for(to: Addressee, bundle: Bundle, inquiry: Inquiry) -> Text {
@@ -65,21 +172,26 @@ fn file_name(exhibit: Number, sent: Sent) -> Text {
   }
 }
 
-// Each page is stamped with its bundle, which is how a recall notice identifies a copy.
 fn pages(exhibit: Exhibit, views: [View], sent: Sent, bundle: Number) -> Text {
-  kind = if sent.is_replacement { ", replacement" } else { "" }
-  stamped = sent.pages.map(page => {
-    stamp = "Exhibit {exhibit.number}, page {page} of {exhibit.pages.size} (bundle {bundle}{kind})"
-    "{stamp}\n\n{views[page - 1].render(exhibit.pages[page - 1].text)}"
-  })
+  claim result.bytes
+    == sent.pages.map(page => stamped(exhibit, views, page, sent, bundle)).join("\u{c}")
 
-  stamped.join("\u{c}")
+  sent.pages.map(page => stamp(exhibit, views, page, sent, bundle)).join("\u{c}")
 }
 
-fn cover(heading: Str, delivery: Delivery) -> Text {
+fn stamp(exhibit: Exhibit, views: [View], page: Number, sent: Sent, bundle: Number) -> Text {
+  claim result.bytes == stamped(exhibit, views, page, sent, bundle)
+
+  kind = if sent.is_replacement { ", replacement" } else { "" }
+  top = "Exhibit {exhibit.number}, page {page} of {exhibit.pages.size} (bundle {bundle}{kind})"
+  "{top}\n\n{views[page - 1].render(exhibit.pages[page - 1].text)}"
+}
+
+// This isn't given the delivery, which has the recipient's name in full. An update has no text.
+fn cover(heading: Str, updates: [Update], has_notice: Bool) -> Text {
   var text = "{heading}\nEnclosed:\n"
-  if delivery.has_recalls() { text.add("  {notice_name}: read this first\n") }
-  for update in delivery.updates {
+  if has_notice { text.add("  {notice_name}: read this first\n") }
+  for update in updates {
     sent = update.sent else continue
     text.add("  {file_name(update.exhibit, sent)}: {numbered("page", sent.pages)}\n")
   }
@@ -132,7 +244,7 @@ fn notice_lines(delivery: Delivery) -> List<NoticeLine> {
   })
 }
 
-spec fn is_notice(text: [u8], heading: [u8], delivery: Delivery) -> Bool {
+spec fn words_recalls(text: [u8], heading: [u8], delivery: Delivery) -> Bool {
   opaque
 
   any lines: List<NoticeLine> {
@@ -146,7 +258,7 @@ spec fn is_notice(text: [u8], heading: [u8], delivery: Delivery) -> Bool {
 }
 
 fn recall_notice(heading: Str, delivery: Delivery) -> Text {
-  claim is_notice(result, heading, delivery)
+  claim words_recalls(result, heading, delivery)
 
   lines = notice_lines(delivery)
   var text = "RECALL NOTICE\n{heading}\n{instructions}\n\n"

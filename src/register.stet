@@ -26,7 +26,11 @@ pub data Addressee { number: Number, name: Text, audience: Audience? }
 
 pub data Delivery { to: Addressee, updates: List<Update> }
 
-pub fn Delivery.has_recalls(self) -> Bool { @updates.any(update => not update.recalls.is_empty()) }
+pub fn Delivery.has_recalls(self) -> Bool {
+  claim result == any update in @updates { update.recalls.size > 0 }
+
+  @updates.any(update => not update.recalls.is_empty())
+}
 
 pub spec fn Delivery.recalls(self, exhibit: Int, page: Int, from: Int) -> Bool {
   any update in @updates {

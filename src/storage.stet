@@ -4,10 +4,11 @@
 // publishes both. The register is then moved up to the inquiry's folder, where it outlasts the
 // bundle. If a run stops between those two steps, the register in the bundle is the true one.
 import io
-import ./documents
+import ./documents { Document }
 import ./exhibits { Exhibit, Number, are_distinct }
 import ./inquiry { Inquiry, Sources }
-import ./register { Bundle, Register }
+import ./obligations
+import ./register { Bundle, Catalog, Delivery, Register }
 
 pub type FolderError =
   | unnumbered_exhibit(file_name: Text)
@@ -82,11 +83,20 @@ fn read_register(path: Path) -> Register? {
 
 // Writes the bundle, and adds it to the register. The caller holds the folder's lock.
 pub fn publish(folder: Path, inquiry: Inquiry, earlier: Register, bundle: Bundle) {
+  proved require obligations.are_met(bundle, inquiry, earlier)
+
   // The record of earlier bundles never changes.
-  claim before write_draft(_, _, saved, _) { saved.bundles == earlier.bundles + [bundle] }
+  claim before write_draft(_, drawn_from, saved, written) {
+    saved.bundles == earlier.bundles + [bundle]
+      and written == bundle
+      and identical(drawn_from, inquiry)
+  }
 
   // A bundle gets its name only once all of it is on the disk.
   claim before io.rename_new(from, _, _) { io.sync_tree(from) returned _ }
+  claim before io.sync_tree(synced) { write_draft(draft: synced) returned _ }
+  claim if succeeds { io.rename_new returned _ }
+  claim never uses files except [write_draft, io.sync_tree, io.rename_new, finish_publishing]
 
   var updated = copy earlier
   updated.add(bundle)
@@ -97,17 +107,81 @@ pub fn publish(folder: Path, inquiry: Inquiry, earlier: Register, bundle: Bundle
   finish_publishing(folder, updated)
 }
 
+fn parcel_in(draft: Path, recipient: Number) -> Path { "{draft}/recipient-{recipient}" }
+
 fn write_draft(draft: Path, inquiry: Inquiry, updated: Register, bundle: Bundle) {
+  proved require every delivery in bundle.deliveries {
+    every update in delivery.updates {
+      obligations.sends_right_version(
+        update,
+        updated.versions(update.exhibit),
+        delivery.to.number,
+        inquiry,
+        bundle.date,
+      )
+    }
+  }
+
+  // A recipient's folder gets only the documents of their own delivery.
+  claim before write_parcel(parcel, enclosed) {
+    any delivery in bundle.deliveries {
+      parcel == parcel_in(draft, delivery.to.number)
+        and documents.are_for(enclosed, delivery, bundle, inquiry, updated.catalog())
+    }
+  }
+
+  // No delivery is left out.
+  claim if succeeds {
+    every delivery in bundle.deliveries {
+      write_parcel(parcel: parcel_in(draft, delivery.to.number)) returned _
+    }
+  }
+
+  // Nothing is left from a draft that was made under earlier orders.
+  claim before write_parcel(_, _) { io.remove_tree(draft, _) returned _ }
+  claim before save_register(_, saved) { saved == updated }
+  claim if succeeds { save_register(draft, _) returned _ }
+  claim never uses files except [io.remove_tree, io.make_folders, save_register, write_parcel]
+
   io.remove_tree(draft)
   io.make_folders(draft)
-  io.save("{draft}/register.json", updated.encode(), durable: false)
+  save_register(draft, updated)
   catalog = updated.catalog()
   for delivery in bundle.deliveries {
-    parcel: Path = "{draft}/recipient-{delivery.to.number}"
-    io.make_folders(parcel, durable: false)
-    for document in documents.for_delivery(delivery, bundle, inquiry, catalog) {
-      io.save("{parcel}/{document.name}", document.text, durable: false)
+    enclosed = documents.for_delivery(delivery, bundle, inquiry, catalog)
+    write_parcel(parcel_in(draft, delivery.to.number), enclosed)
+  }
+}
+
+fn save_register(draft: Path, updated: Register) {
+  claim before io.save(path, text, _) {
+    path == file_in(draft, "register.json") and text == updated.encode().bytes
+  }
+
+  claim if succeeds { io.save returned _ }
+  claim never uses files except [io.save]
+
+  io.save(file_in(draft, "register.json"), updated.encode(), durable: false)
+}
+
+fn write_parcel(parcel: Path, enclosed: [Document]) {
+  claim before io.save(path, text, _) {
+    any document in enclosed {
+      path == file_in(parcel, document.name) and text == document.text.bytes
     }
+  }
+
+  claim if succeeds {
+    every document in enclosed {
+      io.save(file_in(parcel, document.name), document.text.bytes, _) returned _
+    }
+  }
+
+  claim never uses files except [io.make_folders, io.save]
+
+  io.make_folders(parcel, durable: false)
+  for document in enclosed {
+    io.save(file_in(parcel, document.name), document.text, durable: false)
   }
 }
 
