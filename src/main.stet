@@ -33,6 +33,20 @@ Arguments is cli.Cli { command as "COMMAND" }
 PlanOptions is cli.Cli { date as "--date DATE" }
 HistoryOptions is cli.Cli
 
+// What's published was planned for today, from what the same folder held once it was locked.
+claim before storage.publish(folder, current, earlier, bundle) {
+  last today returned date
+    and date == bundle.date
+    and last storage.load_register(folder) returned recorded
+    and identical(recorded, earlier)
+    and last storage.load_inquiry(folder) returned loaded
+    and identical(loaded, current)
+}
+
+claim before storage.load_register(_) { io.lock returned _ }
+claim before storage.load_inquiry(_) { io.lock returned _ }
+claim never uses files except [files.read, io.lock, storage.publish, storage.finish_publishing]
+
 fn today() -> Date { zone.local(system.time_zone()).to_local(Clock.now()).date }
 
 fn warn(current: inquiry.Inquiry, date: Date) {
@@ -55,6 +69,18 @@ fn plan(folder: Path, options: PlanOptions) -> Text {
 // There's no way to choose the date, since any but today's could leave out an order that's in
 // force.
 fn release(folder: Path) -> Text {
+  // It never reports success while a page or a recall is owed.
+  claim if succeeds {
+    last planning.next_bundle(planned_from, record, day) returned planned
+      and last today returned now
+      and now == day
+      and last storage.load_register(folder) returned recorded
+      and identical(recorded, record)
+      and last storage.load_inquiry(folder) returned loaded
+      and identical(loaded, planned_from)
+      and (planned.deliveries.is_empty() or storage.publish(folder, _, _, planned) returned _)
+  }
+
   _lock = io.lock("{folder}/")
   date = today()
   earlier = storage.load_register(folder)

@@ -323,9 +323,21 @@ fn apply(edit holding: Holding, issued: Issued, versions: [Version]) {
   }
 }
 
-pub fn Register.encode(self) -> Text { json.encode(self) }
+pub fn Register.encode(self) -> Text {
+  claim json.spells(result, self)
+
+  json.encode(self)
+}
 
 pub fn Register.decode(saved: [u8]) -> Register {
+  claim every original: Register {
+    if succeeds and json.spells(saved, original) { result == original }
+  }
+
+  claim if succeeds {
+    every index, bundle in result.bundles { bundle.number == index + 1 }
+  }
+
   register = json.decode_saved<Register>(saved) catch e { fail Damaged { reason: "{e}" } }
   catalog = register.catalog()
   for index, bundle in register.bundles {

@@ -187,6 +187,8 @@ fn write_parcel(parcel: Path, enclosed: [Document]) {
 
 // Moves the register up out of its last bundle, if it's still there.
 pub fn finish_publishing(folder: Path, latest: Register) {
+  claim never uses files except [files.read, io.sync, io.rename]
+
   unfiled: Path = "{folder}/bundles/{bundle_name(latest.bundles.size)}/register.json"
   if not io.exists(unfiled) { return }
 
