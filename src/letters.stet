@@ -30,6 +30,8 @@ fn is_line_break(char: Char) -> Bool {
 }
 
 fn gap_of(between: Str) -> Gap {
+  claim (result is :nothing) == between.is_empty()
+
   var gap = if between.is_empty() { Gap.nothing } else { Gap.punctuation }
   for char in between.chars {
     if is_line_break(char) {
@@ -42,16 +44,72 @@ fn gap_of(between: Str) -> Gap {
   gap
 }
 
+pub spec fn is_plain(byte: u8) -> Bool { byte is 'a'..='z' | 'A'..='Z' | '0'..='9' }
+
+// A space, a line or page break, or punctuation, in ASCII.
+pub spec fn is_separator(byte: u8) -> Bool { byte < 128 and not is_plain(byte) }
+
+spec fn stands_at(text: [u8], char: Char, source: Span) -> Bool {
+  source.end <= text.size
+    and not is_separator(text[source.start])
+    and (text[source.start] >= 128 or Int(char) == text[source.start].lower_ascii())
+    and every at in source.start + 1..source.end { text[at] >= 128 }
+}
+
+// Whether the letters come from the text, in order. This says little of those outside ASCII.
+pub spec fn come_from(letters: [Letter], text: [u8]) -> Bool {
+  every index, letter in letters {
+    start = letter.source.start
+    stands_at(text, letter.char, letter.source)
+      and (index == 0 or (letter.gap is :nothing) == (letters[index - 1].source.end >= start))
+      and every earlier in 0..index {
+        letters[earlier].source.start < start
+          or (letters[earlier].source.start == start and text[start] >= 128)
+      }
+  }
+}
+
+pub spec fn include_plain(letters: [Letter], text: [u8], end: Int) -> Bool {
+  every at, byte in text {
+    if at < end and is_plain(byte) {
+      any letter in letters { letter.source.start == at }
+    }
+  }
+}
+
 fn add_letter(edit letters: List<Letter>, text: Str, char: Char, source: Span) {
+  proved require come_from(letters, text) and stands_at(text, char, source)
+  proved require every letter in letters {
+    letter.source.start < source.start
+      or (letter.source.start == source.start and text[source.start] >= 128)
+  }
+
+  claim come_from(letters, text)
+  claim letters.last() is some(last) and last.source == source and letters == old letters + [last]
+
   // The letters of a ligature share one source.
   gap_start = min(letters.last()?.source.end else 0, source.start)
   letters.push(Letter { char, gap: gap_of(text[gap_start..source.start]), source })
 }
 
 pub fn letters_of(text: Str) -> List<Letter> {
-  var letters = List<Letter>()
-  for (start, char) in unicode.char_indices(text) {
+  claim come_from(result, text) and include_plain(result, text, text.size)
+
+  var letters = List<Letter>(), start = 0
+  for char in text.chars {
+    invariant 0 <= start <= text.size and _rest.bytes == text.bytes[start..]
+    invariant every letter in letters { letter.source.start < start }
+    invariant come_from(letters, text)
+    invariant include_plain(letters, text, start)
+
     source = Span { start, end: start + char.utf8_size() }
+    prove source.end <= text.size and char.utf8_size() == utf8_width(text[start])
+    prove if char.utf8_size() == 1 {
+      Int(char) == text[start]
+    } else {
+      every at in start..source.end { text[at] >= 128 }
+    }
+
     if char.utf8_size() == 1 {
       lower = char.lower_ascii()
       if lower is 'a'..='z' | '0'..='9' { add_letter(edit letters, text, lower, source) }
@@ -59,15 +117,29 @@ pub fn letters_of(text: Str) -> List<Letter> {
       if letters.last()?.source.end == start { letters[letters.size - 1].source.end = source.end }
     } else {
       for plain in text_search.fold(unicode.fold_full(unicode.nfkd("{char}"))).chars {
+        invariant every letter in letters { letter.source.start <= start }
+        invariant come_from(letters, text)
+        invariant include_plain(letters, text, start)
+
         if is_letter_or_digit(plain) { add_letter(edit letters, text, plain, source) }
       }
     }
+
+    start = source.end
+  }
+
+  mark_margins(edit letters, text)
+  letters
+}
+
+fn mark_margins(edit letters: List<Letter>, text: Str) {
+  claim letters.size == old letters.size
+  claim every index, letter in old letters {
+    letters[index] == Letter { ..letter, is_in_margin: letters[index].is_in_margin }
   }
 
   unnumbered = without_line_numbers(text)
   for edit letter in letters { letter.is_in_margin = unnumbered[letter.source.start] == ' ' }
-
-  letters
 }
 
 // Puts spaces over the digits that begin each line, as they do in a transcript. Offsets don't

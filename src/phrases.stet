@@ -3,7 +3,7 @@ part proofs/phrases
 
 import ./headers { without_headers }
 import ./interruptions { may_interrupt }
-import ./letters { Letter, letters_of }
+import ./letters { Letter, come_from, include_plain, is_plain, is_separator, letters_of }
 import ./partial_matches { Match, reaches, resume_all }
 import ./spans { Span, covers }
 
@@ -13,6 +13,8 @@ pub type Phrase { letters: List<Letter>, reach: Reach } where letters.size > 0
 
 // Returns none if the text has no letter or digit to look for.
 pub fn Phrase.parse(text: Str, reach: Reach) -> Phrase? {
+  claim if result is some(phrase) { phrase.letters == letters_of(text) and phrase.reach == reach }
+
   wanted = letters_of(text)
   if wanted.is_empty() { none } else { Phrase { letters: wanted, reach } }
 }
@@ -301,4 +303,42 @@ pub fn Search.find(self, phrase: Phrase) -> List<Span> {
   var found = @whole.find(phrase)
   if @body is some(body) { found += body.find(phrase) }
   spans.merge(found)
+}
+
+// Whether the text has the phrase's letters at these byte offsets, in either case, as whole words
+// with only separators among them.
+spec fn is_written_at(text: [u8], phrase: Phrase, offsets: [Size]) -> Bool {
+  if offsets.size != phrase.letters.size { return false }
+  end = offsets[offsets.size - 1] + 1
+  (every i, at in offsets {
+    at < text.size
+      and is_plain(text[at])
+      and Int(phrase.letters[i].char) == text[at].lower_ascii()
+      and (i == 0
+        or (offsets[i - 1] < at
+          and every gap in offsets[i - 1] + 1..at { is_separator(text[gap]) }))
+  })
+    and is_separator(text.get(offsets[0] - 1) else ' ')
+    and is_separator(text.get(end) else ' ')
+}
+
+// No line break, page break, spacing or punctuation can disguise a phrase. This is about the text's
+// own bytes, so it holds even if there's a slip in how letters and matches are defined above.
+pub proof fn layout_never_disguises_a_phrase(
+  text: Str,
+  phrase: Phrase,
+  offsets: List<Size>,
+  at: Int,
+) {
+  require is_written_at(text, phrase, offsets) and offsets[0] <= at <= offsets[offsets.size - 1]
+  require letters_of(text) returns _ and without_headers(text) returns _
+  claim is_in_phrase(text, phrase, at)
+
+  a_written_phrase_occurs(
+    Reading { letters: letters_of(text), edge_lines: 3 },
+    text,
+    phrase,
+    offsets,
+    at,
+  )
 }

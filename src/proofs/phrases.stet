@@ -1,4 +1,4 @@
-// Why each match that the search makes is a real one.
+// Why each match that the search makes is a real one, and why a phrase that's written out is one.
 part of phrases
 
 proof fn places_make_a_partial(
@@ -41,4 +41,51 @@ proof fn a_partial_grows(
   } by {
     places_make_a_partial(reading, longer, phrase, places + [longer.next - 1], starts, reach)
   }
+}
+
+spec fn place_of(text: [Letter], offset: Int) -> Size {
+  Size.of(text.find_where(letter => letter.source.start == offset) else 0) else 0
+}
+
+proof fn separators_have_no_letters(found: [Letter], text: [u8], first: Size, second: Size) {
+  require come_from(found, text) and first < found.size and second < found.size
+
+  spec from = found[first].source.start
+  spec to = found[second].source.start
+
+  require from < to and is_plain(text[from]) and is_plain(text[to])
+  require every at in from + 1..to { is_separator(text[at]) }
+
+  claim second == first + 1
+
+  prove first < second
+  prove from < found[first + 1].source.start <= to
+}
+
+proof fn a_written_phrase_occurs(
+  reading: Reading,
+  text: [u8],
+  phrase: Phrase,
+  offsets: List<Size>,
+  at: Int,
+) {
+  require come_from(reading.letters, text) and include_plain(reading.letters, text, text.size)
+  require is_written_at(text, phrase, offsets) and offsets[0] <= at <= offsets[offsets.size - 1]
+  claim reading.is_in_occurrence(phrase, at)
+
+  found = reading.letters
+  places = offsets.map(offset => place_of(found, offset))
+  prove every i, place in places {
+    place < found.size and found[place].source.start == offsets[i]
+  }
+
+  prove every i in 1..places.size { places[i] == places[i - 1] + 1 } by {
+    separators_have_no_letters(found, text, places[i - 1], places[i])
+  }
+
+  prove every i, place in places { found[place].char == phrase.letters[i].char }
+  prove reading.spells(phrase, places, :whole_words)
+  prove is_word_edge(found, places[0])
+  prove is_word_edge(found, places[places.size - 1] + 1)
+  prove reading.has_occurrence(phrase, places)
 }
