@@ -8,7 +8,8 @@ import ./spans { Span }
 pub type Gap = nothing | punctuation | space | line_break | page_break
 
 // `is_in_margin` marks the digits that begin a line, which may be its number.
-pub data Letter { char: Char, gap: Gap, is_in_margin: Bool = false, source: Span }
+// `is_sign` marks what is spelled out from the likes of ™ or a raised ¹.
+pub data Letter { char: Char, gap: Gap, is_in_margin: Bool = false, is_sign: Bool, source: Span }
 
 pub fn Letter.begins_line(self) -> Bool { @gap is :line_break | :page_break }
 
@@ -19,6 +20,10 @@ fn is_letter_or_digit(char: Char) -> Bool {
   }
 
   unicode.is_letter(char) or unicode.is_digit(char)
+}
+
+fn is_sign_char(char: Char) -> Bool {
+  unicode.category(char) is :modifier_letter | :other_number | :other_symbol
 }
 
 fn is_accent(char: Char) -> Bool {
@@ -77,7 +82,13 @@ pub spec fn include_plain(letters: [Letter], text: [u8], end: Int) -> Bool {
   }
 }
 
-fn add_letter(edit letters: List<Letter>, text: Str, char: Char, source: Span) {
+fn add_letter(
+  edit letters: List<Letter>,
+  text: Str,
+  char: Char,
+  source: Span,
+  is_sign: Bool = false,
+) {
   proved require come_from(letters, text) and stands_at(text, char, source)
   proved require every letter in letters {
     letter.source.start < source.start
@@ -89,7 +100,7 @@ fn add_letter(edit letters: List<Letter>, text: Str, char: Char, source: Span) {
 
   // The letters of a ligature share one source.
   gap_start = min(letters.last()?.source.end else 0, source.start)
-  letters.push(Letter { char, gap: gap_of(text[gap_start..source.start]), source })
+  letters.push(Letter { char, gap: gap_of(text[gap_start..source.start]), is_sign, source })
 }
 
 pub fn letters_of(text: Str) -> List<Letter> {
@@ -121,7 +132,9 @@ pub fn letters_of(text: Str) -> List<Letter> {
         invariant come_from(letters, text)
         invariant include_plain(letters, text, start)
 
-        if is_letter_or_digit(plain) { add_letter(edit letters, text, plain, source) }
+        if is_letter_or_digit(plain) {
+          add_letter(edit letters, text, plain, source, is_sign: is_sign_char(char))
+        }
       }
     }
 

@@ -19,12 +19,13 @@ pub fn Phrase.parse(text: Str, reach: Reach) -> Phrase? {
   if wanted.is_empty() { none } else { Phrase { letters: wanted, reach } }
 }
 
-// A word also ends where digits begin, since a footnote's mark is often run on to a name.
+// A word also ends where digits or a sign begin, since a footnote's mark is often run on to a name.
 fn is_word_edge(text: [Letter], at: Size) -> Bool {
   if at == 0 or at >= text.size { return true }
   text[at].gap is not :nothing
     or text[at].char.is_digit() != text[at - 1].char.is_digit()
     or text[at].is_in_margin != text[at - 1].is_in_margin
+    or text[at].is_sign != text[at - 1].is_sign
 }
 
 // Inside longer words the spaces have to agree, or "Ann" would be found in "can not".
