@@ -127,7 +127,9 @@ pub fn letters_of(text: Str) -> List<Letter> {
     } else if is_accent(char) {
       if letters.last()?.source.end == start { letters[letters.size - 1].source.end = source.end }
     } else {
-      for plain in text_search.fold(unicode.fold_full(unicode.nfkd("{char}"))).chars {
+      // The fold would keep the breve of й, which is dropped when it's a character of its own.
+      decomposed = unicode.nfkd("{char}").replace("\u{306}", "")
+      for plain in text_search.fold(unicode.fold_full(decomposed)).chars {
         invariant every letter in letters { letter.source.start <= start }
         invariant come_from(letters, text)
         invariant include_plain(letters, text, start)

@@ -23,6 +23,7 @@ test "a number that begins a line may be a line number or part of the phrase" {
 test "case, accents, ligatures, punctuation and invisible characters don't hide a phrase" {
   expect redact("JANE.CITIZEN@example.org", "Jane Citizen") == "#@example.org"
   expect redact("Nguyễn, Zoe\u{308}!", "nguyen zoë") == "#!"
+  expect redact("Андреи\u{306}!", "Андрей") == "#!"
   expect redact("Griﬃn", "Griffin") == "#"
   expect redact("Søren Łoś STRAUSS", "Soren Los Strauß") == "#"
   expect redact("O’Brien, OʼBrien, OBrien", "O'Brien") == "#, #, #"
