@@ -1,14 +1,22 @@
 // Running headers and footers, which stand between the halves of a phrase at a page break.
+import ./letters { is_line_break }
 import ./spans { Span }
 
 // How many lines at the top of a page, and at the bottom, may be part of one.
 pub const edge_lines = 3
 
+// A page with no line feed has some other line ending, such as a bare carriage return.
+fn line_ending(page: Str) -> Text {
+  if page.has('\n') { return "\n" }
+  "{page.chars.first_where(is_line_break) else '\n'}"
+}
+
 fn lines_at_edges(page: Str) -> List<Span> {
+  ending = line_ending(page)
   var lines = List<Span>(), start = 0
-  for line in page.split('\n') {
+  for line in page.split_text(ending) {
     if not line.is_blank() { lines.push(Span { start, end: start + line.size }) }
-    start += line.size + 1
+    start += line.size + ending.size
   }
 
   if lines.size > 2 * edge_lines { lines.remove_range(edge_lines, lines.size - edge_lines) }

@@ -30,7 +30,7 @@ fn is_accent(char: Char) -> Bool {
   unicode.category(char) is :nonspacing_mark | :spacing_mark | :enclosing_mark
 }
 
-fn is_line_break(char: Char) -> Bool {
+pub fn is_line_break(char: Char) -> Bool {
   char is '\n' | '\r' | '\u{b}' | '\u{c}' | '\u{85}' | '\u{2028}' | '\u{2029}'
 }
 
@@ -157,6 +157,8 @@ fn mark_margins(edit letters: List<Letter>, text: Str) {
   for edit letter in letters { letter.is_in_margin = unnumbered[letter.source.start] == ' ' }
 }
 
+fn is_unseen(char: Char) -> Bool { char.is_space() or unicode.is_default_ignorable(char) }
+
 // Puts spaces over the digits that begin each line, as they do in a transcript. Offsets don't
 // change.
 fn without_line_numbers(text: Str) -> Text {
@@ -169,7 +171,7 @@ fn without_line_numbers(text: Str) -> Text {
     }
 
     blanked.push_char(char)
-    is_in_margin = is_line_break(char) or (is_in_margin and char.is_space() and not has_number)
+    is_in_margin = is_line_break(char) or (is_in_margin and is_unseen(char) and not has_number)
     has_number = false
   }
 

@@ -61,6 +61,18 @@ test "running headers are crossed inside a word, inside a page, and on a page of
     == "#\n".repeat(10) + "#"
 }
 
+test "running headers and line numbers are crossed, whatever ends the lines" {
+  end = each("\n", "\r\n", "\r", "\u{b}", "\u{85}", "\u{2028}", "\u{2029}")
+  text = each("Ms Citi-\nPage 1\n\u{c}zen said\nPage 2", "Ms Citi-\n7 zen said")
+  redacted = redact(text.replace("\n", end), "Citizen")
+  expect redacted.starts_with("Ms #") and redacted.contains("# said")
+}
+
+test "a line's number may follow characters that can't be seen" {
+  unseen = each("\u{a0}", "\u{200b}", "\u{200e}", "\u{feff}")
+  expect redact("Jane\n{unseen}5 Citizen", "Jane Citizen") == "#\n#"
+}
+
 test "blank pages, punctuation and bare line numbers are crossed, however many there are" {
   between = each("\u{c}", "* * *", " 7")
   expect redact("Jane\n{"{between}\n".repeat(9)}Citizen", "Jane Citizen") == "#\n".repeat(10) + "#"
