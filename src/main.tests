@@ -321,3 +321,146 @@ test "a copy that shows a phrase is recalled, though no order has changed" with 
     expect replacement_pages() == ["Dear #\nI spoke to #", "#\n# that day."]
   })
 }
+
+fn names_in(folder: Path) -> List<Text> {
+  scenarios.main_host().run_function(() => io.list_names(folder) catch e { panic("{e}") })
+}
+
+// Each file in the bundle, by its path from there.
+fn files_in_bundle(name: Str) -> Map<Text, Text> {
+  var found = Map<Text, Text>()
+  for parcel in names_in("inquiry/bundles/{name}") {
+    for file in names_in("inquiry/bundles/{name}/{parcel}") {
+      found["{parcel}/{file}"] =
+        read_file("inquiry/bundles/{name}/{parcel}/{file}") else panic("it was listed")
+    }
+  }
+
+  found
+}
+
+test "each exhibit has its own file, with what that recipient may see of it" with scenarios {
+  with_inquiry(() => {
+    write_file("inquiry/exhibits/2.txt", "Tom rang\u{c}the pilot")
+    write_file("inquiry/exhibits/10.txt", "The pilot rang Tom")
+    write_file("inquiry/exhibits/11.txt", "Not yet due")
+    write_file("inquiry/exhibits/.2.txt", "An editor's backup")
+    write_file(
+      "inquiry/installments.txt",
+      """
+        installment 1
+          to: lawyers, public
+          exhibits: 2, 10
+        installment 2
+          to: lawyers
+          exhibits: 11
+          first day: 2027-03-02
+        """,
+    )
+    write_file(
+      "inquiry/orders.txt",
+      """
+        order 1
+          hide from: everyone except lawyers
+          word: Tom
+          withhold: exhibit 2 page 2
+        order 2
+          hide from: everyone
+          word: pilot
+        """,
+    )
+    _ = run_release()
+
+    first = "Exhibit 2, page 1 of 2 (bundle 1)\n\n"
+    second = "\u{c}Exhibit 2, page 2 of 2 (bundle 1)\n\n"
+    only = "Exhibit 10, page 1 of 1 (bundle 1)\n\n"
+    enclosed = "\nEnclosed:\n  exhibit-2.txt: pages 1-2\n  exhibit-10.txt: page 1\n"
+    expect files_in_bundle("0001") == Map.of_pairs([
+      ("recipient-1/cover.txt", "Bundle 1, 2027-03-01\nTo recipient 1: Mei Chen\n{enclosed}"),
+      ("recipient-1/exhibit-2.txt", "{first}Tom rang{second}the █████"),
+      ("recipient-1/exhibit-10.txt", "{only}The █████ rang Tom"),
+      ("recipient-2/cover.txt", "Bundle 1, 2027-03-01\nTo recipient 2: Website\n{enclosed}"),
+      ("recipient-2/exhibit-2.txt", "{first}█████ rang{second}[This page is withheld.]\n"),
+      ("recipient-2/exhibit-10.txt", "{only}The █████ rang █████"),
+    ])
+  })
+}
+
+test "someone who is taken off the list gets only a notice, and gets it once" with scenarios {
+  with_inquiry(() => {
+    write_file(
+      "inquiry/recipients.txt",
+      "{recipients}\nrecipient 3\nname: Jane Citizen\naudience: lawyers",
+    )
+    write_file("inquiry/orders.txt", name_order)
+    _ = run_release()
+    write_file("inquiry/recipients.txt", recipients)
+    expect run_release().contains("recipient 3: Jane Citizen (no longer listed)")
+    heading = "Bundle 2, 2027-03-01\nTo recipient 3: █████\n"
+    notice = """
+      RECALL NOTICE
+      {heading}
+      You may no longer hold the copies listed below. Stop using and publishing them,
+      and return or destroy them, along with any copies that were made from them.
+      The top of each page says which bundle it came in.
+
+        Exhibit 1, pages 1-2 from bundle 1 (not replaced)
+
+      """
+    expect files_in_bundle("0002") == Map.of_pairs([
+      ("recipient-3/cover.txt", "{heading}\nEnclosed:\n  recall-notice.txt: read this first\n"),
+      ("recipient-3/recall-notice.txt", notice),
+    ])
+    expect run_release().starts_with("Nothing new")
+  })
+}
+
+test "nothing goes out from the draft of a release that was cut off" with scenarios {
+  with_inquiry(() => {
+    write_file("inquiry/bundles/.draft/recipient-2/exhibit-7.txt", "Withdrawn since")
+    _ = run_release()
+    expect names_in("inquiry/bundles") == ["0001"]
+    expect names_in("inquiry/bundles/0001/recipient-2") == ["cover.txt", "exhibit-1.txt"]
+  })
+}
+
+test "a register from an old backup stops the command" with scenarios {
+  with_inquiry(() => {
+    _ = run_release()
+    backup = read_file("inquiry/register.json") else panic("it was saved")
+    write_file("inquiry/orders.txt", name_order)
+    _ = run_release()
+    write_file("inquiry/register.json", backup)
+    expect run_command("release inquiry")
+      == refusal("the register has no bundle 2: restore register.json")
+  })
+}
+
+test "an exhibit's title may change, and its text may not" with scenarios {
+  with_inquiry(() => {
+    _ = run_release()
+    text = read_file("inquiry/exhibits/1-jane-citizen.txt") else panic("it was written")
+    remove_file("inquiry/exhibits/1-jane-citizen.txt")
+    write_file("inquiry/exhibits/001-statement.txt", text)
+    expect run_release().starts_with("Nothing new")
+    write_file("inquiry/exhibits/001-statement.txt", text.replace("\u{c}I am ", "I am \u{c}"))
+    expect run_command("release inquiry") == refusal(
+      "exhibit 1 has changed since it was released: "
+        + "restore it, and give the new text a number of its own"
+    )
+  })
+}
+
+test "a reused recipient's number, or a clock that went back, stops a release" with scenarios {
+  with_inquiry(() => {
+    _ = run_release()
+    write_file("inquiry/recipients.txt", recipients.replace("Website", "Tom"))
+    expect run_command("release inquiry") == refusal(
+      "recipient 2 was 'Website': give a new recipient a new number, "
+        + "or add 'formerly: Website' if only the name has changed"
+    )
+    write_file("inquiry/recipients.txt", recipients)
+    expect run_command("TZ=HST10 release inquiry")
+      == refusal("the date is before that of the last bundle, 2027-03-01")
+  })
+}
