@@ -7,6 +7,10 @@ test "comments, blank lines, case and line endings don't matter" {
   expect parse_notes(text) == [Entry { line: 3, number: 7, fields: [field] }]
 }
 
+test "a # starts a comment only at the start of a line" {
+  expect parse_notes("note 1\ntext: #4 High St")[0].required("text").value == "#4 High St"
+}
+
 test "a line that isn't understood is refused" {
   expect parse_notes("text: a") fails Mistake { line: 1, .. }
   line = each("txet: a", "text a", "text:", "note 0", "note 1", "note 99999999999999999999")

@@ -68,6 +68,34 @@ test "orders that are wrong or missing stop the command" with scenarios {
   })
 }
 
+test "plan looks ahead to the day that an order begins" with scenarios {
+  with_inquiry(() => {
+    write_file("inquiry/orders.txt", "{name_order}first day: 2027-04-01")
+    _ = run_release()
+    expect run_command("plan inquiry --date 2027-03-31").stdout.starts_with("Nothing new")
+    expect run_command("plan inquiry --date 2027-04-01").stdout.contains("recall page 2")
+  })
+}
+
+// Guessing at the encoding could leave a name such as José unmatched.
+test "a file that isn't UTF-8 stops the command" with scenarios {
+  path = each("inquiry/orders.txt", "inquiry/exhibits/2.txt")
+  with_inquiry(() => {
+    write_file(path, concat(["{name_order}word: Jos", [0xe9]]))
+    outcome = run_command("release inquiry")
+    expect outcome.exit_code == 1 and outcome.stderr.starts_with("exhibits: {path}: ")
+  })
+}
+
+test "a register that can't be read isn't taken for a new one" with scenarios {
+  with_inquiry(() => {
+    write_file("inquiry/register.json/stray", "")
+    outcome = run_command("plan inquiry")
+    expect outcome.exit_code == 1
+      and outcome.stderr.starts_with("exhibits: inquiry/register.json: ")
+  })
+}
+
 test "every exhibit needs a number of its own" with scenarios {
   with_inquiry(() => {
     write_file("inquiry/exhibits/notes.txt", "")

@@ -36,11 +36,13 @@ test "an order withholds the pages that it names, or a whole exhibit" {
 }
 
 test "a slip that could leave text uncovered is refused" {
-  expect order_with("hide from: pubic\nword: x") fails entries.Mistake { line: 2, .. }
+  hide_from = each("pubic", "public, lawers", "everyone except lawers", "everyone except")
+  expect order_with("hide from: {hide_from}\nword: x") fails entries.Mistake { line: 2, .. }
   restriction = each(
     "withhold: exhibit 3",
     "withhold: exhibit 1 pages 5-6",
     "withhold: exhibit 1 pages",
+    "withhold: exhibit 1 pages 0 1",
     "withhold: pages 1",
     "phrase: ...",
   )

@@ -30,6 +30,11 @@ test "case, accents, ligatures, punctuation and invisible characters don't hide 
   expect redact("Ja\u{ad}ne\u{a0}Ci\u{200b}tizen", "Jane Citizen") == "#"
 }
 
+test "a vowel sign or an invisible filler is hidden with its name" {
+  expect redact("Ms गीता said", "गीता") == "Ms # said"
+  expect redact("Jane\u{3164}Citizen", "Jane Citizen") == "#"
+}
+
 test "whole words are found however they're spaced" {
   expect redact("ring 0491 570 156.", "0491570156") == "ring #."
   expect redact("J A N E", "Jane") == "#"
@@ -37,6 +42,7 @@ test "whole words are found however they're spaced" {
 
 test "a phrase is found inside longer words, unless it's for whole words" {
   expect redact("Ann can not plan, Joanne", "Ann") == "# can not plan, Jo#e"
+  expect redact("can\tnot", "Ann") == "can\tnot"
   expect redact("Dr Ng's hearing, Ngaire", "Ng", :whole_words) == "Dr #'s hearing, Ngaire"
 }
 
@@ -66,6 +72,12 @@ test "running headers and line numbers are crossed, whatever ends the lines" {
   text = each("Ms Citi-\nPage 1\n\u{c}zen said\nPage 2", "Ms Citi-\n7 zen said")
   redacted = redact(text.replace("\n", end), "Citizen")
   expect redacted.starts_with("Ms #") and redacted.contains("# said")
+}
+
+test "lines of white space don't push a running footer away from its page's edge" {
+  padding = each(" \n", "\r\n").repeat(4)
+  text = "Ms Citi-\nPage 1\n{padding}\u{c}zen said\nPage 2\n{padding}"
+  expect redact(text, "Citizen").starts_with("Ms #\n#\n")
 }
 
 test "a line's number may follow characters that can't be seen" {

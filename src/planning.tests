@@ -67,6 +67,15 @@ test "a recipient's name changes only if the old one is given" {
   expect plan(register, explained).deliveries.is_empty()
 }
 
+test "someone who is taken off the list is written to under their latest name" {
+  var register = after_first_release()
+  recipients = "{website}{mei.replace("Mei", "May")}formerly: Mei"
+  orders = "order 1\nhide from: lawyers\nphrase: Jane"
+  register.add(plan(register, Sources { ..unrestricted, recipients, orders }))
+  bundle = plan(register, Sources { ..unrestricted, recipients: website })
+  expect bundle.deliveries.map(delivery => delivery.to.name) == ["May"]
+}
+
 test "the date can't go back" {
   yesterday = Date { year: 2027, month: 2, day: 28 }
   expect plan(after_first_release(), unrestricted, date: yesterday) fails :before_last_bundle(_)
