@@ -26,6 +26,9 @@ pub data InvalidFile { name: Text, mistake: entries.Mistake }
 pub fn Inquiry.parse(sources: Sources, take all_exhibits: List<Exhibit>) -> Inquiry {
   proved require are_distinct(all_exhibits.map(exhibit => exhibit.number))
   claim if succeeds { result.exhibits == old all_exhibits }
+  claim if succeeds {
+    last orders.parse(sources.orders, _) returned parsed and parsed == result.orders
+  }
 
   page_counts = Map.of(all_exhibits, exhibit => (exhibit.number, exhibit.pages.size))
   numbers = Set.of(page_counts.keys())

@@ -85,9 +85,19 @@ fn Withholding.has_page(self, page: Int) -> Bool {
 // What an order may refer to. Anything else is probably a slip that would leave text uncovered.
 pub data Known { audiences: List<Audience>, page_counts: Map<Number, Int> }
 
-pub fn parse(text: Str, known: Known) -> List<Order> {
+fn parse_entries(text: Str) -> List<Entry> {
   field_names = ["hide from", "first day", "last day", "withhold", "phrase", "word"]
-  entries.parse(text, "order", field_names).map(entry => parse_order(entry, known))
+  entries.parse(text, "order", field_names)
+}
+
+pub fn parse(text: Str, known: Known) -> List<Order> {
+  // No order is left out.
+  claim if succeeds {
+    parse_entries(text).size == result.size
+      and every index, entry in parse_entries(text) { parse_order(entry, known) == result[index] }
+  }
+
+  parse_entries(text).map(entry => parse_order(entry, known))
 }
 
 spec fn is_day_of(entry: Entry, name: Str, day: Date?) -> Bool {
