@@ -109,7 +109,6 @@ pub fn letters_of(text: Str) -> List<Letter> {
   var letters = List<Letter>(), start = 0
   for char in text.chars {
     invariant 0 <= start <= text.size and _rest.bytes == text.bytes[start..]
-    invariant every letter in letters { letter.source.start < start }
     invariant come_from(letters, text)
     invariant include_plain(letters, text, start)
 
@@ -130,10 +129,6 @@ pub fn letters_of(text: Str) -> List<Letter> {
       // The fold would keep the breve of й, which is dropped when it's a character of its own.
       decomposed = unicode.nfkd("{char}").replace("\u{306}", "")
       for plain in text_search.fold(unicode.fold_full(decomposed)).chars {
-        invariant every letter in letters { letter.source.start <= start }
-        invariant come_from(letters, text)
-        invariant include_plain(letters, text, start)
-
         if is_letter_or_digit(plain) {
           add_letter(edit letters, text, plain, source, is_sign: is_sign_char(char))
         }

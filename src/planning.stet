@@ -9,10 +9,7 @@ import ./holdings {
 }
 import ./inquiry { Inquiry }
 import ./obligations
-import ./register {
-  Addressee, Bundle, Catalog, Delivery, Register, Sent, Update, copies_in,
-  only_addressees_hold_copies,
-}
+import ./register { Addressee, Bundle, Catalog, Delivery, Register, Sent, Update, copies_in }
 import ./views { View, hides }
 
 // Ways in which the inquiry's files, or the date, contradict the register.

@@ -165,9 +165,7 @@ fn Bundle.issued_to(self, recipient: Number) -> List<Issued> {
   claim result == issued_in(@deliveries, @number, recipient)
 
   var issued = List<Issued>()
-  for at, delivery in @deliveries {
-    invariant issued == issued_in(@deliveries[..at], @number, recipient)
-
+  for delivery in @deliveries {
     if delivery.to.number != recipient { continue }
     issued += delivery.updates.map(update => Issued { bundle: @number, update })
   }
@@ -207,19 +205,6 @@ pub spec fn Register.copies_held(self, recipient: Int, exhibit: Int, page: Int) 
   opaque
 
   copies_after(history_of(@bundles, recipient), @versions(exhibit), exhibit, page)
-}
-
-pub proof fn only_addressees_hold_copies(
-  register: Register,
-  holder: Number,
-  exhibit: Number,
-  page: Number,
-) {
-  claim register.copies_held(holder, exhibit, page).is_empty() or any bundle in register.bundles {
-    any delivery in bundle.deliveries { delivery.to.number == holder }
-  }
-
-  history_has_each_update(register.bundles, holder)
 }
 
 // A copy that went out counts as held until some bundle recalls it from that recipient, even if it

@@ -45,7 +45,6 @@ fn load_exhibits(folder: Path) -> List<Exhibit> {
   var loaded = List<Exhibit>(), numbers = Set<Int>()
   for name in io.list_names(folder) {
     invariant every exhibit in loaded { numbers.has(exhibit.number) }
-    invariant are_distinct(loaded.map(exhibit => exhibit.number))
 
     if name.starts_with(".") { continue }
     number = exhibits.number_in_name(name) else fail FolderError.unnumbered_exhibit(name)

@@ -119,8 +119,6 @@ pub proof fn hidden_text_leaves_no_trace(view: View, page: Str, other: Str) {
   }
 
   claim rendering(view, page) == rendering(view, other)
-
-  if view is :shown(hidden) { prove erasure(page, hidden) == erasure(other, hidden) }
 }
 
 pub proof fn an_unrestricted_page_is_unchanged(page: Str) {

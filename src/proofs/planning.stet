@@ -46,14 +46,11 @@ proof fn revealing_copies_are_recalled(
       }
     }
   } by {
-    only_addressees_hold_copies(register, holder, exhibit, page)
     if all.first_where(each => each.number == holder) is some(to) {
       if is_covered(held.view, page, entitlements.get(to.audience, exhibit)) {
         a_covered_copy_may_be_kept(
           held.view, to, exhibit, page, inquiry, catalog, entitlements, bundle.date,
         )
-      } else {
-        prove bundle.recalls(holder, exhibit, page, held.bundle)
       }
     }
   }

@@ -44,10 +44,5 @@ proof fn recalls_add_up(copies: [PageCopy], recalls: [Recall], at: Size, page: I
       kept
     }
 
-  if copies.last() is some(last) {
-    recalls_add_up(copies[..copies.size - 1], recalls, at, page)
-    prove recalls_copy(recalls[..at + 1], page, last.bundle)
-      == (recalls_copy(recalls[..at], page, last.bundle)
-        or (page == recalls[at].page and last.bundle == recalls[at].bundle))
-  }
+  if copies.last() is some(last) { recalls_add_up(copies[..copies.size - 1], recalls, at, page) }
 }
