@@ -76,8 +76,8 @@ test "running headers and line numbers are crossed, whatever ends the lines" {
 
 test "lines of white space don't push a running footer away from its page's edge" {
   padding = each(" \n", "\r\n").repeat(4)
-  text = "Ms Citi-\nPage 1\n{padding}\u{c}zen said\nPage 2\n{padding}"
-  expect redact(text, "Citizen").starts_with("Ms #\n#\n")
+  text = "a\nb\nMs Citi-\nPage 1\n{padding}\u{c}zen said\nc\nd\nPage 2\n{padding}"
+  expect redact(text, "Citizen").contains("Ms #\n#\n")
 }
 
 test "a line's number may follow characters that can't be seen" {
