@@ -45,7 +45,7 @@ Staff write these, in UTF-8. example/ has one of each. In the last three, a line
 - `hide from` takes audiences with commas between them, `everyone`, or the likes of `everyone except lawyers`.
 - Both days are optional, and the order is in force on both.
 - A `phrase` is hidden in every exhibit, even inside longer words. `word` is the same for whole words only, so that "Ng" leaves "hearing" alone. Write one on each line.
-- Matching ignores case, accents and punctuation, and finds [a phrase that's split](#phrases-that-are-split). It doesn't guess: list "Ms Citizen", "Citizen, Jane" and scanning errors yourself.
+- Matching ignores case, accents and punctuation, and finds [a phrase that's split](#phrases-that-are-split). It doesn't guess: list "Ms Citizen", "Citizen, Jane" and scanning errors yourself. List a Greek word that has an iota subscript both with and without it.
 
 The command writes these:
 
@@ -66,23 +66,32 @@ A phrase is **still missed** when it's split by:
 - four or more lines on one side of a page break, such as a footnote of four lines, or one of three above a footer. The lines of a page in between, such as a photograph's caption, count too.
 - a line of other words inside a page, or by anything else on its own lines, such as a table's other column, a speaker's name or a footnote's mark.
 - a page break inside one of its words, with lines there that don't recur, as in "Citi-", "Second sheet", "zen". The words are those of the order, so write `0491 570 156` and not `0491570156`.
+- a header that recurs, in a way that the two rules don't cover, when part of the phrase is itself on such a header.
 
 List each half of such a phrase yourself. There's no warning if the phrase is found somewhere else.
 
 ## What's proved, and what's tested
 
-Proved, for each step by itself:
-- Once a text has been reduced to its letters, with its breaks and the digits that begin its lines marked, the search covers every match from its first letter to its last. That includes each mix of line numbers and of lines around page breaks, up to the limit that it's given.
-- Given those matches, text is hidden exactly when an order that binds the audience covers it. So what one order hides stays hidden, whichever others are lifted.
-- Erasing a page's hidden text leaves only its line breaks, and changes nothing else. A withheld page is drawn as a fixed sentence.
-- Given what each recipient holds and may see, every copy that shows hidden text is recalled, for everyone in the register. Exactly those pages of a held exhibit are replaced whose latest copy is out of date. Whoever has a recall has a notice among their documents.
-- The register that's saved is the old one plus the new bundle, which has the next number. A bundle's folder gets its name only after it has been synced to disk.
+The proofs run from the exhibits' text, the orders and the register, once those are read, to the bytes that `release` saves. src/obligations.stet has the rules for a bundle. They're about runs that don't crash, and don't show that a release succeeds.
+
+Proved:
+- **What goes out.** A recipient is sent only exhibits that are due to their audience today. A page is withheld exactly when an order that binds that audience today names it. On any other, just the matches of those orders' phrases are blacked out. So what one order hides stays hidden, whichever others are lifted.
+- **Orders.** Every entry that's read from orders.txt becomes an order, with its days and all of its restrictions. It binds the audiences that it has, or all but those, from its first day to its last.
+- **The search.** It finds exactly the matches in the exhibit's own text, with any mix of line numbers and up to three lines on each side of a page break, given how that text is reduced to letters and lines. One case is proved from the text's bytes: ASCII words with only ASCII spaces, punctuation, line breaks and page breaks among and beside them.
+- **Drawing.** A page comes out the same whatever letters are under its redactions, and unchanged if it has none. It's stamped with its exhibit's number and its place in that exhibit's file. A withheld page is a fixed sentence.
+- **Recalls.** A copy counts as held until it's recalled from that recipient. It's recalled if it shows anything that's now kept from them, if its exhibit isn't due to them, or if they're off the list. Their notice lists each recalled page with its exhibit and bundle, and no other.
+- **Keeping up to date.** For each page that's due, a recipient is sent it, or keeps a copy that shows just what they may see. Nobody is sent a page with the same recorded redactions as their latest copy. Keeping a copy is proved unless the register has two different copies of one page going to one person in one bundle.
+- **What's saved.** Each recipient's folder is given their pages, their notice and a cover, and nothing else. Their name there is redacted. `release` doesn't succeed without saving all of these, if anything is owed.
+- **The register.** The one that's saved is the old one plus the new bundle, which has the next number and records the versions that were drawn. It never reads back as a different one. A bundle's folder gets its name only after it has been synced to disk.
 - `plan` and `history` only read and lock.
 
-Checked on every `plan` and `release`: a released exhibit still has the same SHA-256 and number of pages.
+Checked on every `plan` and `release`: a released exhibit still has the same SHA-256 and number of pages, no two exhibits or recipients share a number, and the register's bundles are numbered in order.
 
 Only tested:
-- Reading the staff's files, the audiences, dates and pages that an order covers, reducing text to letters and marking them, finding the headers that recur, what counts as a match, the limit of three lines, that the search finds nothing else, replaying the register, choosing versions, and the wording and page numbers in documents.
-- That the steps fit together. Generated histories are compared with an independent model, down to each recipient's pages and notices.
+- Reading the staff's files into entries, and reading the audiences, dates, page ranges and file names in them. Working out today's date, and finding the register.
+- Reducing text outside ASCII to letters, marking its line breaks and line numbers, where a word ends, and finding the headers that recur.
+- That a copy which shows nothing restricted isn't recalled, and that the same hidden text is always recorded the same way.
+- The names of files and folders, and so that none overwrites another. The wording of covers, reports and warnings, and whether a notice says "replaced".
+- That a valid inquiry is accepted. Generated histories are compared with an independent model, down to each recipient's pages and notices.
 - That a release is whole or absent after a kill, a power cut or a disk fault, and that two runs on one machine take turns.
 - Size. A test releases 10,000 pages to 12 recipients in seconds, and another a column of 200,000 figures. Searching takes up to about 60 times the size of the largest exhibit in memory.
