@@ -67,6 +67,13 @@ test "running headers are crossed inside a word, inside a page, and on a page of
     == "#\n".repeat(10) + "#"
 }
 
+test "a word that's split by a running header is found in a letter that's in the exhibit twice" {
+  letter = "INQUIRY\nI spoke to Ms Citi-\nPage 1\n\u{c}INQUIRY\n5 zen that day.\nPage 2\n\u{c}"
+  redacted = "INQUIRY\nI spoke to Ms #\n#\n#\n# that day.\nPage 2\n\u{c}"
+  copies = each(1, 2)
+  expect redact(letter.repeat(copies), "Citizen") == redacted.repeat(copies)
+}
+
 test "running headers and line numbers are crossed, whatever ends the lines" {
   end = each("\n", "\r\n", "\r", "\u{b}", "\u{85}", "\u{2028}", "\u{2029}")
   text = each("Ms Citi-\nPage 1\n\u{c}zen said\nPage 2", "Ms Citi-\n7 zen said")
