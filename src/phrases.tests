@@ -1,3 +1,4 @@
+import random
 import ./views { View }
 
 // Shows each redaction as #.
@@ -194,5 +195,34 @@ test "nothing of a phrase survives, whatever numbers, footers and headers are be
     phrase = Phrase.parse(wording, reach) else panic("the phrase has letters")
     found = spans.merge(Search("{text} {after}").find(phrase))
     expect found.any(span => span.start <= before.size + 1 and span.end >= text.size)
+  }
+}
+
+// Parts of a name, and what may come between them. In a few pages of these, many lines recur.
+const sample_lines: List<Text> = [
+  "Ms Ci-",
+  "ti-",
+  "Citi-",
+  "zen",
+  "5 zen said",
+  "Page 1",
+  "INQUIRY",
+  "7",
+  "* * *",
+  "\u{c}",
+  "\u{c}",
+]
+
+fn draw_pages(edit rng: random.Rng) -> Text {
+  List.filled_by(20, _ => "{sample_lines[rng.below(sample_lines.size)]}\n").join("")
+}
+
+test "more pages never uncover what's hidden without them" (seed: u64, reach: Reach) {
+  var rng = random.new(seed)
+  phrase = Phrase.parse("Citizen", reach) else panic("the phrase has letters")
+  text = draw_pages(edit rng)
+  hidden = View.shown(Search(text).find(phrase))
+  for more in [text, draw_pages(edit rng)] {
+    expect not View.shown(Search("{text}\u{c}{more}").find(phrase)).reveals_more_than(hidden)
   }
 }
