@@ -66,7 +66,6 @@ A phrase is **still missed** when it's split by:
 - four or more lines on one side of a page break, such as a footnote of four lines, or one of three above a footer. The lines of a page in between, such as a photograph's caption, count too.
 - a line of other words inside a page, or by anything else on its own lines, such as a table's other column, a speaker's name or a footnote's mark.
 - a page break inside one of its words, with lines there that don't recur, as in "Citi-", "Second sheet", "zen". The words are those of the order, so write `0491 570 156` and not `0491570156`.
-- a header that recurs, in a way that the two rules don't cover, when part of the phrase is itself on such a header.
 
 List each half of such a phrase yourself. There's no warning if the phrase is found somewhere else.
 

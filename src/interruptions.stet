@@ -1,8 +1,18 @@
-// What may stand between two letters of a phrase: line numbers, and the lines around a page break.
+// What may stand between two letters of a phrase: line numbers, running headers, and the lines
+// around a page break.
 //
 // The text can't settle what is a line number or a header, so nothing here chooses. Each place
 // where the phrase could go on counts.
+import ./headers
 import ./letters { Letter }
+
+// What a phrase passes over, besides line numbers. Running headers count towards a page's edges.
+pub type Crossing = running_headers | page_edges
+
+// Whether any number of such letters may be passed over.
+pub fn Crossing.ignores(self, letter: Letter) -> Bool {
+  letter.is_in_margin or (self is :running_headers and letter.is_in_header)
+}
 
 // True of the first letter on a line, its number aside.
 fn begins_wording(text: [Letter], at: Size) -> Bool {
@@ -10,50 +20,52 @@ fn begins_wording(text: [Letter], at: Size) -> Bool {
 }
 
 // A line with no letter or digit, or with only its number, counts as blank.
-spec fn lines_before(text: [Letter], at: Int) -> Int {
-  claim every earlier in 0..at { lines_before(text, earlier) <= result }
+spec fn lines_before(text: [Letter], at: Int, crossing: Crossing) -> Int {
+  claim every earlier in 0..at { lines_before(text, earlier, crossing) <= result }
 
   if at <= 0 { return 0 }
-  lines_before(text, at - 1) + if at <= text.size and begins_wording(text, at - 1) { 1 } else { 0 }
+  counts = at <= text.size and begins_wording(text, at - 1) and not crossing.ignores(text[at - 1])
+  lines_before(text, at - 1, crossing) + if counts { 1 } else { 0 }
 }
 
-spec fn count_lines(text: [Letter], from: Int, to: Int) -> Int {
-  lines_before(text, to) - lines_before(text, from)
+spec fn count_lines(text: [Letter], from: Int, to: Int, crossing: Crossing) -> Int {
+  lines_before(text, to, crossing) - lines_before(text, from, crossing)
 }
 
-// Whether a phrase may pass over text[from..to], with up to `edge_lines` lines on each side of a
-// page break.
-pub spec fn may_interrupt(text: [Letter], from: Int, to: Int, edge_lines: Int) -> Bool {
+// Whether a phrase may pass over text[from..to].
+pub spec fn may_interrupt(text: [Letter], from: Int, to: Int, crossing: Crossing) -> Bool {
   if not (0 <= from <= to < text.size) or not text[from].begins_line() { return false }
   if not text[to].begins_line() and not begins_wording(text, to) { return false }
+  if count_lines(text, from, to, crossing) == 0 { return true }
 
-  count_lines(text, from, to) == 0 or any top in from..=to {
+  crossing is :page_edges and any top in from..=to {
     text[top].gap is :page_break
-      and count_lines(text, from, top) <= edge_lines
-      and count_lines(text, top, to) <= edge_lines
+      and count_lines(text, from, top, crossing) <= 3
+      and count_lines(text, top, to, crossing) <= 3
   }
 }
 
 // Returns where a phrase may go on, once it has reached the line that begins at `from`.
-pub fn resumptions(text: [Letter], from: Size, edge_lines: Size) -> List<Size> {
+pub fn resumptions(text: [Letter], from: Size, crossing: Crossing) -> List<Size> {
   require from < text.size and text[from].begins_line()
-  claim every to in from..text.size { result.has(to) == may_interrupt(text, from, to, edge_lines) }
+  claim every to in from..text.size { result.has(to) == may_interrupt(text, from, to, crossing) }
   claim every to in result { from <= to < text.size }
 
+  edge_lines = if crossing is :page_edges { headers.edge_lines } else { 0 }
   var found = List<Size>(), lines = 0, allowed_lines = 0
   for at in from..text.size {
-    invariant lines == count_lines(text, from, at)
+    invariant lines == count_lines(text, from, at, crossing)
     invariant every to in from..text.size {
-      found.has(to) == (to < at and may_interrupt(text, from, to, edge_lines))
+      found.has(to) == (to < at and may_interrupt(text, from, to, crossing))
     }
 
     invariant allowed_lines == 0 or any top in from..at {
-      foot = count_lines(text, from, top)
+      foot = count_lines(text, from, top, crossing)
       text[top].gap is :page_break and foot <= edge_lines and allowed_lines == foot + edge_lines
     }
 
     invariant every top in from..at {
-      foot = count_lines(text, from, top)
+      foot = count_lines(text, from, top, crossing)
       if text[top].gap is :page_break and foot <= edge_lines { allowed_lines >= foot + edge_lines }
     }
 
@@ -62,20 +74,25 @@ pub fn resumptions(text: [Letter], from: Size, edge_lines: Size) -> List<Size> {
 
     is_wording = begins_wording(text, at)
     if lines <= allowed_lines and (is_wording or text[at].begins_line()) { found.push(at) }
-    if is_wording { lines += 1 }
+    if is_wording and not crossing.ignores(text[at]) { lines += 1 }
   }
 
   found
 }
 
-// Wherever a phrase may go on from a line, it may from the bare line numbers above that line.
-pub proof fn numbers_add_no_lines(text: [Letter], above: Size, from: Size, edge_lines: Size) {
+// Wherever a phrase may go on from a line, it may from the ignored lines above that one.
+pub proof fn ignored_lines_add_nothing(
+  text: [Letter],
+  above: Size,
+  from: Size,
+  crossing: Crossing,
+) {
   require above <= from < text.size and text[above].begins_line()
-  require every at in above..from { text[at].is_in_margin }
-  claim count_lines(text, above, from) == 0
+  require every at in above..from { crossing.ignores(text[at]) }
+  claim count_lines(text, above, from, crossing) == 0
   claim every to: Int {
-    if may_interrupt(text, from, to, edge_lines) { may_interrupt(text, above, to, edge_lines) }
+    if may_interrupt(text, from, to, crossing) { may_interrupt(text, above, to, crossing) }
   }
 
-  if from > above { numbers_add_no_lines(text, above, from - 1, edge_lines) }
+  if from > above { ignored_lines_add_nothing(text, above, from - 1, crossing) }
 }

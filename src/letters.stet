@@ -2,14 +2,23 @@
 // disguise a phrase.
 import text_search
 import unicode
+import ./headers { without_headers }
 import ./spans { Span }
 
 // What stands before a letter. Any of these but a space may be inside a word.
 pub type Gap = nothing | punctuation | space | line_break | page_break
 
 // `is_in_margin` marks the digits that begin a line, which may be its number.
+// `is_in_header` marks the lines that may be running headers or footers.
 // `is_sign` marks what is spelled out from the likes of ™ or a raised ¹.
-pub data Letter { char: Char, gap: Gap, is_in_margin: Bool = false, is_sign: Bool, source: Span }
+pub data Letter {
+  char: Char,
+  gap: Gap,
+  is_in_margin: Bool = false,
+  is_in_header: Bool = false,
+  is_sign: Bool,
+  source: Span,
+}
 
 pub fn Letter.begins_line(self) -> Bool { @gap is :line_break | :page_break }
 
@@ -138,18 +147,24 @@ pub fn letters_of(text: Str) -> List<Letter> {
     start = source.end
   }
 
-  mark_margins(edit letters, text)
+  mark_layout(edit letters, text)
   letters
 }
 
-fn mark_margins(edit letters: List<Letter>, text: Str) {
+fn mark_layout(edit letters: List<Letter>, text: Str) {
   claim letters.size == old letters.size
   claim every index, letter in old letters {
-    letters[index] == Letter { ..letter, is_in_margin: letters[index].is_in_margin }
+    marked = letters[index]
+    marked
+      == Letter { ..letter, is_in_margin: marked.is_in_margin, is_in_header: marked.is_in_header }
   }
 
   unnumbered = without_line_numbers(text)
-  for edit letter in letters { letter.is_in_margin = unnumbered[letter.source.start] == ' ' }
+  body = without_headers(text)
+  for edit letter in letters {
+    letter.is_in_margin = unnumbered[letter.source.start] == ' '
+    letter.is_in_header = body[letter.source.start] == ' '
+  }
 }
 
 fn is_unseen(char: Char) -> Bool { char.is_space() or unicode.is_default_ignorable(char) }

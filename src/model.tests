@@ -145,15 +145,23 @@ fn Model.straddle_pages(self, before: Int, after: Int) -> Bool {
     })
 }
 
+fn Model.are_joined(self, before: Int, after: Int, headers: [Int]) -> Bool {
+  if after == before + 1 or @straddle_pages(before, after) { return true }
+
+  @begins_line(before + 1)
+    and (@begins_line(after) or @may_number_line(after - 1))
+    and positions(before + 1, after).all(at => @may_number_line(at) or headers.has(at))
+}
+
 // The positions of the phrase's words, and of all that interrupts them.
-fn Model.words_in_phrase(self, phrase: [Word], are_joined: fn(Int, Int) -> Bool) -> List<Int> {
+fn Model.words_in_phrase(self, phrase: [Word], headers: [Int]) -> List<Int> {
   var found = List<Int>()
   for start, token in @tokens {
     if token.word != phrase[0] { continue }
     var ends: List<Int> = [start]
     for word in phrase[1..] {
       ends = positions(start, @tokens.size).filter(at => {
-        @tokens[at].word == word and ends.any(end => end < at and are_joined(end, at))
+        @tokens[at].word == word and ends.any(end => end < at and @are_joined(end, at, headers))
       })
     }
 
@@ -171,17 +179,7 @@ fn Model.hidden_words(self, restriction: Restriction) -> List<Int> {
     :first_page => return []
   }
 
-  headers = @words_in_headers()
-  across_headers = @words_in_phrase(phrase, (before, after) => {
-    if headers.has(before) or headers.has(after) { return false }
-    positions(before + 1, after).all(at => @may_number_line(at) or headers.has(at))
-  })
-
-  across_pages = @words_in_phrase(phrase, (before, after) => {
-    positions(before + 1, after).all(at => @may_number_line(at)) or @straddle_pages(before, after)
-  })
-
-  across_headers + across_pages
+  @words_in_phrase(phrase, @words_in_headers())
 }
 
 fn Model.allowed_sheets(self, listed: Group?) -> List<Sheet> {

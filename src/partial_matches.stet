@@ -1,5 +1,5 @@
 // Carries partial matches of a phrase from the end of a line to wherever they may go on.
-import ./interruptions { may_interrupt, resumptions }
+import ./interruptions { Crossing, may_interrupt, resumptions }
 import ./letters { Letter }
 
 // A match of a phrase, or of its beginning. `start` is a byte offset, and `next` is the position of
@@ -10,37 +10,37 @@ pub spec fn reaches(matches: [Match], start: Int, next: Int) -> Bool {
   any found in matches { found.start <= start and found.next == next }
 }
 
-// Whether `leader` starts no later than `other`, and has only line numbers to pass to catch up.
-spec fn overtakes(text: [Letter], leader: Match, other: Match) -> Bool {
+// Whether `leader` starts no later than `other`, and has only ignored lines to pass to catch up.
+spec fn overtakes(text: [Letter], leader: Match, other: Match, crossing: Crossing) -> Bool {
   leader.start <= other.start
     and leader.next <= other.next
-    and every at in leader.next..other.next { at < text.size and text[at].is_in_margin }
+    and every at in leader.next..other.next { at < text.size and crossing.ignores(text[at]) }
 }
 
 // An overtaken match can hide nothing more, and a column of figures would have vast numbers of
 // them.
-fn without_overtaken(text: [Letter], matches: [Match]) -> List<Match> {
+fn without_overtaken(text: [Letter], matches: [Match], crossing: Crossing) -> List<Match> {
   claim every leader in result { matches.has(leader) }
   claim every other in matches {
-    any leader in result { overtakes(text, leader, other) }
+    any leader in result { overtakes(text, leader, other, crossing) }
   }
 
   sorted = matches.sorted_by(partial => (partial.next, partial.start))
-  var kept = List<Match>(), numbers_end = 0
+  var kept = List<Match>(), ignored_end = 0
   for partial in sorted {
     invariant if kept.last() is some(last) {
-      every at in last.next..numbers_end { at < text.size and text[at].is_in_margin }
+      every at in last.next..ignored_end { at < text.size and crossing.ignores(text[at]) }
     }
 
     if kept.last() is some(last)
         and last.start <= partial.start
-        and last.next <= partial.next <= numbers_end {
+        and last.next <= partial.next <= ignored_end {
       continue
     }
 
     kept.push(partial)
-    numbers_end = partial.next
-    while numbers_end < text.size and text[numbers_end].is_in_margin { numbers_end += 1 }
+    ignored_end = partial.next
+    while ignored_end < text.size and crossing.ignores(text[ignored_end]) { ignored_end += 1 }
   }
 
   kept
@@ -51,10 +51,10 @@ pub spec fn is_resumed(
   text: [Letter],
   partial: Match,
   wanted: Char,
-  edge_lines: Int,
+  crossing: Crossing,
 ) -> Bool {
   every at, letter in text {
-    if letter.char == wanted and may_interrupt(text, partial.next, at, edge_lines) {
+    if letter.char == wanted and may_interrupt(text, partial.next, at, crossing) {
       reaches(resumed, partial.start, at + 1)
     }
   }
@@ -65,42 +65,49 @@ spec fn resumes(
   text: [Letter],
   partial: Match,
   wanted: Char,
-  edge_lines: Int,
+  crossing: Crossing,
 ) -> Bool {
   longer.start == partial.start
-    and may_interrupt(text, partial.next, longer.next - 1, edge_lines)
+    and may_interrupt(text, partial.next, longer.next - 1, crossing)
     and text[longer.next - 1].char == wanted
 }
 
 // Extends a match that has reached the end of a line.
-fn resume(text: [Letter], partial: Match, wanted: Char, edge_lines: Size) -> List<Match> {
-  claim is_resumed(result, text, partial, wanted, edge_lines)
-  claim every longer in result { resumes(longer, text, partial, wanted, edge_lines) }
+fn resume(text: [Letter], partial: Match, wanted: Char, crossing: Crossing) -> List<Match> {
+  claim is_resumed(result, text, partial, wanted, crossing)
+  claim every longer in result { resumes(longer, text, partial, wanted, crossing) }
 
-  resumptions(text, partial.next, edge_lines)
+  resumptions(text, partial.next, crossing)
     .filter(at => text[at].char == wanted)
     .map(at => Match { ..partial, next: at + 1 })
 }
 
-pub fn resume_all(text: [Letter], matches: [Match], wanted: Char, edge_lines: Size) -> List<Match> {
+pub fn resume_all(
+  text: [Letter],
+  matches: [Match],
+  wanted: Char,
+  crossing: Crossing,
+) -> List<Match> {
   proved require every partial in matches {
     partial.next < text.size and text[partial.next].begins_line()
   }
 
-  claim every partial in matches { is_resumed(result, text, partial, wanted, edge_lines) }
+  claim every partial in matches { is_resumed(result, text, partial, wanted, crossing) }
   claim every longer in result {
-    any partial in matches { resumes(longer, text, partial, wanted, edge_lines) }
+    any partial in matches { resumes(longer, text, partial, wanted, crossing) }
   }
 
-  leaders = without_overtaken(text, matches)
-  resumed = leaders.flat_map(leader => resume(text, leader, wanted, edge_lines))
-  prove every leader in leaders { is_resumed(resumed, text, leader, wanted, edge_lines) }
+  leaders = without_overtaken(text, matches, crossing)
+  resumed = leaders.flat_map(leader => resume(text, leader, wanted, crossing))
+  prove every leader in leaders { is_resumed(resumed, text, leader, wanted, crossing) }
   prove every leader in leaders {
     every other in matches {
-      if overtakes(text, leader, other) { is_resumed(resumed, text, other, wanted, edge_lines) }
+      if overtakes(text, leader, other, crossing) {
+        is_resumed(resumed, text, other, wanted, crossing)
+      }
     }
   } by {
-    interruptions.numbers_add_no_lines(text, leader.next, other.next, edge_lines)
+    interruptions.ignored_lines_add_nothing(text, leader.next, other.next, crossing)
   }
 
   resumed

@@ -1,7 +1,6 @@
 // Finds restricted phrases in a text.
 part proofs/phrases
 
-import ./headers { without_headers }
 import ./interruptions { may_interrupt }
 import ./letters { Letter, come_from, include_plain, is_plain, is_separator, letters_of }
 import ./partial_matches { Match, reaches, resume_all }
@@ -34,12 +33,7 @@ fn is_match(found: Letter, wanted: Letter, reach: Reach) -> Bool {
     and (reach is :whole_words or found.gap is not :space or wanted.gap is not :nothing)
 }
 
-// `edge_lines` is how many lines on each side of a page break may stand between a phrase's words.
-type Reading { letters: List<Letter>, edge_lines: Size }
-
-fn Reading.edge_lines_before(self, phrase: Phrase, index: Size) -> Size {
-  if is_word_edge(phrase.letters, index) { @edge_lines } else { 0 }
-}
+type Reading { letters: List<Letter> }
 
 // Whether the phrase's letter at `index` can be the text's at `to`, for a match that got to `from`.
 spec fn Reading.continues(
@@ -55,7 +49,8 @@ spec fn Reading.continues(
   adds_space = reach is :anywhere and found.gap is :space and wanted.gap is :nothing
   found.char == wanted.char
     and ((to == from and not adds_space)
-      or may_interrupt(@letters, from, to, @edge_lines_before(phrase, index)))
+      or may_interrupt(@letters, from, to, :running_headers)
+      or (is_word_edge(phrase.letters, index) and may_interrupt(@letters, from, to, :page_edges)))
 }
 
 // Whether the phrase's first letters are at these places, with only what may interrupt it between
@@ -120,8 +115,10 @@ fn Reading.extend(
 
   at_line_ends =
     matches.filter(partial => @letters.get(partial.next) is some(letter) and letter.begins_line())
-  unbroken.map(partial => Match { ..partial, next: partial.next + 1 })
-    + resume_all(@letters, at_line_ends, wanted.char, @edge_lines_before(phrase, index))
+  extended = unbroken.map(partial => Match { ..partial, next: partial.next + 1 })
+    + resume_all(@letters, at_line_ends, wanted.char, :running_headers)
+  if not is_word_edge(phrase.letters, index) { return extended }
+  extended + resume_all(@letters, at_line_ends, wanted.char, :page_edges)
 }
 
 // Whether `partial` is a match of the phrase's first `count` letters, from one of `starts`.
@@ -203,7 +200,8 @@ fn Reading.may_start(self, phrase: Phrase, at: Size) -> Bool {
     }
 
     letter = @letters.get(at + i) else return false
-    if letter.begins_line() and (letter.is_in_margin or @edge_lines_before(phrase, i) > 0) {
+    if letter.begins_line()
+        and (letter.is_in_margin or letter.is_in_header or is_word_edge(phrase.letters, i)) {
       return true
     }
 
@@ -240,8 +238,20 @@ fn Reading.find(self, phrase: Phrase, initials: [Size]) -> List<Span> {
   found.map(each => Span { start: each.start, end: @letters[each.next - 1].source.end })
 }
 
-// A reading, with the positions of each letter so that a search needn't try them all.
-type Index { reading: Reading, positions: Map<Char, List<Size>> }
+// Whether the text's byte is part of the phrase, or of something that interrupts it.
+pub spec fn is_in_phrase(text: Str, phrase: Phrase, at: Int) -> Bool {
+  opaque
+
+  Reading { letters: letters_of(text) }.is_in_occurrence(phrase, at)
+}
+
+// A text's reading, with the positions of each letter so that a search needn't try them all.
+pub type Search {
+  pub readonly text: ProofOnly<Text>,
+  reading: Reading,
+  positions: Map<Char, List<Size>>,
+}
+  claim @reading.letters == letters_of(@text)
   claim every at, letter in @reading.letters {
     @positions.get(letter.char) is some(found) and found.has(at)
   }
@@ -251,59 +261,21 @@ type Index { reading: Reading, positions: Map<Char, List<Size>> }
     }
   }
 
-fn Index.new(take letters: List<Letter>, edge_lines: Size) -> Index {
-  claim result.reading == Reading { letters: old letters, edge_lines }
-
-  var positions = Map<Char, List<Size>>()
-  for at, letter in letters { positions.get_or_insert(letter.char, []).push(at) }
-
-  Index { reading: Reading { letters, edge_lines }, positions }
-}
-
-fn Index.find(self, phrase: Phrase) -> List<Span> {
-  claim every at: Int { covers(result, at) == @reading.is_in_occurrence(phrase, at) }
-
-  initials = @positions.get(phrase.letters[0].char) else return []
-  @reading.find(phrase, initials)
-}
-
-// Whether the text's byte is part of the phrase, or of something that interrupts it.
-//
-// A running header may be part of a phrase, or may interrupt one, even in the middle of a word. So
-// the text is read both with and without them.
-pub spec fn is_in_phrase(text: Str, phrase: Phrase, at: Int) -> Bool {
-  opaque
-
-  body = without_headers(text)
-  Reading { letters: letters_of(text), edge_lines: 3 }.is_in_occurrence(phrase, at)
-    or (body != text
-      and Reading { letters: letters_of(body), edge_lines: 0 }.is_in_occurrence(phrase, at))
-}
-
-pub type Search { pub readonly text: ProofOnly<Text>, whole: Index, body: Index? }
-  claim @whole.reading.letters == letters_of(@text) and @whole.reading.edge_lines == 3
-  claim (@body is none) == (without_headers(@text) == @text)
-  claim if @body is some(index) {
-    index.reading.letters == letters_of(without_headers(@text)) and index.reading.edge_lines == 0
-  }
-
 pub fn Search.new(text: Str) -> Search {
   claim result.text == text
 
-  whole = Index(letters_of(text), headers.edge_lines)
-  blanked = without_headers(text)
+  letters = letters_of(text)
+  var positions = Map<Char, List<Size>>()
+  for at, letter in letters { positions.get_or_insert(letter.char, []).push(at) }
 
-  // Headers count towards the lines around a page break, so this reading passes over no others.
-  body: Index? = if blanked == text { none } else { Index(letters_of(blanked), 0) }
-  Search { text: proof_only(text), whole, body }
+  Search { text: proof_only(text), reading: Reading { letters }, positions }
 }
 
 pub fn Search.find(self, phrase: Phrase) -> List<Span> {
   claim every at: Int { covers(result, at) == is_in_phrase(@text, phrase, at) }
 
-  var found = @whole.find(phrase)
-  if @body is some(body) { found += body.find(phrase) }
-  spans.merge(found)
+  initials = @positions.get(phrase.letters[0].char) else return []
+  spans.merge(@reading.find(phrase, initials))
 }
 
 // Whether the text has the phrase's letters at these byte offsets, in either case, as whole words
@@ -332,14 +304,8 @@ pub proof fn layout_never_disguises_a_phrase(
   at: Int,
 ) {
   require is_written_at(text, phrase, offsets) and offsets[0] <= at <= offsets[offsets.size - 1]
-  require letters_of(text) returns _ and without_headers(text) returns _
+  require letters_of(text) returns _
   claim is_in_phrase(text, phrase, at)
 
-  a_written_phrase_occurs(
-    Reading { letters: letters_of(text), edge_lines: 3 },
-    text,
-    phrase,
-    offsets,
-    at,
-  )
+  a_written_phrase_occurs(Reading { letters: letters_of(text) }, text, phrase, offsets, at)
 }

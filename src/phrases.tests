@@ -69,10 +69,17 @@ test "running headers are crossed inside a word, inside a page, and on a page of
 }
 
 test "a word that's split by a running header is found in a letter that's in the exhibit twice" {
-  letter = "INQUIRY\nI spoke to Ms Citi-\nPage 1\n\u{c}INQUIRY\n5 zen that day.\nPage 2\n\u{c}"
-  redacted = "INQUIRY\nI spoke to Ms #\n#\n#\n# that day.\nPage 2\n\u{c}"
+  rest = "a\nb\nc\nd\nPage 2\n\u{c}"
+  letter = "INQUIRY\nI spoke to Ms Citi-\nPage 1\n\u{c}INQUIRY\n5 zen that day.\n{rest}"
+  redacted = "INQUIRY\nI spoke to Ms #\n#\n#\n# that day.\n{rest}"
   copies = each(1, 2)
   expect redact(letter.repeat(copies), "Citizen") == redacted.repeat(copies)
+}
+
+test "where every line recurs, a match runs from the first copy of a letter to the last" {
+  letter = "INQUIRY\nI spoke to Ms Citi-\nPage 1\n\u{c}INQUIRY\n5 zen that day.\nPage 2\n\u{c}"
+  expect redact(letter.repeat(2), "Citizen")
+    == "INQUIRY\nI spoke to Ms {"#\n".repeat(9)}# that day.\nPage 2\n\u{c}"
 }
 
 test "running headers and line numbers are crossed, whatever ends the lines" {
