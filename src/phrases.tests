@@ -100,6 +100,11 @@ test "a line's number may follow characters that can't be seen" {
   expect redact("Jane\n{unseen}5 Citizen", "Jane Citizen") == "#\n#"
 }
 
+test "a line's number may follow punctuation" {
+  expect redact("·4· ·Ms Jane\n·5· ·Citizen said", "Jane Citizen") == "·4· ·Ms #\n# said"
+  expect redact("Ms Citi-\n\u{c}- 2 -\nzen said", "Citizen") == "Ms #\n#\n# said"
+}
+
 test "blank pages, punctuation and bare line numbers are crossed, however many there are" {
   between = each("\u{c}", "* * *", " 7")
   expect redact("Jane\n{"{between}\n".repeat(9)}Citizen", "Jane Citizen") == "#\n".repeat(10) + "#"
