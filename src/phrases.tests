@@ -7,6 +7,10 @@ fn redact(text: Str, wording: Str, reach: Reach = :anywhere) -> Text {
   View.shown(spans.merge(Search(text).find(phrase))).render(text).replace("█████", "#")
 }
 
+fn letters_left(text: Str, wording: Str) -> List<Char> {
+  letters_of(redact(text, wording)).map(letter => letter.char)
+}
+
 expect Phrase.parse(" -- ", :anywhere) is none
 
 test "a phrase is found across line breaks" {
@@ -236,5 +240,19 @@ test "more pages never uncover what's hidden without them" (seed: u64, reach: Re
   hidden = View.shown(Search(text).find(phrase))
   for more in [text, draw_pages(edit rng)] {
     expect not View.shown(Search("{text}\u{c}{more}").find(phrase)).reveals_more_than(hidden)
+  }
+}
+
+test "punctuation at either end of a line makes no difference to what's found" (seed: u64) {
+  var rng = random.new(seed)
+  marks: List<Text> = ["", "[", "]", "> ", "- ", "·", "|", "(", "\u{a0}"]
+  for _ in 0..10 {
+    lines =
+      List.filled_by(4, _ => ["Jane", "Citizen", "5 Citizen", "7", "\u{c}", "said"][rng.below(6)])
+    plain = lines.map(line => "{line}\n").join("")
+    marked = lines
+      .map(line => "{marks[rng.below(marks.size)]}{line}{marks[rng.below(marks.size)]}\n")
+      .join("")
+    expect letters_left(marked, "Jane Citizen") == letters_left(plain, "Jane Citizen")
   }
 }
