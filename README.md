@@ -57,7 +57,7 @@ The command writes these:
 
 A match crosses line breaks, hyphenation, page breaks, and headers and footers that recur. Two more rules apply, together, to `phrase` and `word` alike:
 
-- Digits that begin a line may be a line number, or may be part of the phrase. Either counts, for each line by itself.
+- Digits that begin a line may be a line number, or may be part of the phrase. Either counts, for each line by itself. Punctuation may come first, as in "[12]" or "- 2 -".
 - Where a page break falls between two of a phrase's words, up to three lines at the foot of the page, and up to three at the top of the next, may stand between those words, whether or not they recur. Blank lines don't count towards the three.
 
 Whatever interrupts a phrase is blacked out with it. The next `release` recalls and replaces any copy that shows part of a match, even if no order has changed.

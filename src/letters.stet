@@ -8,7 +8,7 @@ import ./spans { Span }
 // What stands before a letter. Any of these but a space may be inside a word.
 pub type Gap = nothing | punctuation | space | line_break | page_break
 
-// `is_in_margin` marks the digits that begin a line, which may be its number.
+// `is_in_margin` marks the digits that begin a line, punctuation aside, which may be its number.
 // `is_in_header` marks the lines that may be running headers or footers.
 // `is_sign` marks what is spelled out from the likes of ™ or a raised ¹.
 pub data Letter {
@@ -159,36 +159,20 @@ fn mark_layout(edit letters: List<Letter>, text: Str) {
       == Letter { ..letter, is_in_margin: marked.is_in_margin, is_in_header: marked.is_in_header }
   }
 
-  unnumbered = without_line_numbers(text)
   body = without_headers(text)
-  for edit letter in letters {
-    letter.is_in_margin = unnumbered[letter.source.start] == ' '
+  var is_in_margin = false
+  for index, edit letter in letters {
+    is_in_margin = text[letter.source.start].is_digit()
+      and (index == 0 or letter.begins_line() or (is_in_margin and letter.gap is :nothing))
+    letter.is_in_margin = is_in_margin
     letter.is_in_header = body[letter.source.start] == ' '
   }
 }
 
-fn is_unseen(char: Char) -> Bool { char.is_space() or unicode.is_default_ignorable(char) }
-
-// Puts spaces over the digits that begin each line, as they do in a transcript. Offsets don't
-// change.
-fn without_line_numbers(text: Str) -> Text {
-  var blanked = "", is_in_margin = true, has_number = false
-  for char in text.chars {
-    if is_in_margin and char is '0'..='9' {
-      blanked.push(' ')
-      has_number = true
-      continue
-    }
-
-    blanked.push_char(char)
-    is_in_margin = is_line_break(char) or (is_in_margin and is_unseen(char) and not has_number)
-    has_number = false
-  }
-
-  blanked
-}
-
-expect without_line_numbers(" 9 12 High St\n10. at 4") == "   12 High St\n  . at 4"
+expect letters_of(" 9 12 High St\n[10]. at 4")
+    .filter(letter => letter.is_in_margin)
+    .map(letter => letter.char)
+  == ['9', '1', '0']
 
 expect letters_of("A-b ç\n9").map(letter => (letter.char, letter.gap))
   == [('a', :nothing), ('b', :punctuation), ('c', :space), ('9', :line_break)]
