@@ -99,6 +99,14 @@ test "lines of white space don't push a running footer away from its page's edge
   expect redact(text, "Citizen").contains("Ms #\n#\n")
 }
 
+test "a header recurs even if a byte-order mark or a ruled line comes before it" {
+  text = each(
+    "\u{feff}INQUIRY\nMs Citi-\n\u{c}INQUIRY\nzen said\n",
+    "INQUIRY\nMs Citi-\n\u{c}=====\n2\n=====\nINQUIRY\nzen said\na\nb\nc\n",
+  )
+  expect redact(text, "Citizen").contains("# said")
+}
+
 test "a line's number may follow characters that can't be seen" {
   unseen = each("\u{a0}", "\u{200b}", "\u{200e}", "\u{feff}")
   expect redact("Jane\n{unseen}5 Citizen", "Jane Citizen") == "#\n#"
