@@ -264,3 +264,37 @@ test "punctuation at either end of a line makes no difference to what's found" (
     expect letters_left(marked, "Jane Citizen") == letters_left(plain, "Jane Citizen")
   }
 }
+
+table Blank | text: Str {
+  spaces    | " \u{a0}"
+  ruled     | "-----"
+  number    | "12"
+  page      | "- 2 -"
+}
+
+table Unseen    | text: Str {
+  nothing       | ""
+  space         | " "
+  no_break      | "\u{a0}"
+  order_mark    | "\u{feff}"
+  left_to_right | "\u{200e}"
+}
+
+// Three lines that recur, among any number that count as blank.
+fn running_lines(layout: [(List<Blank>, Unseen); 3], name: Str) -> Text {
+  var text = ""
+  for at, (blanks, unseen) in layout {
+    text.add("{unseen.text}{name}{"s".repeat(at)}\n")
+    for blank in blanks { text.add("{blank.text}\n") }
+  }
+
+  text
+}
+
+test "headers and footers are crossed, whatever is blank or unseen among them" (
+  edges: [[(List<Blank>, Unseen); 3]; 4],
+) {
+  first = "{running_lines(edges[0], "Head")}Ms Citi-\n{running_lines(edges[1], "Foot")}"
+  second = "{running_lines(edges[2], "Head")}zen said\n{running_lines(edges[3], "Foot")}"
+  expect redact("{first}\u{c}{second}", "Citizen").contains("# said")
+}
