@@ -1,5 +1,6 @@
 // Running headers and footers, which stand between the halves of a phrase at a page break.
-import ./letters { is_line_break }
+import unicode
+import ./letters { is_letter_or_digit, is_line_break }
 import ./spans { Span }
 
 // How many lines at the top of a page, and at the bottom, may be part of one.
@@ -11,6 +12,13 @@ fn line_ending(page: Str) -> Text {
   "{page.chars.first_where(is_line_break) else '\n'}"
 }
 
+// A line with no letter or digit, or with only its number, counts as blank.
+fn has_wording(line: Str) -> Bool {
+  (_, rest) = unicode.split_prefix_where(line, char => not is_letter_or_digit(char))
+  (_, wording) = unicode.split_prefix_where(rest, char => char is '0'..='9')
+  wording.chars.any(is_letter_or_digit)
+}
+
 fn lines_at_edges(page: Str) -> List<Span> {
   ending = line_ending(page)
   var lines = List<Span>(), start = 0
@@ -19,19 +27,23 @@ fn lines_at_edges(page: Str) -> List<Span> {
     start += line.size + ending.size
   }
 
-  if lines.size > 2 * edge_lines { lines.remove_range(edge_lines, lines.size - edge_lines) }
-  lines
+  worded = lines.filter(line => has_wording(page[line.start..line.end]))
+  if worded.size <= 2 * edge_lines { return lines }
+  (top, foot) = (worded[edge_lines - 1], worded[worded.size - edge_lines])
+  lines.filter(line => line.start <= top.start or line.start >= foot.start)
 }
 
-// Leaves out digits and spaces, so that "Page 9 of 12" is the same as "Page 10 of 12".
-fn wording_of(page: Str, line: Span) -> List<u8> {
-  page.bytes[line.start..line.end].filter(byte => not byte.is_digit() and not byte.is_space())
+fn is_unseen(char: Char) -> Bool { char.is_space() or unicode.is_default_ignorable(char) }
+
+// Leaves out digits and what can't be seen, so that "Page 9 of 12" is the same as "Page 10 of 12".
+fn wording_of(page: Str, line: Span) -> List<Char> {
+  page[line.start..line.end].chars.filter(char => char is not '0'..='9' and not is_unseen(char))
 }
 
 // Puts spaces over each line that recurs at the edge of another page. Offsets don't change.
 pub fn without_headers(text: Str) -> Text {
   pages = text.split('\u{c}').list()
-  var page_counts = Map<List<u8>, Int>()
+  var page_counts = Map<List<Char>, Int>()
   for page in pages {
     wordings = Set.of(lines_at_edges(page).map(line => wording_of(page, line)))
     for wording in wordings { page_counts.increment(wording) }

@@ -22,7 +22,7 @@ pub data Letter {
 
 pub fn Letter.begins_line(self) -> Bool { @gap is :line_break | :page_break }
 
-fn is_letter_or_digit(char: Char) -> Bool {
+pub fn is_letter_or_digit(char: Char) -> Bool {
   // Modifier letters serve as apostrophes, as in OʼBrien.
   if unicode.category(char) is :modifier_letter or unicode.is_default_ignorable(char) {
     return false

@@ -101,22 +101,28 @@ fn Model.as_inquiry(self) -> Inquiry {
   Inquiry.parse(sources, [Exhibit(1, "{text}end")])
 }
 
-data Line { page: Int, text: Text = "", positions: List<Int> = [] }
+data Line { number: Int, page: Int, text: Text = "", positions: List<Int> = [] }
+
+fn Line.is_blank(self) -> Bool { @text.is_empty() and @positions.size <= 1 }
 
 // The positions of the words on lines that could be running headers or footers.
 fn Model.words_in_headers(self) -> List<Int> {
-  var lines: List<Line> = [Line { page: 1 }]
+  var lines: List<Line> = [Line { number: 0, page: 1 }]
   for at, token in @tokens {
     edit line = lines[lines.size - 1]
     if token.word is not :number { line.text.add(token.word.text) }
     line.positions.push(at)
     page = if token.separator is :page { line.page + 1 } else { line.page }
-    if token.separator is not :space { lines.push(Line { page }) }
+    if token.separator is not :space { lines.push(Line { number: lines.size, page }) }
   }
 
   lines[lines.size - 1].text.add("end")
-  pages = lines.group_by(line => line.page).values()
-  edges = pages.flat_map(page => page.first_items(3) + page.last_items(3))
+  edges = lines.filter(line => {
+    others = lines.filter(other => other.page == line.page and not other.is_blank())
+    others.count(other => other.number < line.number) < 3
+      or others.count(other => other.number > line.number) < 3
+  })
+
   edges
     .filter(line => edges.any(other => other.page != line.page and other.text == line.text))
     .flat_map(line => line.positions)
