@@ -61,6 +61,11 @@ test "a trade mark's sign doesn't hide a whole word" {
   expect redact("Acme™, Acme® and Acmetm", "Acme", :whole_words) == "#™, #® and Acmetm"
 }
 
+test "a sign or a raised mark after one of a phrase's words doesn't hide it" {
+  expect redact("Acme® Holdings, Acme™ Holdings", "Acme Holdings") == "#, #"
+  expect redact("Ms Jane¹²\nCitizen", "Jane Citizen") == "Ms #\n#"
+}
+
 test "occurrences that overlap are all found" { expect redact("Lee Lee Lee", "Lee Lee") == "#" }
 
 test "running headers are crossed inside a word, inside a page, and on a page of their own" {
