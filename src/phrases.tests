@@ -303,3 +303,27 @@ test "headers and footers are crossed, whatever is blank or unseen among them" (
   second = "{running_lines(edges[2], "Head")}zen said\n{running_lines(edges[3], "Foot")}"
   expect redact("{first}\u{c}{second}", "Citizen").contains("# said")
 }
+
+table Mark  | text: Str {
+  unmarked  | ""
+  trade     | "™"
+  service   | " ℠"
+  footnote  | "¹"
+  footnotes | "¹², ³"
+  lettered  | "ᵃ"
+  circled   | "①"
+}
+
+test "nothing of a phrase survives, whatever marks its words have and however it's split" (
+  first: Piece,
+  rest: [(Mark, Split, Piece); 3],
+  reach: Reach,
+) {
+  var wording: Text = first.text, text: Text = first.text
+  for (mark, split, piece) in rest {
+    wording.add(" {piece.text}")
+    text.add("{mark.text}{split.text()}{piece.text}")
+    phrase = Phrase.parse(wording, reach) else panic("the phrase has letters")
+    expect Search(text).find(phrase) == [Span { start: 0, end: text.size }]
+  }
+}
