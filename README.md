@@ -45,7 +45,7 @@ Staff write these, in UTF-8. example/ has one of each. In the last three, a line
 - `hide from` takes audiences with commas between them, `everyone`, or the likes of `everyone except lawyers`.
 - Both days are optional, and the order is in force on both.
 - A `phrase` is hidden in every exhibit, even inside longer words. `word` is the same for whole words only, so that "Ng" leaves "hearing" alone. Write one on each line.
-- Matching ignores case, accents and punctuation, and finds [a phrase that's split](#phrases-that-are-split). It doesn't guess: list "Ms Citizen", "Citizen, Jane" and scanning errors yourself. List a Greek word that has an iota subscript both with and without it.
+- Matching ignores case, accents and punctuation, and finds [a phrase that's split](#phrases-that-are-split). It doesn't guess: list "Ms Citizen", "Citizen, Jane" and scanning errors yourself. Leave a sign such as ™ out of a phrase, or it's found only with the sign. List a Greek word that has an iota subscript both with and without it.
 
 The command writes these:
 
@@ -55,7 +55,7 @@ The command writes these:
 
 ## Phrases that are split
 
-A match crosses line breaks, hyphenation, page breaks, and headers and footers that recur. Two more rules apply, together, to `phrase` and `word` alike:
+A match crosses line breaks, hyphenation, page breaks, headers and footers that recur, and a sign or a raised mark after a word, as in "Acme™ Holdings" or "Jane¹ Citizen". Two more rules apply, together, to `phrase` and `word` alike:
 
 - Digits that begin a line may be a line number, or may be part of the phrase. Either counts, for each line by itself. Punctuation may come first, as in "[12]" or "- 2 -".
 - Where a page break falls between two of a phrase's words, up to three lines at the foot of the page, and up to three at the top of the next, may stand between those words, whether or not they recur. Blank lines don't count towards the three.
@@ -64,7 +64,7 @@ Whatever interrupts a phrase is blacked out with it. The next `release` recalls 
 
 A phrase is **still missed** when it's split by:
 - four or more lines on one side of a page break, such as a footnote of four lines, or one of three above a footer. The lines of a page in between, such as a photograph's caption, count too.
-- a line of other words inside a page, or by anything else on its own lines, such as a table's other column, a speaker's name or a footnote's mark.
+- a line of other words inside a page, or by anything else on its own lines, such as a table's other column, a speaker's name or a footnote's mark in ordinary digits.
 - a page break inside one of its words, with lines there that don't recur, as in "Citi-", "Second sheet", "zen". The words are those of the order, so write `0491 570 156` and not `0491570156`.
 
 List each half of such a phrase yourself. There's no warning if the phrase is found somewhere else.

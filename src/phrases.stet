@@ -35,8 +35,31 @@ fn is_match(found: Letter, wanted: Letter, reach: Reach) -> Bool {
 
 type Reading { letters: List<Letter> }
 
+// Where the line goes on after any signs, such as ™ or a raised ¹, that begin at `at`.
+fn Reading.past_signs(self, at: Size) -> Size {
+  claim at <= result and every passed in at..result { @letters[passed].is_sign }
+
+  if not (0 < at < @letters.size) or @letters[at - 1].is_sign { return at }
+  rest = @letters[at..]
+  at + (rest.find_where(letter => not letter.is_sign or letter.begins_line()) else rest.size)
+}
+
 // Whether the phrase's letter at `index` can be the text's at `to`, for a match that got to `from`.
+// Signs there may be part of the phrase, or may interrupt it.
 spec fn Reading.continues(
+  self,
+  phrase: Phrase,
+  index: Size,
+  reach: Reach,
+  from: Int,
+  to: Int,
+) -> Bool {
+  next = Size.of(from) else return false
+  @follows(phrase, index, reach, next, to) or @follows(phrase, index, reach, @past_signs(next), to)
+}
+
+// The same, without passing over signs.
+spec fn Reading.follows(
   self,
   phrase: Phrase,
   index: Size,
@@ -103,6 +126,33 @@ fn Reading.extend(
     any partial in matches {
       longer.start == partial.start
         and @continues(phrase, index, reach, partial.next, longer.next - 1)
+    }
+  }
+
+  past_signs = matches
+    .filter(partial => @past_signs(partial.next) != partial.next)
+    .map(partial => Match { ..partial, next: @past_signs(partial.next) })
+  @follow(matches, phrase, index, reach) + @follow(past_signs, phrase, index, reach)
+}
+
+fn Reading.follow(
+  self,
+  matches: [Match],
+  phrase: Phrase,
+  index: Size,
+  reach: Reach,
+) -> List<Match> {
+  require index < phrase.letters.size
+  claim every partial in matches {
+    every at in 0..@letters.size {
+      if @follows(phrase, index, reach, partial.next, at) { reaches(result, partial.start, at + 1) }
+    }
+  }
+
+  claim every longer in result {
+    any partial in matches {
+      longer.start == partial.start
+        and @follows(phrase, index, reach, partial.next, longer.next - 1)
     }
   }
 
@@ -200,6 +250,7 @@ fn Reading.may_start(self, phrase: Phrase, at: Size) -> Bool {
     }
 
     letter = @letters.get(at + i) else return false
+    if letter.is_sign { return true }
     if letter.begins_line()
         and (letter.is_in_margin or letter.is_in_header or is_word_edge(phrase.letters, i)) {
       return true
