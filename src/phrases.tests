@@ -66,6 +66,12 @@ test "a sign or a raised mark after one of a phrase's words doesn't hide it" {
   expect redact("Ms Jane¹²\nCitizen", "Jane Citizen") == "Ms #\n#"
 }
 
+test "a whole word is found in writing that has no spaces" {
+  expect redact("我见到Ng先生", "Ng", :whole_words) == "我见到#先生"
+  expect redact("我见到王小明了", "王小明", :whole_words) == "我见到#了"
+  expect redact("我见到王小\nfoot\n\u{c}head\n明了", "王小明") == "我见到#\n#\n#\n#了"
+}
+
 test "occurrences that overlap are all found" { expect redact("Lee Lee Lee", "Lee Lee") == "#" }
 
 test "running headers are crossed inside a word, inside a page, and on a page of their own" {
