@@ -333,3 +333,24 @@ test "nothing of a phrase survives, whatever marks its words have and however it
     expect Search(text).find(phrase) == [Span { start: 0, end: text.size }]
   }
 }
+
+table Writing | name_in_it: Str | sentence: Str | has_spaces: Bool {
+  latin       | "Ng"            | "said"        | true
+  greek       | "Ελένη"         | "είπε"        | true
+  korean      | "철수"          | "말했다"      | true
+  chinese     | "王小明"        | "我见到"      | false
+  hiragana    | "さくら"        | "です"        | false
+  katakana    | "マリア"        | "ホテル"      | false
+  thai        | "สมชาย"         | "ไปตลาด"      | false
+  lao         | "ສົມພອນ"         | "ໄປຕະຫລາດ"    | false
+  khmer       | "សុខ"            | "និយាយ"        | false
+  burmese     | "အောင်"          | "ပြောသည်"      | false
+}
+
+test "a whole word needs spaces only from letters of its own script, and only if that has them" {
+  (name, around) = (each(Writing.all), each(Writing.all))
+  text = "{around.sentence}{name.name_in_it}{around.sentence}"
+  is_one_word = name == around and name.has_spaces
+  expect redact(text, name.name_in_it, :whole_words)
+    == if is_one_word { text } else { "{around.sentence}#{around.sentence}" }
+}
