@@ -16,7 +16,7 @@
 - Spaces, punctuation and invisible characters may stand before a line's number. A bare carriage return, or any other Unicode line break, ends a line. In finding headers, that's so only on a page with no line feed.
 - A line with only a number, or with no letter or digit, counts as blank, in finding headers too. So a restricted number is also found down a column of figures, and those in between are redacted with it.
 - Where a phrase could be matched in several ways, all of them are redacted.
-- A word ends where letters meet digits, so `word: Ng` is found in "Ng4". It also ends at a sign or a raised mark, as in "Acme™" and "1988¹". A phrase's own words also part there, and at punctuation.
+- A word ends where letters meet digits, so `word: Ng` is found in "Ng4". It also ends at a sign or a raised mark, as in "Acme™" and "1988¹". It ends where the script changes, and at any letter of Chinese, Japanese, Thai, Lao, Khmer or Burmese. A phrase's own words also part at all of those, and at punctuation.
 - A redaction is always five blocks wide, and keeps the page's line breaks. A withheld page is sent as a placeholder under its own number.
 - The program's own wording, dates and numbering are never redacted, since blacking out "page" for a Mr Page would give the name away. Of the staff's text, only exhibits and recipients' names go into a bundle.
 - A recipient's name is redacted in their documents by every order in force, whatever its audience.

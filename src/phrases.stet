@@ -1,6 +1,7 @@
 // Finds restricted phrases in a text.
 part proofs/phrases
 
+import unicode
 import ./interruptions { may_interrupt }
 import ./letters { Letter, come_from, include_plain, is_plain, is_separator, letters_of }
 import ./partial_matches { Match, reaches, resume_all }
@@ -18,6 +19,11 @@ pub fn Phrase.parse(text: Str, reach: Reach) -> Phrase? {
   if wanted.is_empty() { none } else { Phrase { letters: wanted, reach } }
 }
 
+// In these scripts, a word may end at any letter.
+fn has_no_spaces(script: unicode.Script) -> Bool {
+  script is :han | :hiragana | :katakana | :thai | :lao | :khmer | :myanmar
+}
+
 // A word also ends where digits or a sign begin, since a footnote's mark is often run on to a name.
 fn is_word_edge(text: [Letter], at: Size) -> Bool {
   if at == 0 or at >= text.size { return true }
@@ -25,6 +31,8 @@ fn is_word_edge(text: [Letter], at: Size) -> Bool {
     or text[at].char.is_digit() != text[at - 1].char.is_digit()
     or text[at].is_in_margin != text[at - 1].is_in_margin
     or text[at].is_sign != text[at - 1].is_sign
+    or unicode.script(text[at].char) != unicode.script(text[at - 1].char)
+    or has_no_spaces(unicode.script(text[at].char))
 }
 
 // Inside longer words the spaces have to agree, or "Ann" would be found in "can not".
