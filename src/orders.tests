@@ -57,3 +57,8 @@ test "an order that could never apply is refused" {
   )
   expect order_with(fields) fails entries.Mistake { line: 1, .. }
 }
+
+test "a comment ends at a word processor's line break" {
+  order = order_with("hide from: public\nword: Tom\n# The deckhand\u{2028}phrase: Jane Citizen")
+  expect order.phrases.size == 2
+}
