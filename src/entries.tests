@@ -1,7 +1,7 @@
 fn parse_notes(text: Str) -> List<Entry> { parse(text, "note", ["text", "date"]) }
 
 test "comments, blank lines, case and line endings don't matter" {
-  newline = each("\n", "\r\n", "\r")
+  newline = each("\n", "\r\n", "\r", "\u{b}", "\u{c}", "\u{85}", "\u{2028}", "\u{2029}")
   text = "\u{feff}# A comment\n\nNote 7\n  Text: at 10:30 \n".replace("\n", newline)
   field = Field { line: 4, name: "text", value: "at 10:30" }
   expect parse_notes(text) == [Entry { line: 3, number: 7, fields: [field] }]
