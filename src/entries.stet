@@ -5,6 +5,7 @@
 import time
 import unicode
 import ./exhibits { Number, are_distinct, parse_number }
+import ./letters { is_line_break }
 
 pub data Mistake { line: Int, message: Text }
 
@@ -20,8 +21,8 @@ pub fn parse(text: Str, kind: Str, field_names: [Str]) -> List<Entry> {
   claim if succeeds { are_distinct(result.map(entry => entry.number)) }
 
   var entries = List<Entry>(), numbers = Set<Int>()
-  unix_text = text.trim_prefix("\u{feff}").replace("\r\n", "\n").replace("\r", "\n")
-  for index, written in unix_text.lines() {
+  unix_text = text.trim_prefix("\u{feff}").replace("\r\n", "\n")
+  for index, written in unicode.split_where(unix_text, is_line_break) {
     invariant every entry in entries { numbers.has(entry.number) }
     invariant are_distinct(entries.map(entry => entry.number))
 
