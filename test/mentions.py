@@ -1,5 +1,6 @@
 #!/usr/bin/env python3
-# Makes a second order about a call log that has a restricted number on each of 200,000 lines.
+# Makes a second order about a call log that has a restricted number on each of 200,000 lines. It
+# has to take seconds, however the lines are divided among pages and exhibits.
 import os
 import pathlib
 import subprocess
@@ -34,3 +35,5 @@ def release_twice(name, page_count, exhibit_count):
 
 
 release_twice("one-page", page_count=1, exhibit_count=1)
+release_twice("many-pages", page_count=50_000, exhibit_count=1)
+release_twice("many-exhibits", page_count=5000, exhibit_count=1000)
