@@ -81,19 +81,18 @@ pub fn number_in_name(file_name: Str) -> Number? {
   parse_number(stem.cut('-').0)
 }
 
-// Takes spans of the whole exhibit, and returns one for each of their bytes on this page.
+// Takes a mask of the whole exhibit, and returns a span for each of its bytes on this page.
 // White space is left out, or hiding just the gap between two hidden words would recall the page.
-pub fn Page.clip(self, found: [Span]) -> List<Span> {
+pub fn Page.clip(self, is_found: [Bool]) -> List<Span> {
+  require @start + @text.size <= is_found.size
   claim every at in 0..@text.size {
-    covers(result, at) == (covers(found, @start + at) and not @text[at].is_space())
+    covers(result, at) == (is_found[@start + at] and not @text[at].is_space())
   }
 
   var clipped = List<Span>()
-  for span in found {
-    start = max(span.start - @start, 0)
-    end = min(span.end - @start, @text.size)
-    for at in start..end {
-      if not @text[at].is_space() { clipped.push(Span { start: at, end: at + 1 }) }
+  for at, byte in @text.bytes {
+    if is_found[@start + at] and not byte.is_space() {
+      clipped.push(Span { start: at, end: at + 1 })
     }
   }
 

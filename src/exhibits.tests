@@ -13,7 +13,7 @@ test "an exhibit's number comes from its file name" {
 }
 
 test "a span that crosses a page break is shared between the pages" {
-  found = [Span { start: 2, end: 5 }]
+  found = spans.mask([Span { start: 2, end: 5 }], 11)
   expect Exhibit(1, "abc\u{c}def\u{c}ghi").pages.map(page => page.clip(found))
     == [[Span { start: 2, end: 3 }], [Span { start: 0, end: 1 }], []]
 }

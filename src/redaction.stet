@@ -110,19 +110,30 @@ pub fn allowed_views(
   }
 
   binding = findings.filter(finding => finding.order.binds(audience, date))
-  List.filled_by(exhibit.pages.size, index => view_of_page(exhibit, index, binding))
+  views_under(exhibit, binding)
 }
 
-fn view_of_page(exhibit: Exhibit, index: Size, binding: [Finding]) -> View {
-  require index < exhibit.pages.size
-  claim (result is :withheld)
-    == any finding in binding { names_page(finding.order, exhibit.number, index + 1) }
-  claim every at in 0..exhibit.pages[index].text.size {
-    hides(result, at) == any finding in binding { protects(finding, exhibit, index, at) }
+fn views_under(exhibit: Exhibit, binding: [Finding]) -> List<View> {
+  claim result.size == exhibit.pages.size
+  claim every index, view in result {
+    (view is :withheld)
+      == any finding in binding { names_page(finding.order, exhibit.number, index + 1) }
   }
 
-  if binding.any(finding => finding.order.withholds(exhibit.number, index + 1)) { return :withheld }
-  :shown(spans.merge(binding.flat_map(finding => exhibit.pages[index].clip(finding.found))))
+  claim every index, page in exhibit.pages {
+    every at in 0..page.text.size {
+      hides(result[index], at) == any finding in binding { protects(finding, exhibit, index, at) }
+    }
+  }
+
+  is_found = spans.mask(binding.flat_map(finding => finding.found), exhibit.text().size)
+  List.filled_by(exhibit.pages.size, index => {
+    if binding.any(finding => finding.order.withholds(exhibit.number, index + 1)) {
+      View.withheld
+    } else {
+      View.shown(spans.merge(exhibit.pages[index].clip(is_found)))
+    }
+  })
 }
 
 // Whichever other orders are made or lifted, all that one order would hide by itself stays hidden.

@@ -7,6 +7,19 @@ pub spec fn covers(spans: [Span], at: Int) -> Bool {
   any span in spans { span.start <= at < span.end }
 }
 
+// Says of each of a text's first `size` bytes whether a span covers it.
+pub fn mask(spans: [Span], size: Size) -> List<Bool> {
+  claim result.size == size
+  claim every at in 0..size { result[at] == covers(spans, at) }
+
+  var is_covered = List.filled(size, false)
+  for span in spans {
+    for at in span.start..min(span.end, size) { is_covered[at] = true }
+  }
+
+  is_covered
+}
+
 // Sorts the spans and joins those that overlap or touch, so that two lists that cover the same
 // bytes come out equal.
 pub fn merge(spans: [Span]) -> List<Span> {

@@ -26,7 +26,9 @@ pub fn View.reveals_more_than(self, allowed: View) -> Bool {
   if self == allowed { return false }
   :shown(hidden) = self else return false
   :shown(required) = allowed else return true
-  not required.all(span => hidden.any(outer => outer.start <= span.start and span.end <= outer.end))
+  size = required.map(span => span.end).max() else return false
+  is_hidden = spans.mask(hidden, size)
+  required.any(span => is_hidden[span.start..span.end].has(false))
 }
 
 // Line breaks stay, so that a line can still be cited by its position.
