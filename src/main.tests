@@ -1,4 +1,5 @@
 // These tests run the real main on a simulated machine.
+import file_details
 import server/scenarios {
   CommandResult, check_all_or_nothing, check_concurrent, read_file, remove_file, run_command,
   write_file,
@@ -490,5 +491,51 @@ test "a reused recipient's number, or a clock that went back, stops a release" w
     write_file("inquiry/recipients.txt", recipients)
     expect run_command("TZ=HST10 release inquiry")
       == refusal("the date is before that of the last bundle, 2027-03-01")
+  })
+}
+
+// Does to the inquiry's files what staff might.
+fn by_hand(change: fn() fails io.Error) {
+  scenarios.main_host().run_function(() => change() catch e { panic("{e}") })
+}
+
+test "a register that's kept to staff stays that way" with scenarios {
+  with_inquiry(() => {
+    _ = run_release()
+    by_hand(() => file_details.chmod("inquiry/register.json", 0o640))
+    write_file("inquiry/orders.txt", name_order)
+    _ = run_release()
+    by_hand(() => {
+      expect file_details.metadata("inquiry/register.json", follow: true)?.mode == 0o640
+    })
+  })
+}
+
+test "a register that's reached through a link is kept up to date" with scenarios {
+  with_inquiry(() => {
+    _ = run_release()
+    by_hand(() => {
+      io.make_folders("inquiry/backed-up")
+      io.rename("inquiry/register.json", "inquiry/backed-up/register.json")
+      file_details.make_symlink("backed-up/register.json", "inquiry/register.json")
+    })
+
+    write_file("inquiry/orders.txt", name_order)
+    _ = run_release()
+    expect read_file("inquiry/backed-up/register.json") is some(saved)
+      and register.Register.decode(saved).bundles.size == 2
+  })
+}
+
+test "an old backup in the last bundle's folder doesn't replace the register" with scenarios {
+  with_inquiry(() => {
+    _ = run_release()
+    backup = read_file("inquiry/register.json") else panic("it was saved")
+    write_file("inquiry/orders.txt", name_order)
+    _ = run_release()
+    history = run_command("history inquiry")
+    write_file("inquiry/bundles/0002/register.json", backup)
+    expect run_release().starts_with("Nothing new")
+    expect run_command("history inquiry") == history
   })
 }
