@@ -94,6 +94,10 @@ pub fn publish(folder: Path, inquiry: Inquiry, earlier: Register, bundle: Bundle
   // A bundle gets its name only once all of it is on the disk.
   claim before io.rename_new(from, _, _) { io.sync_tree(from) returned _ }
   claim before io.sync_tree(synced) { write_draft(draft: synced) returned _ }
+  claim before finish_publishing(filed_in, latest) {
+    io.rename_new returned _ and filed_in == folder and latest.bundles == earlier.bundles + [bundle]
+  }
+
   claim if succeeds { io.rename_new returned _ }
   claim never uses files except [write_draft, io.sync_tree, io.rename_new, finish_publishing]
 
@@ -186,7 +190,13 @@ fn write_parcel(parcel: Path, enclosed: [Document]) {
 
 // Moves the register up out of its last bundle, if it's still there.
 pub fn finish_publishing(folder: Path, latest: Register) {
-  claim never uses files except [files.read, io.sync, io.rename]
+  // The register is only ever saved, which keeps its permissions, and only as `latest`.
+  claim never uses files except [files.read, io.sync, io.save, io.remove]
+  claim before io.save(path, text, _) {
+    path == file_in(folder, "register.json") and text == latest.encode().bytes
+  }
+
+  claim before io.remove(_, _) { io.save(_, _, true) returned _ }
 
   unfiled: Path = "{folder}/bundles/{bundle_name(latest.bundles.size)}/register.json"
   if not io.exists(unfiled) { return }
