@@ -1,8 +1,8 @@
 // Reads an inquiry's folder, and writes its bundles.
 //
 // A bundle is built in a draft folder, along with the register that records it, so that one rename
-// publishes both. The register is then moved up to the inquiry's folder, where it outlasts the
-// bundle. If a run stops between those two steps, the register in the bundle is the true one.
+// publishes both. The register is then saved in the inquiry's folder, where it outlasts the bundle,
+// and the bundle's copy is removed. If a run stops before that, the bundle's copy is the true one.
 import io
 import ./documents { Document }
 import ./exhibits { Exhibit, Number, are_distinct }
@@ -18,6 +18,9 @@ pub type FolderError =
 pub fn bundle_name(number: Int) -> Text { number.zero_pad(4) }
 
 fn file_in(folder: Path, name: Str) -> Path { "{folder}/{name}" }
+
+// This spells the name out, since a save won't follow a link whose name came from data.
+fn register_in(folder: Path) -> Path { "{folder}/register.json" }
 
 pub fn load_inquiry(folder: Path) -> Inquiry {
   // A missing orders.txt is an error. Taking it as empty would lift every order.
@@ -57,7 +60,7 @@ fn load_exhibits(folder: Path) -> List<Exhibit> {
 }
 
 pub fn load_register(folder: Path) -> Register {
-  filed = read_register("{folder}/register.json") else Register()
+  filed = read_register(register_in(folder)) else Register()
   latest =
     read_register("{folder}/bundles/{bundle_name(filed.next_number())}/register.json") else filed
 
@@ -158,13 +161,13 @@ fn write_draft(draft: Path, inquiry: Inquiry, updated: Register, bundle: Bundle)
 
 fn save_register(draft: Path, updated: Register) {
   claim before io.save(path, text, _) {
-    path == file_in(draft, "register.json") and text == updated.encode().bytes
+    path == register_in(draft) and text == updated.encode().bytes
   }
 
   claim if succeeds { io.save returned _ }
   claim never uses files except [io.save]
 
-  io.save(file_in(draft, "register.json"), updated.encode(), durable: false)
+  io.save(register_in(draft), updated.encode(), durable: false)
 }
 
 fn write_parcel(parcel: Path, enclosed: [Document]) {
@@ -188,12 +191,12 @@ fn write_parcel(parcel: Path, enclosed: [Document]) {
   }
 }
 
-// Moves the register up out of its last bundle, if it's still there.
+// Saves the register in the inquiry's folder, if its last bundle still has a copy.
 pub fn finish_publishing(folder: Path, latest: Register) {
   // The register is only ever saved, which keeps its permissions, and only as `latest`.
   claim never uses files except [files.read, io.sync, io.save, io.remove]
   claim before io.save(path, text, _) {
-    path == file_in(folder, "register.json") and text == latest.encode().bytes
+    path == register_in(folder) and text == latest.encode().bytes
   }
 
   claim before io.remove(_, _) { io.save(_, _, true) returned _ }
@@ -203,5 +206,6 @@ pub fn finish_publishing(folder: Path, latest: Register) {
 
   // A run that was killed may not have synced the bundle's name.
   io.sync("{folder}/bundles")
-  io.rename(unfiled, "{folder}/register.json")
+  io.save(register_in(folder), latest.encode())
+  io.remove(unfiled)
 }
