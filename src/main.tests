@@ -539,3 +539,22 @@ test "an old backup in the last bundle's folder doesn't replace the register" wi
     expect run_command("history inquiry") == history
   })
 }
+
+const reminder =
+  "exhibits: warning: the release of bundle 2 was cut off, so see that bundles/0002 is sent\n"
+
+test "staff are told to send a bundle whose release was cut off, once" with scenarios {
+  with_inquiry(() => {
+    _ = run_release()
+    earlier = read_file("inquiry/register.json") else panic("it was saved")
+    write_file("inquiry/orders.txt", name_order)
+    _ = run_release()
+    by_hand(() => io.rename("inquiry/register.json", "inquiry/bundles/0002/register.json"))
+    write_file("inquiry/register.json", earlier)
+
+    write_file("inquiry/recipients.txt", "{recipients}\nrecipient 3\nname: Tom\naudience: public")
+    outcome = run_command("release inquiry")
+    expect outcome.stdout.starts_with("Bundle 3") and outcome.stderr == reminder
+    expect run_command("release inquiry").stderr == ""
+  })
+}
