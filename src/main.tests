@@ -558,3 +558,22 @@ test "staff are told to send a bundle whose release was cut off, once" with scen
     expect run_command("release inquiry").stderr == ""
   })
 }
+
+test "wherever the disk fails, staff are told of each bundle that's recorded" with scenarios {
+  set_time_limit(120s)
+  with_inquiry(() => {
+    for changes in 0..1000 {
+      // Each round has a page to recall or to restore.
+      write_file("inquiry/orders.txt", if changes % 2 == 0 { name_order } else { "" })
+      scenarios.main_host().edit_disk(disk => { disk.failing_changes = [changes] })
+      first = run_command("release inquiry")
+      has_failed = scenarios.main_host().edit_disk(disk => disk.failing_changes.pop() is none)
+      second = run_command("release inquiry")
+      told = first.stdout + second.stdout + second.stderr
+      expect second.exit_code == 0 and told.contains("bundles/{(changes + 1).zero_pad(4)}")
+      if changes > 0 and not has_failed { return }
+    }
+
+    panic("a release makes far fewer changes")
+  })
+}
