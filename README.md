@@ -19,7 +19,7 @@ A command for the staff of a public inquiry. It remembers which version of each 
 | `release FOLDER` | Writes today's bundle and records it as sent, unless nothing has changed. |
 | `history FOLDER [--exhibit N] [--recipient N]` | Shows what was sent and recalled, and which pages each version hides. |
 
-Run `release` after any edit, and on each day that an order or installment starts or an order has ended. "Today" is in the machine's time zone, which `TZ=Australia/Sydney` overrides. The exit code is 1 for a mistake in the folder or a disk failure, and 2 for a wrong command line. Read any warnings, such as one about a phrase that matches nothing.
+Run `release` after any edit, and on each day that an order or installment starts or an order has ended. "Today" is in the machine's time zone, which `TZ=Australia/Sydney` overrides. The exit code is 1 for a mistake in the folder or a disk failure, and 2 for a wrong command line. Read any warnings, such as one about a phrase that matches nothing. If a release fails or is cut off, run it again, and send any bundle that it names.
 
 ## The inquiry's folder
 

@@ -53,6 +53,14 @@ fn warn(current: inquiry.Inquiry, date: Date) {
   for warning in warnings.find(current, date) { io.print_error("exhibits: warning: {warning}") }
 }
 
+// The register has this bundle as sent, though the run that wrote it never said to send it.
+fn remind_of(bundle: Int) {
+  io.print_error(
+    "exhibits: warning: the release of bundle {bundle} was cut off, "
+      + "so see that bundles/{storage.bundle_name(bundle)} is sent"
+  )
+}
+
 fn plan(folder: Path, options: PlanOptions) -> Text {
   claim never uses files except [files.read, io.lock]
 
@@ -84,6 +92,7 @@ fn release(folder: Path) -> Text {
   _lock = io.lock("{folder}/")
   date = today()
   earlier = storage.load_register(folder)
+  if storage.is_unfinished(folder, earlier) { remind_of(earlier.bundles.size) }
   storage.finish_publishing(folder, earlier)
   current = storage.load_inquiry(folder)
   warn(current, date)

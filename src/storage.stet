@@ -191,7 +191,16 @@ fn write_parcel(parcel: Path, enclosed: [Document]) {
   }
 }
 
-// Saves the register in the inquiry's folder, if its last bundle still has a copy.
+fn unfiled_register(folder: Path, latest: Register) -> Path {
+  register_in("{folder}/bundles/{bundle_name(latest.bundles.size)}")
+}
+
+// Whether the last bundle still has its copy of the register.
+pub fn is_unfinished(folder: Path, latest: Register) -> Bool {
+  io.exists(unfiled_register(folder, latest))
+}
+
+// Saves the register in the inquiry's folder, if that's still to do.
 pub fn finish_publishing(folder: Path, latest: Register) {
   // The register is only ever saved, which keeps its permissions, and only as `latest`.
   claim never uses files except [files.read, io.sync, io.save, io.remove]
@@ -201,11 +210,12 @@ pub fn finish_publishing(folder: Path, latest: Register) {
 
   claim before io.remove(_, _) { io.save(_, _, true) returned _ }
 
-  unfiled: Path = "{folder}/bundles/{bundle_name(latest.bundles.size)}/register.json"
-  if not io.exists(unfiled) { return }
+  if not is_unfinished(folder, latest) { return }
 
   // A run that was killed may not have synced the bundle's name.
   io.sync("{folder}/bundles")
   io.save(register_in(folder), latest.encode())
-  io.remove(unfiled)
+
+  // Nothing may fail once the copy is gone, or neither this run nor the next would name the bundle.
+  io.remove(unfiled_register(folder, latest), durable: false)
 }
