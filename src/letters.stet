@@ -162,10 +162,11 @@ fn mark_layout(edit letters: List<Letter>, text: Str) {
   body = without_headers(text)
   var is_in_margin = false
   for index, edit letter in letters {
-    is_in_margin = text[letter.source.start].is_digit()
-      and (index == 0 or letter.begins_line() or (is_in_margin and letter.gap is :nothing))
+    at = letter.source.start
+    is_in_margin = text[at].is_digit()
+      and (index == 0 or letter.begins_line() or (is_in_margin and text[at - 1].is_digit()))
     letter.is_in_margin = is_in_margin
-    letter.is_in_header = body[letter.source.start] == ' '
+    letter.is_in_header = body[at] == ' '
   }
 }
 

@@ -135,6 +135,7 @@ test "blank pages, punctuation and bare line numbers are crossed, however many t
 
 test "a whole word may follow straight on from its line's number" {
   expect redact("5Ng", "Ng", :whole_words) == "5#"
+  expect redact("5\u{20e3}12", "12", :whole_words) == "5\u{20e3}#"
   expect redact("5１２", "12", :whole_words) == "5#"
 }
 
