@@ -140,7 +140,29 @@ fn Reading.extend(
   past_signs = matches
     .filter(partial => @past_signs(partial.next) != partial.next)
     .map(partial => Match { ..partial, next: @past_signs(partial.next) })
-  @follow(matches, phrase, index, reach) + @follow(past_signs, phrase, index, reach)
+  followed = @follow(matches, phrase, index, reach) + @follow(past_signs, phrase, index, reach)
+  prove every partial in matches {
+    every at in 0..@letters.size {
+      if @continues(phrase, index, reach, partial.next, at) {
+        reaches(followed, partial.start, at + 1)
+      }
+    }
+  }
+
+  // Both ways can lead to the same match, and its copies would multiply with each letter.
+  if past_signs.is_empty() { followed } else { without_repeats(followed) }
+}
+
+fn without_repeats(matches: [Match]) -> List<Match> {
+  claim every start: Int {
+    every next: Int {
+      reaches(result, start, next) == reaches(matches, start, next)
+    }
+  }
+
+  claim every each in result { matches.has(each) }
+
+  Set.of(matches).keys()
 }
 
 fn Reading.follow(

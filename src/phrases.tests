@@ -355,3 +355,8 @@ test "a whole word needs spaces only from letters of its own script, and only if
   expect redact(text, name.name_in_it, :whole_words)
     == if is_one_word { text } else { "{around.sentence}#{around.sentence}" }
 }
+
+test "signs that could each be part of a phrase don't multiply its matches" {
+  text = "1¹ ".repeat(100)
+  expect redact(text, "1111 ".repeat(15)) == "# "
+}
