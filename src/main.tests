@@ -527,6 +527,15 @@ test "a register that's reached through a link is kept up to date" with scenario
   })
 }
 
+test "a link to a register that's out of reach isn't taken for a new inquiry" with scenarios {
+  with_inquiry(() => {
+    by_hand(() => file_details.make_symlink("unmounted/register.json", "inquiry/register.json"))
+    expect run_command("release inquiry")
+      == refusal("inquiry/register.json: no such file or folder")
+    expect read_file("inquiry/bundles/0001/recipient-1/cover.txt") is none
+  })
+}
+
 test "an old backup in the last bundle's folder doesn't replace the register" with scenarios {
   with_inquiry(() => {
     _ = run_release()
