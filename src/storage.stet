@@ -79,8 +79,8 @@ pub fn load_register(folder: Path) -> Register {
 }
 
 fn read_register(path: Path) -> Register? {
-  saved = io.read(path) catch io.Error { reason: :missing, .. } { return none }
-  Register.decode(saved)
+  // A broken link exists, so it's an error and not a new inquiry.
+  if io.exists(path) { Register.decode(io.read(path)) } else { none }
 }
 
 // Writes the bundle, and adds it to the register. The caller holds the folder's lock.
