@@ -54,6 +54,7 @@ test "a phrase is found inside longer words, unless it's for whole words" {
 test "a footnote's mark doesn't hide a whole word" {
   expect redact("Ng4 and Ng¹", "Ng", :whole_words) == "#4 and #¹"
   expect redact("Ngᵃ and ᵇNg", "Ng", :whole_words) == "#ᵃ and ᵇ#"
+  expect redact("Ngª and ºNg", "Ng", :whole_words) == "#ª and º#"
   expect redact("1988¹², ³1988, 19881", "1988", :whole_words) == "#¹², ³#, 19881"
 }
 
