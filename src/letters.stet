@@ -32,7 +32,7 @@ pub fn is_letter_or_digit(char: Char) -> Bool {
 }
 
 fn is_sign_char(char: Char) -> Bool {
-  unicode.category(char) is :modifier_letter | :other_number | :other_symbol
+  char is 'ª' | 'º' or unicode.category(char) is :modifier_letter | :other_number | :other_symbol
 }
 
 fn is_accent(char: Char) -> Bool {
