@@ -2,6 +2,13 @@
 
 ## Open questions
 - **May a whole page stand between two of a phrase's words?** For now, only if one of the page breaks between the words has at most three lines between it and each word, or all the lines are running headers. Allowing three and three at every break would black out any run of short pages between a "Jane" and a later "Citizen".
+- **Should the splits that README.md lists as still missed be found?** They're left as the two rules have them, and each goes out with no warning if the phrase is found anywhere else. The likeliest are "Citi-" and "zen" around a heading that doesn't recur, and a name wrapped in a table's cell. Applying the three-line rule after a hyphen would find the first, and black out little else.
+- **Should a withheld page stay withheld in a correction or a duplicate of its exhibit?** For now `withhold` names one exhibit, so the same page goes out under another number with no warning.
+- **Should lifting an order need confirming?** For now, an orders.txt that's emptied or cut short by accident lifts those orders, and the report says only "replace".
+- **Should the first release need confirming?** For now, if the register is lost and the bundles have been moved away, the command starts again at bundle 1 and recalls nothing.
+- **How should staff recover from a release under a clock that was too far ahead?** For now, every release, with its recalls, is refused until that date.
+- **Should a restricted number be found down a column of figures?** For now it is, so `word: 1988` blacks out all of a column from a "19" to a later "88". Likewise a match can black out a whole run of short pages on which every line recurs.
+- **Should a Greek iota subscript be ignored, like an accent?** For now it's a letter when it's composed and an accent when it isn't, so staff list both spellings. Choosing either would uncover something that's hidden today.
 
 ## Rules that must always hold
 1. A restricted phrase or page never appears in a new bundle for an audience that it's hidden from, even when it's split in any way that README.md's rules allow.
@@ -24,4 +31,5 @@
 - Someone who joins or changes audience is brought up to date with all of that audience's installments.
 - An order that names an unknown audience, exhibit or page stops the command, as does any line that isn't understood.
 - A date before the last bundle's is refused, and so is a register that lacks a bundle that's in bundles/.
+- register.json keeps its permissions, and may be a link to a file inside the inquiry's folder. A broken link is refused.
 - A form feed at the end of an exhibit starts no page. Files in exhibits/ whose names begin with a dot are ignored.

@@ -44,7 +44,7 @@ Staff write these, in UTF-8. example/ has one of each. In the last three, a line
 
 - `hide from` takes audiences with commas between them, `everyone`, or the likes of `everyone except lawyers`.
 - Both days are optional, and the order is in force on both.
-- A `phrase` is hidden in every exhibit, even inside longer words. `word` is the same for whole words only, so that "Ng" leaves "hearing" alone. Write one on each line.
+- A `phrase` is hidden in every exhibit, even inside longer words. `word` is the same for whole words only, so that "Ng" leaves "hearing" alone. Use `phrase` for a name that may have an ending joined on, as in Korean. Write one on each line.
 - Matching ignores case, accents and punctuation, and finds [a phrase that's split](#phrases-that-are-split). It doesn't guess: list "Ms Citizen", "Citizen, Jane" and scanning errors yourself. Leave a sign such as ™ out of a phrase, or it's found only with the sign. List a Greek word that has an iota subscript both with and without it.
 
 The command writes these:
@@ -76,21 +76,21 @@ The proofs run from the exhibits' text, the orders and the register, once those 
 Proved:
 - **What goes out.** A recipient is sent only exhibits that are due to their audience today. A page is withheld exactly when an order that binds that audience today names it. On any other, just the matches of those orders' phrases are blacked out. So what one order hides stays hidden, whichever others are lifted.
 - **Orders.** Every entry that's read from orders.txt becomes an order, with its days and all of its restrictions. It binds the audiences that it has, or all but those, from its first day to its last.
-- **The search.** It finds exactly the matches in the exhibit's own text, with any mix of line numbers and up to three lines on each side of a page break, given how that text is reduced to letters and lines. From the text's bytes alone, it's proved to find ASCII words that have only ASCII spaces, punctuation, line breaks and page breaks among and beside them.
+- **The search.** It finds exactly the matches in the exhibit's own text, with any mix of line numbers, running headers, signs and up to three lines on each side of a page break, given how that text is reduced to letters and lines. From the text's bytes alone, it's proved to find ASCII words that have only ASCII spaces, punctuation, line breaks and page breaks among and beside them.
 - **Drawing.** A page comes out the same whatever letters are under its redactions, and unchanged if it has none. It's stamped with its exhibit's number and its place in that exhibit's file. A withheld page is a fixed sentence.
 - **Recalls.** A copy counts as held until it's recalled from that recipient. It's recalled if it shows anything that's now kept from them, if its exhibit isn't due to them, or if they're off the list. Their notice lists each recalled page with its exhibit and bundle, and no other.
 - **Keeping up to date.** For each page that's due, a recipient is sent it, or keeps a copy that shows just what they may see. Nobody is sent a page with the same recorded redactions as their latest copy. Keeping a copy is proved unless the register has two different copies of one page going to one person in one bundle.
 - **What's saved.** Each recipient's folder is given their pages, their notice and a cover, and nothing else. Their name there is redacted. `release` doesn't succeed without saving all of these, if anything is owed.
-- **The register.** The one that's saved is the old one plus the new bundle, which has the next number and records the versions that were drawn. It never reads back as a different one. A bundle's folder gets its name only after it has been synced to disk.
+- **The register.** The one that's saved with a bundle, and then in the inquiry's folder, is the old one plus that bundle, which has the next number and records the versions that were drawn. It never reads back as a different one. A bundle's folder gets its name only after it has been synced to disk.
 - `plan` and `history` only read and lock.
 
 Checked on every `plan` and `release`: a released exhibit still has the same SHA-256 and number of pages, no two exhibits or recipients share a number, and the register's bundles are numbered in order.
 
 Only tested:
 - Reading the staff's files into entries, and reading the audiences, dates, page ranges and file names in them. Working out today's date, and finding the register.
-- Reducing text outside ASCII to letters, marking its line breaks and line numbers, where a word ends, and finding the headers that recur.
+- Reducing text outside ASCII to letters, marking its line breaks, line numbers and signs, where a word ends, and finding the headers that recur.
 - That a copy which shows nothing restricted isn't recalled, and that the same hidden text is always recorded the same way.
 - The names of files and folders, and so that none overwrites another. The wording of covers, reports and warnings, and whether a notice says "replaced".
 - That a valid inquiry is accepted. Generated histories are compared with an independent model, down to each recipient's pages and notices.
-- That a release is whole or absent after a kill, a power cut or a disk fault, and that two runs on one machine take turns.
-- Size. A test releases 10,000 pages to 12 recipients in seconds, and another a column of 200,000 figures. Searching takes up to about 60 times the size of the largest exhibit in memory.
+- That a release is whole or absent after a kill, a power cut or a disk fault, that the next run names a bundle whose release failed, and that two runs on one machine take turns.
+- Size. A test releases 10,000 pages to 12 recipients in seconds, another a column of 200,000 figures, and a third a log with 200,000 restricted numbers. Searching takes up to about 60 times the size of the largest exhibit in memory.
