@@ -31,5 +31,5 @@
 - Someone who joins or changes audience is brought up to date with all of that audience's installments.
 - An order that names an unknown audience, exhibit or page stops the command, as does any line that isn't understood.
 - A date before the last bundle's is refused, and so is a register that lacks a bundle that's in bundles/.
-- register.json keeps its permissions, and may be a link to a file inside the inquiry's folder. A broken link is refused.
+- register.json keeps its permissions, so whoever runs `release` has to be allowed to write it. It may be a link to a file inside the inquiry's folder. A broken link is refused.
 - A form feed at the end of an exhibit starts no page. Files in exhibits/ whose names begin with a dot are ignored.
