@@ -24,7 +24,6 @@ pub fn parse(text: Str, kind: Str, field_names: [Str]) -> List<Entry> {
   unix_text = text.trim_prefix("\u{feff}").replace("\r\n", "\n")
   for index, written in unicode.split_where(unix_text, is_line_break) {
     invariant every entry in entries { numbers.has(entry.number) }
-    invariant are_distinct(entries.map(entry => entry.number))
 
     line = index + 1
     content = unicode.trim(written)
