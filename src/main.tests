@@ -586,3 +586,83 @@ test "wherever the disk fails, staff are told of each bundle that's recorded" wi
     panic("a release makes far fewer changes")
   })
 }
+
+const statement = "My name is Jane Citizen. Tom Nguyen was the engineer.\n"
+  + "\u{c}The bilge alarm had failed.\n\u{c}I was treated for insomnia in 2025.\n"
+
+const medical_order = "{name_order}withhold: exhibit 1 page 3\n"
+
+// The public gets the statement without the name on page 1, and without page 3.
+fn release_statement(orders: Str = medical_order) {
+  write_file("inquiry/exhibits/1-jane-citizen.txt", statement)
+  write_file("inquiry/orders.txt", orders)
+  _ = run_release()
+}
+
+fn expect_refusal_to_uncover(lines: [Str]) {
+  saved = read_file("inquiry/register.json")
+  bundles = names_in("inquiry/bundles")
+  stderr = lines.map(line => "exhibits: {line}\n").join("")
+    + "exhibits: nothing was released: check orders.txt, and use --uncover if this is meant\n"
+  expect run_command("release inquiry") == CommandResult { exit_code: 1, stderr }
+  expect read_file("inquiry/register.json") == saved and names_in("inquiry/bundles") == bundles
+}
+
+test "a slip in orders.txt doesn't publish what it protected" with scenarios {
+  (orders, pages) = each(
+    ("", "pages 1, 3"),
+    (name_order, "page 3"),
+    (medical_order.replace("Jane Citizen", "Tom Nguyen"), "page 1"),
+    (medical_order.replace("Jane Citizen", "Jane"), "page 1"),
+  )
+  with_inquiry(() => {
+    release_statement()
+    write_file("inquiry/orders.txt", orders)
+    expect_refusal_to_uncover(["recipient 2, exhibit 1: uncovers {pages}"])
+  })
+}
+
+test "plan warns of the pages that an order's end will uncover" with scenarios {
+  with_inquiry(() => {
+    release_statement("{medical_order}last day: 2027-03-01")
+    stdout = """
+      Bundle 2, 2027-03-02
+        recipient 2: Website (public)
+          exhibit 1: replace pages 1, 3 (version 1)
+      This is only a plan. Nothing was written.
+
+      """
+    stderr = "exhibits: warning: recipient 2, exhibit 1: uncovers pages 1, 3\n"
+    expect run_command("plan inquiry --date 2027-03-02") == CommandResult { stdout, stderr }
+    set_clock("2027-03-02T00:00:00Z")
+    expect_refusal_to_uncover(["recipient 2, exhibit 1: uncovers pages 1, 3"])
+  })
+}
+
+test "a copy that was recalled still counts, when its holder comes back" with scenarios {
+  with_inquiry(() => {
+    release_statement()
+    write_file("inquiry/recipients.txt", recipients.replace("recipient 2", "recipient 3"))
+    _ = run_release()
+    write_file("inquiry/recipients.txt", recipients.replace("public", "lawyers"))
+    write_file("inquiry/installments.txt", "installment 1\nto: lawyers\nexhibits: 1")
+    write_file("inquiry/orders.txt", medical_order.replace("public", "everyone except lawyers"))
+    expect_refusal_to_uncover(["recipient 2, exhibit 1: uncovers pages 1, 3"])
+  })
+}
+
+test "a refusal lists recipients and exhibits in numerical order" with scenarios {
+  with_inquiry(() => {
+    write_file("inquiry/recipients.txt", "recipient 10\nname: Tom\naudience: public\n{recipients}")
+    write_file("inquiry/installments.txt", "installment 1\nto: lawyers, public\nexhibits: 2, 10")
+    for exhibit in [2, 10] { write_file("inquiry/exhibits/{exhibit}.txt", "Jane Citizen") }
+    release_statement()
+    write_file("inquiry/orders.txt", "")
+    expect_refusal_to_uncover([
+      "recipient 2, exhibit 2: uncovers page 1",
+      "recipient 2, exhibit 10: uncovers page 1",
+      "recipient 10, exhibit 2: uncovers page 1",
+      "recipient 10, exhibit 10: uncovers page 1",
+    ])
+  })
+}
