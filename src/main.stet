@@ -6,6 +6,7 @@ import time { Date }
 import zone
 import ./exhibits { Number }
 import ./inquiry
+import ./obligations
 import ./planning
 import ./register
 import ./reports
@@ -17,11 +18,15 @@ data Arguments { command: Command }
 
 type Command =
   | plan(folder: cli.File, PlanOptions)  // show what the next bundle would hold, and write nothing
-  | release(folder: cli.File)  // write today's bundle, and record it in the register
+  | release(folder: cli.File, ReleaseOptions)  // write today's bundle, and record it as sent
   | history(folder: cli.File, HistoryOptions)  // show which version of each exhibit went to whom
 
 data PlanOptions {
   date: Date?,  // look ahead to this date, such as 2027-03-31
+}
+
+data ReleaseOptions {
+  uncover: Bool,  // go ahead even if a page shows what its recipient's last copy hid
 }
 
 data HistoryOptions {
@@ -31,6 +36,7 @@ data HistoryOptions {
 
 Arguments is cli.Cli { command as "COMMAND" }
 PlanOptions is cli.Cli { date as "--date DATE" }
+ReleaseOptions is cli.Cli
 HistoryOptions is cli.Cli
 
 // What's published was planned for today, from what the same folder held once it was locked.
@@ -41,6 +47,14 @@ claim before storage.publish(folder, current, earlier, bundle) {
     and identical(recorded, earlier)
     and last storage.load_inquiry(folder) returned loaded
     and identical(loaded, current)
+}
+
+// Without --uncover, nobody is sent anything that their last copy of that page hid.
+claim before storage.publish(_, _, earlier, bundle) {
+  obligations.uncovers_nothing(bundle, earlier)
+    or any cli.read<Arguments>(_, _, _, _, _) returned arguments {
+      arguments.command is :release(_, options) and options.uncover
+    }
 }
 
 claim before storage.load_register(_) { io.lock returned _ }
@@ -115,7 +129,7 @@ fn history(folder: Path, options: HistoryOptions) -> Text {
 fn run(command: Command) -> Text {
   match command {
     :plan(folder, options) => plan(folder.path(), options)
-    :release(folder) => release(folder.path())
+    :release(folder, _) => release(folder.path())
     :history(folder, options) => history(folder.path(), options)
   }
 }

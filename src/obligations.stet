@@ -156,3 +156,31 @@ pub spec fn brings_everyone_up_to_date(
     }
   }
 }
+
+// Whether the update sends the page, and shows anything that the recipient's last copy of it hid.
+pub spec fn uncovers(
+  update: Update,
+  page: Number,
+  to: Number,
+  bundle: Bundle,
+  earlier: Register,
+) -> Bool {
+  versions = earlier.versions(update.exhibit) + versions_of(bundle.new_versions, update.exhibit)
+  sent = update.sent else return false
+  last = earlier.last_version_sent(to, update.exhibit, page) else return false
+  sent.pages.has(page)
+    and versions.get(last - 1)?.views.get(page - 1) is some(before)
+    and versions.get(sent.version - 1)?.views.get(page - 1) is some(now)
+    and any at: Int { hides(before, at) and not hides(now, at) }
+}
+
+// This is the one rule that staff can waive.
+pub spec fn uncovers_nothing(bundle: Bundle, earlier: Register) -> Bool {
+  every delivery in bundle.deliveries {
+    every update in delivery.updates {
+      every page: Number {
+        not uncovers(update, page, delivery.to.number, bundle, earlier)
+      }
+    }
+  }
+}

@@ -240,6 +240,22 @@ pub proof fn no_copy_is_forgotten(
   })
 }
 
+spec fn last_version_in(history: [Issued], exhibit: Int, page: Int) -> Number? {
+  last = history.last() else return none
+  if last.update.exhibit == exhibit and any each in last.update.pages() { each == page } {
+    return last.update.sent?.version
+  }
+
+  last_version_in(history[..history.size - 1], exhibit, page)
+}
+
+// The version in which the recipient was last sent a page, whether or not that copy was recalled.
+pub spec fn Register.last_version_sent(self, recipient: Int, exhibit: Int, page: Int) -> Number? {
+  opaque
+
+  last_version_in(history_of(@bundles, recipient), exhibit, page)
+}
+
 pub spec fn copies_in(held: Map<Number, Holding>, exhibit: Number, page: Int) -> [PageCopy] {
   holding = held.get(exhibit) else return []
   holding.copies(page)
