@@ -16,10 +16,10 @@ A command for the staff of a public inquiry. It remembers which version of each 
 | Command | What it does |
 |-|-|
 | `plan FOLDER [--date 2027-03-31]` | Shows what the next bundle would hold, today or on that date. It writes nothing. |
-| `release FOLDER` | Writes today's bundle and records it as sent, unless nothing has changed. |
+| `release FOLDER [--uncover]` | Writes today's bundle and records it as sent, unless nothing has changed. It needs `--uncover` to [uncover a page](#uncovering-a-page). |
 | `history FOLDER [--exhibit N] [--recipient N]` | Shows what was sent and recalled, and which pages each version hides. |
 
-Run `release` after any edit, and on each day that an order or installment starts or an order has ended. "Today" is in the machine's time zone, which `TZ=Australia/Sydney` overrides. The exit code is 1 for a mistake in the folder or a disk failure, and 2 for a wrong command line. Read any warnings, such as one about a phrase that matches nothing. If a release fails or is cut off, run it again, and send any bundle that it names.
+Run `release` after any edit, and on each day that an order or installment starts or an order has ended. "Today" is in the machine's time zone, which `TZ=Australia/Sydney` overrides. The exit code is 1 for a mistake in the folder, a refusal to uncover or a disk failure, and 2 for a wrong command line. Read any warnings, such as one about a phrase that matches nothing. If a release fails or is cut off, run it again, and send any bundle that it names.
 
 ## The inquiry's folder
 
@@ -31,7 +31,7 @@ Staff write these, in UTF-8. example/ has one of each. In the last three, a line
 
 **installments.txt** releases `exhibits`, such as `1-40, 45`, `to` one or more audiences, from an optional `first day`. An exhibit that's taken out is recalled.
 
-**orders.txt** has the orders, and has to be there even if it's empty. To lift an order, give it a last day or delete it.
+**orders.txt** has the orders, and has to be there even if it's empty. To lift an order, give it a last day or delete it, and then release with `--uncover`.
 
     order 3
       hide from: public
@@ -52,6 +52,15 @@ The command writes these:
 **bundles/0001/recipient-1/** is what to send to recipient 1. Never send a whole bundle, which has every audience's copies. Bundles can be moved away once `release` has succeeded.
 
 **register.json** is the record. Back it up, and keep it to staff. It has the positions of redactions, but none of their text.
+
+## Uncovering a page
+
+A page is uncovered when it would show a recipient anything that was withheld or blacked out in the last copy sent to them, recalled or not. That happens when an order is deleted, is edited or ends, or when their audience changes. `release` then writes and records nothing, and lists the pages:
+
+    exhibits: recipient 2, exhibit 1: uncovers pages 1, 3
+    exhibits: nothing was released: check orders.txt, and use --uncover if this is meant
+
+`plan` gives the same pages as warnings. A refusal holds up the bundle's recalls too, so settle it straight away. A page that someone was never sent isn't uncovered, so this doesn't catch a slip in orders.txt that only affects a new exhibit or a new recipient.
 
 ## Phrases that are split
 
@@ -75,6 +84,7 @@ The proofs run from the exhibits' text, the orders and the register, once those 
 
 Proved:
 - **What goes out.** A recipient is sent only exhibits that are due to their audience today. A page is withheld exactly when an order that binds that audience today names it. On any other, just the matches of those orders' phrases are blacked out. So what one order hides stays hidden, whichever others are lifted.
+- **Uncovering.** Without `--uncover`, no bundle is published that shows a recipient anything that the register has as hidden in the last copy of that page sent to them. The check objects to no other bundle.
 - **Orders.** Every entry that's read from orders.txt becomes an order, with its days and all of its restrictions. It binds the audiences that it has, or all but those, from its first day to its last.
 - **The search.** It finds exactly the matches in the exhibit's own text, with any mix of line numbers, running headers, signs and up to three lines on each side of a page break, given how that text is reduced to letters and lines. From the text's bytes alone, it's proved to find ASCII words that have only ASCII spaces, punctuation, line breaks and page breaks among and beside them.
 - **Drawing.** A page comes out the same whatever letters are under its redactions, and unchanged if it has none. It's stamped with its exhibit's number and its place in that exhibit's file. A withheld page is a fixed sentence.
@@ -91,6 +101,7 @@ Only tested:
 - Reducing text outside ASCII to letters, marking its line breaks, line numbers and signs, where a word ends, and finding the headers that recur.
 - That a copy which shows nothing restricted isn't recalled, and that the same hidden text is always recorded the same way.
 - The names of files and folders, and so that none overwrites another. The wording of covers, reports and warnings, and whether a notice says "replaced".
+- Which pages a refusal or a warning lists.
 - That a valid inquiry is accepted. Generated histories are compared with an independent model, down to each recipient's pages and notices.
 - That a release is whole or absent after a kill, a power cut or a disk fault, that the next run names a bundle whose release failed, and that two runs on one machine take turns.
 - Size. A test releases 10,000 pages to 12 recipients in seconds, another a column of 200,000 figures, and a third a log with 200,000 restricted numbers. Searching takes up to about 60 times the size of the largest exhibit in memory.

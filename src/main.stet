@@ -11,6 +11,7 @@ import ./planning
 import ./register
 import ./reports
 import ./storage
+import ./uncovering { Uncovered }
 import ./warnings
 
 // Releases an inquiry's exhibits under its confidentiality orders, and remembers who got what.
@@ -63,8 +64,8 @@ claim never uses files except [files.read, io.lock, storage.publish, storage.fin
 
 fn today() -> Date { zone.local(system.time_zone()).to_local(Clock.now()).date }
 
-fn warn(current: inquiry.Inquiry, date: Date) {
-  for warning in warnings.find(current, date) { io.print_error("exhibits: warning: {warning}") }
+fn warn(messages: [Text]) {
+  for message in messages { io.print_error("exhibits: warning: {message}") }
 }
 
 // The register has this bundle as sent, though the run that wrote it never said to send it.
@@ -82,15 +83,18 @@ fn plan(folder: Path, options: PlanOptions) -> Text {
   date = options.date else today()
   earlier = storage.load_register(folder)
   current = storage.load_inquiry(folder)
-  warn(current, date)
+  warn(warnings.find(current, date))
   bundle = planning.next_bundle(current, earlier, date)
   if bundle.deliveries.is_empty() { return reports.nothing_new(earlier, date) }
+  warn(uncovering.find(bundle, earlier).map(uncovered => uncovered.text()))
   "{reports.describe_bundle(bundle)}This is only a plan. Nothing was written.\n"
 }
 
+data WouldUncover { found: List<Uncovered> }
+
 // There's no way to choose the date, since any but today's could leave out an order that's in
 // force.
-fn release(folder: Path) -> Text {
+fn release(folder: Path, options: ReleaseOptions) -> Text {
   // It never reports success while a page or a recall is owed.
   claim if succeeds {
     last planning.next_bundle(planned_from, record, day) returned planned
@@ -109,9 +113,14 @@ fn release(folder: Path) -> Text {
   if storage.is_unfinished(folder, earlier) { remind_of(earlier.bundles.size) }
   storage.finish_publishing(folder, earlier)
   current = storage.load_inquiry(folder)
-  warn(current, date)
+  warn(warnings.find(current, date))
   bundle = planning.next_bundle(current, earlier, date)
   if bundle.deliveries.is_empty() { return reports.nothing_new(earlier, date) }
+
+  if not options.uncover {
+    found = uncovering.find(bundle, earlier)
+    if not found.is_empty() { fail WouldUncover { found } }
+  }
 
   storage.publish(folder, current, earlier, bundle)
   name = storage.bundle_name(bundle.number)
@@ -129,7 +138,7 @@ fn history(folder: Path, options: HistoryOptions) -> Text {
 fn run(command: Command) -> Text {
   match command {
     :plan(folder, options) => plan(folder.path(), options)
-    :release(folder, _) => release(folder.path())
+    :release(folder, options) => release(folder.path(), options)
     :history(folder, options) => history(folder.path(), options)
   }
 }
@@ -160,6 +169,10 @@ fn main() -> u8 {
       planning.Conflict(conflict) => describe_conflict(conflict)
       register.Damaged(damage) => "the register is damaged: {damage.reason}"
       storage.FolderError(error) => describe_folder_error(error)
+      WouldUncover(refusal) => {
+        for uncovered in refusal.found { io.print_error("exhibits: {uncovered.text()}") }
+        "nothing was released: check orders.txt, and use --uncover if this is meant"
+      }
       io.Error(error) => "{error.unquoted()}"
       zone.UnknownZone(error) => "{error}"
     }

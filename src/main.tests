@@ -115,8 +115,8 @@ test "a damaged register stops the command" with scenarios {
   })
 }
 
-fn run_release() -> Text {
-  outcome = run_command("release inquiry")
+fn run_release(options: Str = "") -> Text {
+  outcome = run_command("release inquiry {options}")
   expect outcome.exit_code == 0
   outcome.stdout
 }
@@ -140,7 +140,7 @@ test "an exhibit is released, restricted, and restored when the order ends" with
       == "Exhibit 1, page 2 of 2 (bundle 2, replacement)\n\nI am █████\n█████.\n"
 
     set_clock("2027-03-02T00:00:00Z")
-    expect run_release().contains("exhibit 1: replace page 2 (version 1)")
+    expect run_release("--uncover").contains("exhibit 1: replace page 2 (version 1)")
     expect read_file("inquiry/bundles/0003/recipient-2/recall-notice.txt") is none
   })
 }
@@ -575,9 +575,9 @@ test "wherever the disk fails, staff are told of each bundle that's recorded" wi
       // Each round has a page to recall or to restore.
       write_file("inquiry/orders.txt", if changes % 2 == 0 { name_order } else { "" })
       scenarios.main_host().edit_disk(disk => { disk.failing_changes = [changes] })
-      first = run_command("release inquiry")
+      first = run_command("release inquiry --uncover")
       has_failed = scenarios.main_host().edit_disk(disk => disk.failing_changes.pop() is none)
-      second = run_command("release inquiry")
+      second = run_command("release inquiry --uncover")
       told = first.stdout + second.stdout + second.stderr
       expect second.exit_code == 0 and told.contains("bundles/{(changes + 1).zero_pad(4)}")
       if changes > 0 and not has_failed { return }
@@ -664,5 +664,26 @@ test "a refusal lists recipients and exhibits in numerical order" with scenarios
       "recipient 10, exhibit 2: uncovers page 1",
       "recipient 10, exhibit 10: uncovers page 1",
     ])
+  })
+}
+
+test "--uncover confirms one release, whether or not it uncovers anything" with scenarios {
+  with_inquiry(() => {
+    release_statement()
+    write_file("inquiry/orders.txt", name_order)
+    stdout = """
+      Bundle 2, 2027-03-01
+        recipient 2: Website (public)
+          exhibit 1: replace page 3 (version 3)
+      Send each recipient their own folder from bundles/0002.
+
+      """
+    expect run_command("release inquiry --uncover") == CommandResult { stdout }
+    expect replacement_pages() == ["I was treated for insomnia in 2025."]
+
+    write_file("inquiry/orders.txt", "{name_order}word: bilge")
+    expect run_release("--uncover").contains("recall page 2 from bundle 1")
+    write_file("inquiry/orders.txt", name_order)
+    expect_refusal_to_uncover(["recipient 2, exhibit 1: uncovers page 2"])
   })
 }

@@ -7,6 +7,7 @@ import ./exhibits { Exhibit }
 import ./inquiry { Inquiry, Sources }
 import ./planning
 import ./register { Register }
+import ./uncovering
 
 table Word | text: Str {
   jane     | "jane"
@@ -48,6 +49,7 @@ data Model {
   released_to: List<Group> = [:lawyers, :public],
   groups: List<Group?> = [:lawyers, :public, none],
   held: List<List<Sheet>> = [[], [], []],
+  ever_sent: List<List<Sheet>> = [[], [], []],
 }
 
 fn Model.take_step(edit self, step: Step) {
@@ -223,8 +225,8 @@ fn Model.allowed_sheets(self, listed: Group?) -> List<Sheet> {
   sheets
 }
 
-// The lines of a recall notice, and the pages that come with it.
-data Parcel { recalled: List<Text> = [], pages: List<Text> = [] }
+// The lines of a recall notice, the pages that come with it, and those that staff have to confirm.
+data Parcel { recalled: List<Text> = [], pages: List<Text> = [], uncovered: List<Int> = [] }
 
 fn Model.deliver(edit self, recipient: Int) -> Parcel {
   allowed = @allowed_sheets(@groups[recipient])
@@ -244,6 +246,13 @@ fn Model.deliver(edit self, recipient: Int) -> Parcel {
     stamp = "Exhibit 1, page {sheet.page} of {allowed.size} (bundle {@bundle}{kind})"
     parcel.pages.push("{stamp}\n\n{sheet.text}")
     kept.push(sheet)
+
+    last = @ever_sent[recipient].last_where(sent => sent.page == sheet.page)
+    if last is some(sent) and sheet.visible.any(at => not sent.visible.has(at)) {
+      parcel.uncovered.push(sheet.page)
+    }
+
+    @ever_sent[recipient].push(sheet)
   }
 
   @held[recipient] = kept
@@ -281,12 +290,17 @@ fn read_parcel(files: [Document]) -> Parcel {
 
 fn release(edit register: Register, current: Inquiry, date: Date) -> List<Parcel> {
   bundle = planning.next_bundle(current, register, date)
+  found = uncovering.find(bundle, register)
   if not bundle.deliveries.is_empty() { register.add(bundle) }
   register = Register.decode(register.encode())
   var parcels = List.filled(3, Parcel {})
   for delivery in bundle.deliveries {
     files = documents.for_delivery(delivery, bundle, current, register.catalog())
     parcels[delivery.to.number - 1] = read_parcel(files)
+  }
+
+  for uncovered in found {
+    parcels[uncovered.recipient - 1].uncovered.extend(uncovered.pages)
   }
 
   parcels

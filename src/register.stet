@@ -256,6 +256,38 @@ pub spec fn Register.last_version_sent(self, recipient: Int, exhibit: Int, page:
   last_version_in(history_of(@bundles, recipient), exhibit, page)
 }
 
+// Has each exhibit and page that the recipient has ever been sent.
+pub fn Register.last_versions_sent(self, recipient: Number) -> Map<(Number, Number), Number> {
+  claim every exhibit: Number {
+    every page: Number {
+      result.get((exhibit, page)) == @last_version_sent(recipient, exhibit, page)
+    }
+  }
+
+  history = @issued_to(recipient)
+  var versions = Map<(Number, Number), Number>()
+  for at, issued in history {
+    invariant every exhibit: Number {
+      every page: Number {
+        versions.get((exhibit, page)) == last_version_in(history[..at], exhibit, page)
+      }
+    }
+
+    sent = issued.update.sent else continue
+    spec before = versions
+    for done, page in sent.pages {
+      invariant every key: (Number, Number) {
+        is_sent = key.0 == issued.update.exhibit and sent.pages[..done].has(key.1)
+        versions.get(key) == if is_sent { sent.version } else { before.get(key) }
+      }
+
+      versions[(issued.update.exhibit, page)] = sent.version
+    }
+  }
+
+  versions
+}
+
 pub spec fn copies_in(held: Map<Number, Holding>, exhibit: Number, page: Int) -> [PageCopy] {
   holding = held.get(exhibit) else return []
   holding.copies(page)

@@ -17,16 +17,20 @@ pub spec fn hides(view: View, at: Int) -> Bool {
 }
 
 pub fn View.reveals_more_than(self, allowed: View) -> Bool {
-  claim every at: Int {
-    if hides(allowed, at) and not hides(self, at) { result }
-  }
-
-  claim if self == allowed { not result }
+  claim result == any at: Int { hides(allowed, at) and not hides(self, at) }
 
   if self == allowed { return false }
   :shown(hidden) = self else return false
+  prove not hides(self, -1)
   :shown(required) = allowed else return true
   size = required.map(span => span.end).max() else return false
+
+  // Either view may come from the register, whose positions nothing limits.
+  if not hidden.any(span => span.end >= size) {
+    prove hides(allowed, size - 1) and not hides(self, size - 1)
+    return true
+  }
+
   is_hidden = spans.mask(hidden, size)
   required.any(span => is_hidden[span.start..span.end].has(false))
 }

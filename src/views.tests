@@ -16,6 +16,12 @@ test "a withheld page reveals nothing, and any other reveals more than it" {
   expect hiding([(0, 2)]).reveals_more_than(:withheld)
 }
 
+test "a position far past a page's end, in a damaged register, takes no memory" {
+  damaged = hiding([(0, 1 << 50)])
+  expect hiding([(0, 2)]).reveals_more_than(damaged)
+  expect not damaged.reveals_more_than(hiding([(0, 2)]))
+}
+
 fn hiding_bits(bits: Int) -> View {
   hiding([0, 1, 2, 3, 4].filter(at => ((bits >> at) & 1) == 1).map(at => (at, at + 1)))
 }
