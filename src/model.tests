@@ -190,6 +190,18 @@ fn Model.hidden_words(self, restriction: Restriction) -> List<Int> {
   @words_in_phrase(phrase, @words_in_headers())
 }
 
+// Each page's words, run together.
+fn Model.page_wordings(self) -> List<Text> {
+  var wordings: List<Text> = [""]
+  for token in @tokens {
+    wordings[wordings.size - 1].add(token.word.text)
+    if token.separator is :page { wordings.push("") }
+  }
+
+  wordings[wordings.size - 1].add("end")
+  wordings
+}
+
 fn Model.allowed_sheets(self, listed: Group?) -> List<Sheet> {
   group = listed else return []
   if not @released_to.has(group) { return [] }
@@ -219,7 +231,11 @@ fn Model.allowed_sheets(self, listed: Group?) -> List<Sheet> {
   for edit sheet in sheets { sheet.visible.push(-1) }
 
   if binding.any(order => order.restriction is :first_page) {
-    sheets[0] = Sheet { page: 1, bundle: @bundle, text: "[This page is withheld.]\n" }
+    wordings = @page_wordings()
+    for index, wording in wordings {
+      if wording != wordings[0] { continue }
+      sheets[index] = Sheet { page: index + 1, bundle: @bundle, text: "[This page is withheld.]\n" }
+    }
   }
 
   sheets
@@ -306,11 +322,8 @@ fn release(edit register: Register, current: Inquiry, date: Date) -> List<Parcel
   parcels
 }
 
-test "everyone gets exactly the pages and recalls that the model gives them" (
-  tokens: [Token; 10],
-  rounds: [[Step; 2]; 8],
-) {
-  var model = Model { tokens: copy tokens[..] }, register = Register()
+fn expect_as_modeled(tokens: [Token], rounds: [[Step; 2]]) {
+  var model = Model { tokens: copy tokens }, register = Register()
   for steps in rounds {
     for step in steps { model.take_step(step) }
 
@@ -318,6 +331,30 @@ test "everyone gets exactly the pages and recalls that the model gives them" (
     expect release(edit register, model.as_inquiry(), date_of(model.day)) == expected
     if expected.any(parcel => parcel != Parcel {}) { model.bundle += 1 }
   }
+}
+
+test "everyone gets exactly the pages and recalls that the model gives them" (
+  tokens: [Token; 10],
+  rounds: [[Step; 2]; 8],
+) {
+  expect_as_modeled(tokens, rounds)
+}
+
+test "the model is also followed where a withheld page recurs, laid out anew" (
+  words: [Word; 2],
+  layouts: [Separator; 3],
+  between: [Token; 3],
+  rounds: [[Step; 2]; 4],
+) {
+  pages = layouts.map(separator => {
+    [Token { word: words[0], separator }, Token { word: words[1], separator: :page }]
+  })
+
+  order = Step.make_order(:public, :first_page, 2, 2)
+  expect_as_modeled(
+    pages[0][..] + pages[1][..] + between[..] + pages[2][..],
+    [[order, :toggle_installment(:lawyers)]][..] + rounds[..],
+  )
 }
 
 // The pages are often long enough to have more than three lines on either side of a word.

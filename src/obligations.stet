@@ -1,10 +1,12 @@
 // What a bundle has to do. These rules are in terms of the inquiry and the register alone, so none
 // of the steps that plan a bundle can bend them.
 import time { Date }
+import ./audiences { Audience }
+import ./copies { is_copy }
 import ./entitlements { is_right_version }
 import ./exhibits { Exhibit, Number, are_distinct }
 import ./inquiry { Inquiry, Recipient, is_due }
-import ./orders { applies_on, applies_to }
+import ./orders { Order, applies_on, applies_to }
 import ./redaction { is_allowed, restricts }
 import ./register { Bundle, Register, Update, Version, versions_of }
 import ./views { View, hides }
@@ -34,6 +36,22 @@ pub spec fn sends_right_version(
     recipient.number == to
       and is_right_version(version, update.exhibit, inquiry, recipient.audience, date)
   }
+}
+
+// No copy of a withheld page is shown to an audience that the page is withheld from.
+pub proof fn no_copy_is_shown(
+  view: View,
+  exhibit: Exhibit,
+  index: Size,
+  inquiry: Inquiry,
+  order: Order,
+  audience: Audience,
+  date: Date,
+) {
+  require inquiry.exhibits.has(exhibit) and index < exhibit.pages.size
+  require inquiry.orders.has(order) and applies_to(order, audience) and applies_on(order, date)
+  require is_copy(exhibit.pages[index], order, inquiry.exhibits)
+  claim if is_allowed(view, exhibit, index, inquiry.orders, audience, date) { view is :withheld }
 }
 
 // Whether each page that's sent differs from the recipient's latest copy.
