@@ -3,7 +3,6 @@
 ## Open questions
 - **May a whole page stand between two of a phrase's words?** For now, only if one of the page breaks between the words has at most three lines between it and each word, or all the lines are running headers. Allowing three and three at every break would black out any run of short pages between a "Jane" and a later "Citizen".
 - **Should the splits that README.md lists as still missed be found?** They're left as the two rules have them, and each goes out with no warning if the phrase is found anywhere else. The likeliest are "Citi-" and "zen" around a heading that doesn't recur, and a name wrapped in a table's cell. Applying the three-line rule after a hyphen would find the first, and black out little else.
-- **Should a withheld page stay withheld in a correction or a duplicate of its exhibit?** For now `withhold` names one exhibit, so the same page goes out under another number with no warning.
 - **Should the first release need confirming?** For now, if the register is lost and the bundles have been moved away, the command starts again at bundle 1 and recalls nothing.
 - **How should staff recover from a release under a clock that was too far ahead?** For now, every release, with its recalls, is refused until that date.
 - **Should a restricted number be found down a column of figures?** For now it is, so `word: 1988` blacks out all of a column from a "19" to a later "88". Likewise a match can black out a whole run of short pages on which every line recurs.
@@ -17,6 +16,7 @@
 5. After a release, everyone has what they may now see, and nobody is sent a page that hasn't changed for them.
 6. A bundle is written and recorded whole or not at all, its number is never used again, and the record of earlier bundles never changes.
 7. Without `--uncover`, nobody is sent anything that their last copy of that page hid.
+8. No copy of a withheld page is shown to an audience that the page is withheld from.
 
 ## Other rules
 - A running header or footer is a line among a page's first or last three that recurs, digits and invisible characters aside, at the edge of another page. A match crosses any number of them if no other words are among them, even inside a word or inside a page. Beside other lines, they count towards the three. Such a line may also be part of a match.
@@ -25,6 +25,7 @@
 - Where a phrase could be matched in several ways, all of them are redacted.
 - A word ends where letters meet digits, so `word: Ng` is found in "Ng4". It also ends at a sign or a raised mark, as in "Acme™" and "1988¹". It ends where the script changes, and at any letter of Chinese, Japanese, Thai, Lao, Khmer or Burmese. A phrase's own words also part at all of those, and at punctuation.
 - A redaction is always five blocks wide, and keeps the page's line breaks. A withheld page is sent as a placeholder under its own number.
+- In finding a page's copies, a sign or a raised mark counts as the letters or digits that it spells, so ™ is "TM" and ¹ is "1". The warning lists copies whether or not they're due to anyone.
 - The program's own wording, dates and numbering are never redacted, since blacking out "page" for a Mr Page would give the name away. Of the staff's text, only exhibits and recipients' names go into a bundle.
 - A recipient's name is redacted in their documents by every order in force, whatever its audience.
 - A copy that was replaced counts as held until it's recalled. Each copy is recalled once, and whether it came back isn't tracked.

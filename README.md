@@ -25,7 +25,7 @@ Run `release` after any edit, and on each day that an order or installment start
 
 Staff write these, in UTF-8. example/ has one of each. In the last three, a line that begins with `#` is a comment.
 
-**exhibits/** has a file for each exhibit, such as `12.txt` or `12-any-title.txt`, with form feeds between its pages, as `pdftotext` writes them. The title is never sent. A released exhibit can't change, so a correction needs a new number.
+**exhibits/** has a file for each exhibit, such as `12.txt` or `12-any-title.txt`, with form feeds between its pages, as `pdftotext` writes them. The title is never sent. A released exhibit can't change, so a correction needs a new number. Then check that its withheld pages are [still withheld](#copies-of-a-withheld-page).
 
 **recipients.txt** gives each recipient a number, a `name` and one `audience`. To change a name, keep the old one on a line such as `formerly: M Chen`. Someone who is removed has everything recalled.
 
@@ -62,6 +62,12 @@ A page is uncovered when it would show a recipient anything that was withheld or
 
 `plan` gives the same pages as warnings. A refusal holds up the bundle's recalls too, so settle it straight away. A page that someone was never sent isn't uncovered, so this doesn't catch a slip in orders.txt that only affects a new exhibit or a new recipient.
 
+## Copies of a withheld page
+
+An order that withholds a page also withholds its copies, from the same audiences on the same days, even if the page itself isn't due to anyone. A copy is any page, in any exhibit, with exactly the same letters and digits in the same order. Case, accents, punctuation and spacing are ignored, and a page with no letter or digit has no copies. Copies that were already sent are recalled and replaced. `plan` and `release` warn of those that an order in force doesn't itself name, as in `order 1 also withholds exhibit 3, page 3`.
+
+**Staff must name a page that differs at all, even in its footer.** A new page number, a footnote's mark or a scanning error is enough, and there's no warning.
+
 ## Phrases that are split
 
 A match crosses line breaks, hyphenation, page breaks, headers and footers that recur, and a sign or a raised mark after a word, as in "Acme™ Holdings" or "Jane¹ Citizen". Two more rules apply, together, to `phrase` and `word` alike:
@@ -83,7 +89,7 @@ List each half of such a phrase yourself. There's no warning if the phrase is fo
 The proofs run from the exhibits' text, the orders and the register, once those are read, to the bytes that `release` saves. src/obligations.stet has the rules for a bundle. They're about runs that don't crash, and don't show that a release succeeds.
 
 Proved:
-- **What goes out.** A recipient is sent only exhibits that are due to their audience today. A page is withheld exactly when an order that binds that audience today names it. On any other, just the matches of those orders' phrases are blacked out. So what one order hides stays hidden, whichever others are lifted.
+- **What goes out.** A recipient is sent only exhibits that are due to their audience today. A page is withheld exactly when an order that binds that audience today names it, or names a page that it's a copy of, given how text is reduced to letters. On any other, just the matches of those orders' phrases are blacked out. So what one order hides stays hidden, whichever others are lifted.
 - **Uncovering.** Without `--uncover`, no bundle is published that shows a recipient anything that the register has as hidden in the last copy of that page sent to them. The check objects to no other bundle.
 - **Orders.** Every entry that's read from orders.txt becomes an order, with its days and all of its restrictions. It binds the audiences that it has, or all but those, from its first day to its last.
 - **The search.** It finds exactly the matches in the exhibit's own text, with any mix of line numbers, running headers, signs and up to three lines on each side of a page break, given how that text is reduced to letters and lines. From the text's bytes alone, it's proved to find ASCII words that have only ASCII spaces, punctuation, line breaks and page breaks among and beside them.
@@ -104,4 +110,4 @@ Only tested:
 - Which pages a refusal or a warning lists.
 - That a valid inquiry is accepted. Generated histories are compared with an independent model, down to each recipient's pages and notices.
 - That a release is whole or absent after a kill, a power cut or a disk fault, that the next run names a bundle whose release failed, and that two runs on one machine take turns.
-- Size. A test releases 10,000 pages to 12 recipients in seconds, another a column of 200,000 figures, and a third a log with 200,000 restricted numbers. Searching takes up to about 60 times the size of the largest exhibit in memory.
+- Size. A test releases 10,000 pages to 12 recipients in seconds, another a column of 200,000 figures, a third a log with 200,000 restricted numbers, and a fourth 50,000 copies of withheld pages. Searching takes up to about 60 times the size of the largest exhibit in memory, and finding copies about 4 times the size of them all.

@@ -14,6 +14,8 @@ pub spec fn are_distinct(numbers: [Number]) -> Bool {
 
 pub fn parse_number(digits: Str) -> Number? { Number.of(try digits.parse_digits(10)) }
 
+pub data PageId { exhibit: Number, page: Number }
+
 // `start` is the page's offset in the exhibit's text.
 pub data Page { start: Size, text: Text }
 

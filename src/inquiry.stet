@@ -1,6 +1,7 @@
 // All that staff have set down: who receives what from when, the exhibits and the orders.
 import time { Date }
 import ./audiences { Audience, parse_audience, parse_audiences }
+import ./copies { lists_copies, with_copies }
 import ./entries { Field }
 import ./exhibits { Exhibit, Number, are_distinct }
 import ./orders { Order }
@@ -17,6 +18,7 @@ pub type Inquiry {
 }
   claim are_distinct(@recipients.map(recipient => recipient.number))
   claim are_distinct(@exhibits.map(exhibit => exhibit.number))
+  claim every order in @orders { lists_copies(order, @exhibits) }
 
 // The contents of the three files that staff write.
 pub data Sources { recipients: Text, installments: Text, orders: Text }
@@ -27,7 +29,11 @@ pub fn Inquiry.parse(sources: Sources, take all_exhibits: List<Exhibit>) -> Inqu
   proved require are_distinct(all_exhibits.map(exhibit => exhibit.number))
   claim if succeeds { result.exhibits == old all_exhibits }
   claim if succeeds {
-    last orders.parse(sources.orders, _) returned parsed and parsed == result.orders
+    last orders.parse(sources.orders, _) returned parsed
+      and parsed.size == result.orders.size
+      and every index, order in result.orders {
+        order == Order { ..parsed[index], copies: order.copies }
+      }
   }
 
   page_counts = Map.of(all_exhibits, exhibit => (exhibit.number, exhibit.pages.size))
@@ -50,7 +56,12 @@ pub fn Inquiry.parse(sources: Sources, take all_exhibits: List<Exhibit>) -> Inqu
     fail InvalidFile { name: "orders.txt", mistake }
   }
 
-  Inquiry { recipients, installments, orders: all_orders, exhibits: all_exhibits }
+  Inquiry {
+    recipients,
+    installments,
+    orders: with_copies(all_orders, all_exhibits),
+    exhibits: all_exhibits,
+  }
 }
 
 pub spec fn is_due(inquiry: Inquiry, audience: Audience, exhibit: Number, date: Date) -> Bool {

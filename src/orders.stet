@@ -2,7 +2,7 @@
 import time { Date }
 import ./audiences { Audience, parse_audiences }
 import ./entries { Entry, Field, NumberRange }
-import ./exhibits { Number, parse_number }
+import ./exhibits { Number, PageId, parse_number }
 import ./phrases { Phrase, Reach }
 
 pub type HiddenFrom = only(List<Audience>) | everyone_except(List<Audience>)
@@ -20,6 +20,8 @@ pub data Order {
   last_day: Date?,
   withholdings: List<Withholding>,
   phrases: List<RestrictedPhrase>,
+  // The copies of its withheld pages that it doesn't itself name. Inquiry.parse fills these in.
+  copies: Set<PageId> = Set(),
 }
 
 pub spec fn applies_on(order: Order, date: Date) -> Bool {
@@ -44,6 +46,10 @@ pub spec fn names_page(order: Order, exhibit: Int, page: Int) -> Bool {
         true
       }
   }
+}
+
+pub spec fn withholds_page(order: Order, exhibit: Number, page: Number) -> Bool {
+  names_page(order, exhibit, page) or order.copies.has(PageId { exhibit, page })
 }
 
 pub fn Order.is_in_force(self, date: Date) -> Bool {
@@ -71,7 +77,13 @@ pub fn Order.binds(self, audience: Audience, date: Date) -> Bool {
   is_named and @is_in_force(date)
 }
 
-pub fn Order.withholds(self, exhibit: Number, page: Int) -> Bool {
+pub fn Order.withholds(self, exhibit: Number, page: Number) -> Bool {
+  claim result == withholds_page(self, exhibit, page)
+
+  @names(exhibit, page) or @copies.has(PageId { exhibit, page })
+}
+
+pub fn Order.names(self, exhibit: Number, page: Number) -> Bool {
   claim result == names_page(self, exhibit, page)
 
   @withholdings.any(withholding => withholding.exhibit == exhibit and withholding.has_page(page))

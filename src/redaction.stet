@@ -5,7 +5,7 @@
 import time { Date }
 import ./audiences { Audience }
 import ./exhibits { Exhibit }
-import ./orders { Order, applies_on, applies_to, names_page }
+import ./orders { Order, applies_on, applies_to, withholds_page }
 import ./phrases { Search, is_in_phrase }
 import ./spans { Span, covers }
 import ./views { View, hides, rendering }
@@ -17,7 +17,7 @@ spec fn restricts_text(order: Order, text: Str, at: Int) -> Bool {
 // Whether the order restricts this byte of the exhibit's page at `index`.
 pub spec fn restricts(order: Order, exhibit: Exhibit, index: Int, at: Int) -> Bool {
   page = exhibit.pages[index]
-  names_page(order, exhibit.number, index + 1)
+  withholds_page(order, exhibit.number, index + 1)
     or (restricts_text(order, exhibit.text(), page.start + at) and not page.text[at].is_space())
 }
 
@@ -34,7 +34,7 @@ pub spec fn is_allowed(
 
   page = exhibit.pages.get(index) else return false
   binding = all_orders.filter(order => applies_to(order, audience) and applies_on(order, date))
-  (view is :withheld) == (any order in binding { names_page(order, exhibit.number, index + 1) })
+  (view is :withheld) == (any order in binding { withholds_page(order, exhibit.number, index + 1) })
     and every at in 0..page.text.size {
       hides(view, at) == any order in binding { restricts(order, exhibit, index, at) }
     }
@@ -56,7 +56,7 @@ pub spec fn are_allowed(
 pub data Finding { order: Order, found: List<Span> }
 
 pub fn find_phrases(search: Search, order: Order) -> Finding {
-  claim result.order == order
+  claim identical(result.order, order)
   claim every at: Int {
     covers(result.found, at) == restricts_text(order, search.text, at)
   }
@@ -66,7 +66,7 @@ pub fn find_phrases(search: Search, order: Order) -> Finding {
 
 pub spec fn are_findings(findings: [Finding], exhibit: Exhibit, all_orders: [Order]) -> Bool {
   findings.size == all_orders.size and every index, finding in findings {
-    finding.order == all_orders[index] and every at: Int {
+    identical(finding.order, all_orders[index]) and every at: Int {
       covers(finding.found, at) == restricts_text(finding.order, exhibit.text(), at)
     }
   }
@@ -117,7 +117,7 @@ fn views_under(exhibit: Exhibit, binding: [Finding]) -> List<View> {
   claim result.size == exhibit.pages.size
   claim every index, view in result {
     (view is :withheld)
-      == any finding in binding { names_page(finding.order, exhibit.number, index + 1) }
+      == any finding in binding { withholds_page(finding.order, exhibit.number, index + 1) }
   }
 
   claim every index, page in exhibit.pages {

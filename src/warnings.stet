@@ -2,9 +2,13 @@
 import time { Date }
 import ./inquiry { Inquiry }
 import ./phrases { Search }
+import ./wording { numbered }
 
 pub fn find(inquiry: Inquiry, date: Date) -> List<Text> {
-  unmatched_phrases(inquiry) + future_orders(inquiry, date) + unmatched_audiences(inquiry)
+  unmatched_phrases(inquiry)
+    + future_orders(inquiry, date)
+    + withheld_copies(inquiry, date)
+    + unmatched_audiences(inquiry)
 }
 
 // A phrase that's found nowhere may be misspelled.
@@ -24,6 +28,17 @@ fn future_orders(inquiry: Inquiry, date: Date) -> List<Text> {
     first_day = try order.first_day
     if first_day <= date { return none }
     "order {order.number} hides nothing until {first_day}, so release again on that day"
+  })
+}
+
+fn withheld_copies(inquiry: Inquiry, date: Date) -> List<Text> {
+  in_force = inquiry.orders.filter(order => order.is_in_force(date))
+  in_force.sorted_by(order => order.number).flat_map(order => {
+    by_exhibit = order.copies.keys().sorted_by(id => id.exhibit).group_by(id => id.exhibit)
+    by_exhibit.map((exhibit, ids) => {
+      pages = numbered("page", ids.map(id => id.page))
+      "order {order.number} also withholds exhibit {exhibit}, {pages}"
+    })
   })
 }
 

@@ -24,3 +24,35 @@ test "likely slips are pointed out" {
     "the audience 'public' has no recipients",
   ]
 }
+
+test "each order in force has a line for each exhibit with copies that it doesn't name" {
+  orders = """
+    order 7
+      hide from: public
+      withhold: exhibit 1 page 1
+      withhold: exhibit 2 page 2
+    order 3
+      hide from: public
+      withhold: exhibit 1 page 2
+    order 4
+      hide from: public
+      last day: 2027-02-28
+      withhold: exhibit 1
+    """
+  sources = Sources {
+    recipients: "recipient 1\nname: Website\naudience: public",
+    installments: "installment 1\nto: public\nexhibits: 1",
+    orders,
+  }
+
+  tendered = [(1, "a b"), (10, "b a a"), (2, "a a c a")]
+  parsed = Inquiry.parse(
+    sources,
+    tendered.map(((number, pages)) => Exhibit(number, pages.replace(" ", "\u{c}"))),
+  )
+  expect find(parsed, Date { year: 2027, month: 3, day: 1 }) == [
+    "order 3 also withholds exhibit 10, page 1",
+    "order 7 also withholds exhibit 2, pages 1, 4",
+    "order 7 also withholds exhibit 10, pages 2-3",
+  ]
+}
