@@ -768,3 +768,21 @@ test "the copies of a withheld page are recalled and replaced, with a warning" w
     expect run_command("plan inquiry") == CommandResult { stdout, stderr }
   })
 }
+
+test "a name that's pasted with its sign is hidden without it too" with scenarios {
+  with_inquiry(() => {
+    exhibit = "Acme™ Holdings owns the ferry.\n\u{c}Acme Marine built it.\n\u{c}Acme Holdings denies that.\n"
+    restrict_after_release(exhibit, "phrase: Acme™ Holdings")
+    stdout = """
+      Bundle 2, 2027-03-01
+        recipient 2: Website (public)
+          exhibit 1: recall pages 1, 3 from bundle 1
+          exhibit 1: replace pages 1, 3 (version 2)
+      This is only a plan. Nothing was written.
+
+      """
+    expect run_command("plan inquiry") == CommandResult { stdout }
+    _ = run_release()
+    expect replacement_pages() == ["# owns the ferry.", "# denies that."]
+  })
+}

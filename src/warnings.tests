@@ -25,6 +25,12 @@ test "likely slips are pointed out" {
   ]
 }
 
+test "a phrase with a sign matches nothing only if it's found neither with nor without it" {
+  expect warnings_for("public", each("phrase: Jane™", "word: ¹Jane", "word: Janᵉ")).is_empty()
+  expect warnings_for("public", "phrase: Jnae™")
+    == ["orders.txt line 3 matches nothing in any exhibit"]
+}
+
 test "each order in force has a line for each exhibit with copies that it doesn't name" {
   orders = """
     order 7
