@@ -50,3 +50,31 @@ test "an order hides nothing from other audiences, or on other dates" {
 test "a recipient's name is redacted too" {
   expect redact_name("Counsel for Jane", orders_of(["word: Jane"]), today) == "Counsel for █████"
 }
+
+table Word | text: Str {
+  name     | "Acme"
+  accented | "Zoë"
+  number   | "12"
+}
+
+table Mark  | text: Str {
+  unmarked  | ""
+  trade     | "™"
+  emoji     | "™\u{fe0f}"
+  service   | " ℠ "
+  footnotes | "¹²"
+  lettered  | "ᵃ"
+  ordinal   | "º"
+  circled   | "①"
+}
+
+test "a restriction is hidden with and without its signs, wherever they are" (
+  words: [(Mark, Word, Mark); 3],
+) {
+  field = each("phrase", "word")
+  marked =
+    words.map(((before, word, after)) => "{before.text}{word.text}{after.text}")[..].join(" ")
+  plain = words.map(((_, word, _)) => word.text)[..].join(" ")
+  seen = pages_seen("Of {marked} we\u{c}say {plain} did", ["{field}: {marked}"])
+  expect seen.map(page => page.words().list().join(" ")) == ["Of # we", "say # did"]
+}
