@@ -24,6 +24,7 @@
 - A line with only a number, or with no letter or digit, counts as blank, in finding headers too. So a restricted number is also found down a column of figures, and those in between are redacted with it.
 - Where a phrase could be matched in several ways, all of them are redacted.
 - A word ends where letters meet digits, so `word: Ng` is found in "Ng4". It also ends at a sign or a raised mark, as in "Acme™" and "1988¹". It ends where the script changes, and at any letter of Chinese, Japanese, Thai, Lao, Khmer or Burmese. A phrase's own words also part at all of those, and at punctuation.
+- A sign that's left out of a restriction leaves no gap, so `phrase: H₂O` also hides "ho" inside any word. Use `word` for the likes of that.
 - A redaction is always five blocks wide, and keeps the page's line breaks. A withheld page is sent as a placeholder under its own number.
 - In finding a page's copies, a sign or a raised mark counts as the letters or digits that it spells, so ™ is "TM" and ¹ is "1". The warning lists copies whether or not they're due to anyone.
 - The program's own wording, dates and numbering are never redacted, since blacking out "page" for a Mr Page would give the name away. Of the staff's text, only exhibits and recipients' names go into a bundle.

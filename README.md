@@ -45,7 +45,8 @@ Staff write these, in UTF-8. example/ has one of each. In the last three, a line
 - `hide from` takes audiences with commas between them, `everyone`, or the likes of `everyone except lawyers`.
 - Both days are optional, and the order is in force on both.
 - A `phrase` is hidden in every exhibit, even inside longer words. `word` is the same for whole words only, so that "Ng" leaves "hearing" alone. Use `phrase` for a name that may have an ending joined on, as in Korean. Write one on each line.
-- Matching ignores case, accents and punctuation, and finds [a phrase that's split](#phrases-that-are-split). It doesn't guess: list "Ms Citizen", "Citizen, Jane" and scanning errors yourself. Leave a sign such as ™ out of a phrase, or it's found only with the sign. List a Greek word that has an iota subscript both with and without it.
+- Matching ignores case, accents and punctuation, and finds [a phrase that's split](#phrases-that-are-split). It doesn't guess: list "Ms Citizen", "Citizen, Jane" and scanning errors yourself. List a Greek word that has an iota subscript both with and without it.
+- A `phrase` or `word` with signs or raised marks, such as `Acme™ Holdings`, is hidden both as written and with all of those left out, if any letter or digit remains.
 
 The command writes these:
 
@@ -91,7 +92,7 @@ The proofs run from the exhibits' text, the orders and the register, once those 
 Proved:
 - **What goes out.** A recipient is sent only exhibits that are due to their audience today. A page is withheld exactly when an order that binds that audience today names it, or names a page that it's a copy of, given how text is reduced to letters. On any other, just the matches of those orders' phrases are blacked out. So what one order hides stays hidden, whichever others are lifted.
 - **Uncovering.** Without `--uncover`, no bundle is published that shows a recipient anything that the register has as hidden in the last copy of that page sent to them. The check objects to no other bundle.
-- **Orders.** Every entry that's read from orders.txt becomes an order, with its days and all of its restrictions. It binds the audiences that it has, or all but those, from its first day to its last.
+- **Orders.** Every entry that's read from orders.txt becomes an order, with its days and all of its restrictions. Each phrase is kept both as written and with its signs left out. It binds the audiences that it has, or all but those, from its first day to its last.
 - **The search.** It finds exactly the matches in the exhibit's own text, with any mix of line numbers, running headers, signs and up to three lines on each side of a page break, given how that text is reduced to letters and lines. From the text's bytes alone, it's proved to find ASCII words that have only ASCII spaces, punctuation, line breaks and page breaks among and beside them.
 - **Drawing.** A page comes out the same whatever letters are under its redactions, and unchanged if it has none. It's stamped with its exhibit's number and its place in that exhibit's file. A withheld page is a fixed sentence.
 - **Recalls.** A copy counts as held until it's recalled from that recipient. It's recalled if it shows anything that's now kept from them, if its exhibit isn't due to them, or if they're off the list. Their notice lists each recalled page with its exhibit and bundle, and no other.
@@ -104,7 +105,7 @@ Checked on every `plan` and `release`: a released exhibit still has the same SHA
 
 Only tested:
 - Reading the staff's files into entries, and reading the audiences, dates, page ranges and file names in them. Working out today's date, and finding the register.
-- Reducing text outside ASCII to letters, marking its line breaks, line numbers and signs, where a word ends, and finding the headers that recur.
+- Reducing text outside ASCII to letters, marking its line breaks, line numbers and signs, leaving the signs out of a phrase, where a word ends, and finding the headers that recur.
 - That a copy which shows nothing restricted isn't recalled, and that the same hidden text is always recorded the same way.
 - The names of files and folders, and so that none overwrites another. The wording of covers, reports and warnings, and whether a notice says "replaced".
 - Which pages a refusal or a warning lists.

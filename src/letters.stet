@@ -35,6 +35,15 @@ fn is_sign_char(char: Char) -> Bool {
   char is 'ª' | 'º' or unicode.category(char) is :modifier_letter | :other_number | :other_symbol
 }
 
+pub fn without_signs(text: Str) -> Text {
+  var kept = ""
+  for char in text.chars {
+    if not is_sign_char(char) { kept.push_char(char) }
+  }
+
+  kept
+}
+
 fn is_accent(char: Char) -> Bool {
   unicode.category(char) is :nonspacing_mark | :spacing_mark | :enclosing_mark
 }

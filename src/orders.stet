@@ -3,6 +3,7 @@ import time { Date }
 import ./audiences { Audience, parse_audiences }
 import ./entries { Entry, Field, NumberRange }
 import ./exhibits { Number, PageId, parse_number }
+import ./letters { without_signs }
 import ./phrases { Phrase, Reach }
 
 pub type HiddenFrom = only(List<Audience>) | everyone_except(List<Audience>)
@@ -10,8 +11,8 @@ pub type HiddenFrom = only(List<Audience>) | everyone_except(List<Audience>)
 // If `pages` is none, every page is withheld.
 pub data Withholding { exhibit: Number, pages: List<NumberRange>? }
 
-// Reports name a phrase by its line, so that they needn't repeat it.
-pub data RestrictedPhrase { line: Int, phrase: Phrase }
+// Reports name a phrase by its line, so that they needn't repeat it. Each of its forms is hidden.
+pub data RestrictedPhrase { line: Int, forms: List<Phrase> }
 
 pub data Order {
   number: Number,
@@ -119,6 +120,15 @@ spec fn is_day_of(entry: Entry, name: Str, day: Date?) -> Bool {
     }
 }
 
+// The phrase as it's written, and without its signs if that leaves any letter or digit.
+spec fn are_forms(forms: [Phrase], written: Str, reach: Reach) -> Bool {
+  Phrase.parse(written, reach) is not none and every form: Phrase {
+    forms.has(form)
+      == (Phrase.parse(written, reach) == form
+        or Phrase.parse(without_signs(written), reach) == form)
+  }
+}
+
 fn parse_order(entry: Entry, known: Known) -> Order {
   // Each of the entry's days and restrictions is in the order, and it has no other days.
   claim if succeeds {
@@ -137,7 +147,7 @@ fn parse_order(entry: Entry, known: Known) -> Order {
   claim if succeeds {
     every field in entry.fields {
       if field.name == "phrase" {
-        any each in result.phrases { Phrase.parse(field.value, :anywhere) == each.phrase }
+        any each in result.phrases { are_forms(each.forms, field.value, :anywhere) }
       }
     }
   }
@@ -145,7 +155,7 @@ fn parse_order(entry: Entry, known: Known) -> Order {
   claim if succeeds {
     every field in entry.fields {
       if field.name == "word" {
-        any each in result.phrases { Phrase.parse(field.value, :whole_words) == each.phrase }
+        any each in result.phrases { are_forms(each.forms, field.value, :whole_words) }
       }
     }
   }
@@ -212,9 +222,11 @@ fn read_withholding(text: Str) -> Withholding? {
 }
 
 fn parse_phrase(field: Field, reach: Reach) -> RestrictedPhrase {
-  claim if succeeds { Phrase.parse(field.value, reach) == result.phrase }
+  claim if succeeds { are_forms(result.forms, field.value, reach) }
 
   phrase = Phrase.parse(field.value, reach)
     else fail field.mistake("a {field.name} needs a letter or a digit")
-  RestrictedPhrase { line: field.line, phrase }
+  var forms: List<Phrase> = [phrase]
+  if Phrase.parse(without_signs(field.value), reach) is some(plain) { forms.push_unique(plain) }
+  RestrictedPhrase { line: field.line, forms }
 }

@@ -11,7 +11,9 @@ import ./spans { Span, covers }
 import ./views { View, hides, rendering }
 
 spec fn restricts_text(order: Order, text: Str, at: Int) -> Bool {
-  any restricted in order.phrases { is_in_phrase(text, restricted.phrase, at) }
+  any restricted in order.phrases {
+    any form in restricted.forms { is_in_phrase(text, form, at) }
+  }
 }
 
 // Whether the order restricts this byte of the exhibit's page at `index`.
@@ -61,7 +63,8 @@ pub fn find_phrases(search: Search, order: Order) -> Finding {
     covers(result.found, at) == restricts_text(order, search.text, at)
   }
 
-  Finding { order, found: order.phrases.flat_map(restricted => search.find(restricted.phrase)) }
+  forms = order.phrases.flat_map(restricted => restricted.forms)
+  Finding { order, found: forms.flat_map(form => search.find(form)) }
 }
 
 pub spec fn are_findings(findings: [Finding], exhibit: Exhibit, all_orders: [Order]) -> Bool {

@@ -78,3 +78,11 @@ test "a restriction is hidden with and without its signs, wherever they are" (
   seen = pages_seen("Of {marked} we\u{c}say {plain} did", ["{field}: {marked}"])
   expect seen.map(page => page.words().list().join(" ")) == ["Of # we", "say # did"]
 }
+
+test "a restriction that's all signs is hidden as written" {
+  expect pages_seen("Acme™ said", ["phrase: ™"]) == ["Acme# said"]
+}
+
+test "without its sign, a word is still hidden only as a whole word" {
+  expect pages_seen("Ng¹ and Ng, hearing", ["word: Ng¹"]) == ["# and #, hearing"]
+}

@@ -17,7 +17,7 @@ fn unmatched_phrases(inquiry: Inquiry) -> List<Text> {
   for exhibit in inquiry.exhibits {
     if unmatched.is_empty() { break }
     search = Search(exhibit.text())
-    unmatched.retain(restricted => search.find(restricted.phrase).is_empty())
+    unmatched.retain(restricted => restricted.forms.all(form => search.find(form).is_empty()))
   }
 
   unmatched.map(restricted => "orders.txt line {restricted.line} matches nothing in any exhibit")
