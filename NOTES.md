@@ -1,12 +1,7 @@
 # Notes
 
 ## Open questions
-- **May a whole page stand between two of a phrase's words?** For now, only if one of the page breaks between the words has at most three lines between it and each word, or all the lines are running headers. Allowing three and three at every break would black out any run of short pages between a "Jane" and a later "Citizen".
-- **Should the splits that README.md lists as still missed be found?** They're left as the two rules have them, and each goes out with no warning if the phrase is found anywhere else. The likeliest are "Citi-" and "zen" around a heading that doesn't recur, and a name wrapped in a table's cell. Applying the three-line rule after a hyphen would find the first, and black out little else.
-- **Should the first release need confirming?** For now, if the register is lost and the bundles have been moved away, the command starts again at bundle 1 and recalls nothing.
-- **How should staff recover from a release under a clock that was too far ahead?** For now, every release, with its recalls, is refused until that date.
-- **Should a restricted number be found down a column of figures?** For now it is, so `word: 1988` blacks out all of a column from a "19" to a later "88". Likewise a match can black out a whole run of short pages on which every line recurs.
-- **Should a Greek iota subscript be ignored, like an accent?** For now it's a letter when it's composed and an accent when it isn't, so staff list both spellings. Choosing either would uncover something that's hidden today.
+- **Is a page still a copy if it differs only by a sign or a raised mark?** For now it isn't. As for phrases, ™ is read as "TM" and ¹ as "1", so staff have to name that page. Ignoring them would also make "10²" a copy of "10³".
 
 ## Rules that must always hold
 1. A restricted phrase or page never appears in a new bundle for an audience that it's hidden from, even when it's split in any way that README.md's rules allow.
@@ -21,12 +16,12 @@
 ## Other rules
 - A running header or footer is a line among a page's first or last three that recurs, digits and invisible characters aside, at the edge of another page. A match crosses any number of them if no other words are among them, even inside a word or inside a page. Beside other lines, they count towards the three. Such a line may also be part of a match.
 - Spaces, punctuation and invisible characters may stand before a line's number. A bare carriage return, or any other Unicode line break, ends a line, in the staff's other files as in an exhibit. In finding headers, that's so only on a page with no line feed.
-- A line with only a number, or with no letter or digit, counts as blank, in finding headers too. So a restricted number is also found down a column of figures, and those in between are redacted with it.
+- A line with only a number, or with no letter or digit, counts as blank, in finding headers too.
 - Where a phrase could be matched in several ways, all of them are redacted.
 - A word ends where letters meet digits, so `word: Ng` is found in "Ng4". It also ends at a sign or a raised mark, as in "Acme™" and "1988¹". It ends where the script changes, and at any letter of Chinese, Japanese, Thai, Lao, Khmer or Burmese. A phrase's own words also part at all of those, and at punctuation.
 - A sign that's left out of a restriction leaves no gap, so `phrase: H₂O` also hides "ho" inside any word. Use `word` for the likes of that.
 - A redaction is always five blocks wide, and keeps the page's line breaks. A withheld page is sent as a placeholder under its own number.
-- In finding a page's copies, a sign or a raised mark counts as the letters or digits that it spells, so ™ is "TM" and ¹ is "1". The warning lists copies whether or not they're due to anyone.
+- The warning about a withheld page's copies lists them whether or not they're due to anyone.
 - The program's own wording, dates and numbering are never redacted, since blacking out "page" for a Mr Page would give the name away. Of the staff's text, only exhibits and recipients' names go into a bundle.
 - A recipient's name is redacted in their documents by every order in force, whatever its audience.
 - A copy that was replaced counts as held until it's recalled. Each copy is recalled once, and whether it came back isn't tracked.

@@ -45,7 +45,7 @@ Staff write these, in UTF-8. example/ has one of each. In the last three, a line
 - `hide from` takes audiences with commas between them, `everyone`, or the likes of `everyone except lawyers`.
 - Both days are optional, and the order is in force on both.
 - A `phrase` is hidden in every exhibit, even inside longer words. `word` is the same for whole words only, so that "Ng" leaves "hearing" alone. Use `phrase` for a name that may have an ending joined on, as in Korean. Write one on each line.
-- Matching ignores case, accents and punctuation, and finds [a phrase that's split](#phrases-that-are-split). It doesn't guess: list "Ms Citizen", "Citizen, Jane" and scanning errors yourself. List a Greek word that has an iota subscript both with and without it.
+- Matching ignores case, accents and punctuation, and finds [a phrase that's split](#phrases-that-are-split). It doesn't guess: list "Ms Citizen", "Citizen, Jane" and scanning errors yourself. List a Greek word that has an iota subscript both with and without it, since the subscript is a letter when it's composed and an accent when it isn't. Where one is written differently on a withheld page's copy, name that page too.
 - A `phrase` or `word` with signs or raised marks, such as `Acme™ Holdings`, is hidden both as written and with all of those left out, if any letter or digit remains.
 
 The command writes these:
@@ -53,6 +53,9 @@ The command writes these:
 **bundles/0001/recipient-1/** is what to send to recipient 1. Never send a whole bundle, which has every audience's copies. Bundles can be moved away once `release` has succeeded.
 
 **register.json** is the record. Back it up, and keep it to staff. It has the positions of redactions, but none of their text.
+
+- If it's lost and the bundles are gone too, the command can't tell. It starts again at bundle 1, recalls nothing, and takes no page for uncovered.
+- After a release under a clock that was ahead, every release is refused until that date. Correct that bundle's `date` in register.json, and release again.
 
 ## Uncovering a page
 
@@ -76,10 +79,11 @@ A match crosses line breaks, hyphenation, page breaks, headers and footers that 
 - Digits that begin a line may be a line number, or may be part of the phrase. Either counts, for each line by itself. Punctuation may come first, as in "[12]" or "- 2 -".
 - Where a page break falls between two of a phrase's words, up to three lines at the foot of the page, and up to three at the top of the next, may stand between those words, whether or not they recur. Blank lines don't count towards the three.
 
-Whatever interrupts a phrase is blacked out with it. The next `release` recalls and replaces any copy that shows part of a match, even if no order has changed.
+Whatever interrupts a phrase is blacked out with it. So a restricted number can black out much of a long column of figures: `word: 1988` hides all from a "19" to a later "88". A match can likewise black out a run of short pages on which every line recurs. The next `release` recalls and replaces any copy that shows part of a match, even if no order has changed.
 
 A phrase is **still missed** when it's split by:
-- four or more lines on one side of a page break, such as a footnote of four lines, or one of three above a footer. The lines of a page in between, such as a photograph's caption, count too.
+- four or more lines on one side of a page break, such as a footnote of four lines, or one of three above a footer.
+- a whole page between two of its words, unless one of the page breaks has at most three lines between it and each word, or all the lines are running headers. That page's lines, such as a photograph's caption, count too.
 - a line of other words inside a page, or by anything else on its own lines, such as a table's other column, a speaker's name or a footnote's mark in ordinary digits.
 - a page break inside one of its words, with lines there that don't recur, as in "Citi-", "Second sheet", "zen". The words are those of the order, so write `0491 570 156` and not `0491570156`.
 

@@ -786,3 +786,17 @@ test "a name that's pasted with its sign is hidden without it too" with scenario
     expect replacement_pages() == ["# owns the ferry.", "# denies that."]
   })
 }
+
+test "after a clock that was ahead, correcting the bundle's date lets releases go on"
+    with scenarios {
+  with_inquiry(() => {
+    _ = run_release()
+    saved = read_file("inquiry/register.json") else panic("it was saved")
+    write_file("inquiry/register.json", saved.replace("2027-03-01", "2037-03-01"))
+    write_file("inquiry/orders.txt", name_order)
+    expect run_command("release inquiry")
+      == refusal("the date is before that of the last bundle, 2037-03-01")
+    write_file("inquiry/register.json", saved)
+    expect run_release().contains("recall page 2 from bundle 1")
+  })
+}
