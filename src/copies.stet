@@ -72,8 +72,6 @@ fn pages_by_spelling(all_exhibits: [Exhibit]) -> Groups {
 
   var groups: Groups = Map()
   for at, exhibit in all_exhibits {
-    invariant every done in all_exhibits[..at] { has_pages(groups, done, done.pages.size) }
-
     for index, page in exhibit.pages {
       invariant every done in all_exhibits[..at] { has_pages(groups, done, done.pages.size) }
       invariant has_pages(groups, exhibit, index)
