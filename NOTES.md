@@ -1,7 +1,7 @@
 # Notes
 
 ## Open questions
-- **Is a page still a copy if it differs only by a sign or a raised mark?** For now it isn't. As for phrases, ™ is read as "TM" and ¹ as "1", so staff have to name that page. Ignoring them would also make "10²" a copy of "10³".
+None.
 
 ## Rules that must always hold
 1. A restricted phrase or page never appears in a new bundle for an audience that it's hidden from, even when it's split in any way that README.md's rules allow.

@@ -70,7 +70,7 @@ A page is uncovered when it would show a recipient anything that was withheld or
 
 An order that withholds a page also withholds its copies, from the same audiences on the same days, even if the page itself isn't due to anyone. A copy is any page, in any exhibit, with exactly the same letters and digits in the same order. Case, accents, punctuation and spacing are ignored, and a page with no letter or digit has no copies. Copies that were already sent are recalled and replaced. `plan` and `release` warn of those that an order in force doesn't itself name, as in `order 1 also withholds exhibit 3, page 3`.
 
-**Staff must name a page that differs at all, even in its footer.** A new page number, a footnote's mark or a scanning error is enough, and there's no warning.
+**Staff must name a page that differs at all, even in its footer.** A new page number, a footnote's mark or a scanning error is enough, and there's no warning. A page that differs only by a sign or a raised mark isn't a copy either, since ™ is read as "TM" and ¹ as "1".
 
 ## Phrases that are split
 
