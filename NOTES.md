@@ -12,6 +12,11 @@ None.
 6. A bundle is written and recorded whole or not at all, its number is never used again, and the record of earlier bundles never changes.
 7. Without `--uncover`, nobody is sent anything that their last copy of that page hid.
 8. No copy of a withheld page is shown to an audience that the page is withheld from.
+9. A recalled copy stays outstanding until a return for its own recipient and notice settles it, whatever happens to orders, installments or recipients.
+10. A valid return never changes which pages are sent or recalled.
+11. A reminder lists every overdue copy of its recipient's and no other, and holds no restricted text.
+12. A notice's due date never moves.
+13. A register that an earlier version wrote still opens.
 
 ## Other rules
 - A running header or footer is a line among a page's first or last three that recurs, digits and invisible characters aside, at the edge of another page. A match crosses any number of them if no other words are among them, even inside a word or inside a page. Beside other lines, they count towards the three. Such a line may also be part of a match.
@@ -24,7 +29,11 @@ None.
 - The warning about a withheld page's copies lists them whether or not they're due to anyone.
 - The program's own wording, dates and numbering are never redacted, since blacking out "page" for a Mr Page would give the name away. Of the staff's text, only exhibits and recipients' names go into a bundle.
 - A recipient's name is redacted in their documents by every order in force, whatever its audience.
-- A copy that was replaced counts as held until it's recalled. Each copy is recalled once, and whether it came back isn't tracked.
+- A copy that was replaced counts as held until it's recalled. Each copy is recalled once, so one that's restricted again before it's returned is overdue from its first due date.
+- The notice to someone who has been removed has 7 days, whatever recipients.txt used to give them.
+- A return dated in the future is checked straight away. `history` doesn't read returns.txt.
+- `outstanding` stops at the same mistakes as `plan`, but gives none of its warnings. An unknown `--recipient` has nothing outstanding.
+- Each `release --remind` reminds again, even on the same day.
 - A page that was withheld is uncovered as soon as it's shown, even if it's blank or all blacked out. A recipient's own name on their cover isn't a page, so uncovering it needs no `--uncover`.
 - A `release` that refuses still finishes recording an earlier one that was cut off, and names that bundle.
 - Someone who joins or changes audience is brought up to date with all of that audience's installments.
