@@ -2,6 +2,7 @@
 //
 // They hold only fixed wording, numbers, and text that has been redacted. File names, audiences'
 // names and the like are kept out, since any of them could contain a restricted phrase.
+import time { Date }
 import ./exhibits { Exhibit, Number }
 import ./inquiry { Inquiry, is_due }
 import ./obligations { sends_right_version }
@@ -58,8 +59,9 @@ spec fn is_notice(
   bundle: Bundle,
   inquiry: Inquiry,
 ) -> Bool {
+  heading = heading_for(delivery.to, bundle, inquiry)
   document.name == notice_name
-    and words_recalls(document.text, heading_for(delivery.to, bundle, inquiry), delivery)
+    and words_recalls(document.text, heading, delivery, delivery.due_date(bundle.date))
 }
 
 spec fn is_cover(document: Document, delivery: Delivery, bundle: Bundle, inquiry: Inquiry) -> Bool {
@@ -123,7 +125,8 @@ pub fn for_delivery(
   })
 
   if delivery.has_recalls() {
-    documents.push(Document { name: notice_name, text: recall_notice(heading, delivery) })
+    text = recall_notice(heading, delivery, delivery.due_date(bundle.date))
+    documents.push(Document { name: notice_name, text })
   }
 
   documents
@@ -199,11 +202,14 @@ fn cover(heading: Str, updates: [Update], has_notice: Bool) -> Text {
   text
 }
 
-const instructions = """
-  You may no longer hold the copies listed below. Stop using and publishing them,
-  and return or destroy them, along with any copies that were made from them.
-  The top of each page says which bundle it came in.
+fn instructions(due: Date) -> Text {
   """
+    You may no longer hold the copies listed below. Stop using and publishing them,
+    and return or destroy them, along with any copies that were made from them.
+    Confirm by {due} that you have done so.
+    The top of each page says which bundle it came in.
+    """
+}
 
 data NoticeLine { exhibit: Number, recalled: RecalledPages, is_replaced: Bool }
 
@@ -244,7 +250,7 @@ fn notice_lines(delivery: Delivery) -> List<NoticeLine> {
   })
 }
 
-spec fn words_recalls(text: [u8], heading: [u8], delivery: Delivery) -> Bool {
+spec fn words_recalls(text: [u8], heading: [u8], delivery: Delivery, due: Date) -> Bool {
   opaque
 
   any lines: List<NoticeLine> {
@@ -252,16 +258,16 @@ spec fn words_recalls(text: [u8], heading: [u8], delivery: Delivery) -> Bool {
       and text
         == "RECALL NOTICE\n".bytes
           + heading
-          + "\n{instructions}\n\n".bytes
+          + "\n{instructions(due)}\n\n".bytes
           + lines.flat_map(line => line.spelling())
   }
 }
 
-fn recall_notice(heading: Str, delivery: Delivery) -> Text {
-  claim words_recalls(result, heading, delivery)
+fn recall_notice(heading: Str, delivery: Delivery, due: Date) -> Text {
+  claim words_recalls(result, heading, delivery, due)
 
   lines = notice_lines(delivery)
-  var text = "RECALL NOTICE\n{heading}\n{instructions}\n\n"
+  var text = "RECALL NOTICE\n{heading}\n{instructions(due)}\n\n"
   spec top = text
   for at, line in lines {
     invariant text.bytes == top.bytes + lines[..at].flat_map(each => each.spelling())

@@ -2,11 +2,18 @@
 import time { Date }
 import ./audiences { Audience, parse_audience, parse_audiences }
 import ./copies { lists_copies, with_copies }
+import ./deadlines { Days, usual_days }
 import ./entries { Field }
 import ./exhibits { Exhibit, Number, are_distinct }
 import ./orders { Order }
 
-pub data Recipient { number: Number, name: Text, former_names: List<Text>, audience: Audience }
+pub data Recipient {
+  number: Number,
+  name: Text,
+  former_names: List<Text>,
+  audience: Audience,
+  days_to_return: Days,
+}
 
 pub data Installment { audiences: List<Audience>, first_day: Date?, exhibits: Set<Number> }
 
@@ -81,18 +88,24 @@ pub fn Inquiry.is_released_to(self, audience: Audience, exhibit: Number, date: D
   })
 }
 
+pub fn Inquiry.days_to_return(self, recipient: Number) -> Days {
+  @recipients.first_where(listed => listed.number == recipient)?.days_to_return else usual_days
+}
+
 fn parse_recipients(text: Str) -> List<Recipient> {
   claim if succeeds { are_distinct(result.map(recipient => recipient.number)) }
 
-  entries.parse(text, "recipient", ["name", "formerly", "audience"]).map(entry => {
-    audience = entry.required("audience")
-    Recipient {
-      number: entry.number,
-      name: entry.required("name").value,
-      former_names: entry.all("formerly").map(field => field.value),
-      audience: parse_audience(audience, audience.value),
-    }
-  })
+  entries.parse(text, "recipient", ["name", "formerly", "audience", "days to return"])
+    .map(entry => {
+      audience = entry.required("audience")
+      Recipient {
+        number: entry.number,
+        name: entry.required("name").value,
+        former_names: entry.all("formerly").map(field => field.value),
+        audience: parse_audience(audience, audience.value),
+        days_to_return: deadlines.parse_days(entry),
+      }
+    })
 }
 
 fn parse_installments(text: Str, existing: Set<Number>) -> List<Installment> {

@@ -33,6 +33,14 @@ test "a recipient has exactly one audience" {
   }
 }
 
+test "a recipient has from 0 to 365 days to return" {
+  recipients = "{sample.recipients}days to return: {each("-1", "366", "1.5", "a week")}"
+  expect parse_with_exhibits(Sources { ..sample, recipients }) fails InvalidFile {
+    name: "recipients.txt",
+    mistake: entries.Mistake { line: 5, message: "expected a number of days from 0 to 365" },
+  }
+}
+
 fn damage(text: Str, position: u8, inserted: Str) -> Text {
   at = Int(position) % text.size
   "{text[..at]}{inserted}{text[at + 1..]}"

@@ -431,6 +431,7 @@ test "someone who is taken off the list gets only a notice, and gets it once" wi
       {heading}
       You may no longer hold the copies listed below. Stop using and publishing them,
       and return or destroy them, along with any copies that were made from them.
+      Confirm by 2027-03-08 that you have done so.
       The top of each page says which bundle it came in.
 
         Exhibit 1, pages 1-2 from bundle 1 (not replaced)
@@ -798,5 +799,20 @@ test "after a clock that was ahead, correcting the bundle's date lets releases g
       == refusal("the date is before that of the last bundle, 2037-03-01")
     write_file("inquiry/register.json", saved)
     expect run_release().contains("recall page 2 from bundle 1")
+  })
+}
+
+test "a notice gives its own recipient's due date" with scenarios {
+  (days, due) = each((0, "2027-03-01"), (1, "2027-03-02"), (365, "2028-02-29"))
+  with_inquiry(() => {
+    _ = run_release()
+    write_file("inquiry/recipients.txt", "{recipients}\ndays to return: {days}")
+    write_file("inquiry/orders.txt", name_order.replace("public", "everyone"))
+    expect run_command("plan inquiry --date 9999-12-31").stdout.contains("recall page 2")
+    _ = run_release()
+    for (recipient, date) in [(1, "2027-03-08"), (2, due)] {
+      expect read_file("inquiry/bundles/0002/recipient-{recipient}/recall-notice.txt") is some(text)
+        and text.contains("\nConfirm by {date} that you have done so.\n")
+    }
   })
 }

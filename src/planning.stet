@@ -2,6 +2,7 @@
 part proofs/planning
 
 import time { Date }
+import ./deadlines { due_after }
 import ./entitlements { Entitlement, Entitlements }
 import ./exhibits { Exhibit, Number, are_distinct }
 import ./holdings {
@@ -38,7 +39,7 @@ pub fn next_bundle(inquiry: Inquiry, register: Register, date: Date) -> Bundle {
     number: register.next_number(),
     date,
     new_versions: entitlements.new_versions,
-    deliveries: plan_deliveries(all, inquiry, register, catalog, entitlements),
+    deliveries: plan_deliveries(all, inquiry, register, catalog, entitlements, date),
   }
 
   proof only_allowed_pages_are_sent(bundle, inquiry, register, catalog, granted, all)
@@ -230,6 +231,7 @@ fn plan_deliveries(
   register: Register,
   catalog: Catalog,
   entitlements: Entitlements,
+  date: Date,
 ) -> List<Delivery> {
   proved require register.has_catalog(catalog) and are_distinct(all.map(to => to.number))
   claim every to in all { is_served(to, result, inquiry, register, entitlements) }
@@ -240,8 +242,14 @@ fn plan_deliveries(
   claim are_distinct(result.map(delivery => delivery.to.number))
 
   all
-    .map(to => serve(to, inquiry, register, catalog, entitlements))
+    .map(to => with_due_date(serve(to, inquiry, register, catalog, entitlements), inquiry, date))
     .filter(delivery => not delivery.updates.is_empty())
+}
+
+fn with_due_date(take delivery: Delivery, inquiry: Inquiry, date: Date) -> Delivery {
+  if not delivery.has_recalls() { return delivery }
+  due = due_after(date, inquiry.days_to_return(delivery.to.number))
+  Delivery { ..delivery, due }
 }
 
 fn serve(

@@ -41,8 +41,9 @@ test "everything is recalled from someone who is taken off the list" {
   bundle = plan(after_first_release(), Sources { ..unrestricted, recipients: website })
   recalls: List<Recall> = [Recall { page: 1, bundle: 1 }, Recall { page: 2, bundle: 1 }]
   to = Addressee { number: 1, name: "Mei", audience: none }
+  due = Date { year: 2027, month: 3, day: 8 }
   expect bundle.deliveries
-    == [Delivery { to, updates: [Update { exhibit: 1, recalls, sent: none }] }]
+    == [Delivery { to, updates: [Update { exhibit: 1, recalls, sent: none }], due }]
 }
 
 test "an exhibit that's withdrawn is recalled even if its file is gone" {

@@ -4,6 +4,7 @@ part proofs/register
 import json { Json }
 import time { Date }
 import ./audiences { Audience }
+import ./deadlines { due_after, usual_days }
 import ./exhibits { Number }
 import ./holdings { Holding, PageCopy, Recall, recalls_copy }
 import ./views { View }
@@ -24,7 +25,10 @@ pub fn Update.is_empty(self) -> Bool { @recalls.is_empty() and @sent is none }
 // Someone who has been taken off the list has no audience.
 pub data Addressee { number: Number, name: Text, audience: Audience? }
 
-pub data Delivery { to: Addressee, updates: List<Update> }
+// `due` is the date on the recall notice. Notices didn't always give one.
+pub data Delivery { to: Addressee, updates: List<Update>, due: Date? = none }
+
+pub fn Delivery.due_date(self, sent: Date) -> Date { @due else due_after(sent, usual_days) }
 
 pub fn Delivery.has_recalls(self) -> Bool {
   claim result == any update in @updates { update.recalls.size > 0 }
