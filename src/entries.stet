@@ -71,9 +71,10 @@ pub fn Entry.required(self, name: Str) -> Field {
   @optional(name) else fail @mistake("'{name}' is missing")
 }
 
-pub fn Entry.optional_date(self, name: Str) -> time.Date? {
-  field = try @optional(name)
-  time.Date.parse(field.value) else fail field.mistake("expected a date such as 2027-03-31")
+pub fn Entry.optional_date(self, name: Str) -> time.Date? { (try @optional(name)).date() }
+
+pub fn Field.date(self) -> time.Date {
+  time.Date.parse(@value) else fail @mistake("expected a date such as 2027-03-31")
 }
 
 pub fn Field.mistake(self, message: Str) -> Mistake { Mistake { line: @line, message } }

@@ -60,6 +60,7 @@ claim before storage.publish(_, _, earlier, bundle) {
 
 claim before storage.load_register(_) { io.lock returned _ }
 claim before storage.load_inquiry(_) { io.lock returned _ }
+claim before storage.load_returns(_, _) { io.lock returned _ }
 claim never uses files except [files.read, io.lock, storage.publish, storage.finish_publishing]
 
 fn today() -> Date { zone.local(system.time_zone()).to_local(Clock.now()).date }
@@ -83,6 +84,7 @@ fn plan(folder: Path, options: PlanOptions) -> Text {
   date = options.date else today()
   earlier = storage.load_register(folder)
   current = storage.load_inquiry(folder)
+  _ = storage.load_returns(folder, earlier)
   warn(warnings.find(current, date))
   bundle = planning.next_bundle(current, earlier, date)
   if bundle.deliveries.is_empty() { return reports.nothing_new(earlier, date) }
@@ -113,6 +115,7 @@ fn release(folder: Path, options: ReleaseOptions) -> Text {
   if storage.is_unfinished(folder, earlier) { remind_of(earlier.bundles.size) }
   storage.finish_publishing(folder, earlier)
   current = storage.load_inquiry(folder)
+  _ = storage.load_returns(folder, earlier)
   warn(warnings.find(current, date))
   bundle = planning.next_bundle(current, earlier, date)
   if bundle.deliveries.is_empty() { return reports.nothing_new(earlier, date) }

@@ -816,3 +816,78 @@ test "a notice gives its own recipient's due date" with scenarios {
     }
   })
 }
+
+const newspaper = "\nrecipient 3\nname: Harbour Times\naudience: public\n"
+const page_order = "order 2\nhide from: public\nwithhold: exhibit 1 page 3\n"
+const engineer_order = "order 3\nhide from: everyone\nphrase: Tom Nguyen\n"
+
+// Notice 2 recalls pages 1 and 3 of exhibit 1, and exhibit 2, from recipients 2 and 3. Notice 3
+// recalls page 2 of exhibit 1, and exhibit 2, from all three recipients.
+fn with_notices(scene: fn()) {
+  with_inquiry(() => {
+    write_file(
+      "inquiry/exhibits/1-jane-citizen.txt",
+      "My name is Jane Citizen.\n\u{c}I told Tom Nguyen about the alarm.\n"
+        + "\u{c}I have been treated for insomnia.\n",
+    )
+    write_file("inquiry/exhibits/2.txt", "3 May: Jane Citizen reports the alarm to Tom Nguyen.\n")
+    write_file("inquiry/recipients.txt", recipients + newspaper)
+    write_file("inquiry/installments.txt", "installment 1\nto: lawyers, public\nexhibits: 1-2")
+    write_file("inquiry/orders.txt", name_order + page_order + engineer_order)
+    write_file("inquiry/register.json", register_without_due_dates)
+    scene()
+  })
+}
+
+const register_without_due_dates: [u8] = embed "testdata/register-without-due-dates.json"
+
+// Each has its recipient, its notice, and its date followed by any other lines.
+fn write_returns(all: [(Int, Int, Str)]) {
+  var text = ""
+  for index, (recipient, notice, rest) in all {
+    text.add("return {index + 1}\n  recipient: {recipient}\n  notice: {notice}\n  date: {rest}\n")
+  }
+
+  write_file("inquiry/returns.txt", text)
+}
+
+test "a mistake in returns.txt stops the command, and is given with its line" with scenarios {
+  (recipient, notice, rest, message) = each(
+    (1, 2, "2027-02-03", "3: recipient 1 wasn't sent a notice in bundle 2"),
+    (2, 1, "2027-02-03", "3: recipient 2 wasn't sent a notice in bundle 1"),
+    (2, 4, "2027-03-03", "3: recipient 2 wasn't sent a notice in bundle 4"),
+    (0, 2, "2027-02-03", "2: expected the recipient's number"),
+    (2, 2, "2027-01-31", "4: the date is before that of notice 2, 2027-02-01"),
+    (2, 2, "Monday", "4: expected a date such as 2027-03-31"),
+    (2, 2, "2027-02-03\nnotice: 3", "5: 'notice' is given twice"),
+    (2, 2, "2037-01-01\nonly: exhibit 3", "5: exhibit 3 isn't on notice 2"),
+    (2, 2, "2027-02-25\nonly: exhibit 1 pages 1-3", "5: exhibit 1, page 2 isn't on notice 2"),
+    (
+      2,
+      3,
+      "2027-02-25\nonly: exhibit 1 pages 2-9223372036854775807",
+      "5: exhibit 1, page 3 isn't on notice 3",
+    ),
+    (
+      2,
+      2,
+      "2027-02-25\nonly: page 1",
+      "5: expected the likes of 'exhibit 3' or 'exhibit 3 pages 2, 5-7'",
+    ),
+  )
+  with_notices(() => {
+    write_returns([(recipient, notice, rest)])
+    for command in ["plan", "release"] {
+      expect run_command("{command} inquiry") == refusal("returns.txt line {message}")
+    }
+
+    expect run_command("history inquiry").exit_code == 0
+  })
+}
+
+test "returns that are out of reach aren't taken for none" with scenarios {
+  with_notices(() => {
+    by_hand(() => file_details.make_symlink("unmounted/returns.txt", "inquiry/returns.txt"))
+    expect run_command("plan inquiry") == refusal("inquiry/returns.txt: no such file or folder")
+  })
+}

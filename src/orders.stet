@@ -197,8 +197,7 @@ fn parse_hidden_from(field: Field, known: Known) -> HiddenFrom {
 fn parse_withholding(field: Field, known: Known) -> Withholding {
   claim if succeeds { read_withholding(field.value) == result }
 
-  withholding = read_withholding(field.value)
-    else fail field.mistake("expected the likes of 'exhibit 3' or 'exhibit 3 pages 2, 5-7'")
+  withholding = Withholding.parse(field)
   page_count = known.page_counts.get(withholding.exhibit)
     else fail field.mistake("there's no exhibit {withholding.exhibit}")
   if withholding.pages is some(ranges) and ranges.any(range => range.last > page_count) {
@@ -206,6 +205,11 @@ fn parse_withholding(field: Field, known: Known) -> Withholding {
   }
 
   withholding
+}
+
+pub fn Withholding.parse(field: Field) -> Withholding {
+  read_withholding(field.value)
+    else fail field.mistake("expected the likes of 'exhibit 3' or 'exhibit 3 pages 2, 5-7'")
 }
 
 fn read_withholding(text: Str) -> Withholding? {

@@ -9,6 +9,7 @@ import ./exhibits { Exhibit, Number, are_distinct }
 import ./inquiry { Inquiry, Sources }
 import ./obligations
 import ./register { Bundle, Catalog, Delivery, Register }
+import ./returns { Return }
 
 pub type FolderError =
   | unnumbered_exhibit(file_name: Text)
@@ -81,6 +82,11 @@ pub fn load_register(folder: Path) -> Register {
 fn read_register(path: Path) -> Register? {
   // A broken link exists, so it's an error and not a new inquiry.
   if io.exists(path) { Register.decode(io.read(path)) } else { none }
+}
+
+pub fn load_returns(folder: Path, register: Register) -> List<Return> {
+  path: Path = "{folder}/returns.txt"
+  if io.exists(path) { returns.parse(io.read_text(path), register) } else { [] }
 }
 
 // Writes the bundle, and adds it to the register. The caller holds the folder's lock.
