@@ -133,6 +133,18 @@ fn Entitlements.grant(
 }
 
 // Someone with no audience is entitled to nothing.
-pub fn Entitlements.get(self, audience: Audience?, exhibit: Number) -> Entitlement? {
+pub fn Entitlements.get(self, audience: Audience?, exhibit: Number) -> read Entitlement? {
   @granted.get((try audience, exhibit))
+}
+
+// Whether the audience may hold a copy that has this view of the page.
+pub fn Entitlements.allow(
+  self,
+  view: View,
+  audience: Audience?,
+  exhibit: Number,
+  page: Number,
+) -> Bool {
+  entitlement = @get(audience, exhibit) else return false
+  not view.reveals_more_than(entitlement.views[page - 1])
 }

@@ -21,6 +21,7 @@ type Command =
   | plan(folder: cli.File, PlanOptions)  // show what the next bundle would hold, and write nothing
   | release(folder: cli.File, ReleaseOptions)  // write today's bundle, and record it as sent
   | history(folder: cli.File, HistoryOptions)  // show which version of each exhibit went to whom
+  | outstanding(folder: cli.File, OutstandingOptions)  // list the recalled copies that aren't back
 
 data PlanOptions {
   date: Date?,  // look ahead to this date, such as 2027-03-31
@@ -35,10 +36,16 @@ data HistoryOptions {
   recipient: Number?,  // show only this recipient
 }
 
+data OutstandingOptions {
+  date: Date?,         // look ahead to this date, such as 2027-03-31
+  recipient: Number?,  // show only this recipient
+}
+
 Arguments is cli.Cli { command as "COMMAND" }
 PlanOptions is cli.Cli { date as "--date DATE" }
 ReleaseOptions is cli.Cli
 HistoryOptions is cli.Cli
+OutstandingOptions is cli.Cli { date as "--date DATE" }
 
 // What's published was planned for today, from what the same folder held once it was locked.
 claim before storage.publish(folder, current, earlier, bundle) {
@@ -84,9 +91,9 @@ fn plan(folder: Path, options: PlanOptions) -> Text {
   date = options.date else today()
   earlier = storage.load_register(folder)
   current = storage.load_inquiry(folder)
-  _ = storage.load_returns(folder, earlier)
+  all_returns = storage.load_returns(folder, earlier)
   warn(warnings.find(current, date))
-  bundle = planning.next_bundle(current, earlier, date)
+  bundle = planning.make_plan(current, earlier, date, all_returns).bundle
   if bundle.deliveries.is_empty() { return reports.nothing_new(earlier, date) }
   warn(uncovering.find(bundle, earlier).map(uncovered => uncovered.text()))
   "{reports.describe_bundle(bundle)}This is only a plan. Nothing was written.\n"
@@ -99,14 +106,15 @@ data WouldUncover { found: List<Uncovered> }
 fn release(folder: Path, options: ReleaseOptions) -> Text {
   // It never reports success while a page or a recall is owed.
   claim if succeeds {
-    last planning.next_bundle(planned_from, record, day) returned planned
+    last planning.make_plan(planned_from, record, day, _) returned planned
       and last today returned now
       and now == day
       and last storage.load_register(folder) returned recorded
       and identical(recorded, record)
       and last storage.load_inquiry(folder) returned loaded
       and identical(loaded, planned_from)
-      and (planned.deliveries.is_empty() or storage.publish(folder, _, _, planned) returned _)
+      and (planned.bundle.deliveries.is_empty()
+        or storage.publish(folder, _, _, planned.bundle) returned _)
   }
 
   _lock = io.lock("{folder}/")
@@ -115,9 +123,9 @@ fn release(folder: Path, options: ReleaseOptions) -> Text {
   if storage.is_unfinished(folder, earlier) { remind_of(earlier.bundles.size) }
   storage.finish_publishing(folder, earlier)
   current = storage.load_inquiry(folder)
-  _ = storage.load_returns(folder, earlier)
+  all_returns = storage.load_returns(folder, earlier)
   warn(warnings.find(current, date))
-  bundle = planning.next_bundle(current, earlier, date)
+  bundle = planning.make_plan(current, earlier, date, all_returns).bundle
   if bundle.deliveries.is_empty() { return reports.nothing_new(earlier, date) }
 
   if not options.uncover {
@@ -137,12 +145,26 @@ fn history(folder: Path, options: HistoryOptions) -> Text {
   reports.history(storage.load_register(folder), options.exhibit, options.recipient)
 }
 
+fn list_outstanding(folder: Path, options: OutstandingOptions) -> Text {
+  claim never uses files except [files.read, io.lock]
+
+  _lock = io.lock("{folder}/", shared: true)
+  date = options.date else today()
+  earlier = storage.load_register(folder)
+  current = storage.load_inquiry(folder)
+  planned = planning.make_plan(current, earlier, date, storage.load_returns(folder, earlier))
+  chosen = planning.addressees(current, earlier)
+    .filter(to => options.recipient is none or options.recipient == to.number)
+  reports.describe_outstanding(planned.outstanding, chosen, date)
+}
+
 // Returns what to print.
 fn run(command: Command) -> Text {
   match command {
     :plan(folder, options) => plan(folder.path(), options)
     :release(folder, options) => release(folder.path(), options)
     :history(folder, options) => history(folder.path(), options)
+    :outstanding(folder, options) => list_outstanding(folder.path(), options)
   }
 }
 

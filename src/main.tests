@@ -802,7 +802,7 @@ test "after a clock that was ahead, correcting the bundle's date lets releases g
   })
 }
 
-test "a notice gives its own recipient's due date" with scenarios {
+test "a notice gives its own recipient's due date, which never moves" with scenarios {
   (days, due) = each((0, "2027-03-01"), (1, "2027-03-02"), (365, "2028-02-29"))
   with_inquiry(() => {
     _ = run_release()
@@ -814,9 +814,13 @@ test "a notice gives its own recipient's due date" with scenarios {
       expect read_file("inquiry/bundles/0002/recipient-{recipient}/recall-notice.txt") is some(text)
         and text.contains("\nConfirm by {date} that you have done so.\n")
     }
+
+    write_file("inquiry/recipients.txt", "{recipients}\ndays to return: 30")
+    expect run_command("outstanding inquiry --recipient 2").stdout.contains("notice 2, due {due}")
   })
 }
 
+const counsel_and_website: Text = recipients.replace("Website", "Inquiry website")
 const newspaper = "\nrecipient 3\nname: Harbour Times\naudience: public\n"
 const page_order = "order 2\nhide from: public\nwithhold: exhibit 1 page 3\n"
 const engineer_order = "order 3\nhide from: everyone\nphrase: Tom Nguyen\n"
@@ -831,7 +835,7 @@ fn with_notices(scene: fn()) {
         + "\u{c}I have been treated for insomnia.\n",
     )
     write_file("inquiry/exhibits/2.txt", "3 May: Jane Citizen reports the alarm to Tom Nguyen.\n")
-    write_file("inquiry/recipients.txt", recipients + newspaper)
+    write_file("inquiry/recipients.txt", counsel_and_website + newspaper)
     write_file("inquiry/installments.txt", "installment 1\nto: lawyers, public\nexhibits: 1-2")
     write_file("inquiry/orders.txt", name_order + page_order + engineer_order)
     write_file("inquiry/register.json", register_without_due_dates)
@@ -877,7 +881,7 @@ test "a mistake in returns.txt stops the command, and is given with its line" wi
   )
   with_notices(() => {
     write_returns([(recipient, notice, rest)])
-    for command in ["plan", "release"] {
+    for command in ["plan", "release", "outstanding"] {
       expect run_command("{command} inquiry") == refusal("returns.txt line {message}")
     }
 
@@ -889,5 +893,119 @@ test "returns that are out of reach aren't taken for none" with scenarios {
   with_notices(() => {
     by_hand(() => file_details.make_symlink("unmounted/returns.txt", "inquiry/returns.txt"))
     expect run_command("plan inquiry") == refusal("inquiry/returns.txt: no such file or folder")
+  })
+}
+
+test "earlier notices have 7 days, and a copy is overdue only after its due date" with scenarios {
+  with_notices(() => {
+    write_file("inquiry/recipients.txt", "{counsel_and_website}\ndays to return: 60{newspaper}")
+    stdout = """
+      Outstanding on 2027-03-01
+        recipient 2: Inquiry website (public)
+          notice 2, due 2027-02-08
+            exhibit 1: pages 1, 3 from bundle 1 (overdue)
+            exhibit 2: page 1 from bundle 1 (overdue)
+          notice 3, due 2027-03-01
+            exhibit 1: page 2 from bundle 1
+            exhibit 2: page 1 from bundle 2
+
+      """
+    expect run_command("outstanding inquiry --recipient 2") == CommandResult { stdout }
+    expect run_command("outstanding inquiry --recipient 4")
+      == CommandResult { stdout: "Nothing is outstanding on 2027-03-01.\n" }
+  })
+}
+
+fn write_overlapping_returns() {
+  write_returns([
+    (1, 3, "2027-03-03"),
+    (2, 2, "2027-02-01"),
+    (2, 2, "2027-02-05\nonly: exhibit 2"),
+    (3, 2, "2027-02-10\nonly: exhibit 1 page 3\nonly: exhibit 2"),
+    (3, 3, "2027-03-02\nonly: exhibit 1"),
+  ])
+}
+
+test "a return settles just what it names, from its date" with scenarios {
+  with_notices(() => {
+    write_overlapping_returns()
+    stdout = """
+      Outstanding on 2027-03-02
+        recipient 1: Mei Chen (lawyers)
+          notice 3, due 2027-03-01
+            exhibit 1: page 2 from bundle 1 (overdue)
+            exhibit 2: page 1 from bundle 1 (overdue)
+        recipient 2: Inquiry website (public)
+          notice 3, due 2027-03-01
+            exhibit 1: page 2 from bundle 1 (overdue)
+            exhibit 2: page 1 from bundle 2 (overdue)
+        recipient 3: Harbour Times (public)
+          notice 2, due 2027-02-08
+            exhibit 1: page 1 from bundle 1 (overdue)
+          notice 3, due 2027-03-01
+            exhibit 2: page 1 from bundle 2 (overdue)
+
+      """
+    expect run_command("outstanding inquiry --date 2027-03-02") == CommandResult { stdout }
+  })
+}
+
+// Order 1 has ended, recipient 3 is off the list, and only notice 2 has copies that aren't back.
+fn end_order_and_remove_newspaper() {
+  write_file("inquiry/recipients.txt", counsel_and_website)
+  write_file("inquiry/orders.txt", "{name_order}last day: 2027-02-28\n{page_order}{engineer_order}")
+  write_returns([
+    (1, 3, "2027-02-22"),
+    (2, 3, "2027-02-23"),
+    (3, 2, "2027-02-03\nonly: exhibit 1 page 3"),
+    (3, 3, "2027-02-24"),
+  ])
+}
+
+test "a copy stays outstanding when its order ends or its holder is removed" with scenarios {
+  with_notices(() => {
+    end_order_and_remove_newspaper()
+    stdout = """
+      Outstanding on 2027-03-01
+        recipient 2: Inquiry website (public)
+          notice 2, due 2027-02-08
+            exhibit 1: page 3 from bundle 1 (overdue)
+            exhibit 1: page 1 from bundle 1 (no longer restricted)
+            exhibit 2: page 1 from bundle 1 (overdue)
+        recipient 3: Harbour Times (no longer listed)
+          notice 2, due 2027-02-08
+            exhibit 1: page 1 from bundle 1 (overdue)
+            exhibit 2: page 1 from bundle 1 (overdue)
+
+      """
+    expect run_command("outstanding inquiry") == CommandResult { stdout }
+  })
+}
+
+test "a copy of a withdrawn exhibit stays restricted, though no order is left" with scenarios {
+  with_notices(() => {
+    write_file("inquiry/orders.txt", "")
+    write_file("inquiry/installments.txt", "installment 1\nto: lawyers, public\nexhibits: 1")
+    remove_file("inquiry/exhibits/2.txt")
+    expect run_command("outstanding inquiry --recipient 1 --date 2027-03-02").stdout == """
+      Outstanding on 2027-03-02
+        recipient 1: Mei Chen (lawyers)
+          notice 3, due 2027-03-01
+            exhibit 1: page 2 from bundle 1 (no longer restricted)
+            exhibit 2: page 1 from bundle 1 (overdue)
+
+      """
+  })
+}
+
+test "outstanding checks the folder and the date as plan does" with scenarios {
+  with_notices(() => {
+    expect run_command("outstanding inquiry --date 2027-02-21")
+      == refusal("the date is before that of the last bundle, 2027-02-22")
+    for file in ["exhibits/2.txt", "orders.txt"] {
+      write_file("inquiry/{file}", "Changed")
+      outcome = run_command("outstanding inquiry")
+      expect outcome.exit_code == 1 and outcome == run_command("plan inquiry")
+    }
   })
 }

@@ -305,7 +305,7 @@ fn read_parcel(files: [Document]) -> Parcel {
 }
 
 fn release(edit register: Register, current: Inquiry, date: Date) -> List<Parcel> {
-  bundle = planning.next_bundle(current, register, date)
+  bundle = planning.make_plan(current, register, date).bundle
   found = uncovering.find(bundle, register)
   if not bundle.deliveries.is_empty() { register.add(bundle) }
   register = Register.decode(register.encode())

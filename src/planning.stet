@@ -10,7 +10,9 @@ import ./holdings {
 }
 import ./inquiry { Inquiry }
 import ./obligations
+import ./outstanding { Outstanding }
 import ./register { Addressee, Bundle, Catalog, Delivery, Register, Sent, Update, copies_in }
+import ./returns { Return }
 import ./views { View, hides }
 
 // Ways in which the inquiry's files, or the date, contradict the register.
@@ -20,9 +22,16 @@ pub type Conflict =
   | before_last_bundle(Date)
 
 // The bundle has no deliveries if everyone is up to date.
-pub fn next_bundle(inquiry: Inquiry, register: Register, date: Date) -> Bundle {
+pub data Plan { bundle: Bundle, outstanding: List<Outstanding> }
+
+pub fn make_plan(
+  inquiry: Inquiry,
+  register: Register,
+  date: Date,
+  all_returns: [Return] = [],
+) -> Plan {
   claim if succeeds {
-    result.date == date and obligations.are_met(result, inquiry, register)
+    result.bundle.date == date and obligations.are_met(result.bundle, inquiry, register)
   }
 
   claim if succeeds {
@@ -34,6 +43,7 @@ pub fn next_bundle(inquiry: Inquiry, register: Register, date: Date) -> Bundle {
 
   entitlements = Entitlements(inquiry, catalog, date)
   spec granted = entitlements
+  unsettled = outstanding.find(inquiry, register, catalog, entitlements, all_returns, date)
   all = addressees(inquiry, register)
   bundle = Bundle {
     number: register.next_number(),
@@ -45,7 +55,7 @@ pub fn next_bundle(inquiry: Inquiry, register: Register, date: Date) -> Bundle {
   proof only_allowed_pages_are_sent(bundle, inquiry, register, catalog, granted, all)
   proof revealing_copies_are_recalled(bundle, inquiry, register, catalog, granted, all)
   proof everyone_is_brought_up_to_date(bundle, inquiry, register, catalog, granted, all)
-  bundle
+  Plan { bundle, outstanding: unsettled }
 }
 
 fn is_unchanged(exhibit: Exhibit, catalog: Catalog) -> Bool {
@@ -96,7 +106,7 @@ spec fn are_addressees(all: [Addressee], inquiry: Inquiry, register: Register) -
     }
 }
 
-fn addressees(inquiry: Inquiry, register: Register) -> List<Addressee> {
+pub fn addressees(inquiry: Inquiry, register: Register) -> List<Addressee> {
   claim are_addressees(result, inquiry, register)
   claim are_distinct(result.map(to => to.number))
 

@@ -13,7 +13,7 @@ const unrestricted = Sources {
 const statement = "Nothing here\u{c}Jane was there"
 
 fn plan(register: Register, sources: Sources, text: Str = statement, date: Date = today) -> Bundle {
-  next_bundle(Inquiry.parse(sources, [Exhibit(1, text)]), register, date)
+  make_plan(Inquiry.parse(sources, [Exhibit(1, text)]), register, date).bundle
 }
 
 fn after_first_release() -> Register {
@@ -48,7 +48,7 @@ test "everything is recalled from someone who is taken off the list" {
 
 test "an exhibit that's withdrawn is recalled even if its file is gone" {
   emptied = Inquiry.parse(Sources { ..unrestricted, installments: "" }, [])
-  deliveries = next_bundle(emptied, after_first_release(), today).deliveries
+  deliveries = make_plan(emptied, after_first_release(), today).bundle.deliveries
   expect deliveries.map(delivery => delivery.updates[0].recalls.size) == [2, 2]
 }
 

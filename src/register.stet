@@ -142,6 +142,23 @@ pub fn Register.recipient_names(self) -> Map<Number, Text> {
   names
 }
 
+// The version that went out, by recipient, exhibit and bundle.
+pub type VersionsSent = Map<(Number, Number, Number), Number>
+
+pub fn Register.versions_sent(self) -> VersionsSent {
+  var versions: VersionsSent = Map()
+  for bundle in @bundles {
+    for delivery in bundle.deliveries {
+      for update in delivery.updates {
+        sent = update.sent else continue
+        versions[(delivery.to.number, update.exhibit, bundle.number)] = sent.version
+      }
+    }
+  }
+
+  versions
+}
+
 // An update, with the number of the bundle that it was in.
 data Issued { bundle: Number, update: Update }
 

@@ -1,6 +1,7 @@
 // What the commands print for staff.
 import time { Date }
 import ./exhibits { Number }
+import ./outstanding { Outstanding, Status }
 import ./register { Addressee, Bundle, Delivery, Register, Update, Version }
 import ./wording { numbered, recalled_pages }
 
@@ -82,4 +83,38 @@ fn describe_version(version: Version) -> Text {
   if not redacted.is_empty() { parts.push("{numbered("page", redacted)} redacted") }
   if not withheld.is_empty() { parts.push("{numbered("page", withheld)} withheld") }
   if parts.is_empty() { "in full" } else { parts.join("; ") }
+}
+
+pub fn describe_outstanding(all: [Outstanding], chosen: [Addressee], date: Date) -> Text {
+  by_recipient = all.group_by(each => each.recalled.recipient)
+  var text = ""
+  for to in chosen.sorted_by(each => each.number) {
+    held = by_recipient.get(to.number) else continue
+    text.add("  {describe_addressee(to)}\n")
+    for (notice, due), copies in held.group_by(each => (each.recalled.notice, each.recalled.due)) {
+      text.add("    notice {notice}, due {due}\n")
+      for line in outstanding_lines(copies) { text.add("      {line}\n") }
+    }
+  }
+
+  if text.is_empty() { return "Nothing is outstanding on {date}.\n" }
+  "Outstanding on {date}\n{text}"
+}
+
+fn outstanding_lines(copies: [Outstanding]) -> List<Text> {
+  copies.sorted_by(line_of).group_by(line_of).map(((exhibit, bundle, _), alike) => {
+    pages = numbered("page", alike.map(each => each.recalled.recall.page))
+    "exhibit {exhibit}: {pages} from bundle {bundle}{mark(alike[0].status)}"
+  })
+}
+
+// On one notice, all the copies that are still restricted have the same status.
+fn line_of(each: Outstanding) -> (Number, Number, Bool) {
+  (each.recalled.exhibit, each.recalled.recall.bundle, each.status is :no_longer_restricted)
+}
+
+table mark(status: Status) -> Str {
+  :awaited              => ""
+  :overdue              => " (overdue)"
+  :no_longer_restricted => " (no longer restricted)"
 }

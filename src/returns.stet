@@ -24,6 +24,15 @@ fn portions_with(recalled: RecalledCopy) -> [Portion; 3] {
   ]
 }
 
+pub fn unsettled(copies: [RecalledCopy], all_returns: [Return], date: Date) -> List<RecalledCopy> {
+  var settled = Set<Portion>()
+  for each in all_returns {
+    if each.date <= date { settled.extend(each.portions) }
+  }
+
+  copies.filter(recalled => not portions_with(recalled).any(portion => settled.has(portion)))
+}
+
 pub fn parse(text: Str, register: Register) -> List<Return> {
   parse_returns(text, register) catch mistake { fail InvalidFile { name: "returns.txt", mistake } }
 }
