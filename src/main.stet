@@ -93,7 +93,9 @@ fn plan(folder: Path, options: PlanOptions) -> Text {
   current = storage.load_inquiry(folder)
   all_returns = storage.load_returns(folder, earlier)
   warn(warnings.find(current, date))
-  bundle = planning.make_plan(current, earlier, date, all_returns).bundle
+  next = planning.make_plan(current, earlier, date, all_returns)
+  warn(warnings.overdue_notices(next.outstanding))
+  bundle = next.bundle
   if bundle.deliveries.is_empty() { return reports.nothing_new(earlier, date) }
   warn(uncovering.find(bundle, earlier).map(uncovered => uncovered.text()))
   "{reports.describe_bundle(bundle)}This is only a plan. Nothing was written.\n"
@@ -125,7 +127,9 @@ fn release(folder: Path, options: ReleaseOptions) -> Text {
   current = storage.load_inquiry(folder)
   all_returns = storage.load_returns(folder, earlier)
   warn(warnings.find(current, date))
-  bundle = planning.make_plan(current, earlier, date, all_returns).bundle
+  next = planning.make_plan(current, earlier, date, all_returns)
+  warn(warnings.overdue_notices(next.outstanding))
+  bundle = next.bundle
   if bundle.deliveries.is_empty() { return reports.nothing_new(earlier, date) }
 
   if not options.uncover {
@@ -152,10 +156,10 @@ fn list_outstanding(folder: Path, options: OutstandingOptions) -> Text {
   date = options.date else today()
   earlier = storage.load_register(folder)
   current = storage.load_inquiry(folder)
-  planned = planning.make_plan(current, earlier, date, storage.load_returns(folder, earlier))
+  next = planning.make_plan(current, earlier, date, storage.load_returns(folder, earlier))
   chosen = planning.addressees(current, earlier)
     .filter(to => options.recipient is none or options.recipient == to.number)
-  reports.describe_outstanding(planned.outstanding, chosen, date)
+  reports.describe_outstanding(next.outstanding, chosen, date)
 }
 
 // Returns what to print.

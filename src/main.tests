@@ -1009,3 +1009,29 @@ test "outstanding checks the folder and the date as plan does" with scenarios {
     }
   })
 }
+
+fn overdue_warnings(notices: [(Int, Int)]) -> Text {
+  notices
+    .map(((recipient, notice)) => {
+      "exhibits: warning: recipient {recipient} is overdue on notice {notice}\n"
+    })
+    .join("")
+}
+
+test "there's one warning for each notice with overdue copies" with scenarios {
+  command = each("plan", "release")
+  with_notices(() => {
+    expect run_command("{command} inquiry").stderr == overdue_warnings([(2, 2), (3, 2)])
+    write_overlapping_returns()
+    expect run_command("{command} inquiry") == CommandResult {
+      stdout: "Nothing new on 2027-03-01. The last bundle is 3, of 2027-02-22.\n",
+      stderr: overdue_warnings([(3, 2)]),
+    }
+
+    set_clock("2027-03-02T00:00:00Z")
+    expect run_command("{command} inquiry").stderr
+      == overdue_warnings([(1, 3), (2, 3), (3, 2), (3, 3)])
+    write_file("inquiry/orders.txt", "")
+    expect not run_command("{command} inquiry").stderr.contains("overdue")
+  })
+}

@@ -40,3 +40,7 @@ fn view_of(recalled: RecalledCopy, sent: VersionsSent, catalog: Catalog) -> read
 fn status_on(date: Date, due: Date, may_be_held: Bool) -> Status {
   if may_be_held { :no_longer_restricted } else if due < date { :overdue } else { :awaited }
 }
+
+pub fn overdue(all: [Outstanding]) -> List<RecalledCopy> {
+  all.filter(each => each.status is :overdue).map(each => each.recalled)
+}

@@ -1,6 +1,7 @@
 // Things that are allowed, but that staff should look at before they send a bundle.
 import time { Date }
 import ./inquiry { Inquiry }
+import ./outstanding { Outstanding }
 import ./phrases { Search }
 import ./wording { numbered }
 
@@ -47,4 +48,11 @@ fn unmatched_audiences(inquiry: Inquiry) -> List<Text> {
   scheduled = Set.of(inquiry.installments.flat_map(installment => installment.audiences))
   listed.difference(scheduled).map(audience => "the audience '{audience}' has no installments")
     + scheduled.difference(listed).map(audience => "the audience '{audience}' has no recipients")
+}
+
+pub fn overdue_notices(all: [Outstanding]) -> List<Text> {
+  late = Set.of(outstanding.overdue(all).map(recalled => (recalled.recipient, recalled.notice)))
+  late.keys()
+    .sorted()
+    .map(((recipient, notice)) => { "recipient {recipient} is overdue on notice {notice}" })
 }
