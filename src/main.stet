@@ -24,7 +24,8 @@ type Command =
   | outstanding(folder: cli.File, OutstandingOptions)  // list the recalled copies that aren't back
 
 data PlanOptions {
-  date: Date?,  // look ahead to this date, such as 2027-03-31
+  date: Date?,   // look ahead to this date, such as 2027-03-31
+  remind: Bool,  // add a reminder for each recipient who has overdue copies
 }
 
 data ReleaseOptions {
@@ -93,7 +94,7 @@ fn plan(folder: Path, options: PlanOptions) -> Text {
   current = storage.load_inquiry(folder)
   all_returns = storage.load_returns(folder, earlier)
   warn(warnings.find(current, date))
-  next = planning.make_plan(current, earlier, date, all_returns)
+  next = planning.make_plan(current, earlier, date, all_returns, options.remind)
   warn(warnings.overdue_notices(next.outstanding))
   bundle = next.bundle
   if bundle.deliveries.is_empty() { return reports.nothing_new(earlier, date) }

@@ -1035,3 +1035,63 @@ test "there's one warning for each notice with overdue copies" with scenarios {
     expect not run_command("{command} inquiry").stderr.contains("overdue")
   })
 }
+
+const only_reminders = """
+  Bundle 4, 2027-03-03
+    recipient 2: Inquiry website (public)
+      exhibit 1: remind of page 2 from bundle 1
+      exhibit 2: remind of page 1 from bundle 2
+    recipient 3: Harbour Times (public)
+      exhibit 1: remind of page 1 from bundle 1
+      exhibit 2: remind of page 1 from bundle 2
+
+  """
+
+test "--remind plans a bundle, though nothing else has changed" with scenarios {
+  with_notices(() => {
+    write_overlapping_returns()
+    expect run_command("plan inquiry --date 2027-03-03 --remind") == CommandResult {
+      stdout: "{only_reminders}This is only a plan. Nothing was written.\n",
+      stderr: overdue_warnings([(2, 3), (3, 2), (3, 3)]),
+    }
+  })
+}
+
+test "an exhibit's reminders are reported between its recalls and its pages" with scenarios {
+  with_notices(() => {
+    end_order_and_remove_newspaper()
+    stdout = """
+      Bundle 4, 2027-03-01
+        recipient 2: Inquiry website (public)
+          exhibit 1: remind of page 3 from bundle 1
+          exhibit 1: replace page 1 (version 5)
+          exhibit 2: remind of page 1 from bundle 1
+          exhibit 2: replace page 1 (version 3)
+        recipient 3: Harbour Times (no longer listed)
+          exhibit 1: recall pages 1, 3 from bundle 2
+          exhibit 1: recall page 2 from bundle 3
+          exhibit 1: remind of page 1 from bundle 1
+          exhibit 2: recall page 1 from bundle 3
+          exhibit 2: remind of page 1 from bundle 1
+      This is only a plan. Nothing was written.
+
+      """
+    stderr = overdue_warnings([(2, 2), (3, 2)])
+      + "exhibits: warning: recipient 2, exhibit 1: uncovers page 1\n"
+      + "exhibits: warning: recipient 2, exhibit 2: uncovers page 1\n"
+    expect run_command("plan inquiry --remind") == CommandResult { stdout, stderr }
+  })
+}
+
+test "a report has a line for each bundle, whichever notices recalled its copies" with scenarios {
+  with_notices(() => {
+    lines = """
+      recipient 2: Inquiry website (public)
+          exhibit 1: remind of pages 1-3 from bundle 1
+          exhibit 2: remind of page 1 from bundle 1
+          exhibit 2: remind of page 1 from bundle 2
+        recipient 3
+      """
+    expect run_command("plan inquiry --date 2027-03-02 --remind").stdout.contains(lines)
+  })
+}

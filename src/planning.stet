@@ -9,9 +9,11 @@ import ./holdings {
   Holding, Recall, is_of_changed_copy, lists_outdated, recalls_every_leak, recalls_everything,
 }
 import ./inquiry { Inquiry }
+import ./notices { RecalledCopy }
 import ./obligations
 import ./outstanding { Outstanding }
 import ./register { Addressee, Bundle, Catalog, Delivery, Register, Sent, Update, copies_in }
+import ./reminders
 import ./returns { Return }
 import ./views { View, hides }
 
@@ -29,6 +31,7 @@ pub fn make_plan(
   register: Register,
   date: Date,
   all_returns: [Return] = [],
+  remind: Bool = false,
 ) -> Plan {
   claim if succeeds {
     result.bundle.date == date and obligations.are_met(result.bundle, inquiry, register)
@@ -44,12 +47,13 @@ pub fn make_plan(
   entitlements = Entitlements(inquiry, catalog, date)
   spec granted = entitlements
   unsettled = outstanding.find(inquiry, register, catalog, entitlements, all_returns, date)
+  overdue: List<RecalledCopy> = if remind { outstanding.overdue(unsettled) } else { [] }
   all = addressees(inquiry, register)
   bundle = Bundle {
     number: register.next_number(),
     date,
     new_versions: entitlements.new_versions,
-    deliveries: plan_deliveries(all, inquiry, register, catalog, entitlements, date),
+    deliveries: plan_deliveries(all, inquiry, register, catalog, entitlements, overdue, date),
   }
 
   proof only_allowed_pages_are_sent(bundle, inquiry, register, catalog, granted, all)
@@ -241,6 +245,7 @@ fn plan_deliveries(
   register: Register,
   catalog: Catalog,
   entitlements: Entitlements,
+  overdue: [RecalledCopy],
   date: Date,
 ) -> List<Delivery> {
   proved require register.has_catalog(catalog) and are_distinct(all.map(to => to.number))
@@ -252,7 +257,10 @@ fn plan_deliveries(
   claim are_distinct(result.map(delivery => delivery.to.number))
 
   all
-    .map(to => with_due_date(serve(to, inquiry, register, catalog, entitlements), inquiry, date))
+    .map(to => {
+      delivery = serve(to, inquiry, register, catalog, entitlements)
+      reminders.add_to(with_due_date(delivery, inquiry, date), overdue)
+    })
     .filter(delivery => not delivery.updates.is_empty())
 }
 

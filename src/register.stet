@@ -15,12 +15,22 @@ pub data Version { exhibit: Number, sha256: Text, views: List<View> }
 
 pub data Sent { version: Number, pages: List<Number>, is_replacement: Bool }
 
+// An exhibit's overdue copies on one earlier notice.
+pub data Reminder { notice: Number, due: Date, copies: List<Recall> }
+
 // What one bundle did about one exhibit for one recipient.
-pub data Update { exhibit: Number, recalls: List<Recall>, sent: Sent? }
+pub data Update {
+  exhibit: Number,
+  recalls: List<Recall>,
+  sent: Sent?,
+  reminders: List<Reminder> = [],
+}
 
 pub spec fn Update.pages(self) -> [Number] { @sent?.pages else [] }
 
-pub fn Update.is_empty(self) -> Bool { @recalls.is_empty() and @sent is none }
+pub fn Update.is_empty(self) -> Bool {
+  @recalls.is_empty() and @sent is none and @reminders.is_empty()
+}
 
 // Someone who has been taken off the list has no audience.
 pub data Addressee { number: Number, name: Text, audience: Audience? }

@@ -30,6 +30,8 @@ fn describe_addressee(to: Addressee) -> Text {
 
 fn actions(update: Update) -> List<Text> {
   var lines = recalled_pages(update.recalls).map(recalled => "recall {recalled.text()}")
+  overdue = update.reminders.flat_map(reminder => reminder.copies)
+  lines += recalled_pages(overdue).map(recalled => "remind of {recalled.text()}")
   if update.sent is some(sent) {
     verb = if sent.is_replacement { "replace" } else { "release" }
     lines.push("{verb} {numbered("page", sent.pages)} (version {sent.version})")
