@@ -14,6 +14,7 @@ import ./wording { RecalledPages, numbered, recalled_pages }
 pub data Document { name: Text, text: Text }
 
 const notice_name = "recall-notice.txt"
+const reminder_name = "reminder.txt"
 
 // Each page is stamped with its own number, and with its bundle, which is how a recall notice
 // identifies a copy.
@@ -67,7 +68,8 @@ spec fn is_notice(
 spec fn is_cover(document: Document, delivery: Delivery, bundle: Bundle, inquiry: Inquiry) -> Bool {
   heading = heading_for(delivery.to, bundle, inquiry)
   document.name == "cover.txt"
-    and document.text == cover(heading, delivery.updates, delivery.has_recalls())
+    and document.text
+      == cover(heading, delivery.updates, delivery.has_recalls(), delivery.has_reminders())
 }
 
 // Whether these are all of the delivery's documents, and nothing else.
@@ -121,12 +123,16 @@ pub fn for_delivery(
   var documents = delivery.updates.filter_map(update => pages_for(update, bundle, inquiry, catalog))
   documents.push(Document {
     name: "cover.txt",
-    text: cover(heading, delivery.updates, delivery.has_recalls()),
+    text: cover(heading, delivery.updates, delivery.has_recalls(), delivery.has_reminders()),
   })
 
   if delivery.has_recalls() {
     text = recall_notice(heading, delivery, delivery.due_date(bundle.date))
     documents.push(Document { name: notice_name, text })
+  }
+
+  if delivery.has_reminders() {
+    documents.push(Document { name: reminder_name, text: reminder_text(heading, delivery) })
   }
 
   documents
@@ -191,9 +197,13 @@ fn stamp(exhibit: Exhibit, views: [View], page: Number, sent: Sent, bundle: Numb
 }
 
 // This isn't given the delivery, which has the recipient's name in full. An update has no text.
-fn cover(heading: Str, updates: [Update], has_notice: Bool) -> Text {
+fn cover(heading: Str, updates: [Update], has_notice: Bool, has_reminder: Bool) -> Text {
   var text = "{heading}\nEnclosed:\n"
   if has_notice { text.add("  {notice_name}: read this first\n") }
+  if has_reminder {
+    text.add("  {reminder_name}: recalled copies that are overdue\n")
+  }
+
   for update in updates {
     sent = update.sent else continue
     text.add("  {file_name(update.exhibit, sent)}: {numbered("page", sent.pages)}\n")
@@ -276,4 +286,43 @@ fn recall_notice(heading: Str, delivery: Delivery, due: Date) -> Text {
   }
 
   text
+}
+
+const reminder_instructions = """
+  The copies listed below were recalled, and are now overdue. Return or destroy them,
+  along with any copies that were made from them, and confirm that you have done so.
+  The top of each page says which bundle it came in.
+  """
+
+data ReminderLine { exhibit: Number, recalled: RecalledPages }
+
+fn ReminderLine.text(self) -> Text { "  Exhibit {@exhibit}, {@recalled.text()}\n" }
+
+data ReminderSection { notice: Number, due: Date, lines: List<ReminderLine> }
+
+fn ReminderSection.text(self) -> Text {
+  "\nNotice {@notice}, due {@due}\n" + @lines.map(line => line.text()).join("")
+}
+
+fn reminder_lines(delivery: Delivery, notice: Number, due: Date) -> List<ReminderLine> {
+  delivery.updates.flat_map(update => {
+    on_notice =
+      update.reminders.filter(reminder => reminder.notice == notice and reminder.due == due)
+    recalled_pages(on_notice.flat_map(reminder => reminder.copies))
+      .map(recalled => ReminderLine { exhibit: update.exhibit, recalled })
+  })
+}
+
+fn reminder_sections(delivery: Delivery) -> List<ReminderSection> {
+  reminders = delivery.updates.flat_map(update => update.reminders)
+  notices = Set.of(reminders.map(reminder => (reminder.notice, reminder.due)))
+  notices.keys().sorted().map(((notice, due)) => {
+    ReminderSection { notice, due, lines: reminder_lines(delivery, notice, due) }
+  })
+}
+
+fn reminder_text(heading: Str, delivery: Delivery) -> Text {
+  sections = reminder_sections(delivery)
+  "REMINDER\n{heading}\n{reminder_instructions}\n"
+    + sections.map(section => section.text()).join("")
 }

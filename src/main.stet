@@ -30,6 +30,7 @@ data PlanOptions {
 
 data ReleaseOptions {
   uncover: Bool,  // go ahead even if a page shows what its recipient's last copy hid
+  remind: Bool,   // add a reminder for each recipient who has overdue copies
 }
 
 data HistoryOptions {
@@ -128,7 +129,7 @@ fn release(folder: Path, options: ReleaseOptions) -> Text {
   current = storage.load_inquiry(folder)
   all_returns = storage.load_returns(folder, earlier)
   warn(warnings.find(current, date))
-  next = planning.make_plan(current, earlier, date, all_returns)
+  next = planning.make_plan(current, earlier, date, all_returns, options.remind)
   warn(warnings.overdue_notices(next.outstanding))
   bundle = next.bundle
   if bundle.deliveries.is_empty() { return reports.nothing_new(earlier, date) }

@@ -46,6 +46,12 @@ pub fn Delivery.has_recalls(self) -> Bool {
   @updates.any(update => not update.recalls.is_empty())
 }
 
+pub fn Delivery.has_reminders(self) -> Bool {
+  claim result == any update in @updates { update.reminders.size > 0 }
+
+  @updates.any(update => not update.reminders.is_empty())
+}
+
 pub spec fn Delivery.recalls(self, exhibit: Int, page: Int, from: Int) -> Bool {
   any update in @updates {
     update.exhibit == exhibit and recalls_copy(update.recalls, page, from)
