@@ -5,8 +5,10 @@ import time { Date }
 import ./documents { Document }
 import ./exhibits { Exhibit }
 import ./inquiry { Inquiry, Sources }
+import ./outstanding { Status }
 import ./planning
 import ./register { Register }
+import ./returns
 import ./uncovering
 
 table Word | text: Str {
@@ -38,8 +40,18 @@ type Step =
   | toggle_installment(Group)
   | next_day
 
+type Extent = notice | exhibit | page
+
+// What staff do about recalls. A return is made by picking one of the copies recalled so far.
+type FollowUp =
+  | record_return(pick: u8, Extent, delay: Small)
+  | allow_days(recipient: Small, Small?)
+  | wait(Small)
+
 // A page as someone holds it. `visible` has the positions of the words that can be read.
 data Sheet { page: Int, bundle: Int, text: Text = "", visible: List<Int> = [] }
+
+data Recalled { recipient: Int, notice: Int, due: Int, sheet: Sheet, returned_on: List<Int> = [] }
 
 data Model {
   tokens: List<Token>,
@@ -50,6 +62,10 @@ data Model {
   groups: List<Group?> = [:lawyers, :public, none],
   held: List<List<Sheet>> = [[], [], []],
   ever_sent: List<List<Sheet>> = [[], [], []],
+  days_to_return: List<Small?> = [none, 0, 1],
+  recalled: List<Recalled> = [],
+  returns: List<Text> = [],
+  reminds: Bool = false,
 }
 
 fn Model.take_step(edit self, step: Step) {
@@ -69,6 +85,33 @@ fn Model.take_step(edit self, step: Step) {
   }
 }
 
+fn Model.follow_up(edit self, follow_up: FollowUp) {
+  match follow_up {
+    :record_return(pick, extent, delay) => if not @recalled.is_empty() {
+      @record_return(@recalled[Int(pick) % @recalled.size], extent, @day + delay)
+    }
+    :allow_days(recipient, days) => @days_to_return[recipient] = days
+    :wait(length) => @day += [1, 1, 7][length]
+  }
+}
+
+fn Model.record_return(edit self, picked: Recalled, extent: Extent, day: Int) {
+  only: Text = match extent {
+    :notice => ""
+    :exhibit => "only: exhibit 1\n"
+    :page => "only: exhibit 1 page {picked.sheet.page}\n"
+  }
+
+  @returns.push(
+    "return {@returns.size + 1}\nrecipient: {picked.recipient + 1}\nnotice: {picked.notice}\n"
+      + "date: {date_of(day)}\n{only}"
+  )
+  for edit each in @recalled {
+    if each.recipient != picked.recipient or each.notice != picked.notice { continue }
+    if extent is not :page or each.sheet.page == picked.sheet.page { each.returned_on.push(day) }
+  }
+}
+
 fn date_of(day: Int) -> Date {
   Date { year: 2027, month: 3, day: 1 }.plus_days(day) else panic("that's a date")
 }
@@ -78,6 +121,7 @@ fn Model.as_inquiry(self) -> Inquiry {
   for index, listed in @groups {
     group = listed else continue
     sources.recipients.add("recipient {index + 1}\nname: Someone\naudience: {group.name}\n")
+    if @days_to_return[index] is some(days) { sources.recipients.add("days to return: {days}\n") }
   }
 
   for index, group in Group.all {
@@ -242,17 +286,54 @@ fn Model.allowed_sheets(self, listed: Group?) -> List<Sheet> {
 }
 
 // The lines of a recall notice, the pages that come with it, and those that staff have to confirm.
-data Parcel { recalled: List<Text> = [], pages: List<Text> = [], uncovered: List<Int> = [] }
+data Parcel {
+  recalled: List<Text> = [],
+  pages: List<Text> = [],
+  uncovered: List<Int> = [],
+  confirmation: Text? = none,
+  reminded: List<Text> = [],
+  // This is from before the parcel, and is only for staff.
+  outstanding: Map<Text, Status> = Map(),
+}
+
+fn Parcel.is_sent(self) -> Bool { @recalled.size + @pages.size + @reminded.size > 0 }
+
+fn Sheet.is_within(self, allowed: [Sheet]) -> Bool {
+  allowed.get(@page - 1) is some(now) and @visible.all(at => now.visible.has(at))
+}
+
+fn Model.chase(self, recipient: Int, allowed: [Sheet]) -> Parcel {
+  var parcel = Parcel {}
+  for each in @recalled {
+    if each.recipient != recipient or each.returned_on.any(day => day <= @day) { continue }
+    name = "Notice {each.notice}, due {date_of(each.due)}: "
+      + "page {each.sheet.page} from bundle {each.sheet.bundle}"
+    if each.sheet.is_within(allowed) {
+      parcel.outstanding[name] = :no_longer_restricted
+    } else if @day <= each.due {
+      parcel.outstanding[name] = :awaited
+    } else {
+      parcel.outstanding[name] = :overdue
+      if @reminds { parcel.reminded.push(name) }
+    }
+  }
+
+  parcel.reminded.sort()
+  parcel
+}
 
 fn Model.deliver(edit self, recipient: Int) -> Parcel {
   allowed = @allowed_sheets(@groups[recipient])
   before = copy @held[recipient]
-  var parcel = Parcel {}, kept = List<Sheet>()
+  due = @day + if @groups[recipient] is none { 7 } else { @days_to_return[recipient] else 7 }
+  var parcel = @chase(recipient, allowed), kept = List<Sheet>()
   for sheet in before {
-    if allowed.get(sheet.page - 1) is some(now) and sheet.visible.all(at => now.visible.has(at)) {
+    if sheet.is_within(allowed) {
       kept.push(sheet)
     } else {
       parcel.recalled.push("page {sheet.page} from bundle {sheet.bundle}")
+      parcel.confirmation = "Confirm by {date_of(due)} that you have done so."
+      @recalled.push(Recalled { recipient, notice: @bundle, due, sheet })
     }
   }
 
@@ -291,11 +372,24 @@ fn read_recalls(line: Str) -> List<Text> {
   recalled
 }
 
+fn read_reminder(text: Str) -> List<Text> {
+  var notice = "", reminded = List<Text>()
+  for line in text.lines() {
+    if line.starts_with("Notice ") { notice = line }
+    for recalled in read_recalls(line) { reminded.push("{notice}: {recalled}") }
+  }
+
+  reminded.sorted()
+}
+
 fn read_parcel(files: [Document]) -> Parcel {
   var parcel = Parcel {}
   for file in files {
     if file.name == "recall-notice.txt" {
       parcel.recalled = file.text.lines().flat_map(read_recalls).sorted()
+      parcel.confirmation = file.text.lines().first_where(line => line.starts_with("Confirm"))
+    } else if file.name == "reminder.txt" {
+      parcel.reminded = read_reminder(file.text)
     } else if file.name != "cover.txt" {
       for page in file.text.split('\u{c}') { parcel.pages.push(page) }
     }
@@ -304,8 +398,11 @@ fn read_parcel(files: [Document]) -> Parcel {
   parcel
 }
 
-fn release(edit register: Register, current: Inquiry, date: Date) -> List<Parcel> {
-  bundle = planning.make_plan(current, register, date).bundle
+fn release(edit register: Register, model: Model) -> List<Parcel> {
+  current = model.as_inquiry()
+  all_returns = returns.parse(model.returns.join(""), register)
+  plan = planning.make_plan(current, register, date_of(model.day), all_returns, model.reminds)
+  bundle = plan.bundle
   found = uncovering.find(bundle, register)
   if not bundle.deliveries.is_empty() { register.add(bundle) }
   register = Register.decode(register.encode())
@@ -319,17 +416,27 @@ fn release(edit register: Register, current: Inquiry, date: Date) -> List<Parcel
     parcels[uncovered.recipient - 1].uncovered.extend(uncovered.pages)
   }
 
+  for each in plan.outstanding {
+    recalled = each.recalled
+    name = "Notice {recalled.notice}, due {recalled.due}: "
+      + "page {recalled.recall.page} from bundle {recalled.recall.bundle}"
+    parcels[recalled.recipient - 1].outstanding[name] = each.status
+  }
+
   parcels
+}
+
+fn expect_release_as_modeled(edit register: Register, edit model: Model) {
+  expected = [0, 1, 2].map(recipient => model.deliver(recipient))
+  expect release(edit register, model) == expected
+  if expected.any(parcel => parcel.is_sent()) { model.bundle += 1 }
 }
 
 fn expect_as_modeled(tokens: [Token], rounds: [[Step; 2]]) {
   var model = Model { tokens: copy tokens }, register = Register()
   for steps in rounds {
     for step in steps { model.take_step(step) }
-
-    expected = [0, 1, 2].map(recipient => model.deliver(recipient))
-    expect release(edit register, model.as_inquiry(), date_of(model.day)) == expected
-    if expected.any(parcel => parcel != Parcel {}) { model.bundle += 1 }
+    expect_release_as_modeled(edit register, edit model)
   }
 }
 
@@ -338,6 +445,19 @@ test "everyone gets exactly the pages and recalls that the model gives them" (
   rounds: [[Step; 2]; 8],
 ) {
   expect_as_modeled(tokens, rounds)
+}
+
+test "due dates, outstanding copies and reminders are the model's, whatever is returned" (
+  tokens: [Token; 10],
+  rounds: [(Step, [FollowUp; 2], Bool); 12],
+) {
+  var model = Model { tokens: copy tokens }, register = Register()
+  for (step, follow_ups, reminds) in rounds {
+    model.take_step(step)
+    for follow_up in follow_ups { model.follow_up(follow_up) }
+    model.reminds = reminds
+    expect_release_as_modeled(edit register, edit model)
+  }
 }
 
 test "the model is also followed where a withheld page recurs, laid out anew" (
@@ -375,7 +495,7 @@ test "an order recalls and hides exactly what the model does, however the exhibi
     for step in [Step.next_day, :make_order(:public, restriction, 0, 0)] {
       model.take_step(step)
       expected = [0, 1, 2].map(recipient => model.deliver(recipient))
-      expect release(edit register, model.as_inquiry(), date_of(model.day)) == expected
+      expect release(edit register, model) == expected
       model.bundle += 1
     }
   }
