@@ -10,7 +10,11 @@ pub const usual_days: Days = 7
 const last_date = Date { year: 9999, month: 12, day: 31 }
 
 // `plan` can look ahead to the calendar's last day, by which such a notice still isn't overdue.
-pub fn due_after(sent: Date, days: Days) -> Date { sent.plus_days(days) else last_date }
+pub fn due_after(sent: Date, days: Days) -> Date {
+  claim result.day_number() == min(sent.day_number() + days, last_date.day_number())
+
+  sent.plus_days(days) else last_date
+}
 
 pub fn parse_days(recipient: Entry) -> Days {
   field = recipient.optional("days to return") else return usual_days

@@ -4,7 +4,9 @@
 // names and the like are kept out, since any of them could contain a restricted phrase.
 import time { Date }
 import ./exhibits { Exhibit, Number }
+import ./holdings { Recall, recalls_copy }
 import ./inquiry { Inquiry, is_due }
+import ./notices { RecalledCopy }
 import ./obligations { sends_right_version }
 import ./redaction { are_allowed }
 import ./register { Addressee, Bundle, Catalog, Delivery, Sent, Update }
@@ -65,6 +67,16 @@ spec fn is_notice(
     and words_recalls(document.text, heading, delivery, delivery.due_date(bundle.date))
 }
 
+spec fn is_reminder(
+  document: Document,
+  delivery: Delivery,
+  bundle: Bundle,
+  inquiry: Inquiry,
+) -> Bool {
+  document.name == reminder_name
+    and words_reminders(document.text, heading_for(delivery.to, bundle, inquiry), delivery)
+}
+
 spec fn is_cover(document: Document, delivery: Delivery, bundle: Bundle, inquiry: Inquiry) -> Bool {
   heading = heading_for(delivery.to, bundle, inquiry)
   document.name == "cover.txt"
@@ -89,15 +101,20 @@ pub spec fn are_for(
   }
 
   has_notice = any document in documents { is_notice(document, delivery, bundle, inquiry) }
+  has_reminder = any document in documents { is_reminder(document, delivery, bundle, inquiry) }
   has_nothing_else = every document in documents {
     is_cover(document, delivery, bundle, inquiry)
       or (delivery.has_recalls() and is_notice(document, delivery, bundle, inquiry))
+      or (delivery.has_reminders() and is_reminder(document, delivery, bundle, inquiry))
       or any update in delivery.updates {
         has_pages(document, update, to, bundle, inquiry, catalog)
       }
   }
 
-  has_all_pages and (has_notice or not delivery.has_recalls()) and has_nothing_else
+  has_all_pages
+    and (has_notice or not delivery.has_recalls())
+    and (has_reminder or not delivery.has_reminders())
+    and has_nothing_else
 }
 
 // The catalog has to include the bundle's new versions.
@@ -296,32 +313,110 @@ const reminder_instructions = """
 
 data ReminderLine { exhibit: Number, recalled: RecalledPages }
 
-fn ReminderLine.text(self) -> Text { "  Exhibit {@exhibit}, {@recalled.text()}\n" }
+spec fn ReminderLine.spelling(self) -> [u8] {
+  "  Exhibit ".bytes + signed_decimal(@exhibit) + ", ".bytes + @recalled.spelling() + "\n".bytes
+}
+
+fn ReminderLine.text(self) -> Text {
+  claim result.bytes == @spelling()
+
+  "  Exhibit {@exhibit}, {@recalled.text()}\n"
+}
 
 data ReminderSection { notice: Number, due: Date, lines: List<ReminderLine> }
 
+fn ReminderSection.title(self) -> Text { "\nNotice {@notice}, due {@due}\n" }
+
+spec fn ReminderSection.spelling(self) -> [u8] {
+  @title().bytes + @lines.map(line => line.spelling()).join("")
+}
+
 fn ReminderSection.text(self) -> Text {
-  "\nNotice {@notice}, due {@due}\n" + @lines.map(line => line.text()).join("")
+  claim result.bytes == @spelling()
+
+  @title() + @lines.map(line => line.text()).join("")
+}
+
+spec fn list_copy(lines: [ReminderLine], exhibit: Int, recall: Recall) -> Bool {
+  any line in lines {
+    line.exhibit == exhibit and line.recalled.has(recall.page, recall.bundle)
+  }
+}
+
+// Whether the sections name each overdue copy, under its notice and due date, and no other copy.
+spec fn list_reminders(sections: [ReminderSection], delivery: Delivery) -> Bool {
+  every recalled: RecalledCopy {
+    delivery.reminds(recalled.notice, recalled.due, recalled.exhibit, recalled.recall)
+      == any section in sections {
+        section.notice == recalled.notice
+          and section.due == recalled.due
+          and list_copy(section.lines, recalled.exhibit, recalled.recall)
+      }
+  }
 }
 
 fn reminder_lines(delivery: Delivery, notice: Number, due: Date) -> List<ReminderLine> {
+  claim every exhibit: Number {
+    every recall: Recall {
+      list_copy(result, exhibit, recall) == delivery.reminds(notice, due, exhibit, recall)
+    }
+  }
+
   delivery.updates.flat_map(update => {
-    on_notice =
-      update.reminders.filter(reminder => reminder.notice == notice and reminder.due == due)
-    recalled_pages(on_notice.flat_map(reminder => reminder.copies))
+    overdue_pages(update, notice, due)
       .map(recalled => ReminderLine { exhibit: update.exhibit, recalled })
   })
 }
 
-fn reminder_sections(delivery: Delivery) -> List<ReminderSection> {
+fn overdue_pages(update: Update, notice: Number, due: Date) -> List<RecalledPages> {
+  claim every recall: Recall {
+    (any recalled in result { recalled.has(recall.page, recall.bundle) })
+      == any reminder in update.reminders { reminder.has(notice, due, recall) }
+  }
+
+  on_notice = update.reminders.filter(reminder => reminder.notice == notice and reminder.due == due)
+  copies = on_notice.flat_map(reminder => reminder.copies)
+  prove every recall: Recall {
+    recalls_copy(copies, recall.page, recall.bundle)
+      == any reminder in update.reminders { reminder.has(notice, due, recall) }
+  }
+
+  recalled_pages(copies)
+}
+
+fn overdue_notices(delivery: Delivery) -> List<(Number, Date)> {
+  claim every update in delivery.updates {
+    every reminder in update.reminders { result.has((reminder.notice, reminder.due)) }
+  }
+
   reminders = delivery.updates.flat_map(update => update.reminders)
-  notices = Set.of(reminders.map(reminder => (reminder.notice, reminder.due)))
-  notices.keys().sorted().map(((notice, due)) => {
+  Set.of(reminders.map(reminder => (reminder.notice, reminder.due))).keys().sorted()
+}
+
+fn reminder_sections(delivery: Delivery) -> List<ReminderSection> {
+  claim list_reminders(result, delivery)
+
+  overdue_notices(delivery).map(((notice, due)) => {
     ReminderSection { notice, due, lines: reminder_lines(delivery, notice, due) }
   })
 }
 
+spec fn words_reminders(text: [u8], heading: [u8], delivery: Delivery) -> Bool {
+  opaque
+
+  any sections: List<ReminderSection> {
+    list_reminders(sections, delivery)
+      and text
+        == "REMINDER\n".bytes
+          + heading
+          + "\n{reminder_instructions}\n".bytes
+          + sections.map(section => section.spelling()).join("")
+  }
+}
+
 fn reminder_text(heading: Str, delivery: Delivery) -> Text {
+  claim words_reminders(result, heading, delivery)
+
   sections = reminder_sections(delivery)
   "REMINDER\n{heading}\n{reminder_instructions}\n"
     + sections.map(section => section.text()).join("")

@@ -5,7 +5,7 @@ import ./exhibits { Exhibit, Number }
 import ./inquiry { Inquiry, is_due }
 import ./redaction { are_allowed }
 import ./register { Catalog, Version, versions_of }
-import ./views { View }
+import ./views { View, hides }
 
 pub data Entitlement { version: Number, views: List<View> }
 
@@ -137,6 +137,15 @@ pub fn Entitlements.get(self, audience: Audience?, exhibit: Number) -> read Enti
   @granted.get((try audience, exhibit))
 }
 
+// Whether a copy of the page hides all that the entitlement does.
+pub spec fn is_covered(view: View, page: Int, entitlement: Entitlement?) -> Bool {
+  allowed = entitlement else return false
+  required = allowed.views.get(page - 1) else return false
+  every at: Int {
+    if hides(required, at) { hides(view, at) }
+  }
+}
+
 // Whether the audience may hold a copy that has this view of the page.
 pub fn Entitlements.allow(
   self,
@@ -145,6 +154,8 @@ pub fn Entitlements.allow(
   exhibit: Number,
   page: Number,
 ) -> Bool {
+  claim result == is_covered(view, page, @get(audience, exhibit))
+
   entitlement = @get(audience, exhibit) else return false
   not view.reveals_more_than(entitlement.views[page - 1])
 }

@@ -89,6 +89,12 @@ pub fn Inquiry.is_released_to(self, audience: Audience, exhibit: Number, date: D
 }
 
 pub fn Inquiry.days_to_return(self, recipient: Number) -> Days {
+  claim every listed in @recipients {
+    if listed.number == recipient { result == listed.days_to_return }
+  }
+
+  claim result == 7 or any listed in @recipients { listed.number == recipient }
+
   @recipients.first_where(listed => listed.number == recipient)?.days_to_return else usual_days
 }
 

@@ -108,9 +108,12 @@ data WouldUncover { found: List<Uncovered> }
 // There's no way to choose the date, since any but today's could leave out an order that's in
 // force.
 fn release(folder: Path, options: ReleaseOptions) -> Text {
-  // It never reports success while a page or a recall is owed.
+  // It never reports success while a page, a recall or a reminder is owed.
   claim if succeeds {
-    last planning.make_plan(planned_from, record, day, _) returned planned
+    last planning.make_plan(planned_from, record, day, returns_used, remind) returned planned
+      and remind == options.remind
+      and last storage.load_returns(folder, _) returned returns_read
+      and returns_read == returns_used
       and last today returned now
       and now == day
       and last storage.load_register(folder) returned recorded

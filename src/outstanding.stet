@@ -1,15 +1,61 @@
 // The recalled copies that haven't come back, and which of them are overdue.
 import time { Date }
 import ./entitlements { Entitlements }
+import ./exhibits { Number }
 import ./inquiry { Inquiry }
-import ./notices { RecalledCopy }
+import ./notices { RecalledCopy, was_recalled }
+import ./obligations { may_keep }
 import ./register { Catalog, Register, VersionsSent }
-import ./returns { Return }
+import ./returns { Return, is_settled }
 import ./views { View }
 
 pub type Status = awaited | overdue | no_longer_restricted
 
 pub data Outstanding { recalled: RecalledCopy, status: Status }
+
+// The inquiry has no say in this, so no order, installment or recipient can settle a copy.
+pub spec fn are_the_unsettled(
+  all: [Outstanding],
+  register: Register,
+  all_returns: [Return],
+  date: Date,
+) -> Bool {
+  opaque
+
+  every recalled: RecalledCopy {
+    (any each in all { each.recalled == recalled })
+      == (was_recalled(recalled, register) and not is_settled(recalled, all_returns, date))
+  }
+}
+
+spec fn is_harmless(
+  recalled: RecalledCopy,
+  inquiry: Inquiry,
+  register: Register,
+  date: Date,
+) -> Bool {
+  page = recalled.recall.page
+  any version: Number {
+    register.sent(recalled.recipient, recalled.exhibit, recalled.recall.bundle, version)
+      and register.versions(recalled.exhibit).get(version - 1)?.views.get(page - 1) is some(view)
+      and may_keep(view, recalled.recipient, recalled.exhibit, page, inquiry, date)
+  }
+}
+
+pub spec fn Outstanding.has_fair_status(
+  self,
+  inquiry: Inquiry,
+  register: Register,
+  date: Date,
+) -> Bool {
+  opaque
+
+  match @status {
+    :awaited => date <= @recalled.due
+    :overdue => date > @recalled.due
+    :no_longer_restricted => is_harmless(@recalled, inquiry, register, date)
+  }
+}
 
 // Lists the earliest notices first.
 pub fn find(
@@ -20,6 +66,10 @@ pub fn find(
   all_returns: [Return],
   date: Date,
 ) -> List<Outstanding> {
+  proved require register.has_catalog(catalog) and entitlements.are_right(inquiry, catalog, date)
+  claim are_the_unsettled(result, register, all_returns, date)
+  claim every each in result { each.has_fair_status(inquiry, register, date) }
+
   audiences = Map.of(inquiry.recipients, recipient => (recipient.number, recipient.audience))
   sent = register.versions_sent()
   returns.unsettled(notices.recalled_copies(register), all_returns, date).map(recalled => {

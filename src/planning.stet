@@ -3,7 +3,7 @@ part proofs/planning
 
 import time { Date }
 import ./deadlines { due_after }
-import ./entitlements { Entitlement, Entitlements }
+import ./entitlements { Entitlement, Entitlements, is_covered }
 import ./exhibits { Exhibit, Number, are_distinct }
 import ./holdings {
   Holding, Recall, is_of_changed_copy, lists_outdated, recalls_every_leak, recalls_everything,
@@ -13,7 +13,7 @@ import ./notices { RecalledCopy }
 import ./obligations
 import ./outstanding { Outstanding }
 import ./register { Addressee, Bundle, Catalog, Delivery, Register, Sent, Update, copies_in }
-import ./reminders
+import ./reminders { are_alike, reminds_of }
 import ./returns { Return }
 import ./views { View, hides }
 
@@ -41,6 +41,34 @@ pub fn make_plan(
     every exhibit in inquiry.exhibits { is_unchanged(exhibit, register.catalog()) }
   }
 
+  claim if succeeds {
+    every delivery in result.bundle.deliveries { has_due_date(delivery, inquiry, date) }
+  }
+
+  claim if succeeds {
+    outstanding.are_the_unsettled(result.outstanding, register, all_returns, date)
+      and every each in result.outstanding { each.has_fair_status(inquiry, register, date) }
+  }
+
+  // With `remind`, each recipient is reminded of just their overdue copies, and otherwise of none.
+  claim if succeeds {
+    every recalled: RecalledCopy {
+      (any delivery in result.bundle.deliveries { reminds_of(delivery, recalled) })
+        == (remind and result.outstanding.has(Outstanding { recalled, status: :overdue }))
+    }
+  }
+
+  claim if succeeds {
+    have_planned_pages(
+      result.bundle.deliveries,
+      addressees(inquiry, register),
+      inquiry,
+      register,
+      register.catalog(),
+      Entitlements(inquiry, register.catalog(), date),
+    )
+  }
+
   catalog = register.catalog()
   if find_conflict(inquiry, register, catalog, date) is some(conflict) { fail conflict }
 
@@ -60,6 +88,40 @@ pub fn make_plan(
   proof revealing_copies_are_recalled(bundle, inquiry, register, catalog, granted, all)
   proof everyone_is_brought_up_to_date(bundle, inquiry, register, catalog, granted, all)
   Plan { bundle, outstanding: unsettled }
+}
+
+// Neither a return nor a reminder changes which pages are sent or recalled.
+pub proof fn returns_change_no_page(
+  inquiry: Inquiry,
+  register: Register,
+  date: Date,
+  all_returns: [Return],
+  remind: Bool,
+) {
+  claim if make_plan(inquiry, register, date, all_returns, remind) returns chased
+      and make_plan(inquiry, register, date) returns plain {
+    have_same_pages(chased.bundle, plain.bundle)
+  }
+
+  if make_plan(inquiry, register, date, all_returns, remind) returns chased
+      and make_plan(inquiry, register, date) returns plain {
+    catalog = register.catalog()
+    all = addressees(inquiry, register)
+    entitlements = Entitlements(inquiry, catalog, date)
+    planned_pages_agree(chased.bundle, plain.bundle, all, inquiry, register, catalog, entitlements)
+  }
+}
+
+spec fn have_same_pages(bundle: Bundle, other: Bundle) -> Bool {
+  every to: Int {
+    every exhibit: Int {
+      every page: Int {
+        bundle.sends(to, exhibit, page) == other.sends(to, exhibit, page) and every from: Int {
+          bundle.recalls(to, exhibit, page, from) == other.recalls(to, exhibit, page, from)
+        }
+      }
+    }
+  }
 }
 
 fn is_unchanged(exhibit: Exhibit, catalog: Catalog) -> Bool {
@@ -152,15 +214,6 @@ spec fn has_settlement(
   }
 }
 
-// Whether a copy of the page hides all that the entitlement does.
-spec fn is_covered(view: View, page: Int, entitlement: Entitlement?) -> Bool {
-  allowed = entitlement else return false
-  required = allowed.views.get(page - 1) else return false
-  every at: Int {
-    if hides(required, at) { hides(view, at) }
-  }
-}
-
 spec fn recalls_enough(delivery: Delivery, register: Register, entitlements: Entitlements) -> Bool {
   every exhibit: Number {
     every page: Number {
@@ -239,6 +292,32 @@ spec fn is_needed(delivery: Delivery, register: Register, entitlements: Entitlem
   }
 }
 
+// Whether the deliveries send and recall just what `bring_up_to_date` does, which sees no returns.
+spec fn have_planned_pages(
+  deliveries: [Delivery],
+  all: [Addressee],
+  inquiry: Inquiry,
+  register: Register,
+  catalog: Catalog,
+  entitlements: Entitlements,
+) -> Bool {
+  opaque
+
+  register.has_catalog(catalog)
+    and (every delivery in deliveries {
+      all.has(delivery.to)
+        and are_alike(
+          delivery,
+          bring_up_to_date(delivery.to, inquiry, register, catalog, entitlements),
+        )
+    })
+    and every to in all {
+      planned = bring_up_to_date(to, inquiry, register, catalog, entitlements)
+      are_alike(Delivery { to, updates: [] }, planned)
+        or any delivery in deliveries { delivery.to == to }
+    }
+}
+
 fn plan_deliveries(
   all: [Addressee],
   inquiry: Inquiry,
@@ -255,13 +334,24 @@ fn plan_deliveries(
   }
 
   claim are_distinct(result.map(delivery => delivery.to.number))
+  claim every delivery in result { has_due_date(delivery, inquiry, date) }
+  claim every recalled: RecalledCopy {
+    (any delivery in result { reminds_of(delivery, recalled) })
+      == (overdue.has(recalled) and any to in all { to.number == recalled.recipient })
+  }
+
+  claim have_planned_pages(result, all, inquiry, register, catalog, entitlements)
 
   all
-    .map(to => {
-      delivery = serve(to, inquiry, register, catalog, entitlements)
-      reminders.add_to(with_due_date(delivery, inquiry, date), overdue)
-    })
+    .map(to => serve(to, inquiry, register, catalog, entitlements, overdue, date))
     .filter(delivery => not delivery.updates.is_empty())
+}
+
+spec fn has_due_date(delivery: Delivery, inquiry: Inquiry, date: Date) -> Bool {
+  opaque
+
+  not delivery.has_recalls()
+    or delivery.due == due_after(date, inquiry.days_to_return(delivery.to.number))
 }
 
 fn with_due_date(take delivery: Delivery, inquiry: Inquiry, date: Date) -> Delivery {
@@ -276,9 +366,34 @@ fn serve(
   register: Register,
   catalog: Catalog,
   entitlements: Entitlements,
+  overdue: [RecalledCopy],
+  date: Date,
 ) -> Delivery {
   proved require register.has_catalog(catalog)
-  claim result.to == to
+  claim result.to == to and has_due_date(result, inquiry, date)
+  claim is_enough(result, inquiry, register, entitlements)
+  claim is_needed(result, register, entitlements)
+  claim are_alike(result, bring_up_to_date(to, inquiry, register, catalog, entitlements))
+  claim every recalled: RecalledCopy {
+    reminds_of(result, recalled) == (overdue.has(recalled) and recalled.recipient == to.number)
+  }
+
+  planned = bring_up_to_date(to, inquiry, register, catalog, entitlements)
+  spec before = planned
+  delivery = reminders.add_to(with_due_date(planned, inquiry, date), overdue)
+  proof alike_deliveries_serve_alike(delivery, before, inquiry, register, entitlements)
+  delivery
+}
+
+fn bring_up_to_date(
+  to: Addressee,
+  inquiry: Inquiry,
+  register: Register,
+  catalog: Catalog,
+  entitlements: Entitlements,
+) -> Delivery {
+  proved require register.has_catalog(catalog)
+  claim result.to == to and not result.has_reminders()
   claim recalls_enough(result, register, entitlements)
   claim sends_enough(result, inquiry, register, entitlements)
   claim is_needed(result, register, entitlements)
@@ -293,7 +408,7 @@ fn plan_delivery(
   exhibit_numbers: [Number],
   entitlements: Entitlements,
 ) -> Delivery {
-  claim result.to == to
+  claim result.to == to and not result.has_reminders()
   claim every exhibit, holding in held {
     entitlement = entitlements.get(to.audience, exhibit)
     settles([], [], holding, entitlement) or has_settlement(result, exhibit, holding, entitlement)

@@ -18,6 +18,10 @@ pub data Sent { version: Number, pages: List<Number>, is_replacement: Bool }
 // An exhibit's overdue copies on one earlier notice.
 pub data Reminder { notice: Number, due: Date, copies: List<Recall> }
 
+pub spec fn Reminder.has(self, notice: Int, due: Date, recall: Recall) -> Bool {
+  @notice == notice and @due == due and recalls_copy(@copies, recall.page, recall.bundle)
+}
+
 // What one bundle did about one exhibit for one recipient.
 pub data Update {
   exhibit: Number,
@@ -55,6 +59,13 @@ pub fn Delivery.has_reminders(self) -> Bool {
 pub spec fn Delivery.recalls(self, exhibit: Int, page: Int, from: Int) -> Bool {
   any update in @updates {
     update.exhibit == exhibit and recalls_copy(update.recalls, page, from)
+  }
+}
+
+pub spec fn Delivery.reminds(self, notice: Int, due: Date, exhibit: Int, recall: Recall) -> Bool {
+  any update in @updates {
+    update.exhibit == exhibit
+      and any reminder in update.reminders { reminder.has(notice, due, recall) }
   }
 }
 
@@ -161,7 +172,25 @@ pub fn Register.recipient_names(self) -> Map<Number, Text> {
 // The version that went out, by recipient, exhibit and bundle.
 pub type VersionsSent = Map<(Number, Number, Number), Number>
 
+pub spec fn Register.sent(
+  self,
+  recipient: Int,
+  exhibit: Int,
+  in_bundle: Int,
+  version: Number,
+) -> Bool {
+  any bundle in @bundles {
+    bundle.number == in_bundle and any delivery in bundle.deliveries {
+      delivery.to.number == recipient and any update in delivery.updates {
+        update.exhibit == exhibit and update.sent?.version == version
+      }
+    }
+  }
+}
+
 pub fn Register.versions_sent(self) -> VersionsSent {
+  claim every key, version in result { @sent(key.0, key.1, key.2, version) }
+
   var versions: VersionsSent = Map()
   for bundle in @bundles {
     for delivery in bundle.deliveries {

@@ -14,6 +14,20 @@ pub data Portion { recipient: Number, notice: Number, extent: Extent }
 
 pub data Return { date: Date, portions: List<Portion> }
 
+pub spec fn is_settled(recalled: RecalledCopy, all_returns: [Return], date: Date) -> Bool {
+  any each in all_returns {
+    each.date <= date and any portion in each.portions { portion.includes(recalled) }
+  }
+}
+
+spec fn Portion.includes(self, recalled: RecalledCopy) -> Bool {
+  @recipient == recalled.recipient and @notice == recalled.notice and match @extent {
+    :everything => true
+    :exhibit(exhibit) => exhibit == recalled.exhibit
+    :page(exhibit, page) => exhibit == recalled.exhibit and page == recalled.recall.page
+  }
+}
+
 // The three ways in which a return can name this copy.
 fn portions_with(recalled: RecalledCopy) -> [Portion; 3] {
   whole = Portion { recipient: recalled.recipient, notice: recalled.notice, extent: :everything }
@@ -25,6 +39,10 @@ fn portions_with(recalled: RecalledCopy) -> [Portion; 3] {
 }
 
 pub fn unsettled(copies: [RecalledCopy], all_returns: [Return], date: Date) -> List<RecalledCopy> {
+  claim every recalled: RecalledCopy {
+    result.has(recalled) == (copies.has(recalled) and not is_settled(recalled, all_returns, date))
+  }
+
   var settled = Set<Portion>()
   for each in all_returns {
     if each.date <= date { settled.extend(each.portions) }

@@ -102,3 +102,31 @@ proof fn everyone_is_brought_up_to_date(
     }
   }
 }
+
+proof fn alike_deliveries_serve_alike(
+  delivery: Delivery,
+  planned: Delivery,
+  inquiry: Inquiry,
+  register: Register,
+  entitlements: Entitlements,
+) {
+  require delivery.to == planned.to and are_alike(delivery, planned)
+  require is_enough(planned, inquiry, register, entitlements)
+  require is_needed(planned, register, entitlements)
+  claim is_enough(delivery, inquiry, register, entitlements)
+  claim is_needed(delivery, register, entitlements)
+}
+
+proof fn planned_pages_agree(
+  bundle: Bundle,
+  other: Bundle,
+  all: [Addressee],
+  inquiry: Inquiry,
+  register: Register,
+  catalog: Catalog,
+  entitlements: Entitlements,
+) {
+  require have_planned_pages(bundle.deliveries, all, inquiry, register, catalog, entitlements)
+  require have_planned_pages(other.deliveries, all, inquiry, register, catalog, entitlements)
+  claim have_same_pages(bundle, other)
+}
