@@ -1185,3 +1185,22 @@ test "a release with reminders takes turns with other commands" with scenarios {
     check_concurrent("release inquiry --remind", other)
   })
 }
+
+test "correcting a bundle's date doesn't move the date that its notices gave" with scenarios {
+  with_inquiry(() => {
+    restrict_after_release("Jane", "word: Jane")
+    _ = run_release()
+    saved = read_file("inquiry/register.json") else panic("it was saved")
+    write_file("inquiry/register.json", saved.replace("2027-03-01", "2027-02-01"))
+    expect run_command("outstanding inquiry").stdout.contains("notice 2, due 2027-03-08")
+  })
+}
+
+test "a recalled copy that the register never sent is taken to be restricted" with scenarios {
+  with_notices(() => {
+    saved = read_file("inquiry/register.json") else panic("it was written")
+    write_file("inquiry/register.json", saved.replace(`3,"bundle":1`, `3,"bundle":9`))
+    write_file("inquiry/orders.txt", "")
+    expect run_command("outstanding inquiry").stdout.contains("page 3 from bundle 9 (overdue)")
+  })
+}
