@@ -1,6 +1,6 @@
 # Exhibit Release Register
 
-A command for the staff of a public inquiry. It remembers which version of each exhibit went to whom. When an order changes, it writes the next numbered bundle, with new exhibits, replacement pages and recall notices.
+A command for the staff of a public inquiry. It remembers which version of each exhibit went to whom. When an order changes, it writes the next numbered bundle, with new exhibits, replacement pages and recall notices. It then follows each recall until the copies are back.
 
 ## Try it
 
@@ -12,22 +12,24 @@ A command for the staff of a public inquiry. It remembers which version of each 
     tmp/main release tmp/inquiry
     cat tmp/inquiry/bundles/0002/recipient-2/recall-notice.txt
     tmp/main history tmp/inquiry --exhibit 1
+    tmp/main outstanding tmp/inquiry
 
 | Command | What it does |
 |-|-|
-| `plan FOLDER [--date 2027-03-31]` | Shows what the next bundle would hold, today or on that date. It writes nothing. |
-| `release FOLDER [--uncover]` | Writes today's bundle and records it as sent, unless nothing has changed. It needs `--uncover` to [uncover a page](#uncovering-a-page). |
+| `plan FOLDER [--date 2027-03-31] [--remind]` | Shows what the next bundle would hold, today or on that date. It writes nothing. |
+| `release FOLDER [--uncover] [--remind]` | Writes today's bundle and records it as sent, unless nothing has changed. It needs `--uncover` to [uncover a page](#uncovering-a-page). `--remind` adds [reminders](#following-a-recall). |
 | `history FOLDER [--exhibit N] [--recipient N]` | Shows what was sent and recalled, and which pages each version hides. |
+| `outstanding FOLDER [--date 2027-03-31] [--recipient N]` | Lists the recalled copies that aren't back, today or on that date. It writes nothing. |
 
 Run `release` after any edit, and on each day that an order or installment starts or an order has ended. "Today" is in the machine's time zone, which `TZ=Australia/Sydney` overrides. The exit code is 1 for a mistake in the folder, a refusal to uncover or a disk failure, and 2 for a wrong command line. Read any warnings, such as one about a phrase that matches nothing. If a release fails or is cut off, run it again, and send any bundle that it names.
 
 ## The inquiry's folder
 
-Staff write these, in UTF-8. example/ has one of each. In the last three, a line that begins with `#` is a comment.
+Staff write these, in UTF-8. example/ has all but returns.txt. In the last four, a line that begins with `#` is a comment.
 
 **exhibits/** has a file for each exhibit, such as `12.txt` or `12-any-title.txt`, with form feeds between its pages, as `pdftotext` writes them. The title is never sent. A released exhibit can't change, so a correction needs a new number. Then check that its withheld pages are [still withheld](#copies-of-a-withheld-page).
 
-**recipients.txt** gives each recipient a number, a `name` and one `audience`. To change a name, keep the old one on a line such as `formerly: M Chen`. Someone who is removed has everything recalled.
+**recipients.txt** gives each recipient a number, a `name` and one `audience`. To change a name, keep the old one on a line such as `formerly: M Chen`. Someone who is removed has everything recalled. A line such as `days to return: 1` gives them from 0 to 365 days to answer a new recall notice, in place of 7.
 
 **installments.txt** releases `exhibits`, such as `1-40, 45`, `to` one or more audiences, from an optional `first day`. An exhibit that's taken out is recalled.
 
@@ -48,6 +50,17 @@ Staff write these, in UTF-8. example/ has one of each. In the last three, a line
 - Matching ignores case, accents and punctuation, and finds [a phrase that's split](#phrases-that-are-split). It doesn't guess: list "Ms Citizen", "Citizen, Jane" and scanning errors yourself. List a Greek word that has an iota subscript both with and without it, since the subscript is a letter when it's composed and an accent when it isn't. Where one is written differently on a withheld page's copy, name that page too.
 - A `phrase` or `word` with signs or raised marks, such as `Acme™ Holdings`, is hidden both as written and with all of those left out, if any letter or digit remains.
 
+**returns.txt** is optional, and records the recalled copies that were returned or destroyed. "Notice 2" is that recipient's recall notice in bundle 2.
+
+    return 1
+      recipient: 2
+      notice: 2
+      date: 2027-02-03
+      only: exhibit 1 pages 1, 3
+
+- From its date, a return settles every copy on that notice. With `only` lines, written as for `withhold`, it settles just the notice's copies of those exhibits or pages. Returns may overlap.
+- It's a mistake if that notice wasn't sent to that recipient, if the date is before the notice's, or if `only` names an exhibit or page that isn't on it. Like any mistake, that holds up a release and its recalls.
+
 The command writes these:
 
 **bundles/0001/recipient-1/** is what to send to recipient 1. Never send a whole bundle, which has every audience's copies. Bundles can be moved away once `release` has succeeded.
@@ -55,7 +68,22 @@ The command writes these:
 **register.json** is the record. Back it up, and keep it to staff. It has the positions of redactions, but none of their text.
 
 - If it's lost and the bundles are gone too, the command can't tell. It starts again at bundle 1, recalls nothing, and takes no page for uncovered.
-- After a release under a clock that was ahead, every release is refused until that date. Correct that bundle's `date` in register.json, and release again.
+- After a release under a clock that was ahead, every release is refused until that date. Correct that bundle's `date` in register.json, and release again. Its notices keep the due dates that they gave, unless you correct each `due` too.
+- Don't release with a version of the command from before due dates, since it would drop them from the register, along with the reminders.
+
+## Following a recall
+
+Each notice says when it's due, as in `Confirm by 2027-02-08 that you have done so.` That date never moves. A notice from before they gave a date has 7 days. `outstanding` lists each recalled copy until a return settles it:
+
+    Outstanding on 2027-03-01
+      recipient 2: Inquiry website (public)
+        notice 2, due 2027-02-08
+          exhibit 1: page 3 from bundle 1 (overdue)
+          exhibit 1: page 1 from bundle 1 (no longer restricted)
+
+A copy is `no longer restricted` if its recipient may hold it on that day. Any other is `overdue` after its due date. `plan` and `release` warn of those, as in `recipient 2 is overdue on notice 2`.
+
+With `--remind`, the bundle gives each such recipient a reminder.txt that lists their overdue copies, even if they're no longer listed or nothing else has changed. A reminder isn't a new notice, so record a return against the notice that it names. A refusal to uncover holds up reminders too.
 
 ## Uncovering a page
 
@@ -91,7 +119,7 @@ List each half of such a phrase yourself. There's no warning if the phrase is fo
 
 ## What's proved, and what's tested
 
-The proofs run from the exhibits' text, the orders and the register, once those are read, to the bytes that `release` saves. src/obligations.stet has the rules for a bundle. They're about runs that don't crash, and don't show that a release succeeds.
+The proofs run from the exhibits' text, the orders, the returns and the register, once those are read, to the bytes that `release` saves. src/obligations.stet has the rules for a bundle. They're about runs that don't crash, and don't show that a release succeeds.
 
 Proved:
 - **What goes out.** A recipient is sent only exhibits that are due to their audience today. A page is withheld exactly when an order that binds that audience today names it, or names a page that it's a copy of, given how text is reduced to letters. On any other, just the matches of those orders' phrases are blacked out. So what one order hides stays hidden, whichever others are lifted.
@@ -100,19 +128,23 @@ Proved:
 - **The search.** It finds exactly the matches in the exhibit's own text, with any mix of line numbers, running headers, signs and up to three lines on each side of a page break, given how that text is reduced to letters and lines. From the text's bytes alone, it's proved to find ASCII words that have only ASCII spaces, punctuation, line breaks and page breaks among and beside them.
 - **Drawing.** A page comes out the same whatever letters are under its redactions, and unchanged if it has none. It's stamped with its exhibit's number and its place in that exhibit's file. A withheld page is a fixed sentence.
 - **Recalls.** A copy counts as held until it's recalled from that recipient. It's recalled if it shows anything that's now kept from them, if its exhibit isn't due to them, or if they're off the list. Their notice lists each recalled page with its exhibit and bundle, and no other.
+- **Due dates.** A new notice is due after its recipient's days to return, or 7 if they're off the list, and gives the date that's recorded for it.
+- **Returns.** A recalled copy is outstanding exactly until the date of a return that names it under its own recipient and notice, whatever the orders, installments and recipients are. No return or reminder changes which pages are sent or recalled. An outstanding copy is never overdue on or before its due date. After that it always is, unless its holder is on the list, its exhibit is due to them, and it shows nothing that's kept from them.
+- **Reminders.** With `--remind`, each recipient's reminder lists each of their overdue copies under its notice and due date, and no other. Beside those, it has only fixed wording and a notice's heading. Without the option, there are none.
 - **Keeping up to date.** For each page that's due, a recipient is sent it, or keeps a copy that shows just what they may see. Nobody is sent a page with the same recorded redactions as their latest copy. Keeping a copy is proved unless the register has two different copies of one page going to one person in one bundle.
-- **What's saved.** Each recipient's folder is given their pages, their notice and a cover, and nothing else. Their name there is redacted. `release` doesn't succeed without saving all of these, if anything is owed.
+- **What's saved.** Each recipient's folder is given their pages, their notice, their reminder and a cover, and nothing else. Their name there is redacted. `release` doesn't succeed without saving all of these, if anything is owed.
 - **The register.** The one that's saved with a bundle, and then in the inquiry's folder, is the old one plus that bundle, which has the next number and records the versions that were drawn. It never reads back as a different one. A bundle's folder gets its name only after it has been synced to disk.
-- `plan` and `history` only read and lock.
+- `plan`, `history` and `outstanding` only read and lock.
 
-Checked on every `plan` and `release`: a released exhibit still has the same SHA-256 and number of pages, no two exhibits or recipients share a number, and the register's bundles are numbered in order.
+Checked on every `plan`, `release` and `outstanding`: a released exhibit still has the same SHA-256 and number of pages, no two exhibits or recipients share a number, and the register's bundles are numbered in order.
 
 Only tested:
-- Reading the staff's files into entries, and reading the audiences, dates, page ranges and file names in them. Working out today's date, and finding the register.
+- Reading the staff's files into entries, and reading the audiences, dates, days to return, page ranges and file names in them. Reading returns, and finding their mistakes. Working out today's date, and finding the register.
 - Reducing text outside ASCII to letters, marking its line breaks, line numbers and signs, leaving the signs out of a phrase, where a word ends, and finding the headers that recur.
-- That a copy which shows nothing restricted isn't recalled, and that the same hidden text is always recorded the same way.
+- That a copy which shows nothing restricted isn't recalled or called overdue, and that the same hidden text is always recorded the same way.
 - The names of files and folders, and so that none overwrites another. The wording of covers, reports and warnings, and whether a notice says "replaced".
-- Which pages a refusal or a warning lists.
-- That a valid inquiry is accepted. Generated histories are compared with an independent model, down to each recipient's pages and notices.
+- Which pages a refusal or a warning lists, which notices are warned of, and how `outstanding` sorts and prints the copies.
+- That an earlier register opens, and that its notices have 7 days.
+- That a valid inquiry is accepted. Generated histories are compared with an independent model, down to each recipient's pages, notices, outstanding copies and reminders.
 - That a release is whole or absent after a kill, a power cut or a disk fault, that the next run names a bundle whose release failed, and that two runs on one machine take turns.
-- Size. A test releases 10,000 pages to 12 recipients in seconds, another a column of 200,000 figures, a third a log with 200,000 restricted numbers, and a fourth 50,000 copies of withheld pages. Searching takes up to about 60 times the size of the largest exhibit in memory, and finding copies about 4 times the size of them all.
+- Size. A test releases 10,000 pages to 12 recipients in seconds, another a column of 200,000 figures, a third a log with 200,000 restricted numbers, and a fourth 50,000 copies of withheld pages. A fifth follows 120,000 recalled copies through 60,000 returns. Searching takes up to about 60 times the size of the largest exhibit in memory, and finding copies about 4 times the size of them all.
