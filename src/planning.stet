@@ -439,6 +439,13 @@ fn plan_delivery(
     }
   }
 
+  // Without this step, the proof needs a long search.
+  prove every exhibit in exhibit_numbers {
+    if not held.has(exhibit) and entitlements.get(to.audience, exhibit) is some(allowed) {
+      every index in 0..allowed.views.size { Delivery { to, updates }.sends(exhibit, index + 1) }
+    }
+  }
+
   needed = updates.filter(update => not update.is_empty())
   Delivery { to, updates: needed.sorted_by(update => update.exhibit) }
 }
