@@ -128,7 +128,7 @@ Proved:
 - **The search.** It finds exactly the matches in the exhibit's own text, with any mix of line numbers, running headers, signs and up to three lines on each side of a page break, given how that text is reduced to letters and lines. From the text's bytes alone, it's proved to find ASCII words that have only ASCII spaces, punctuation, line breaks and page breaks among and beside them.
 - **Drawing.** A page comes out the same whatever letters are under its redactions, and unchanged if it has none. It's stamped with its exhibit's number and its place in that exhibit's file. A withheld page is a fixed sentence.
 - **Recalls.** A copy counts as held until it's recalled from that recipient. It's recalled if it shows anything that's now kept from them, if its exhibit isn't due to them, or if they're off the list. Their notice lists each recalled page with its exhibit and bundle, and no other.
-- **Due dates.** A new notice is due after its recipient's days to return, or 7 if they're off the list, and gives the date that's recorded for it.
+- **Due dates.** A new notice is recorded as due after its recipient's days to return, or 7 if they're off the list.
 - **Returns.** A recalled copy is outstanding exactly until the date of a return that names it under its own recipient and notice, whatever the orders, installments and recipients are. No return or reminder changes which pages are sent or recalled. An outstanding copy is never overdue on or before its due date. After that it always is, unless its holder is on the list, its exhibit is due to them, and it shows nothing that's kept from them.
 - **Reminders.** With `--remind`, each recipient's reminder lists each of their overdue copies under its notice and due date, and no other. Beside those, it has only fixed wording and a notice's heading. Without the option, there are none.
 - **Keeping up to date.** For each page that's due, a recipient is sent it, or keeps a copy that shows just what they may see. Nobody is sent a page with the same recorded redactions as their latest copy. Keeping a copy is proved unless the register has two different copies of one page going to one person in one bundle.
@@ -144,7 +144,8 @@ Only tested:
 - That a copy which shows nothing restricted isn't recalled or called overdue, and that the same hidden text is always recorded the same way.
 - The names of files and folders, and so that none overwrites another. The wording of covers, reports and warnings, and whether a notice says "replaced".
 - Which pages a refusal or a warning lists, which notices are warned of, and how `outstanding` sorts and prints the copies.
-- That an earlier register opens, and that its notices have 7 days.
+- How a notice words its due date, and a reminder its notices' numbers and dates.
+- That the recorded due date is the one that's used later, that an earlier register opens, and that its notices have 7 days.
 - That a valid inquiry is accepted. Generated histories are compared with an independent model, down to each recipient's pages, notices, outstanding copies and reminders.
 - That a release is whole or absent after a kill, a power cut or a disk fault, that the next run names a bundle whose release failed, and that two runs on one machine take turns.
 - Size. A test releases 10,000 pages to 12 recipients in seconds, another a column of 200,000 figures, a third a log with 200,000 restricted numbers, and a fourth 50,000 copies of withheld pages. A fifth follows 120,000 recalled copies through 60,000 returns. Searching takes up to about 60 times the size of the largest exhibit in memory, and finding copies about 4 times the size of them all.
