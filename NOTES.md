@@ -1,7 +1,8 @@
 # Notes
 
 ## Open questions
-None.
+- The ticket for titles doesn't say what happens to a title that has a restricted phrase. Rule 1 outranks it, so the phrase is blacked out, on the cover and in the report. Would staff rather have that title left off?
+- Should an exhibit that's withheld in full keep its title? It does for now, since its placeholders are sent and `withhold` names only pages. A title such as "Psychiatric report" may say too much.
 
 ## Rules that must always hold
 1. A restricted phrase or page never appears in a new bundle for an audience that it's hidden from, even when it's split in any way that README.md's rules allow.
@@ -17,6 +18,8 @@ None.
 11. A reminder lists every overdue copy of its recipient's and no other, and holds no restricted text.
 12. A notice's due date never moves.
 13. A register that an earlier version wrote still opens.
+14. Adding, editing or removing a valid title never causes a bundle, or changes which pages are sent, recalled or reminded of.
+15. A cover gives no title of an exhibit that its own folder doesn't send, replace, recall or remind of.
 
 ## Other rules
 - A running header or footer is a line among a page's first or last three that recurs, digits and invisible characters aside, at the edge of another page. A match crosses any number of them if no other words are among them, even inside a word or inside a page. Beside other lines, they count towards the three. Such a line may also be part of a match.
@@ -27,14 +30,15 @@ None.
 - A sign that's left out of a restriction leaves no gap, so `phrase: H₂O` also hides "ho" inside any word. Use `word` for the likes of that.
 - A redaction is always five blocks wide, and keeps the page's line breaks. A withheld page is sent as a placeholder under its own number.
 - The warning about a withheld page's copies lists them whether or not they're due to anyone.
-- The program's own wording, dates and numbering are never redacted, since blacking out "page" for a Mr Page would give the name away. Of the staff's text, only exhibits and recipients' names go into a bundle.
+- The program's own wording, dates and numbering are never redacted, since blacking out "page" for a Mr Page would give the name away. Of the staff's text, only exhibits, their titles and recipients' names go into a bundle.
 - A recipient's name is redacted in their documents by every order in force, whatever its audience.
+- A title is redacted by the orders that bind its recipient's audience that day, or by every order in force if they're no longer listed. Each title is searched by itself. A phrase that's only in a title still gets the warning that it matches nothing in any exhibit.
 - A copy that was replaced counts as held until it's recalled. Each copy is recalled once, so one that's restricted again before it's returned is overdue from its first due date.
 - The notice to someone who has been removed has 7 days, whatever recipients.txt used to give them.
 - A return dated in the future is checked straight away. `history` doesn't read returns.txt.
 - `outstanding` stops at the same mistakes as `plan`, but gives none of its warnings. An unknown `--recipient` has nothing outstanding.
 - Each `release --remind` reminds again, even on the same day.
-- A page that was withheld is uncovered as soon as it's shown, even if it's blank or all blacked out. A recipient's own name on their cover isn't a page, so uncovering it needs no `--uncover`.
+- A page that was withheld is uncovered as soon as it's shown, even if it's blank or all blacked out. A title or a recipient's own name on their cover isn't a page, so uncovering it needs no `--uncover`.
 - A `release` that refuses still finishes recording an earlier one that was cut off, and names that bundle.
 - Someone who joins or changes audience is brought up to date with all of that audience's installments.
 - An order that names an unknown audience, exhibit or page stops the command, as does any line that isn't understood.
