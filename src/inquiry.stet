@@ -1,4 +1,5 @@
-// All that staff have set down: who receives what from when, the exhibits and the orders.
+// All that staff have set down: who receives what from when, the exhibits, their titles and the
+// orders.
 import time { Date }
 import ./audiences { Audience, parse_audience, parse_audiences }
 import ./copies { lists_copies, with_copies }
@@ -22,13 +23,14 @@ pub type Inquiry {
   pub readonly installments: List<Installment>,
   pub readonly orders: List<Order>,
   pub readonly exhibits: List<Exhibit>,
+  titles: Map<Number, Text>,
 }
   claim are_distinct(@recipients.map(recipient => recipient.number))
   claim are_distinct(@exhibits.map(exhibit => exhibit.number))
   claim every order in @orders { lists_copies(order, @exhibits) }
 
-// The contents of the three files that staff write.
-pub data Sources { recipients: Text, installments: Text, orders: Text }
+// The contents of the files that set it down.
+pub data Sources { recipients: Text, installments: Text, orders: Text, titles: Text = "" }
 
 pub data InvalidFile { name: Text, mistake: entries.Mistake }
 
@@ -63,11 +65,16 @@ pub fn Inquiry.parse(sources: Sources, take all_exhibits: List<Exhibit>) -> Inqu
     fail InvalidFile { name: "orders.txt", mistake }
   }
 
+  titles = parse_titles(sources.titles, numbers) catch mistake {
+    fail InvalidFile { name: "titles.txt", mistake }
+  }
+
   Inquiry {
     recipients,
     installments,
     orders: with_copies(all_orders, all_exhibits),
     exhibits: all_exhibits,
+    titles,
   }
 }
 
@@ -137,4 +144,14 @@ fn parse_exhibit_numbers(field: Field, existing: Set<Number>) -> Set<Number> {
   }
 
   numbers
+}
+
+fn parse_titles(text: Str, existing: Set<Number>) -> Map<Number, Text> {
+  var titles = Map<Number, Text>()
+  for entry in entries.parse(text, "exhibit", ["title"]) {
+    if not existing.has(entry.number) { fail entry.mistake("there's no exhibit {entry.number}") }
+    titles[entry.number] = entry.required("title").value
+  }
+
+  titles
 }

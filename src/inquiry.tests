@@ -2,6 +2,7 @@ const sample = Sources {
   recipients: "recipient 1\nname: Mei Chen\nformerly: M Chen\naudience: Lawyers\n",
   installments: "installment 1\nto: lawyers, media\nfirst day: 2027-03-02\nexhibits: 1-2\n",
   orders: "order 1\nhide from: media\nphrase: Jane\nwithhold: exhibit 1 pages 1-2\n",
+  titles: "# From the tender list\nexhibit 3\ntitle: Log: May #2\n\nExhibit 1\n  Title:  Map \n",
 }
 
 fn parse_with_exhibits(sources: Sources) -> Inquiry {
@@ -41,6 +42,10 @@ test "a recipient has from 0 to 365 days to return" {
   }
 }
 
+test "a title is the rest of its line, and an exhibit needn't have one" {
+  expect parse_with_exhibits(sample).titles == Map.of_pairs([(1, "Map"), (3, "Log: May #2")])
+}
+
 fn damage(text: Str, position: u8, inserted: Str) -> Text {
   at = Int(position) % text.size
   "{text[..at]}{inserted}{text[at + 1..]}"
@@ -51,6 +56,7 @@ test "a damaged file never crashes the program" (position: u8, inserted: Text) {
     Sources { ..sample, recipients: damage(sample.recipients, position, inserted) },
     Sources { ..sample, installments: damage(sample.installments, position, inserted) },
     Sources { ..sample, orders: damage(sample.orders, position, inserted) },
+    Sources { ..sample, titles: damage(sample.titles, position, inserted) },
   )
   _ = parse_with_exhibits(sources) catch invalid { expect invalid.mistake.line >= 1 }
 }

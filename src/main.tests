@@ -80,7 +80,7 @@ test "plan looks ahead to the day that an order begins" with scenarios {
 
 // Guessing at the encoding could leave a name such as José unmatched.
 test "a file that isn't UTF-8 stops the command" with scenarios {
-  path = each("inquiry/orders.txt", "inquiry/exhibits/2.txt")
+  path = each("inquiry/orders.txt", "inquiry/titles.txt", "inquiry/exhibits/2.txt")
   with_inquiry(() => {
     write_file(path, concat(["{name_order}word: Jos", [0xe9]]))
     outcome = run_command("release inquiry")
@@ -1202,5 +1202,33 @@ test "a recalled copy that the register never sent is taken to be restricted" wi
     write_file("inquiry/register.json", saved.replace(`3,"bundle":1`, `3,"bundle":9`))
     write_file("inquiry/orders.txt", "")
     expect run_command("outstanding inquiry").stdout.contains("page 3 from bundle 9 (overdue)")
+  })
+}
+
+test "a mistake in titles.txt stops the command, and is given with its line" with scenarios {
+  (rest, message) = each(
+    ("exhibit 3\ntitle: Weather report", "3: there's no exhibit 3"),
+    ("exhibit 02\ntitle: Log", "3: exhibit 2 is listed twice"),
+    ("title: May 2024", "3: 'title' is given twice"),
+    ("May 2024", "3: expected 'exhibit NUMBER', or a field below one"),
+    ("date: May 2024", "3: expected one of these fields: title"),
+    ("exhibit 1", "3: 'title' is missing"),
+    ("exhibit 1\ntitle: \u{a0}", "4: 'title' has no value"),
+  )
+  with_notices(() => {
+    before = run_command("history inquiry")
+    write_file("inquiry/titles.txt", "exhibit 2\n  title: Maintenance log\n{rest}\n")
+    for command in ["plan inquiry", "release inquiry --remind", "outstanding inquiry"] {
+      expect run_command(command) == refusal("titles.txt line {message}")
+    }
+
+    expect before.exit_code == 0 and run_command("history inquiry") == before
+  })
+}
+
+test "titles that are out of reach aren't taken for none" with scenarios {
+  with_inquiry(() => {
+    by_hand(() => file_details.make_symlink("unmounted/titles.txt", "inquiry/titles.txt"))
+    expect run_command("plan inquiry") == refusal("inquiry/titles.txt: no such file or folder")
   })
 }

@@ -24,11 +24,14 @@ fn file_in(folder: Path, name: Str) -> Path { "{folder}/{name}" }
 fn register_in(folder: Path) -> Path { "{folder}/register.json" }
 
 pub fn load_inquiry(folder: Path) -> Inquiry {
+  titles: Path = "{folder}/titles.txt"
+
   // A missing orders.txt is an error. Taking it as empty would lift every order.
   sources = Sources {
     recipients: io.read_text("{folder}/recipients.txt"),
     installments: io.read_text("{folder}/installments.txt"),
     orders: io.read_text("{folder}/orders.txt"),
+    titles: if io.exists(titles) { io.read_text(titles) } else { "" },
   }
 
   Inquiry.parse(sources, load_exhibits("{folder}/exhibits"))
