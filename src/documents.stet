@@ -10,6 +10,7 @@ import ./notices { RecalledCopy }
 import ./obligations { sends_right_version }
 import ./redaction { are_allowed }
 import ./register { Addressee, Bundle, Catalog, Delivery, Sent, Update }
+import ./titles { Title, Titles }
 import ./views { View, rendering }
 import ./wording { RecalledPages, numbered, recalled_pages }
 
@@ -123,6 +124,7 @@ pub fn for_delivery(
   bundle: Bundle,
   inquiry: Inquiry,
   catalog: Catalog,
+  all_titles: Titles,
 ) -> List<Document> {
   proved require every update in delivery.updates {
     sends_right_version(
@@ -140,7 +142,8 @@ pub fn for_delivery(
   var documents = delivery.updates.filter_map(update => pages_for(update, bundle, inquiry, catalog))
   documents.push(Document {
     name: "cover.txt",
-    text: cover(heading, delivery.updates, delivery.has_recalls(), delivery.has_reminders()),
+    text: cover(heading, delivery.updates, delivery.has_recalls(), delivery.has_reminders())
+      + title_list(titles.on_cover(delivery, all_titles)),
   })
 
   if delivery.has_recalls() {
@@ -227,6 +230,11 @@ fn cover(heading: Str, updates: [Update], has_notice: Bool, has_reminder: Bool) 
   }
 
   text
+}
+
+fn title_list(listed: [Title]) -> Text {
+  if listed.is_empty() { return "" }
+  "\nTitles:\n" + listed.map(title => "  Exhibit {title.exhibit}: {title.text}\n").join("")
 }
 
 fn instructions(due: Date) -> Text {

@@ -13,7 +13,8 @@ fn release(edit register: Register, orders: Str) -> Map<Text, Text> {
   inquiry = Inquiry.parse(sources, [Exhibit(9, "Mr Page\n\u{c}Jane was there\n")])
   bundle = planning.make_plan(inquiry, register, Date { year: 2027, month: 3, day: 1 }).bundle
   register.add(bundle)
-  documents = for_delivery(bundle.deliveries[0], bundle, inquiry, register.catalog())
+  all_titles = titles.for_bundle(bundle, inquiry)
+  documents = for_delivery(bundle.deliveries[0], bundle, inquiry, register.catalog(), all_titles)
   Map.of(documents, document => (document.name, document.text))
 }
 

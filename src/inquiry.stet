@@ -7,6 +7,7 @@ import ./deadlines { Days, usual_days }
 import ./entries { Field }
 import ./exhibits { Exhibit, Number, are_distinct }
 import ./orders { Order }
+import ./redaction
 
 pub data Recipient {
   number: Number,
@@ -23,6 +24,7 @@ pub type Inquiry {
   pub readonly installments: List<Installment>,
   pub readonly orders: List<Order>,
   pub readonly exhibits: List<Exhibit>,
+  // These are private, so that a title can only be had with its redactions.
   titles: Map<Number, Text>,
 }
   claim are_distinct(@recipients.map(recipient => recipient.number))
@@ -103,6 +105,10 @@ pub fn Inquiry.days_to_return(self, recipient: Number) -> Days {
   claim result == 7 or any listed in @recipients { listed.number == recipient }
 
   @recipients.first_where(listed => listed.number == recipient)?.days_to_return else usual_days
+}
+
+pub fn Inquiry.title_for(self, audience: Audience?, exhibit: Number, date: Date) -> Text? {
+  redaction.redact_line(try @titles.get(exhibit), @orders, audience, date)
 }
 
 fn parse_recipients(text: Str) -> List<Recipient> {

@@ -1232,3 +1232,137 @@ test "titles that are out of reach aren't taken for none" with scenarios {
     expect run_command("plan inquiry") == refusal("inquiry/titles.txt: no such file or folder")
   })
 }
+
+const ferry_titles = """
+  exhibit 10
+    title: Winter timetable
+  exhibit 1
+    title: Deckhand's statement
+  exhibit 2
+    title: Maintenance log, May 2024
+  """
+
+const only_counsel = "recipient 1\nname: Mei Chen\naudience: lawyers\n"
+
+// Exhibits 1 and 2 name Tom Nguyen. Exhibit 2 isn't due to the public.
+fn with_titles(scene: fn()) {
+  with_inquiry(() => {
+    write_file(
+      "inquiry/exhibits/1-jane-citizen.txt",
+      "Statement of Jane Citizen.\n\u{c}I told Tom Nguyen about the alarm.\n",
+    )
+    write_file("inquiry/exhibits/2.txt", "3 May: bilge alarm reported to Tom Nguyen.\n")
+    write_file("inquiry/exhibits/10-timetable.txt", "The ferry leaves at noon.\n")
+    write_file("inquiry/recipients.txt", counsel_and_website)
+    write_file(
+      "inquiry/installments.txt",
+      "installment 1\nto: lawyers\nexhibits: 1-2, 10\ninstallment 2\nto: public\nexhibits: 1, 10",
+    )
+    write_file("inquiry/titles.txt", ferry_titles)
+    scene()
+  })
+}
+
+fn cover_of(bundle: Int, recipient: Int) -> Text {
+  read_file("inquiry/bundles/000{bundle}/recipient-{recipient}/cover.txt") else panic("no cover")
+}
+
+fn titles_on(bundle: Int, recipient: Int) -> List<Text> {
+  cover = cover_of(bundle, recipient)
+  list = cover.cut_text("\n\nTitles:\n").1 else return []
+  list.lines().map(line => "{line.trim_prefix("  Exhibit ")}")
+}
+
+test "a cover ends with its own exhibits' titles, in order of number" with scenarios {
+  with_titles(() => {
+    write_file("inquiry/titles.txt", "exhibit 10\ntitle: Timetable\nexhibit 2\ntitle: Log")
+    _ = run_release()
+    expect cover_of(1, 1) == """
+      Bundle 1, 2027-03-01
+      To recipient 1: Mei Chen
+
+      Enclosed:
+        exhibit-1.txt: pages 1-2
+        exhibit-2.txt: page 1
+        exhibit-10.txt: page 1
+
+      Titles:
+        Exhibit 2: Log
+        Exhibit 10: Timetable
+
+      """
+    expect titles_on(1, 2) == ["10: Timetable"]
+  })
+}
+
+test "a title changes only the covers that give it, and isn't recorded" with scenarios {
+  with_titles(() => {
+    remove_file("inquiry/titles.txt")
+    _ = run_release()
+    saved = read_file("inquiry/register.json")
+    var expected = files_in_bundle("0001")
+    expected["recipient-1/cover.txt"] = "{cover_of(1, 1)}\nTitles:\n  Exhibit 2: Log\n"
+
+    remove_file("inquiry/register.json")
+    by_hand(() => io.remove_tree("inquiry/bundles"))
+    write_file("inquiry/titles.txt", "exhibit 2\ntitle: Log")
+    _ = run_release()
+    expect files_in_bundle("0001") == expected and read_file("inquiry/register.json") == saved
+  })
+}
+
+test "an edited title causes no bundle, and is used in the next" with scenarios {
+  with_titles(() => {
+    _ = run_release()
+    for edited in ["", "exhibit 2\ntitle: Engineer's log"] {
+      write_file("inquiry/titles.txt", edited)
+      expect run_release() == "Nothing new on 2027-03-01. The last bundle is 1, of 2027-03-01.\n"
+    }
+
+    write_file("inquiry/orders.txt", engineer_order)
+    _ = run_release()
+    expect titles_on(2, 1) == ["2: Engineer's log"] and titles_on(2, 2).is_empty()
+  })
+}
+
+test "a title's phrase is hidden from just those whom an order keeps it from" with scenarios {
+  (title, redacted) = each(
+    ("Statement of Jane Citizen", "Statement of █████"),
+    ("JANE-CITIZEN's diary", "█████'s diary"),
+    ("Jané™ Citizen", "█████"),
+  )
+  with_titles(() => {
+    write_file("inquiry/titles.txt", "exhibit 10\ntitle: {title}")
+    write_file("inquiry/orders.txt", name_order)
+    _ = run_release()
+    expect titles_on(1, 1) == ["10: {title}"] and titles_on(1, 2) == ["10: {redacted}"]
+  })
+}
+
+test "every order in force redacts the titles for someone who is off the list" with scenarios {
+  audience = each("public", "lawyers")
+  with_titles(() => {
+    _ = run_release()
+    write_file("inquiry/recipients.txt", only_counsel)
+    write_file(
+      "inquiry/orders.txt",
+      "order 1\nhide from: {audience}\nword: deckhand\nlast day: 2027-03-08\n"
+        + "order 2\nhide from: {audience}\nword: winter\nfirst day: 2027-03-09\n",
+    )
+    _ = run_release()
+    expect titles_on(2, 2) == ["1: █████'s statement", "10: Winter timetable"]
+    set_clock("2027-03-09T00:00:00Z")
+    _ = run_release("--remind")
+    expect titles_on(3, 2) == ["1: Deckhand's statement", "10: █████ timetable"]
+  })
+}
+
+test "an exhibit that's withheld in full keeps its title, but not a restricted phrase"
+    with scenarios {
+  with_titles(() => {
+    write_file("inquiry/titles.txt", "exhibit 1\ntitle: Statement of Jane Citizen")
+    write_file("inquiry/orders.txt", "{name_order}withhold: exhibit 1")
+    _ = run_release()
+    expect titles_on(1, 2) == ["1: Statement of █████"]
+  })
+}

@@ -9,6 +9,7 @@ import ./outstanding { Status }
 import ./planning
 import ./register { Register }
 import ./returns
+import ./titles
 import ./uncovering
 
 table Word | text: Str {
@@ -406,9 +407,10 @@ fn release(edit register: Register, model: Model) -> List<Parcel> {
   found = uncovering.find(bundle, register)
   if not bundle.deliveries.is_empty() { register.add(bundle) }
   register = Register.decode(register.encode())
+  all_titles = titles.for_bundle(bundle, current)
   var parcels = List.filled(3, Parcel {})
   for delivery in bundle.deliveries {
-    files = documents.for_delivery(delivery, bundle, current, register.catalog())
+    files = documents.for_delivery(delivery, bundle, current, register.catalog(), all_titles)
     parcels[delivery.to.number - 1] = read_parcel(files)
   }
 

@@ -63,8 +63,14 @@ pub fn find_phrases(search: Search, order: Order) -> Finding {
     covers(result.found, at) == restricts_text(order, search.text, at)
   }
 
+  Finding { order, found: occurrences(search, order) }
+}
+
+fn occurrences(search: Search, order: Order) -> List<Span> {
+  claim every at: Int { covers(result, at) == restricts_text(order, search.text, at) }
+
   forms = order.phrases.flat_map(restricted => restricted.forms)
-  Finding { order, found: forms.flat_map(form => search.find(form)) }
+  forms.flat_map(form => search.find(form))
 }
 
 pub spec fn are_findings(findings: [Finding], exhibit: Exhibit, all_orders: [Order]) -> Bool {
@@ -157,20 +163,33 @@ pub proof fn an_order_stands_alone(
   }
 }
 
-// Applies every order in force, whatever its audience, since a former recipient has none.
-fn view_of_name(name: Str, all_orders: [Order], date: Date) -> View {
+// Every order in force applies to someone who has no audience.
+fn view_of_line(line: Str, all_orders: [Order], audience: Audience?, date: Date) -> View {
   claim every at: Int {
-    hides(result, at)
-      == any order in all_orders { applies_on(order, date) and restricts_text(order, name, at) }
+    hides(result, at) == any order in all_orders {
+      is_exempt = audience is some(known) and not applies_to(order, known)
+      applies_on(order, date) and not is_exempt and restricts_text(order, line, at)
+    }
   }
 
-  search = Search(name)
-  in_force = all_orders.filter(order => order.is_in_force(date))
-  :shown(spans.merge(in_force.flat_map(order => find_phrases(search, order).found)))
+  search = Search(line)
+  found = all_orders.flat_map(order => {
+    binds = if audience is some(known) { order.binds(known, date) } else { order.is_in_force(date) }
+    if binds { occurrences(search, order) } else { [] }
+  })
+
+  :shown(spans.merge(found))
 }
 
-pub fn redact_name(name: Str, all_orders: [Order], date: Date) -> Text {
-  claim result.bytes == rendering(view_of_name(name, all_orders, date), name)
+pub fn redact_line(line: Str, all_orders: [Order], audience: Audience?, date: Date) -> Text {
+  claim result.bytes == rendering(view_of_line(line, all_orders, audience, date), line)
 
-  view_of_name(name, all_orders, date).render(name)
+  view_of_line(line, all_orders, audience, date).render(line)
+}
+
+// Applies every order in force, whatever its audience, since a former recipient has none.
+pub fn redact_name(name: Str, all_orders: [Order], date: Date) -> Text {
+  claim result.bytes == rendering(view_of_line(name, all_orders, none, date), name)
+
+  redact_line(name, all_orders, none, date)
 }

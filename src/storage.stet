@@ -10,6 +10,7 @@ import ./inquiry { Inquiry, Sources }
 import ./obligations
 import ./register { Bundle, Catalog, Delivery, Register }
 import ./returns { Return }
+import ./titles
 
 pub type FolderError =
   | unnumbered_exhibit(file_name: Text)
@@ -24,14 +25,14 @@ fn file_in(folder: Path, name: Str) -> Path { "{folder}/{name}" }
 fn register_in(folder: Path) -> Path { "{folder}/register.json" }
 
 pub fn load_inquiry(folder: Path) -> Inquiry {
-  titles: Path = "{folder}/titles.txt"
+  titles_file: Path = "{folder}/titles.txt"
 
   // A missing orders.txt is an error. Taking it as empty would lift every order.
   sources = Sources {
     recipients: io.read_text("{folder}/recipients.txt"),
     installments: io.read_text("{folder}/installments.txt"),
     orders: io.read_text("{folder}/orders.txt"),
-    titles: if io.exists(titles) { io.read_text(titles) } else { "" },
+    titles: if io.exists(titles_file) { io.read_text(titles_file) } else { "" },
   }
 
   Inquiry.parse(sources, load_exhibits("{folder}/exhibits"))
@@ -162,8 +163,9 @@ fn write_draft(draft: Path, inquiry: Inquiry, updated: Register, bundle: Bundle)
   io.make_folders(draft)
   save_register(draft, updated)
   catalog = updated.catalog()
+  all_titles = titles.for_bundle(bundle, inquiry)
   for delivery in bundle.deliveries {
-    enclosed = documents.for_delivery(delivery, bundle, inquiry, catalog)
+    enclosed = documents.for_delivery(delivery, bundle, inquiry, catalog, all_titles)
     write_parcel(parcel_in(draft, delivery.to.number), enclosed)
   }
 }
