@@ -11,6 +11,7 @@ import ./planning
 import ./register
 import ./reports
 import ./storage
+import ./titles
 import ./uncovering { Uncovered }
 import ./warnings
 
@@ -100,7 +101,8 @@ fn plan(folder: Path, options: PlanOptions) -> Text {
   bundle = next.bundle
   if bundle.deliveries.is_empty() { return reports.nothing_new(earlier, date) }
   warn(uncovering.find(bundle, earlier).map(uncovered => uncovered.text()))
-  "{reports.describe_bundle(bundle)}This is only a plan. Nothing was written.\n"
+  report = reports.describe_bundle(bundle, titles.for_bundle(bundle, current))
+  "{report}This is only a plan. Nothing was written.\n"
 }
 
 data WouldUncover { found: List<Uncovered> }
@@ -142,9 +144,10 @@ fn release(folder: Path, options: ReleaseOptions) -> Text {
     if not found.is_empty() { fail WouldUncover { found } }
   }
 
+  report = reports.describe_bundle(bundle, titles.for_bundle(bundle, current))
   storage.publish(folder, current, earlier, bundle)
   name = storage.bundle_name(bundle.number)
-  "{reports.describe_bundle(bundle)}Send each recipient their own folder from bundles/{name}.\n"
+  "{report}Send each recipient their own folder from bundles/{name}.\n"
 }
 
 fn history(folder: Path, options: HistoryOptions) -> Text {

@@ -1313,10 +1313,12 @@ test "a title changes only the covers that give it, and isn't recorded" with sce
 
 test "an edited title causes no bundle, and is used in the next" with scenarios {
   with_titles(() => {
+    remove_file("inquiry/titles.txt")
     _ = run_release()
-    for edited in ["", "exhibit 2\ntitle: Engineer's log"] {
+    for edited in [ferry_titles, "", "exhibit 2\ntitle: Engineer's log"] {
       write_file("inquiry/titles.txt", edited)
-      expect run_release() == "Nothing new on 2027-03-01. The last bundle is 1, of 2027-03-01.\n"
+      stdout = "Nothing new on 2027-03-01. The last bundle is 1, of 2027-03-01.\n"
+      expect run_command("plan inquiry") == CommandResult { stdout } and run_release() == stdout
     }
 
     write_file("inquiry/orders.txt", engineer_order)
@@ -1334,8 +1336,10 @@ test "a title's phrase is hidden from just those whom an order keeps it from" wi
   with_titles(() => {
     write_file("inquiry/titles.txt", "exhibit 10\ntitle: {title}")
     write_file("inquiry/orders.txt", name_order)
-    _ = run_release()
+    report = run_release()
     expect titles_on(1, 1) == ["10: {title}"] and titles_on(1, 2) == ["10: {redacted}"]
+    expect report.lines().filter_map(line => line.strip_prefix("    exhibit 10: titled "))
+      == [title, redacted]
   })
 }
 
@@ -1364,5 +1368,90 @@ test "an exhibit that's withheld in full keeps its title, but not a restricted p
     write_file("inquiry/orders.txt", "{name_order}withhold: exhibit 1")
     _ = run_release()
     expect titles_on(1, 2) == ["1: Statement of █████"]
+  })
+}
+
+test "plan and release report each title that a cover gives" with scenarios {
+  with_titles(() => {
+    write_file(
+      "inquiry/titles.txt",
+      "# From the tender list\nexhibit 10\n  title: Timetable: winter 2024 (café copy)\n\n"
+        + "exhibit 2\n  title: Maintenance log, May 2024\n",
+    )
+    report = """
+      Bundle 1, 2027-03-01
+        recipient 1: Mei Chen (lawyers)
+          exhibit 1: release pages 1-2 (version 1)
+          exhibit 2: titled Maintenance log, May 2024
+          exhibit 2: release page 1 (version 1)
+          exhibit 10: titled Timetable: winter 2024 (café copy)
+          exhibit 10: release page 1 (version 1)
+        recipient 2: Inquiry website (public)
+          exhibit 1: release pages 1-2 (version 1)
+          exhibit 10: titled Timetable: winter 2024 (café copy)
+          exhibit 10: release page 1 (version 1)
+
+      """
+    expect run_command("plan inquiry")
+      == CommandResult { stdout: "{report}This is only a plan. Nothing was written.\n" }
+    expect run_release() == "{report}Send each recipient their own folder from bundles/0001.\n"
+  })
+}
+
+test "a title is reported ahead of a recall, and not for an exhibit that's left alone"
+    with scenarios {
+  with_titles(() => {
+    _ = run_release()
+    write_file("inquiry/orders.txt", engineer_order)
+    stdout = """
+      Bundle 2, 2027-03-01
+        recipient 1: Mei Chen (lawyers)
+          exhibit 1: titled Deckhand's statement
+          exhibit 1: recall page 2 from bundle 1
+          exhibit 1: replace page 2 (version 2)
+          exhibit 2: titled Maintenance log, May 2024
+          exhibit 2: recall page 1 from bundle 1
+          exhibit 2: replace page 1 (version 2)
+        recipient 2: Inquiry website (public)
+          exhibit 1: titled Deckhand's statement
+          exhibit 1: recall page 2 from bundle 1
+          exhibit 1: replace page 2 (version 2)
+      This is only a plan. Nothing was written.
+
+      """
+    expect run_command("plan inquiry") == CommandResult { stdout }
+  })
+}
+
+test "reminders and former recipients get titles, but history and outstanding give none"
+    with scenarios {
+  with_titles(() => {
+    _ = run_release()
+    write_file("inquiry/orders.txt", engineer_order)
+    _ = run_release()
+    write_file("inquiry/recipients.txt", only_counsel)
+    write_returns([(1, 2, "2027-03-03\nonly: exhibit 1")])
+    set_clock("2027-03-09T00:00:00Z")
+    expect run_command("plan inquiry --remind").stdout == """
+      Bundle 3, 2027-03-09
+        recipient 1: Mei Chen (lawyers)
+          exhibit 2: titled Maintenance log, May 2024
+          exhibit 2: remind of page 1 from bundle 1
+        recipient 2: Inquiry website (no longer listed)
+          exhibit 1: titled Deckhand's statement
+          exhibit 1: recall page 1 from bundle 1
+          exhibit 1: recall page 2 from bundle 2
+          exhibit 1: remind of page 2 from bundle 1
+          exhibit 10: titled Winter timetable
+          exhibit 10: recall page 1 from bundle 1
+      This is only a plan. Nothing was written.
+
+      """
+
+    commands = ["history inquiry", "outstanding inquiry"]
+    titled = commands.map(command => run_command(command))
+    expect titled.all(outcome => outcome.stdout.contains("exhibit 2: "))
+    remove_file("inquiry/titles.txt")
+    expect commands.map(command => run_command(command)) == titled
   })
 }

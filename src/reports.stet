@@ -3,6 +3,7 @@ import time { Date }
 import ./exhibits { Number }
 import ./outstanding { Outstanding, Status }
 import ./register { Addressee, Bundle, Delivery, Register, Update, Version }
+import ./titles { Titles }
 import ./wording { numbered, recalled_pages }
 
 // Names the last bundle, in case the run that wrote it was cut off before it could say so.
@@ -11,12 +12,13 @@ pub fn nothing_new(register: Register, date: Date) -> Text {
   "Nothing new on {date}. The last bundle is {last.number}, of {last.date}.\n"
 }
 
-pub fn describe_bundle(bundle: Bundle) -> Text {
+pub fn describe_bundle(bundle: Bundle, all_titles: Titles = Map()) -> Text {
   var text = "Bundle {bundle.number}, {bundle.date}\n"
   for delivery in bundle.deliveries {
     text.add("  {describe_addressee(delivery.to)}\n")
     for update in delivery.updates {
-      for action in actions(update) { text.add("    exhibit {update.exhibit}: {action}\n") }
+      title = all_titles.get((delivery.to.audience, update.exhibit))
+      for action in actions(update, title) { text.add("    exhibit {update.exhibit}: {action}\n") }
     }
   }
 
@@ -28,8 +30,10 @@ fn describe_addressee(to: Addressee) -> Text {
   "recipient {to.number}: {to.name} ({audience})"
 }
 
-fn actions(update: Update) -> List<Text> {
-  var lines = recalled_pages(update.recalls).map(recalled => "recall {recalled.text()}")
+fn actions(update: Update, title: Str?) -> List<Text> {
+  var lines = List<Text>()
+  if title is some(text) { lines.push("titled {text}") }
+  lines += recalled_pages(update.recalls).map(recalled => "recall {recalled.text()}")
   overdue = update.reminders.flat_map(reminder => reminder.copies)
   lines += recalled_pages(overdue).map(recalled => "remind of {recalled.text()}")
   if update.sent is some(sent) {
@@ -45,7 +49,7 @@ pub fn history(register: Register, exhibit: Number?, recipient: Number?) -> Text
   bundles = register.bundles.filter_map(bundle => narrow(bundle, exhibit, recipient))
   if bundles.is_empty() { return "The register has no such release.\n" }
 
-  "{bundles.map(describe_bundle).join("")}Versions\n{versions_sent(bundles, register)}"
+  "{bundles.map(bundle => describe_bundle(bundle)).join("")}Versions\n{versions_sent(bundles, register)}"
 }
 
 fn narrow(bundle: Bundle, exhibit: Number?, recipient: Number?) -> Bundle? {
