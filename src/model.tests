@@ -67,6 +67,7 @@ data Model {
   recalled: List<Recalled> = [],
   returns: List<Text> = [],
   reminds: Bool = false,
+  title: [Word; 4]? = none,
 }
 
 fn Model.take_step(edit self, step: Step) {
@@ -144,8 +145,14 @@ fn Model.as_inquiry(self) -> Inquiry {
     })
   }
 
+  // Exhibit 2 is never due to anyone.
+  if @title is some(words) {
+    title = words.map(word => word.text).join(" ")
+    sources.titles = "exhibit 2\ntitle: Unreleased\nexhibit 1\ntitle: {title}\n"
+  }
+
   text = @tokens.map(token => "{token.word.text}{token.separator.text}").join("")
-  Inquiry.parse(sources, [Exhibit(1, "{text}end")])
+  Inquiry.parse(sources, [Exhibit(1, "{text}end"), Exhibit(2, "unreleased")])
 }
 
 data Line { number: Int, page: Int, text: Text = "", positions: List<Int> = [] }
@@ -224,15 +231,42 @@ fn Model.words_in_phrase(self, phrase: [Word], headers: [Int]) -> List<Int> {
   found
 }
 
-fn Model.hidden_words(self, restriction: Restriction) -> List<Int> {
-  phrase: List<Word> = match restriction {
+fn Restriction.words(self) -> List<Word> {
+  match self {
     :one(word) => [word]
     :two(first, second) => [first, second]
     :three(first, second, third) => [first, second, third]
-    :first_page => return []
+    :first_page => []
+  }
+}
+
+fn Model.hidden_words(self, restriction: Restriction) -> List<Int> {
+  if restriction is :first_page { return [] }
+  @words_in_phrase(restriction.words(), @words_in_headers())
+}
+
+fn Model.title_list(self, listed: Group?) -> Text? {
+  words = try @title
+  var hidden = List<Int>()
+  for order in @orders {
+    if listed is some(group) and group != order.group { continue }
+    if not (order.first_day <= @day <= order.last_day) { continue }
+    phrase = order.restriction.words()
+    for at in 0..=words.size - phrase.size {
+      if words[at..at + phrase.size] == phrase { hidden += positions(at, at + phrase.size) }
+    }
   }
 
-  @words_in_phrase(phrase, @words_in_headers())
+  var line = "  Exhibit 1:"
+  for at, word in words {
+    if not hidden.has(at) {
+      line.add(" {word.text}")
+    } else if not hidden.has(at - 1) {
+      line.add(" █████")
+    }
+  }
+
+  "{line}\n"
 }
 
 // Each page's words, run together.
@@ -293,6 +327,7 @@ data Parcel {
   uncovered: List<Int> = [],
   confirmation: Text? = none,
   reminded: List<Text> = [],
+  title_list: Text? = none,
   // This is from before the parcel, and is only for staff.
   outstanding: Map<Text, Status> = Map(),
 }
@@ -355,6 +390,7 @@ fn Model.deliver(edit self, recipient: Int) -> Parcel {
 
   @held[recipient] = kept
   parcel.recalled.sort()
+  if parcel.is_sent() { parcel.title_list = @title_list(@groups[recipient]) }
   parcel
 }
 
@@ -391,7 +427,9 @@ fn read_parcel(files: [Document]) -> Parcel {
       parcel.confirmation = file.text.lines().first_where(line => line.starts_with("Confirm"))
     } else if file.name == "reminder.txt" {
       parcel.reminded = read_reminder(file.text)
-    } else if file.name != "cover.txt" {
+    } else if file.name == "cover.txt" {
+      parcel.title_list = file.text.cut_text("\n\nTitles:\n").1
+    } else {
       for page in file.text.split('\u{c}') { parcel.pages.push(page) }
     }
   }
@@ -458,6 +496,19 @@ test "due dates, outstanding copies and reminders are the model's, whatever is r
     model.take_step(step)
     for follow_up in follow_ups { model.follow_up(follow_up) }
     model.reminds = reminds
+    expect_release_as_modeled(edit register, edit model)
+  }
+}
+
+test "covers have the model's titles, and no edit of a title changes anything else" (
+  tokens: [Token; 6],
+  rounds: [(Step, FollowUp, [Word; 4]?); 10],
+) {
+  var model = Model { tokens: copy tokens, reminds: true }, register = Register()
+  for (step, follow_up, title) in rounds {
+    model.take_step(step)
+    model.follow_up(follow_up)
+    model.title = title
     expect_release_as_modeled(edit register, edit model)
   }
 }
