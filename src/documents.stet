@@ -80,9 +80,11 @@ spec fn is_reminder(
 
 spec fn is_cover(document: Document, delivery: Delivery, bundle: Bundle, inquiry: Inquiry) -> Bool {
   heading = heading_for(delivery.to, bundle, inquiry)
-  document.name == "cover.txt"
-    and document.text
-      == cover(heading, delivery.updates, delivery.has_recalls(), delivery.has_reminders())
+  top = cover(heading, delivery.updates, delivery.has_recalls(), delivery.has_reminders())
+  document.name == "cover.txt" and any listed: List<Title> {
+    titles.are_listed(listed, delivery, inquiry, bundle.date)
+      and document.text.bytes == top.bytes + title_list(listed).bytes
+  }
 }
 
 // Whether these are all of the delivery's documents, and nothing else.
@@ -101,6 +103,7 @@ pub spec fn are_for(
       or any document in documents { has_pages(document, update, to, bundle, inquiry, catalog) }
   }
 
+  has_cover = any document in documents { is_cover(document, delivery, bundle, inquiry) }
   has_notice = any document in documents { is_notice(document, delivery, bundle, inquiry) }
   has_reminder = any document in documents { is_reminder(document, delivery, bundle, inquiry) }
   has_nothing_else = every document in documents {
@@ -113,6 +116,7 @@ pub spec fn are_for(
   }
 
   has_all_pages
+    and has_cover
     and (has_notice or not delivery.has_recalls())
     and (has_reminder or not delivery.has_reminders())
     and has_nothing_else
@@ -136,6 +140,7 @@ pub fn for_delivery(
     )
   }
 
+  proved require titles.are_for(all_titles, delivery, inquiry, bundle.date)
   claim are_for(result, delivery, bundle, inquiry, catalog)
 
   heading = heading_for(delivery.to, bundle, inquiry)
@@ -232,7 +237,14 @@ fn cover(heading: Str, updates: [Update], has_notice: Bool, has_reminder: Bool) 
   text
 }
 
+spec fn title_line(title: Title) -> [u8] {
+  "  Exhibit ".bytes + signed_decimal(title.exhibit) + ": ".bytes + title.text.bytes + "\n".bytes
+}
+
 fn title_list(listed: [Title]) -> Text {
+  claim result.bytes
+    == if listed.is_empty() { [] } else { "\nTitles:\n".bytes + listed.map(title_line).join("") }
+
   if listed.is_empty() { return "" }
   "\nTitles:\n" + listed.map(title => "  Exhibit {title.exhibit}: {title.text}\n").join("")
 }

@@ -107,7 +107,16 @@ pub fn Inquiry.days_to_return(self, recipient: Number) -> Days {
   @recipients.first_where(listed => listed.number == recipient)?.days_to_return else usual_days
 }
 
+pub spec fn differ_only_in_titles(inquiry: Inquiry, other: Inquiry) -> Bool {
+  identical(other, Inquiry { ..inquiry, titles: other.titles })
+}
+
 pub fn Inquiry.title_for(self, audience: Audience?, exhibit: Number, date: Date) -> Text? {
+  claim (result is none) == not @titles.has(exhibit)
+  claim if @titles.get(exhibit) is some(written) {
+    result == redaction.redact_line(written, @orders, audience, date)
+  }
+
   redaction.redact_line(try @titles.get(exhibit), @orders, audience, date)
 }
 

@@ -8,7 +8,7 @@ import ./exhibits { Exhibit, Number, are_distinct }
 import ./holdings {
   Holding, Recall, is_of_changed_copy, lists_outdated, recalls_every_leak, recalls_everything,
 }
-import ./inquiry { Inquiry }
+import ./inquiry { Inquiry, differ_only_in_titles }
 import ./notices { RecalledCopy }
 import ./obligations
 import ./outstanding { Outstanding }
@@ -43,6 +43,13 @@ pub fn make_plan(
 
   claim if succeeds {
     every delivery in result.bundle.deliveries { has_due_date(delivery, inquiry, date) }
+  }
+
+  // A cover gives the title of each update's exhibit, redacted for the delivery's audience.
+  claim if succeeds {
+    every delivery in result.bundle.deliveries {
+      is_addressee(delivery.to, inquiry) and delivery.has_no_idle_update()
+    }
   }
 
   claim if succeeds {
@@ -109,6 +116,22 @@ pub proof fn returns_change_no_page(
     all = addressees(inquiry, register)
     entitlements = Entitlements(inquiry, catalog, date)
     planned_pages_agree(chased.bundle, plain.bundle, all, inquiry, register, catalog, entitlements)
+  }
+}
+
+// No title causes a bundle, or changes which pages are sent, recalled or reminded of.
+pub proof fn titles_change_no_plan(
+  inquiry: Inquiry,
+  retitled: Inquiry,
+  register: Register,
+  date: Date,
+  all_returns: [Return],
+  remind: Bool,
+) {
+  require differ_only_in_titles(inquiry, retitled)
+  claim if make_plan(inquiry, register, date, all_returns, remind) returns before
+      and make_plan(retitled, register, date, all_returns, remind) returns after {
+    before == after
   }
 }
 
@@ -335,6 +358,7 @@ fn plan_deliveries(
 
   claim are_distinct(result.map(delivery => delivery.to.number))
   claim every delivery in result { has_due_date(delivery, inquiry, date) }
+  claim every delivery in result { delivery.has_no_idle_update() }
   claim every recalled: RecalledCopy {
     (any delivery in result { reminds_of(delivery, recalled) })
       == (overdue.has(recalled) and any to in all { to.number == recalled.recipient })
@@ -371,6 +395,7 @@ fn serve(
 ) -> Delivery {
   proved require register.has_catalog(catalog)
   claim result.to == to and has_due_date(result, inquiry, date)
+  claim result.has_no_idle_update()
   claim is_enough(result, inquiry, register, entitlements)
   claim is_needed(result, register, entitlements)
   claim are_alike(result, bring_up_to_date(to, inquiry, register, catalog, entitlements))
@@ -393,7 +418,7 @@ fn bring_up_to_date(
   entitlements: Entitlements,
 ) -> Delivery {
   proved require register.has_catalog(catalog)
-  claim result.to == to and not result.has_reminders()
+  claim result.to == to and not result.has_reminders() and result.has_no_idle_update()
   claim recalls_enough(result, register, entitlements)
   claim sends_enough(result, inquiry, register, entitlements)
   claim is_needed(result, register, entitlements)
@@ -409,6 +434,7 @@ fn plan_delivery(
   entitlements: Entitlements,
 ) -> Delivery {
   claim result.to == to and not result.has_reminders()
+  claim result.has_no_idle_update()
   claim every exhibit, holding in held {
     entitlement = entitlements.get(to.audience, exhibit)
     settles([], [], holding, entitlement) or has_settlement(result, exhibit, holding, entitlement)

@@ -56,6 +56,17 @@ pub fn Delivery.has_reminders(self) -> Bool {
   @updates.any(update => not update.reminders.is_empty())
 }
 
+// Whether each update sends, recalls or reminds of some page.
+pub spec fn Delivery.has_no_idle_update(self) -> Bool {
+  opaque
+
+  every update in @updates {
+    update.pages().size > 0
+      or update.recalls.size > 0
+      or any reminder in update.reminders { reminder.copies.size > 0 }
+  }
+}
+
 pub spec fn Delivery.recalls(self, exhibit: Int, page: Int, from: Int) -> Bool {
   any update in @updates {
     update.exhibit == exhibit and recalls_copy(update.recalls, page, from)

@@ -30,6 +30,7 @@ pub fn add_to(take delivery: Delivery, overdue: [RecalledCopy]) -> Delivery {
   proved require every update in delivery.updates { update.reminders.is_empty() }
   claim result.to == (old delivery).to and result.due == (old delivery).due
   claim are_alike(result, old delivery)
+  claim if (old delivery).has_no_idle_update() { result.has_no_idle_update() }
   claim every recalled: RecalledCopy {
     reminds_of(result, recalled)
       == (overdue.has(recalled) and recalled.recipient == result.to.number)
@@ -73,7 +74,10 @@ pub fn add_to(take delivery: Delivery, overdue: [RecalledCopy]) -> Delivery {
 // Adds an empty update for each of the exhibits that has none.
 fn with_one_for_each(updates: [Update], exhibits: [Number]) -> List<Update> {
   claim every update in updates { result.has(update) }
-  claim every update in result { updates.has(update) or update.is_empty() }
+  claim every update in result {
+    updates.has(update) or (update.is_empty() and exhibits.has(update.exhibit))
+  }
+
   claim every exhibit in exhibits {
     any update in result { update.exhibit == exhibit }
   }
@@ -94,6 +98,7 @@ spec fn lists(all: [Reminder], recalled: RecalledCopy) -> Bool {
 }
 
 fn reminders_of(overdue: [RecalledCopy]) -> List<Reminder> {
+  claim overdue.is_empty() or any reminder in result { reminder.copies.size > 0 }
   claim every recalled: RecalledCopy {
     lists(result, recalled) == any each in overdue {
       each.notice == recalled.notice and each.due == recalled.due and each.recall == recalled.recall
