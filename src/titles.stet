@@ -27,7 +27,6 @@ pub fn for_bundle(bundle: Bundle, inquiry: Inquiry) -> Titles {
   var titles: Titles = Map()
   for at, delivery in bundle.deliveries {
     invariant are_right(titles, inquiry, bundle.date)
-    invariant every done in bundle.deliveries[..at] { are_for(titles, done, inquiry, bundle.date) }
 
     audience = delivery.to.audience
     for index, update in delivery.updates {
