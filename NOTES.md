@@ -32,13 +32,13 @@
 - The warning about a withheld page's copies lists them whether or not they're due to anyone.
 - The program's own wording, dates and numbering are never redacted, since blacking out "page" for a Mr Page would give the name away. Of the staff's text, only exhibits, their titles and recipients' names go into a bundle.
 - A recipient's name is redacted in their documents by every order in force, whatever its audience.
-- A title is redacted by the orders that bind its recipient's audience that day, or by every order in force if they're no longer listed. Each title is searched by itself. A phrase that's only in a title still gets the warning that it matches nothing in any exhibit.
+- Each title is searched for phrases by itself. A phrase that's only in a title still gets the warning that it matches nothing in any exhibit.
 - A copy that was replaced counts as held until it's recalled. Each copy is recalled once, so one that's restricted again before it's returned is overdue from its first due date.
 - The notice to someone who has been removed has 7 days, whatever recipients.txt used to give them.
 - A return dated in the future is checked straight away. `history` doesn't read returns.txt.
 - `outstanding` stops at the same mistakes as `plan`, but gives none of its warnings. An unknown `--recipient` has nothing outstanding.
 - Each `release --remind` reminds again, even on the same day.
-- A page that was withheld is uncovered as soon as it's shown, even if it's blank or all blacked out. A title or a recipient's own name on their cover isn't a page, so uncovering it needs no `--uncover`.
+- A page that was withheld is uncovered as soon as it's shown, even if it's blank or all blacked out. A recipient's own name on their cover isn't a page, so uncovering it needs no `--uncover`.
 - A `release` that refuses still finishes recording an earlier one that was cut off, and names that bundle.
 - Someone who joins or changes audience is brought up to date with all of that audience's installments.
 - An order that names an unknown audience, exhibit or page stops the command, as does any line that isn't understood.

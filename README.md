@@ -25,9 +25,9 @@ Run `release` after any edit, and on each day that an order or installment start
 
 ## The inquiry's folder
 
-Staff write these, in UTF-8. example/ has all but returns.txt. In the last four, a line that begins with `#` is a comment.
+Staff write these, in UTF-8. example/ has all but returns.txt. In the last five, a line that begins with `#` is a comment.
 
-**exhibits/** has a file for each exhibit, such as `12.txt` or `12-any-title.txt`, with form feeds between its pages, as `pdftotext` writes them. The title is never sent. A released exhibit can't change, so a correction needs a new number. Then check that its withheld pages are [still withheld](#copies-of-a-withheld-page).
+**exhibits/** has a file for each exhibit, such as `12.txt` or `12-any-name.txt`, with form feeds between its pages, as `pdftotext` writes them. The file's name is never sent, or used as a title. A released exhibit can't change, so a correction needs a new number. Then check that its withheld pages are [still withheld](#copies-of-a-withheld-page).
 
 **recipients.txt** gives each recipient a number, a `name` and one `audience`. To change a name, keep the old one on a line such as `formerly: M Chen`. Someone who is removed has everything recalled. A line such as `days to return: 1` gives them from 0 to 365 days to answer a new recall notice, in place of 7.
 
@@ -50,6 +50,8 @@ Staff write these, in UTF-8. example/ has all but returns.txt. In the last four,
 - Matching ignores case, accents and punctuation, and finds [a phrase that's split](#phrases-that-are-split). It doesn't guess: list "Ms Citizen", "Citizen, Jane" and scanning errors yourself. List a Greek word that has an iota subscript both with and without it, since the subscript is a letter when it's composed and an accent when it isn't. Where one is written differently on a withheld page's copy, name that page too.
 - A `phrase` or `word` with signs or raised marks, such as `Acme™ Holdings`, is hidden both as written and with all of those left out, if any letter or digit remains.
 
+**titles.txt** is optional, and gives exhibits [titles for the covers](#titles).
+
 **returns.txt** is optional, and records the recalled copies that were returned or destroyed. "Notice 2" is that recipient's recall notice in bundle 2.
 
     return 1
@@ -70,6 +72,24 @@ The command writes these:
 - If it's lost and the bundles are gone too, the command can't tell. It starts again at bundle 1, recalls nothing, and takes no page for uncovered.
 - After a release under a clock that was ahead, every release is refused until that date. Correct that bundle's `date` in register.json, and release again. Its notices keep the due dates that they gave, unless you correct each `due` too.
 - Don't release with a version of the command from before due dates, since it would drop them from the register, along with the reminders.
+
+## Titles
+
+titles.txt has an entry for each exhibit that has a title:
+
+    exhibit 2
+      title: Maintenance log, May 2024
+
+A cover ends with the titles of the exhibits that its own folder sends, replaces, recalls or reminds of, if any, in order of number:
+
+    Titles:
+      Exhibit 2: Maintenance log, May 2024
+
+`plan` and `release` report each just as that cover gives it, as in `exhibit 2: titled Maintenance log, May 2024`.
+
+- A restricted `phrase` or `word` is blacked out of a title for the audiences that it's hidden from that day. Every order in force applies to someone who is no longer listed. `withhold` doesn't hide a title, even if it names the whole exhibit.
+- **Proofread the titles with `plan`.** They aren't recorded, so an edit or an order affects them from the next bundle on. A cover is never recalled, and uncovering a title needs no `--uncover`.
+- It's a mistake to name an exhibit that isn't in exhibits/, to list one twice, or to give one anything but a single title that isn't empty. That holds up a release and its recalls, so remove an exhibit's title along with its file. `history` doesn't read titles.txt.
 
 ## Following a recall
 
@@ -119,7 +139,7 @@ List each half of such a phrase yourself. There's no warning if the phrase is fo
 
 ## What's proved, and what's tested
 
-The proofs run from the exhibits' text, the orders, the returns and the register, once those are read, to the bytes that `release` saves. src/obligations.stet has the rules for a bundle. They're about runs that don't crash, and don't show that a release succeeds.
+The proofs run from the exhibits' text, their titles, the orders, the returns and the register, once those are read, to the bytes that `release` saves. src/obligations.stet has the rules for a bundle. They're about runs that don't crash, and don't show that a release succeeds.
 
 Proved:
 - **What goes out.** A recipient is sent only exhibits that are due to their audience today. A page is withheld exactly when an order that binds that audience today names it, or names a page that it's a copy of, given how text is reduced to letters. On any other, just the matches of those orders' phrases are blacked out. So what one order hides stays hidden, whichever others are lifted.
@@ -131,6 +151,7 @@ Proved:
 - **Due dates.** A new notice is recorded as due after its recipient's days to return, or 7 if they're off the list.
 - **Returns.** A recalled copy is outstanding exactly until the date of a return that names it under its own recipient and notice, whatever the orders, installments and recipients are. No return or reminder changes which pages are sent or recalled. An outstanding copy is never overdue on or before its due date. After that it always is, unless its holder is on the list, its exhibit is due to them, and it shows nothing that's kept from them.
 - **Reminders.** With `--remind`, each recipient's reminder lists each of their overdue copies under its notice and due date, and no other. Beside those, it has only fixed wording and a notice's heading. Without the option, there are none.
+- **Titles.** A cover gives the title of each titled exhibit that its folder sends, recalls or reminds of, and no other. Just the matches of the phrases that are kept from its audience today are blacked out, or those of every order in force for someone who is addressed as no longer listed. No title causes a bundle, or changes what's sent, recalled, reminded of or outstanding.
 - **Keeping up to date.** For each page that's due, a recipient is sent it, or keeps a copy that shows just what they may see. Nobody is sent a page with the same recorded redactions as their latest copy. Keeping a copy is proved unless the register has two different copies of one page going to one person in one bundle.
 - **What's saved.** Each recipient's folder is given their pages, their notice, their reminder and a cover, and nothing else. Their name there is redacted. `release` doesn't succeed without saving all of these, if anything is owed.
 - **The register.** The one that's saved with a bundle, and then in the inquiry's folder, is the old one plus that bundle, which has the next number and records the versions that were drawn. It never reads back as a different one. A bundle's folder gets its name only after it has been synced to disk.
@@ -139,13 +160,14 @@ Proved:
 Checked on every `plan`, `release` and `outstanding`: a released exhibit still has the same SHA-256 and number of pages, no two exhibits or recipients share a number, and the register's bundles are numbered in order.
 
 Only tested:
-- Reading the staff's files into entries, and reading the audiences, dates, days to return, page ranges and file names in them. Reading returns, and finding their mistakes. Working out today's date, and finding the register.
+- Reading the staff's files into entries, and reading the audiences, dates, days to return, page ranges and file names in them. Reading titles and returns, and finding their mistakes. Working out today's date, and finding the register.
 - Reducing text outside ASCII to letters, marking its line breaks, line numbers and signs, leaving the signs out of a phrase, where a word ends, and finding the headers that recur.
 - That a copy which shows nothing restricted isn't recalled or called overdue, and that the same hidden text is always recorded the same way.
 - The names of files and folders, and so that none overwrites another. The wording of covers, reports and warnings, and whether a notice says "replaced".
 - Which pages a refusal or a warning lists, which notices are warned of, and how `outstanding` sorts and prints the copies.
+- That a cover's titles are in order and each is given once, and that the report gives the same ones.
 - How a notice words its due date, and a reminder its notices' numbers and dates.
 - That the recorded due date is the one that's used later, that an earlier register opens, and that its notices have 7 days.
 - That a valid inquiry is accepted. Generated histories are compared with an independent model, down to each recipient's pages, notices, outstanding copies and reminders.
 - That a release is whole or absent after a kill, a power cut or a disk fault, that the next run names a bundle whose release failed, and that two runs on one machine take turns.
-- Size. A test releases 10,000 pages to 12 recipients in seconds, another a column of 200,000 figures, a third a log with 200,000 restricted numbers, and a fourth 50,000 copies of withheld pages. A fifth follows 120,000 recalled copies through 60,000 returns. Searching takes up to about 60 times the size of the largest exhibit in memory, and finding copies about 4 times the size of them all.
+- Size. A test releases 10,000 pages to 12 recipients in seconds, another a column of 200,000 figures, a third a log with 200,000 restricted numbers, and a fourth 50,000 copies of withheld pages. A fifth follows 120,000 recalled copies through 60,000 returns, and a sixth redacts 2,000 titles under 200 orders. Searching takes up to about 60 times the size of the largest exhibit in memory, and finding copies about 4 times the size of them all.
