@@ -139,29 +139,32 @@ List each half of such a phrase yourself. There's no warning if the phrase is fo
 
 ## What's proved, and what's tested
 
-The proofs run from the exhibits' text, their titles, the orders, the returns and the register, once those are read, to the bytes that `release` saves. src/obligations.stet has the rules for a bundle. They're about runs that don't crash, and don't show that a release succeeds.
+The proofs start once the folder's files have been read, and end at the bytes that `release` saves. They're about runs that don't crash, and don't show that a release succeeds. src/obligations.stet has the rules for a bundle.
+
+Several rules speak of a phrase's matches or a page's copies. What counts as one is only partly proved, so a phrase or a copy that the program overlooks could still go out, and wouldn't be recalled. REVIEWS.md has known cases.
 
 Proved:
-- **What goes out.** A recipient is sent only exhibits that are due to their audience today. A page is withheld exactly when an order that binds that audience today names it, or names a page that it's a copy of, given how text is reduced to letters. On any other, just the matches of those orders' phrases are blacked out. So what one order hides stays hidden, whichever others are lifted.
-- **Uncovering.** Without `--uncover`, no bundle is published that shows a recipient anything that the register has as hidden in the last copy of that page sent to them. The check objects to no other bundle.
-- **Orders.** Every entry that's read from orders.txt becomes an order, with its days and all of its restrictions. Each phrase is kept both as written and with its signs left out. It binds the audiences that it has, or all but those, from its first day to its last.
-- **The search.** It finds exactly the matches in the exhibit's own text, with any mix of line numbers, running headers, signs and up to three lines on each side of a page break, given how that text is reduced to letters and lines. From the text's bytes alone, it's proved to find ASCII words that have only ASCII spaces, punctuation, line breaks and page breaks among and beside them.
+- **What goes out.** A recipient is sent only exhibits that are due to their audience today. A page is withheld exactly when an order that binds that audience today names it, or names a page that it's a copy of. On any other page, just the matches of those orders' phrases are blacked out. So what one order hides stays hidden, whichever others are lifted.
+- **Uncovering.** Without `--uncover`, nobody is sent a page that shows anything that their last recorded copy of it hid. No other bundle is refused for uncovering. The same words may still reach them on a new page or in a title.
+- **Orders.** Every entry that's read from orders.txt becomes an order, with its days and all of its restrictions. Each phrase is kept both as written and with its signs left out. From its first day to its last, an order binds just the audiences that it hides from.
+- **The search.** It always finds a phrase that stands as whole words in ASCII letters and digits, in either case, whatever ASCII spaces, punctuation, line breaks and page breaks split it. It also follows a phrase past the line numbers and running headers that it has recognized, or past up to three lines on each side of a page break between two words. Recognizing those, and following a phrase past a sign or a raised mark, are only tested.
 - **Drawing.** A page comes out the same whatever letters are under its redactions, and unchanged if it has none. It's stamped with its exhibit's number and its place in that exhibit's file. A withheld page is a fixed sentence.
-- **Recalls.** A copy counts as held until it's recalled from that recipient. It's recalled if it shows anything that's now kept from them, if its exhibit isn't due to them, or if they're off the list. Their notice lists each recalled page with its exhibit and bundle, and no other.
+- **Recalls.** A copy of a page counts as held until it's recalled from that recipient. It's recalled if it shows anything that's now kept from them, if its exhibit isn't due to them, or if they're off the list. Their notice lists each recalled page with its exhibit and bundle, and no other.
 - **Due dates.** A new notice is recorded as due after its recipient's days to return, or 7 if they're off the list.
 - **Returns.** A recalled copy is outstanding exactly until the date of a return that names it under its own recipient and notice, whatever the orders, installments and recipients are. No return or reminder changes which pages are sent or recalled. An outstanding copy is never overdue on or before its due date. After that it always is, unless its holder is on the list, its exhibit is due to them, and it shows nothing that's kept from them.
 - **Reminders.** With `--remind`, each recipient's reminder lists each of their overdue copies under its notice and due date, and no other. Beside those, it has only fixed wording and a notice's heading. Without the option, there are none.
-- **Titles.** A cover gives the title of each titled exhibit that its folder sends, recalls or reminds of, and no other. Just the matches of the phrases that are kept from its audience today are blacked out, or those of every order in force for someone who is addressed as no longer listed. No title causes a bundle, or changes what's sent, recalled, reminded of or outstanding.
-- **Keeping up to date.** For each page that's due, a recipient is sent it, or keeps a copy that shows just what they may see. Nobody is sent a page with the same recorded redactions as their latest copy. Keeping a copy is proved unless the register has two different copies of one page going to one person in one bundle.
+- **Titles.** A cover gives the title of each titled exhibit that its folder sends, recalls or reminds of, and no other. In a title, just the matches of the phrases that are kept from the recipient's audience today are blacked out. Every order in force applies to someone who is no longer listed. No valid title causes a bundle, or changes what's sent, recalled, reminded of or outstanding.
+- **Keeping up to date.** For each page that's due, a recipient is sent it, or keeps a copy that shows just what they may see. Nobody is sent a page with the same recorded redactions as their latest copy. This assumes that the register wasn't edited to give someone two different copies of a page in one bundle.
 - **What's saved.** Each recipient's folder is given their pages, their notice, their reminder and a cover, and nothing else. Their name there is redacted. `release` doesn't succeed without saving all of these, if anything is owed.
-- **The register.** The one that's saved with a bundle, and then in the inquiry's folder, is the old one plus that bundle, which has the next number and records the versions that were drawn. It never reads back as a different one. A bundle's folder gets its name only after it has been synced to disk.
+- **The register.** A release adds its bundle to the register, and changes no earlier one. That bundle has the next number, and records the versions that were written. A saved register never reads back as a different one. A bundle's folder gets its name only after it has been synced to disk.
 - `plan`, `history` and `outstanding` only read and lock.
 
 Checked on every `plan`, `release` and `outstanding`: a released exhibit still has the same SHA-256 and number of pages, no two exhibits or recipients share a number, and the register's bundles are numbered in order.
 
 Only tested:
 - Reading the staff's files into entries, and reading the audiences, dates, days to return, page ranges and file names in them. Reading titles and returns, and finding their mistakes. Working out today's date, and finding the register.
-- Reducing text outside ASCII to letters, marking its line breaks, line numbers and signs, leaving the signs out of a phrase, where a word ends, and finding the headers that recur.
+- What counts as a match or a copy, beyond the rule for the search above: reducing text outside ASCII to letters, and recognizing lines, line numbers, running headers, signs and the ends of words. Passing over a sign in an exhibit or a title, and leaving the signs out of a phrase.
+- That `plan` shows what `release` would do, and that `plan` and `outstanding` use the right date and returns.
 - That a copy which shows nothing restricted isn't recalled or called overdue, and that the same hidden text is always recorded the same way.
 - The names of files and folders, and so that none overwrites another. The wording of covers, reports and warnings, and whether a notice says "replaced".
 - Which pages a refusal or a warning lists, which notices are warned of, and how `outstanding` sorts and prints the copies.
