@@ -1455,3 +1455,59 @@ test "reminders and former recipients get titles, but history and outstanding gi
     expect commands.map(command => run_command(command)) == titled
   })
 }
+
+test "an exhibit has no title if each of its pages is withheld, by any order or as a copy"
+    with scenarios {
+  with_inquiry(() => {
+    write_file("inquiry/exhibits/1-jane-citizen.txt", "The master has depression.\n")
+    write_file("inquiry/exhibits/2.txt", "The master has depression.\n\u{c}He takes tablets.\n")
+    write_file("inquiry/exhibits/3.txt", "I was a deckhand.\n\u{c}I have insomnia.\n")
+    write_file("inquiry/installments.txt", "installment 1\nto: public, lawyers\nexhibits: 1-3")
+    write_file(
+      "inquiry/orders.txt",
+      "{name_order}withhold: exhibit 2 page 2\nwithhold: exhibit 3 page 2\n"
+        + "order 2\nhide from: public\nwithhold: exhibit 1",
+    )
+    write_file(
+      "inquiry/titles.txt",
+      "exhibit 1\ntitle: Psychiatric report\nexhibit 2\ntitle: Psychiatrist's letter\n"
+        + "exhibit 3\ntitle: Statement of Jane Citizen",
+    )
+    report = """
+      Bundle 1, 2027-03-01
+        recipient 1: Mei Chen (lawyers)
+          exhibit 1: titled Psychiatric report
+          exhibit 1: release page 1 (version 1)
+          exhibit 2: titled Psychiatrist's letter
+          exhibit 2: release pages 1-2 (version 1)
+          exhibit 3: titled Statement of Jane Citizen
+          exhibit 3: release pages 1-2 (version 1)
+        recipient 2: Website (public)
+          exhibit 1: release page 1 (version 2)
+          exhibit 2: release pages 1-2 (version 2)
+          exhibit 3: titled Statement of █████
+          exhibit 3: release pages 1-2 (version 2)
+
+      """
+    expect run_command("plan inquiry").stdout.starts_with(report)
+    expect run_release().starts_with(report)
+    expect titles_on(1, 1).size == 3 and titles_on(1, 2) == ["3: Statement of █████"]
+  })
+}
+
+test "an exhibit that's no longer due is recalled without its title" with scenarios {
+  with_titles(() => {
+    write_file("inquiry/titles.txt", ferry_titles.replace("Deckhand", "Jane Citizen"))
+    write_file("inquiry/orders.txt", name_order)
+    _ = run_release()
+    write_file("inquiry/recipients.txt", counsel_and_website.replace("public", "suspended"))
+    write_file(
+      "inquiry/installments.txt",
+      "installment 1\nto: lawyers, public\nexhibits: 1-2\n"
+        + "installment 2\nto: lawyers\nexhibits: 10\nfirst day: 2027-03-02",
+    )
+    expect not run_release().contains("titled")
+    expect titles_on(2, 1).is_empty()
+    expect cover_of(2, 2).ends_with("\n\nEnclosed:\n  recall-notice.txt: read this first\n")
+  })
+}
