@@ -247,10 +247,11 @@ fn Model.hidden_words(self, restriction: Restriction) -> List<Int> {
 
 fn Model.title_list(self, listed: Group?) -> Text? {
   words = try @title
+  if @allowed_sheets(listed).all(sheet => sheet.visible.is_empty()) { return none }
+
   var hidden = List<Int>()
   for order in @orders {
-    if listed is some(group) and group != order.group { continue }
-    if not (order.first_day <= @day <= order.last_day) { continue }
+    if listed != order.group or not (order.first_day <= @day <= order.last_day) { continue }
     phrase = order.restriction.words()
     for at in 0..=words.size - phrase.size {
       if words[at..at + phrase.size] == phrase { hidden += positions(at, at + phrase.size) }

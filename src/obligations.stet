@@ -7,7 +7,7 @@ import ./entitlements { is_right_version }
 import ./exhibits { Exhibit, Number, are_distinct }
 import ./inquiry { Inquiry, Recipient, is_due }
 import ./orders { Order, applies_on, applies_to }
-import ./redaction { is_allowed, restricts }
+import ./redaction { are_allowed, is_allowed, restricts }
 import ./register { Bundle, Register, Update, Version, versions_of }
 import ./views { View, hides }
 
@@ -52,6 +52,24 @@ pub proof fn no_copy_is_shown(
   require inquiry.orders.has(order) and applies_to(order, audience) and applies_on(order, date)
   require is_copy(exhibit.pages[index], order, inquiry.exhibits)
   claim if is_allowed(view, exhibit, index, inquiry.orders, audience, date) { view is :withheld }
+}
+
+// No cover gives the title of an exhibit whose pages are all kept from its recipient.
+pub proof fn a_title_needs_a_shown_page(
+  inquiry: Inquiry,
+  audience: Audience?,
+  exhibit: Exhibit,
+  allowed: [View],
+  date: Date,
+) {
+  require inquiry.exhibits.has(exhibit)
+  claim if inquiry.title_for(audience, exhibit.number, date) is not none {
+    audience is some(known)
+      and is_due(inquiry, known, exhibit.number, date)
+      and if are_allowed(allowed, exhibit, inquiry.orders, known, date) {
+        any view in allowed { view is not :withheld }
+      }
+  }
 }
 
 // Whether each page that's sent differs from the recipient's latest copy.
