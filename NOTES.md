@@ -1,8 +1,7 @@
 # Notes
 
 ## Open questions
-- The ticket for titles doesn't say what happens to a title that has a restricted phrase. Rule 1 outranks it, so the phrase is blacked out, on the cover and in the report. Would staff rather have that title left off?
-- Should an exhibit that's withheld in full keep its title? It does for now, since its placeholders are sent and `withhold` names only pages. A title such as "Psychiatric report" may say too much.
+- An exhibit keeps its title if even one page isn't withheld, though that page may be blank or all blacked out. A blank page is never a copy, so a second tender of a withheld exhibit that has one keeps its title. Should such a page count?
 
 ## Rules that must always hold
 1. A restricted phrase or page never appears in a new bundle for an audience that it's hidden from, even when it's split in any way that README.md's rules allow.
@@ -20,6 +19,7 @@
 13. A register that an earlier version wrote still opens.
 14. Adding, editing or removing a valid title never causes a bundle, or changes which pages are sent, recalled or reminded of.
 15. A cover gives no title of an exhibit that its own folder doesn't send, replace, recall or remind of.
+16. No cover gives the title of an exhibit whose pages are all kept from its recipient.
 
 ## Other rules
 - A running header or footer is a line among a page's first or last three that recurs, digits and invisible characters aside, at the edge of another page. A match crosses any number of them if no other words are among them, even inside a word or inside a page. Beside other lines, they count towards the three. Such a line may also be part of a match.

@@ -87,7 +87,8 @@ A cover ends with the titles of the exhibits that its own folder sends, replaces
 
 `plan` and `release` report each just as that cover gives it, as in `exhibit 2: titled Maintenance log, May 2024`.
 
-- A restricted `phrase` or `word` is blacked out of a title for the audiences that it's hidden from that day. Every order in force applies to someone who is no longer listed. `withhold` doesn't hide a title, even if it names the whole exhibit.
+- A title is given only if, that day, the exhibit is due to the recipient and at least one of its pages isn't withheld from them, by any order or as a copy. Someone who is no longer listed gets none. With no title left, a cover has no list.
+- A restricted `phrase` or `word` is blacked out of a title for the audiences that it's hidden from that day.
 - **Proofread the titles with `plan`.** They aren't recorded, so an edit or an order affects them from the next bundle on. A cover is never recalled, and uncovering a title needs no `--uncover`.
 - It's a mistake to name an exhibit that isn't in exhibits/, to list one twice, or to give one anything but a single title that isn't empty. That holds up a release and its recalls, so remove an exhibit's title along with its file. `history` doesn't read titles.txt.
 
@@ -153,7 +154,7 @@ Proved:
 - **Due dates.** A new notice is recorded as due after its recipient's days to return, or 7 if they're off the list.
 - **Returns.** A recalled copy is outstanding exactly until the date of a return that names it under its own recipient and notice, whatever the orders, installments and recipients are. No return or reminder changes which pages are sent or recalled. An outstanding copy is never overdue on or before its due date. After that it always is, unless its holder is on the list, its exhibit is due to them, and it shows nothing that's kept from them.
 - **Reminders.** With `--remind`, each recipient's reminder lists each of their overdue copies under its notice and due date, and no other. Beside those, it has only fixed wording and a notice's heading. Without the option, there are none.
-- **Titles.** A cover gives the title of each titled exhibit that its folder sends, recalls or reminds of, and no other. In a title, just the matches of the phrases that are kept from the recipient's audience today are blacked out. Every order in force applies to someone who is no longer listed. No valid title causes a bundle, or changes what's sent, recalled, reminded of or outstanding.
+- **Titles.** A cover gives the title of each titled exhibit that its folder sends, recalls or reminds of, if that's due to the recipient's audience today and has a page that isn't withheld from them. It gives no other, and none to someone who is no longer listed. In a title, just the matches of the phrases that are kept from the recipient's audience today are blacked out. No valid title causes a bundle, or changes what's sent, recalled, reminded of or outstanding.
 - **Keeping up to date.** For each page that's due, a recipient is sent it, or keeps a copy that shows just what they may see. Nobody is sent a page with the same recorded redactions as their latest copy. This assumes that the register wasn't edited to give someone two different copies of a page in one bundle.
 - **What's saved.** Each recipient's folder is given their pages, their notice, their reminder and a cover, and nothing else. Their name there is redacted. `release` doesn't succeed without saving all of these, if anything is owed.
 - **The register.** A release adds its bundle to the register, and changes no earlier one. That bundle has the next number, and records the versions that were written. A saved register never reads back as a different one. A bundle's folder gets its name only after it has been synced to disk.

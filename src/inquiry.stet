@@ -111,13 +111,41 @@ pub spec fn differ_only_in_titles(inquiry: Inquiry, other: Inquiry) -> Bool {
   identical(other, Inquiry { ..inquiry, titles: other.titles })
 }
 
-pub fn Inquiry.title_for(self, audience: Audience?, exhibit: Number, date: Date) -> Text? {
-  claim (result is none) == not @titles.has(exhibit)
-  claim if @titles.get(exhibit) is some(written) {
-    result == redaction.redact_line(written, @orders, audience, date)
+// Whether the exhibit is due to the audience, and has a page that no order withholds from them.
+spec fn is_shown(inquiry: Inquiry, audience: Audience, number: Number, date: Date) -> Bool {
+  is_due(inquiry, audience, number, date) and any exhibit in inquiry.exhibits {
+    exhibit.number == number and any index in 0..exhibit.pages.size {
+      every order in inquiry.orders {
+        not (order.binds(audience, date) and order.withholds(number, index + 1))
+      }
+    }
+  }
+}
+
+fn Inquiry.shows(self, audience: Audience, number: Number, date: Date) -> Bool {
+  claim result == is_shown(self, audience, number, date)
+
+  if not @is_released_to(audience, number, date) { return false }
+  exhibit = @exhibits.first_where(each => each.number == number) else return false
+  for page in 1..=exhibit.pages.size {
+    if not @orders.any(order => order.withholds(number, page) and order.binds(audience, date)) {
+      return true
+    }
   }
 
-  redaction.redact_line(try @titles.get(exhibit), @orders, audience, date)
+  false
+}
+
+pub fn Inquiry.title_for(self, audience: Audience?, exhibit: Number, date: Date) -> Text? {
+  claim (result is not none)
+    == (@titles.has(exhibit) and audience is some(known) and is_shown(self, known, exhibit, date))
+  claim if result is some(title) and @titles.get(exhibit) is some(written) {
+    title == redaction.redact_line(written, @orders, audience, date)
+  }
+
+  written = try @titles.get(exhibit)
+  if not @shows(try audience, exhibit, date) { return none }
+  redaction.redact_line(written, @orders, audience, date)
 }
 
 fn parse_recipients(text: Str) -> List<Recipient> {

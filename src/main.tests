@@ -1343,31 +1343,30 @@ test "a title's phrase is hidden from just those whom an order keeps it from" wi
   })
 }
 
-test "every order in force redacts the titles for someone who is off the list" with scenarios {
-  audience = each("public", "lawyers")
+test "someone who is off the list gets no titles, with a recall or a reminder" with scenarios {
   with_titles(() => {
     _ = run_release()
     write_file("inquiry/recipients.txt", only_counsel)
-    write_file(
-      "inquiry/orders.txt",
-      "order 1\nhide from: {audience}\nword: deckhand\nlast day: 2027-03-08\n"
-        + "order 2\nhide from: {audience}\nword: winter\nfirst day: 2027-03-09\n",
-    )
     _ = run_release()
-    expect titles_on(2, 2) == ["1: █████'s statement", "10: Winter timetable"]
+    expect cover_of(2, 2).ends_with("\n\nEnclosed:\n  recall-notice.txt: read this first\n")
     set_clock("2027-03-09T00:00:00Z")
     _ = run_release("--remind")
-    expect titles_on(3, 2) == ["1: Deckhand's statement", "10: █████ timetable"]
+    expect cover_of(3, 2).ends_with("Enclosed:\n  reminder.txt: recalled copies that are overdue\n")
   })
 }
 
-test "an exhibit that's withheld in full keeps its title, but not a restricted phrase"
-    with scenarios {
+test "an exhibit that's withheld in full has no title until the order ends" with scenarios {
   with_titles(() => {
     write_file("inquiry/titles.txt", "exhibit 1\ntitle: Statement of Jane Citizen")
-    write_file("inquiry/orders.txt", "{name_order}withhold: exhibit 1")
+    write_file(
+      "inquiry/orders.txt",
+      "{name_order}order 2\nhide from: public\nwithhold: exhibit 1\nlast day: 2027-03-01",
+    )
     _ = run_release()
-    expect titles_on(1, 2) == ["1: Statement of █████"]
+    expect not cover_of(1, 2).contains("Titles")
+    set_clock("2027-03-02T00:00:00Z")
+    _ = run_release("--uncover")
+    expect titles_on(2, 2) == ["1: Statement of █████"]
   })
 }
 
@@ -1423,7 +1422,7 @@ test "a title is reported ahead of a recall, and not for an exhibit that's left 
   })
 }
 
-test "reminders and former recipients get titles, but history and outstanding give none"
+test "reminders get titles, but former recipients, history and outstanding get none"
     with scenarios {
   with_titles(() => {
     _ = run_release()
@@ -1438,11 +1437,9 @@ test "reminders and former recipients get titles, but history and outstanding gi
           exhibit 2: titled Maintenance log, May 2024
           exhibit 2: remind of page 1 from bundle 1
         recipient 2: Inquiry website (no longer listed)
-          exhibit 1: titled Deckhand's statement
           exhibit 1: recall page 1 from bundle 1
           exhibit 1: recall page 2 from bundle 2
           exhibit 1: remind of page 2 from bundle 1
-          exhibit 10: titled Winter timetable
           exhibit 10: recall page 1 from bundle 1
       This is only a plan. Nothing was written.
 

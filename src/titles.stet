@@ -5,7 +5,7 @@ import ./exhibits { Number }
 import ./inquiry { Inquiry }
 import ./register { Bundle, Delivery }
 
-// Redacted titles, by audience and exhibit. Each is searched once for a whole audience.
+// Redacted titles, by audience and exhibit. Each is worked out once for a whole audience.
 pub type Titles = Map<(Audience?, Number), Text>
 
 pub spec fn are_for(titles: Titles, delivery: Delivery, inquiry: Inquiry, date: Date) -> Bool {
@@ -17,20 +17,26 @@ pub spec fn are_for(titles: Titles, delivery: Delivery, inquiry: Inquiry, date: 
   }
 }
 
-spec fn are_right(titles: Titles, inquiry: Inquiry, date: Date) -> Bool {
-  every key, title in titles { inquiry.title_for(key.0, key.1, date) == title }
+spec fn are_right(
+  titles: Titles,
+  tried: Set<(Audience?, Number)>,
+  inquiry: Inquiry,
+  date: Date,
+) -> Bool {
+  (every key, _ in titles { tried.has(key) })
+    and every key in tried { titles.get(key) == inquiry.title_for(key.0, key.1, date) }
 }
 
 pub fn for_bundle(bundle: Bundle, inquiry: Inquiry) -> Titles {
   claim every delivery in bundle.deliveries { are_for(result, delivery, inquiry, bundle.date) }
 
-  var titles: Titles = Map()
+  var titles: Titles = Map(), tried = Set<(Audience?, Number)>()
   for at, delivery in bundle.deliveries {
-    invariant are_right(titles, inquiry, bundle.date)
+    invariant are_right(titles, tried, inquiry, bundle.date)
 
     audience = delivery.to.audience
     for index, update in delivery.updates {
-      invariant are_right(titles, inquiry, bundle.date)
+      invariant are_right(titles, tried, inquiry, bundle.date)
       invariant every done in bundle.deliveries[..at] {
         are_for(titles, done, inquiry, bundle.date)
       }
@@ -40,7 +46,8 @@ pub fn for_bundle(bundle: Bundle, inquiry: Inquiry) -> Titles {
           == inquiry.title_for(audience, done.exhibit, bundle.date)
       }
 
-      if titles.has((audience, update.exhibit)) { continue }
+      if tried.has((audience, update.exhibit)) { continue }
+      tried.add((audience, update.exhibit))
       title = inquiry.title_for(audience, update.exhibit, bundle.date) else continue
       titles[(audience, update.exhibit)] = title
     }
