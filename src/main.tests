@@ -588,6 +588,26 @@ test "wherever the disk fails, staff are told of each bundle that's recorded" wi
   })
 }
 
+// Runs a release whose report has no reader.
+fn release_unread(options: Str = "") -> CommandResult {
+  process = scenarios.start_command("release inquiry {options}")
+  process.close_output()
+  exit_code = process.wait_for_exit(60s) else panic("a release ends")
+  CommandResult { exit_code, stderr: process.stderr() }
+}
+
+test "a recall whose report was lost is named along with the next bundle" with scenarios {
+  with_inquiry(() => {
+    restrict_after_release("Jane", "word: Jane")
+    lost = release_unread()
+    write_file("inquiry/exhibits/2.txt", "The ferry left.")
+    write_file("inquiry/installments.txt", "installment 1\nto: lawyers, public\nexhibits: 1-2")
+    outcome = run_command("release inquiry")
+    expect outcome.stdout.starts_with("Bundle 3") and outcome.stderr == reminder
+    expect lost.exit_code == 1 and run_command("release inquiry").stderr == ""
+  })
+}
+
 const statement = "My name is Jane Citizen. Tom Nguyen was the engineer.\n"
   + "\u{c}The bilge alarm had failed.\n\u{c}I was treated for insomnia in 2025.\n"
 
