@@ -608,6 +608,97 @@ test "a recall whose report was lost is named along with the next bundle" with s
   })
 }
 
+type Mishap = nothing | unread | disk_fault(after: u8) | mistaken_order | unknown_zone
+
+fn release_with(mishap: Mishap) -> CommandResult {
+  match mishap {
+    :nothing => run_command("release inquiry")
+    :unread => release_unread()
+    :disk_fault(after) => {
+      scenarios.main_host().edit_disk(disk => { disk.failing_changes = [Int(after) % 80] })
+      outcome = run_command("release inquiry")
+      scenarios.main_host().edit_disk(disk => disk.failing_changes.clear())
+      outcome
+    }
+    :mistaken_order => {
+      write_file("inquiry/orders.txt", "order")
+      outcome = run_command("release inquiry")
+      write_file("inquiry/orders.txt", "")
+      outcome
+    }
+    :unknown_zone => run_command("TZ=Nowhere release inquiry")
+  }
+}
+
+fn count_bundles() -> Int {
+  run_command("history inquiry").stdout.lines().count(line => line.starts_with("Bundle "))
+}
+
+// Gives the next release something to send.
+fn list_only_recipient(number: Int) {
+  write_file("inquiry/recipients.txt", "recipient {number}\nname: Tom\naudience: public")
+}
+
+test "each release warns of just the bundles recorded since the last one that succeeded" (
+  rounds: [(Bool, Mishap); 5],
+) with scenarios {
+  set_time_limit(120s)
+  with_inquiry(() => {
+    var reported = 0
+    for index, (has_news, mishap) in rounds[..] + [(true, :nothing), (false, :nothing)] {
+      if has_news { list_only_recipient(index + 3) }
+      recorded = count_bundles()
+      outcome = release_with(mishap)
+      warnings = outcome.stderr.lines().filter(line => line.contains("cut off"))
+      expect warnings.map(line => "{line}\n")
+        == List.filled_by(recorded - reported, at => reminder.replace("2", "{reported + at + 1}"))
+      match mishap {
+        :nothing => expect outcome.exit_code == 0
+        :disk_fault(_) => expect outcome.exit_code is 0 | 1
+        else => expect outcome.exit_code == 1
+      }
+
+      if outcome.exit_code == 0 {
+        reported = count_bundles()
+        expect reported == recorded or outcome.stdout.ends_with("bundles/000{reported}.\n")
+      }
+    }
+  })
+}
+
+test "whenever a release is stopped, staff are told of its bundle though another follows"
+    with scenarios {
+  set_time_limit(120s)
+  loses_power = each(false, true)
+  for delay in 0..1000 {
+    var has_ended = false
+    with_inquiry(() => {
+      _ = release_unread()
+      list_only_recipient(3)
+      stopped = scenarios.start_command("release inquiry")
+      has_ended = stopped.wait_for_exit(Duration.from_ms(2 * delay)) is not none
+      if loses_power { scenarios.power_loss() } else { stopped.signal(:kill) }
+
+      list_only_recipient(4)
+      next = run_command("release inquiry")
+      expect next.exit_code == 0 and not (has_ended and next.stderr.contains("cut off"))
+      told = next.stdout
+        + next.stderr
+        + if stopped.stdout().contains("Send each") {
+          stopped.stdout() + stopped.stderr()
+        } else {
+          ""
+        }
+
+      for bundle in 1..=count_bundles() { expect told.contains("bundles/000{bundle}") }
+    })
+
+    if has_ended { return }
+  }
+
+  panic("a release takes far less time")
+}
+
 const statement = "My name is Jane Citizen. Tom Nguyen was the engineer.\n"
   + "\u{c}The bilge alarm had failed.\n\u{c}I was treated for insomnia in 2025.\n"
 
