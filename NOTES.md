@@ -16,10 +16,11 @@
 10. A valid return never changes which pages are sent or recalled.
 11. A reminder lists every overdue copy of its recipient's and no other, and holds no restricted text.
 12. A notice's due date never moves.
-13. A register that an earlier version wrote still opens.
+13. A register that an earlier version wrote still opens, and none of its finished bundles is called cut off.
 14. Adding, editing or removing a valid title never causes a bundle, or changes which pages are sent, recalled or reminded of.
 15. A cover gives no title of an exhibit that its own folder doesn't send, replace, recall or remind of.
 16. No cover gives the title of an exhibit whose pages are all kept from its recipient.
+17. Once a release succeeds, staff have been told to send every recorded bundle.
 
 ## Other rules
 - A running header or footer is a line among a page's first or last three that recurs, digits and invisible characters aside, at the edge of another page. A match crosses any number of them if no other words are among them, even inside a word or inside a page. Beside other lines, they count towards the three. Such a line may also be part of a match.
@@ -39,7 +40,9 @@
 - `outstanding` stops at the same mistakes as `plan`, but gives none of its warnings. An unknown `--recipient` has nothing outstanding.
 - Each `release --remind` reminds again, even on the same day.
 - A page that was withheld is uncovered as soon as it's shown, even if it's blank or all blacked out. A recipient's own name on their cover isn't a page, so uncovering it needs no `--uncover`.
-- A `release` that refuses still finishes recording an earlier one that was cut off, and names that bundle.
+- A `release` that refuses still finishes recording an earlier one that was cut off. If that one stopped before it was recorded in full, and the register is then damaged, its warning waits until the register opens.
+- A release that can't write the warning about a cut-off bundle stops there, with exit code 1. "Nothing new" counts as a report. `plan` doesn't warn of cut-off bundles.
+- Other commands on the folder wait while `release` prints, as they may if a long report is left open in a pager.
 - Someone who joins or changes audience is brought up to date with all of that audience's installments.
 - An order that names an unknown audience, exhibit or page stops the command, as does any line that isn't understood.
 - A date before the last bundle's is refused, and so is a register that lacks a bundle that's in bundles/.

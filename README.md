@@ -21,7 +21,13 @@ A command for the staff of a public inquiry. It remembers which version of each 
 | `history FOLDER [--exhibit N] [--recipient N]` | Shows what was sent and recalled, and which pages each version hides. |
 | `outstanding FOLDER [--date 2027-03-31] [--recipient N]` | Lists the recalled copies that aren't back, today or on that date. It writes nothing. |
 
-Run `release` after any edit, and on each day that an order or installment starts or an order has ended. "Today" is in the machine's time zone, which `TZ=Australia/Sydney` overrides. The exit code is 1 for a mistake in the folder, a refusal to uncover or a disk failure, and 2 for a wrong command line. Read any warnings, such as one about a phrase that matches nothing. If a release fails or is cut off, run it again, and send any bundle that it names.
+Run `release` after any edit, and on each day that an order or installment starts or an order has ended. "Today" is in the machine's time zone, which `TZ=Australia/Sydney` overrides. The exit code is 1 for a mistake in the folder, a refusal to uncover, a disk failure or a release whose report can't be written, and 2 for a wrong command line. Read any warnings, such as one about a phrase that matches nothing.
+
+If a release fails or is cut off, run it again, and send every bundle that it names. One that doesn't print its whole report counts as cut off. Each later release, up to and including the first that succeeds, warns of its bundle:
+
+    exhibits: warning: the release of bundle 2 was cut off, so see that bundles/0002 is sent
+
+**Hold back any of that bundle's pages that a later bundle recalls,** since an order may have been made in between. `history` lists them, as in `recall page 1 from bundle 2`. Send the rest, including its own recall notices, and record a return for what you held back.
 
 ## The inquiry's folder
 
@@ -66,6 +72,8 @@ Staff write these, in UTF-8. example/ has all but returns.txt. In the last five,
 The command writes these:
 
 **bundles/0001/recipient-1/** is what to send to recipient 1. Never send a whole bundle, which has every audience's copies. Bundles can be moved away once `release` has succeeded.
+
+**unreported.txt** lists the bundles that were cut off, until a release succeeds. Leave it alone.
 
 **register.json** is the record. Back it up, and keep it to staff. It has the positions of redactions, but none of their text.
 
@@ -158,6 +166,7 @@ Proved:
 - **Keeping up to date.** For each page that's due, a recipient is sent it, or keeps a copy that shows just what they may see. Nobody is sent a page with the same recorded redactions as their latest copy. This assumes that the register wasn't edited to give someone two different copies of a page in one bundle.
 - **What's saved.** Each recipient's folder is given their pages, their notice, their reminder and a cover, and nothing else. Their name there is redacted. `release` doesn't succeed without saving all of these, if anything is owed.
 - **The register.** A release adds its bundle to the register, and changes no earlier one. That bundle has the next number, and records the versions that were written. A saved register never reads back as a different one. A bundle's folder gets its name only after it has been synced to disk.
+- **Telling staff.** A release clears unreported.txt, and succeeds, only after it has written its whole report, and a warning for each bundle that it read there. That every cut-off bundle is found, and what the warning and the report say, are only tested.
 - `plan`, `history` and `outstanding` only read and lock.
 
 Checked on every `plan`, `release` and `outstanding`: a released exhibit still has the same SHA-256 and number of pages, no two exhibits or recipients share a number, and the register's bundles are numbered in order.
@@ -173,5 +182,5 @@ Only tested:
 - How a notice words its due date, and a reminder its notices' numbers and dates.
 - That the recorded due date is the one that's used later, that an earlier register opens, and that its notices have 7 days.
 - That a valid inquiry is accepted. Generated histories are compared with an independent model, down to each recipient's pages, notices, outstanding copies and reminders.
-- That a release is whole or absent after a kill, a power cut or a disk fault, that the next run names a bundle whose release failed, and that two runs on one machine take turns.
+- That a release is whole or absent after a kill, a power cut or a disk fault, that later runs name each bundle whose release failed or was cut off, and that two runs on one machine take turns.
 - Size. A test releases 10,000 pages to 12 recipients in seconds, another a column of 200,000 figures, a third a log with 200,000 restricted numbers, and a fourth 50,000 copies of withheld pages. A fifth follows 120,000 recalled copies through 60,000 returns, and a sixth redacts 2,000 titles under 200 orders. Searching takes up to about 60 times the size of the largest exhibit in memory, and finding copies about 4 times the size of them all.

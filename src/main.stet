@@ -3,12 +3,13 @@ import cli
 import io
 import system
 import time { Date }
+import unix { Stderr }
 import zone
 import ./exhibits { Number }
 import ./inquiry
 import ./obligations
 import ./planning
-import ./register
+import ./register { Register }
 import ./reports
 import ./storage
 import ./titles
@@ -71,7 +72,14 @@ claim before storage.publish(_, _, earlier, bundle) {
 claim before storage.load_register(_) { io.lock returned _ }
 claim before storage.load_inquiry(_) { io.lock returned _ }
 claim before storage.load_returns(_, _) { io.lock returned _ }
-claim never uses files except [files.read, io.lock, storage.publish, storage.finish_publishing]
+
+claim never uses files except [
+  files.read,
+  io.lock,
+  storage.publish,
+  storage.finish_publishing,
+  storage.clear_unreported,
+]
 
 fn today() -> Date { zone.local(system.time_zone()).to_local(Clock.now()).date }
 
@@ -79,12 +87,14 @@ fn warn(messages: [Text]) {
   for message in messages { io.print_error("exhibits: warning: {message}") }
 }
 
-// The register has this bundle as sent, though the run that wrote it never said to send it.
+// The register has this bundle as sent, though the run that wrote it may never have said to send
+// it. Unlike other warnings, this one fails if it can't be written.
 fn remind_of(bundle: Int) {
-  io.print_error(
-    "exhibits: warning: the release of bundle {bundle} was cut off, "
-      + "so see that bundles/{storage.bundle_name(bundle)} is sent"
-  )
+  claim if succeeds { Stderr.write returned :done }
+
+  warning = "exhibits: warning: the release of bundle {bundle} was cut off, "
+    + "so see that bundles/{storage.bundle_name(bundle)} is sent\n"
+  if Stderr.write(warning) is :failed(reason) { fail io.Error { path: "standard error", reason } }
 }
 
 fn plan(folder: Path, options: PlanOptions) -> Text {
@@ -107,9 +117,22 @@ fn plan(folder: Path, options: PlanOptions) -> Text {
 
 data WouldUncover { found: List<Uncovered> }
 
-// There's no way to choose the date, since any but today's could leave out an order that's in
-// force.
-fn release(folder: Path, options: ReleaseOptions) -> Text {
+// This prints its own report, since it hasn't finished until that's been written. It holds the lock
+// meanwhile, or another release would take it to have been cut off.
+fn release(folder: Path, options: ReleaseOptions) {
+  // No bundle counts as reported until its warning, and the whole report, have been written.
+  claim before storage.clear_unreported(_) {
+    any storage.load_unreported(listed_in) returned listed {
+      listed_in == folder and every bundle in listed { remind_of(bundle) returned _ }
+    }
+  }
+
+  claim before storage.clear_unreported(_) {
+    last write_bundle returned report and io.write_stdout(report.bytes) returned _
+  }
+
+  claim if succeeds { storage.clear_unreported(folder) returned _ }
+
   // It never reports success while a page, a recall or a reminder is owed.
   claim if succeeds {
     last planning.make_plan(planned_from, record, day, returns_used, remind) returned planned
@@ -127,10 +150,29 @@ fn release(folder: Path, options: ReleaseOptions) -> Text {
   }
 
   _lock = io.lock("{folder}/")
-  date = today()
+
+  // These come first, so that no refusal can hold them up.
+  unreported = storage.load_unreported(folder)
+  for at, bundle in unreported {
+    invariant every done in unreported[..at] { remind_of(done) returned _ }
+
+    remind_of(bundle)
+  }
+
   earlier = storage.load_register(folder)
-  if storage.is_unfinished(folder, earlier) { remind_of(earlier.bundles.size) }
+  if storage.is_unfinished(folder, earlier) and not unreported.has(earlier.bundles.size) {
+    remind_of(earlier.bundles.size)
+  }
+
   storage.finish_publishing(folder, earlier)
+  io.write_stdout(write_bundle(folder, earlier, options))
+  storage.clear_unreported(folder)
+}
+
+// Returns the report. There's no way to choose the date, since any but today's could leave out an
+// order that's in force.
+fn write_bundle(folder: Path, earlier: Register, options: ReleaseOptions) -> Text {
+  date = today()
   current = storage.load_inquiry(folder)
   all_returns = storage.load_returns(folder, earlier)
   warn(warnings.find(current, date))
@@ -170,11 +212,14 @@ fn list_outstanding(folder: Path, options: OutstandingOptions) -> Text {
   reports.describe_outstanding(next.outstanding, chosen, date)
 }
 
-// Returns what to print.
+// Returns what's left to print.
 fn run(command: Command) -> Text {
   match command {
     :plan(folder, options) => plan(folder.path(), options)
-    :release(folder, options) => release(folder.path(), options)
+    :release(folder, options) => {
+      release(folder.path(), options)
+      ""
+    }
     :history(folder, options) => history(folder.path(), options)
     :outstanding(folder, options) => list_outstanding(folder.path(), options)
   }
@@ -195,6 +240,7 @@ fn describe_folder_error(error: storage.FolderError) -> Text {
     :unnumbered_exhibit(name) => "exhibits/{name}: expected a name such as 12.txt or 12-title.txt"
     :repeated_exhibit(number) => "two files in exhibits have the number {number}"
     :unrecorded_bundle(number) => "the register has no bundle {number}: restore register.json"
+    :damaged_unreported_list => "unreported.txt: expected a bundle's number on each line"
   }
 }
 

@@ -608,6 +608,32 @@ test "a recall whose report was lost is named along with the next bundle" with s
   })
 }
 
+test "a cut-off bundle is named though it's been moved, or the register is damaged" with scenarios {
+  with_inquiry(() => {
+    restrict_after_release("Jane", "word: Jane")
+    _ = release_unread()
+    by_hand(() => io.remove_tree("inquiry/bundles"))
+    saved = read_file("inquiry/register.json") else panic("it was saved")
+    write_file("inquiry/register.json", "")
+    expect run_command("release inquiry").stderr
+      .starts_with("{reminder}exhibits: the register is damaged")
+
+    write_file("inquiry/register.json", saved)
+    write_file("inquiry/orders.txt", "")
+    expect run_command("release inquiry").stderr
+      .starts_with("{reminder}exhibits: recipient 2, exhibit 1: uncovers page 1\n")
+    expect run_command("release inquiry --uncover").stderr == reminder
+  })
+}
+
+test "a damaged list of unreported bundles isn't taken for an empty one" with scenarios {
+  with_inquiry(() => {
+    write_file("inquiry/unreported.txt", "two\n")
+    expect run_command("release inquiry")
+      == refusal("unreported.txt: expected a bundle's number on each line")
+  })
+}
+
 type Mishap = nothing | unread | disk_fault(after: u8) | mistaken_order | unknown_zone
 
 fn release_with(mishap: Mishap) -> CommandResult {

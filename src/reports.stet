@@ -6,7 +6,6 @@ import ./register { Addressee, Bundle, Delivery, Register, Update, Version }
 import ./titles { Titles }
 import ./wording { numbered, recalled_pages }
 
-// Names the last bundle, in case the run that wrote it was cut off before it could say so.
 pub fn nothing_new(register: Register, date: Date) -> Text {
   last = register.bundles.last() else return "Nothing to release on {date}.\n"
   "Nothing new on {date}. The last bundle is {last.number}, of {last.date}.\n"

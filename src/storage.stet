@@ -3,6 +3,9 @@
 // A bundle is built in a draft folder, along with the register that records it, so that one rename
 // publishes both. The register is then saved in the inquiry's folder, where it outlasts the bundle,
 // and the bundle's copy is removed. If a run stops before that, the bundle's copy is the true one.
+//
+// Before that copy goes, the bundle is listed in unreported.txt, which stays until a release has
+// printed all that it has to say. So one or the other marks each bundle that staff may not know of.
 import io
 import ./documents { Document }
 import ./exhibits { Exhibit, Number, are_distinct }
@@ -16,6 +19,7 @@ pub type FolderError =
   | unnumbered_exhibit(file_name: Text)
   | repeated_exhibit(Number)
   | unrecorded_bundle(Number)
+  | damaged_unreported_list
 
 pub fn bundle_name(number: Int) -> Text { number.zero_pad(4) }
 
@@ -211,22 +215,55 @@ pub fn is_unfinished(folder: Path, latest: Register) -> Bool {
   io.exists(unfiled_register(folder, latest))
 }
 
-// Saves the register in the inquiry's folder, if that's still to do.
+// Saves the register in the inquiry's folder and lists its last bundle as unreported, if that's
+// still to do.
 pub fn finish_publishing(folder: Path, latest: Register) {
   // The register is only ever saved, which keeps its permissions, and only as `latest`.
-  claim never uses files except [files.read, io.sync, io.save, io.remove]
+  claim never uses files except [files.read, io.sync, io.save, io.remove, add_unreported]
   claim before io.save(path, text, _) {
-    path == register_in(folder) and text == latest.encode().bytes
+    path == unreported_in(folder) or (path == register_in(folder) and text == latest.encode().bytes)
   }
 
-  claim before io.remove(_, _) { io.save(_, _, true) returned _ }
+  claim before io.remove(_, _) {
+    io.save(register_in(folder), _, true) returned _
+      and add_unreported(folder, latest.bundles.size) returned _
+  }
 
   if not is_unfinished(folder, latest) { return }
 
   // A run that was killed may not have synced the bundle's name.
   io.sync("{folder}/bundles")
   io.save(register_in(folder), latest.encode())
+  add_unreported(folder, latest.bundles.size)
+  io.remove(unfiled_register(folder, latest))
+}
 
-  // Nothing may fail once the copy is gone, or neither this run nor the next would name the bundle.
-  io.remove(unfiled_register(folder, latest), durable: false)
+fn unreported_in(folder: Path) -> Path { "{folder}/unreported.txt" }
+
+pub fn load_unreported(folder: Path) -> List<Int> {
+  path = unreported_in(folder)
+  if not io.exists(path) { return [] }
+  io.read_text(path)
+    .lines()
+    .map(line => exhibits.parse_number(line) else fail FolderError.damaged_unreported_list)
+}
+
+fn add_unreported(folder: Path, bundle: Int) {
+  claim never uses files except [files.read, io.save]
+
+  var unreported = load_unreported(folder)
+  unreported.push_unique(bundle)
+  io.save(unreported_in(folder), unreported.map(each => "{each}\n").join(""))
+}
+
+pub fn clear_unreported(folder: Path) {
+  claim never uses files except [files.read, io.remove, io.sync]
+  claim before io.remove(path, _) { path == unreported_in(folder) }
+
+  if not io.exists(unreported_in(folder)) { return }
+  io.remove(unreported_in(folder), durable: false)
+
+  // Nothing may fail now, or staff would run a release again that no longer names these bundles.
+  // Without the sync, the worst that a power cut can do is bring their warnings back.
+  io.sync(folder) catch _ {}
 }

@@ -6,7 +6,7 @@ import pathlib
 import signal
 import subprocess
 
-exhibits = range(1, 2001)
+exhibits = range(1, 201)
 inquiry = pathlib.Path("inquiry")
 command = [os.environ["PROGRAM"], "release", inquiry]
 
@@ -31,6 +31,7 @@ def restrict(word):
 for exhibit in exhibits:
     (inquiry / f"exhibits/{exhibit}.txt").write_text("Jane told Tom and Mei, but not Raj.\n")
 
+(inquiry / "titles.txt").write_text("".join(f"exhibit {n}\ntitle: {'Log ' * 2500}\n" for n in exhibits))
 (inquiry / "recipients.txt").write_text("recipient 1\nname: Website\naudience: public\n")
 (inquiry / "installments.txt").write_text(f"installment 1\nto: public\nexhibits: 1-{len(exhibits)}\n")
 (inquiry / "orders.txt").write_text("order 1\nhide from: public\nword: Raj\n")
@@ -40,7 +41,7 @@ restrict("Jane")
 with open("/dev/full", "w") as full:
     assert release(stdout=full) == (1, [])
 
-# The report is too long for the pipe, so it waits for its reader as it would under a pager.
+# The titles make the report too long for any pipe, so it waits as it would under a pager.
 restrict("Tom")
 with subprocess.Popen(
         command, stdout=subprocess.PIPE, stderr=subprocess.DEVNULL,
