@@ -1645,3 +1645,22 @@ test "an exhibit that's no longer due is recalled without its title" with scenar
     expect cover_of(2, 2).ends_with("\n\nEnclosed:\n  recall-notice.txt: read this first\n")
   })
 }
+
+test "a # in a phrase or a word stops the command, even if its order has ended" with scenarios {
+  (fields, line) =
+    each(("phrase: Jane Citizen # the deckhand", 4), ("last day: 2026-06-30\nword: Unit #4", 5))
+  with_inquiry(() => {
+    write_file(
+      "inquiry/orders.txt",
+      "# As in #12 of the list\norder 1\nhide from: public\n{fields}",
+    )
+    for command in ["plan", "release", "outstanding"] {
+      expect run_command("{command} inquiry") == refusal(
+        "orders.txt line {line}: put a comment on its own line, "
+          + "and otherwise write a space for the '#'"
+      )
+    }
+
+    expect not names_in("inquiry").has("bundles")
+  })
+}

@@ -86,3 +86,8 @@ test "a restriction that's all signs is hidden as written" {
 test "without its sign, a word is still hidden only as a whole word" {
   expect pages_seen("Ng¹ and Ng, hearing", ["word: Ng¹"]) == ["# and #, hearing"]
 }
+
+test "a space in a restriction stands for a #" {
+  field = each("phrase", "word")
+  expect pages_seen("At Unit #4 or Unit#4.", ["{field}: Unit 4"]) == ["At # or #."]
+}
