@@ -1,3 +1,5 @@
+import unicode
+
 fn order_with(fields: Str) -> Order {
   known = Known { audiences: ["lawyers", "public"], page_counts: Map.of_pairs([(1, 5), (2, 1)]) }
   parse("order 1\n{fields}", known)[0]
@@ -61,4 +63,26 @@ test "an order that could never apply is refused" {
 test "a comment ends at a word processor's line break" {
   order = order_with("hide from: public\nword: Tom\n# The deckhand\u{2028}phrase: Jane Citizen")
   expect order.phrases.size == 2
+}
+
+const every_field: List<Text> = [
+  "hide from: public",
+  "first day: 2027-03-01",
+  "last day: 2027-03-02",
+  "withhold: exhibit 1 pages 1, 3",
+  "withhold: exhibit 2",
+  "phrase: Jane Citizen",
+  "word: Ng",
+]
+
+test "a remark at the end of a line is refused, and never becomes part of an order" (remark: Text) {
+  (at, space) = (each(0..every_field.size), each("", " "))
+  var fields = copy every_field
+  fields[at].add("{space}#{unicode.split_where(remark, letters.is_line_break)[0]}")
+  _ = order_with(fields.join("\n")) catch mistake {
+    expect mistake.line == at + 2
+    return
+  }
+
+  panic("it was accepted")
 }
