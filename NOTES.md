@@ -2,6 +2,7 @@
 
 ## Open questions
 - An exhibit keeps its title if even one page isn't withheld, though that page may be blank or all blacked out. A blank page is never a copy, so a second tender of a withheld exhibit that has one keeps its title. Should such a page count?
+- A `#` after a `title` or a recipient's `name` is part of it, so a comment there goes out on the cover. Should it be a mistake, as in a phrase? That would also refuse a title such as "Log #2".
 
 ## Rules that must always hold
 1. A restricted phrase or page never appears in a new bundle for an audience that it's hidden from, even when it's split in any way that README.md's rules allow.

@@ -53,6 +53,7 @@ Staff write these, in UTF-8. example/ has all but returns.txt. In the last five,
 - `hide from` takes audiences with commas between them, `everyone`, or the likes of `everyone except lawyers`.
 - Both days are optional, and the order is in force on both.
 - A `phrase` is hidden in every exhibit, even inside longer words. `word` is the same for whole words only, so that "Ng" leaves "hearing" alone. Use `phrase` for a name that may have an ending joined on, as in Korean. Write one on each line.
+- A `#` in a `phrase` or `word` is a mistake, even if the order isn't in force. Put a comment on its own line, and otherwise write a space for the `#`: `phrase: Unit 4` hides "Unit #4".
 - Matching ignores case, accents and punctuation, and finds [a phrase that's split](#phrases-that-are-split). It doesn't guess: list "Ms Citizen", "Citizen, Jane" and scanning errors yourself. List a Greek word that has an iota subscript both with and without it, since the subscript is a letter when it's composed and an accent when it isn't. Where one is written differently on a withheld page's copy, name that page too.
 - A `phrase` or `word` with signs or raised marks, such as `Acme™ Holdings`, is hidden both as written and with all of those left out, if any letter or digit remains.
 

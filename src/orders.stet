@@ -228,6 +228,11 @@ fn read_withholding(text: Str) -> Withholding? {
 fn parse_phrase(field: Field, reach: Reach) -> RestrictedPhrase {
   claim if succeeds { are_forms(result.forms, field.value, reach) }
 
+  // A comment would become part of the phrase, which then wouldn't be found.
+  if field.value.has('#') {
+    fail field.mistake("put a comment on its own line, and otherwise write a space for the '#'")
+  }
+
   phrase = Phrase.parse(field.value, reach)
     else fail field.mistake("a {field.name} needs a letter or a digit")
   var forms: List<Phrase> = [phrase]
