@@ -299,6 +299,13 @@ const split_phrases: List<SplitPhrase> = [
     recalled: "page 3",
     replacements: ["FERRY INQUIRY\nHer own number is #.\nPage 3"],
   },
+  SplitPhrase {
+    restriction: "word: Jane Citizen",
+    exhibit: "１１ I saw Jane\n１２ Citizen leave.\n\u{c}١١ We rang Jane\n١٢ Citizen twice.\n"
+      + "\u{c}We met Jane １２ Citizen Street.\n",
+    recalled: "pages 1-2",
+    replacements: ["１１ I saw #\n# leave.", "١١ We rang #\n# twice."],
+  },
 ]
 
 test "just the pages with part of a split phrase are recalled and replaced" with scenarios {

@@ -361,3 +361,7 @@ test "signs that could each be part of a phrase don't multiply its matches" {
   text = "1¹ ".repeat(100)
   expect redact(text, "1111 ".repeat(15)) == "# "
 }
+
+test "a running header recurs whatever script its page number is in" {
+  expect redact("Ms Citi-\nPage ١\n\u{c}zen said\nPage ٢", "Citizen") == "Ms #\n#\n# said\nPage ٢"
+}
