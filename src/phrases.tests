@@ -365,3 +365,51 @@ test "signs that could each be part of a phrase don't multiply its matches" {
 test "a running header recurs whatever script its page number is in" {
   expect redact("Ms Citi-\nPage ١\n\u{c}zen said\nPage ٢", "Citizen") == "Ms #\n#\n# said\nPage ٢"
 }
+
+fn find_zeros() -> List<Char> {
+  var found = List<Char>()
+  for code in 0..0x20000 {
+    if Char.of(u32(code)) is some(char) and unicode.digit_value(char) == 0 { found.push(char) }
+  }
+
+  found
+}
+
+// Each script's digits follow its zero.
+const zeros = find_zeros()
+
+fn with_digits(text: Str, zero: fn() -> Char) -> Text {
+  var written = ""
+  for char in text.chars {
+    value = unicode.digit_value(char)
+    written.push_char(
+      if value is some(digit) { Char.of(u32(Int(zero()) + digit)) else char } else { char }
+    )
+  }
+
+  written
+}
+
+test "the script of a page's digits makes no difference to what's found" (seed: u64, reach: Reach) {
+  var rng = random.new(seed)
+  for zero in zeros {
+    text = draw_pages(edit rng).replace("5", "[15]").replace("1\n", "{rng.below(200)}\n")
+    expected = redact(text, "Citizen", reach)
+    alike = with_digits(text, () => zero)
+    mixed = with_digits(text, () => ['0', zero][rng.below(2)])
+    for other in [alike, mixed] {
+      expect with_digits(redact(other, "Citizen", reach), () => '0') == expected
+    }
+  }
+}
+
+test "a word ends where letters meet digits, in any script" {
+  name = each("Ng", "محمد", "राम", "ꯇꯣꯝꯕ")
+  for zero in zeros {
+    expect redact("a {zero}{name}{zero}", name, :whole_words) == "a {zero}#{zero}"
+  }
+}
+
+test "digits in another script may follow a line's number, as part of a phrase" {
+  expect redact("Unit\n5１２ High", "Unit 12 High", each(Reach.all)) == "#\n#"
+}
