@@ -15,7 +15,7 @@ fn line_ending(page: Str) -> Text {
 // A line with no letter or digit, or with only its number, counts as blank.
 fn has_wording(line: Str) -> Bool {
   (_, rest) = unicode.split_prefix_where(line, char => not is_letter_or_digit(char))
-  (_, wording) = unicode.split_prefix_where(rest, char => char is '0'..='9')
+  (_, wording) = unicode.split_prefix_where(rest, unicode.is_digit)
   wording.chars.any(is_letter_or_digit)
 }
 
@@ -37,7 +37,9 @@ fn is_unseen(char: Char) -> Bool { char.is_space() or unicode.is_default_ignorab
 
 // Leaves out digits and what can't be seen, so that "Page 9 of 12" is the same as "Page 10 of 12".
 fn wording_of(page: Str, line: Span) -> List<Char> {
-  page[line.start..line.end].chars.filter(char => char is not '0'..='9' and not is_unseen(char))
+  page[line.start..line.end].chars.filter(
+    char => not unicode.is_digit(char) and not is_unseen(char)
+  )
 }
 
 // Puts spaces over each line that recurs at the edge of another page. Offsets don't change.

@@ -4,19 +4,25 @@
 // The text can't settle what is a line number or a header, so nothing here chooses. Each place
 // where the phrase could go on counts.
 import ./headers
-import ./letters { Letter }
+import ./letters { Letter, is_word_edge }
 
 // What a phrase passes over, besides line numbers. Running headers count towards a page's edges.
 pub type Crossing = running_headers | page_edges
 
 // Whether any number of such letters may be passed over.
 pub fn Crossing.ignores(self, letter: Letter) -> Bool {
-  letter.is_in_margin or (self is :running_headers and letter.is_in_header)
+  letter.is_in_margin() or (self is :running_headers and letter.is_in_header)
 }
 
 // True of the first letter on a line, its number aside.
 fn begins_wording(text: [Letter], at: Size) -> Bool {
-  not text[at].is_in_margin and (text[at].begins_line() or (at > 0 and text[at - 1].is_in_margin))
+  not text[at].is_in_margin()
+    and (text[at].begins_line() or (at > 0 and text[at - 1].is_in_margin()))
+}
+
+// Whether a phrase may go on here: at the start of a line, or after what may be its number.
+fn may_resume(text: [Letter], at: Size) -> Bool {
+  text[at].begins_line() or (at > 0 and text[at - 1].is_in_margin() and is_word_edge(text, at))
 }
 
 // A line with no letter or digit, or with only its number, counts as blank.
@@ -35,7 +41,7 @@ spec fn count_lines(text: [Letter], from: Int, to: Int, crossing: Crossing) -> I
 // Whether a phrase may pass over text[from..to].
 pub spec fn may_interrupt(text: [Letter], from: Int, to: Int, crossing: Crossing) -> Bool {
   if not (0 <= from <= to < text.size) or not text[from].begins_line() { return false }
-  if not text[to].begins_line() and not begins_wording(text, to) { return false }
+  if not may_resume(text, to) { return false }
   if count_lines(text, from, to, crossing) == 0 { return true }
 
   crossing is :page_edges and any top in from..=to {
@@ -72,9 +78,8 @@ pub fn resumptions(text: [Letter], from: Size, crossing: Crossing) -> List<Size>
     if text[at].gap is :page_break and lines <= edge_lines { allowed_lines = lines + edge_lines }
     if lines > max(allowed_lines, edge_lines) { break }
 
-    is_wording = begins_wording(text, at)
-    if lines <= allowed_lines and (is_wording or text[at].begins_line()) { found.push(at) }
-    if is_wording and not crossing.ignores(text[at]) { lines += 1 }
+    if lines <= allowed_lines and may_resume(text, at) { found.push(at) }
+    if begins_wording(text, at) and not crossing.ignores(text[at]) { lines += 1 }
   }
 
   found

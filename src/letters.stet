@@ -8,19 +8,40 @@ import ./spans { Span }
 // What stands before a letter. Any of these but a space may be inside a word.
 pub type Gap = nothing | punctuation | space | line_break | page_break
 
-// `is_in_margin` marks the digits that begin a line, punctuation aside, which may be its number.
+// The digits that begin a line, punctuation aside, may be its number. In "5１２", so may just
+// the 5.
+pub type Margin = ascii_digit | other_digit
+
 // `is_in_header` marks the lines that may be running headers or footers.
 // `is_sign` marks what is spelled out from the likes of ™ or a raised ¹.
 pub data Letter {
   char: Char,
   gap: Gap,
-  is_in_margin: Bool = false,
+  margin: Margin? = none,
   is_in_header: Bool = false,
   is_sign: Bool,
   source: Span,
 }
 
 pub fn Letter.begins_line(self) -> Bool { @gap is :line_break | :page_break }
+
+pub fn Letter.is_in_margin(self) -> Bool { @margin is not none }
+
+// In these scripts, a word may end at any letter.
+fn has_no_spaces(script: unicode.Script) -> Bool {
+  script is :han | :hiragana | :katakana | :thai | :lao | :khmer | :myanmar
+}
+
+// A word also ends where digits or a sign begin, since a footnote's mark is often run on to a name.
+pub fn is_word_edge(text: [Letter], at: Size) -> Bool {
+  if at == 0 or at >= text.size { return true }
+  text[at].gap is not :nothing
+    or unicode.is_digit(text[at].char) != unicode.is_digit(text[at - 1].char)
+    or text[at].margin != text[at - 1].margin
+    or text[at].is_sign != text[at - 1].is_sign
+    or unicode.script(text[at].char) != unicode.script(text[at - 1].char)
+    or has_no_spaces(unicode.script(text[at].char))
+}
 
 pub fn is_letter_or_digit(char: Char) -> Bool {
   // Modifier letters serve as apostrophes, as in OʼBrien.
@@ -164,23 +185,25 @@ fn mark_layout(edit letters: List<Letter>, text: Str) {
   claim letters.size == old letters.size
   claim every index, letter in old letters {
     marked = letters[index]
-    marked
-      == Letter { ..letter, is_in_margin: marked.is_in_margin, is_in_header: marked.is_in_header }
+    marked == Letter { ..letter, margin: marked.margin, is_in_header: marked.is_in_header }
   }
 
   body = without_headers(text)
-  var is_in_margin = false
+  var number_end: Size? = none
   for index, edit letter in letters {
     at = letter.source.start
-    is_in_margin = text[at].is_digit()
-      and (index == 0 or letter.begins_line() or (is_in_margin and text[at - 1].is_digit()))
-    letter.is_in_margin = is_in_margin
+    (char, size) = text.decode_char(at) else panic("a letter comes from a character")
+    if unicode.is_digit(char) and (index == 0 or letter.begins_line() or number_end == at) {
+      letter.margin = if size == 1 { :ascii_digit } else { :other_digit }
+      number_end = at + size
+    }
+
     letter.is_in_header = body[at] == ' '
   }
 }
 
 expect letters_of(" 9 12 High St\n[10]. at 4")
-    .filter(letter => letter.is_in_margin)
+    .filter(letter => letter.is_in_margin())
     .map(letter => letter.char)
   == ['9', '1', '0']
 

@@ -301,10 +301,15 @@ const split_phrases: List<SplitPhrase> = [
   },
   SplitPhrase {
     restriction: "word: Jane Citizen",
-    exhibit: "１１ I saw Jane\n１２ Citizen leave.\n\u{c}١١ We rang Jane\n١٢ Citizen twice.\n"
-      + "\u{c}We met Jane １２ Citizen Street.\n",
-    recalled: "pages 1-2",
-    replacements: ["１１ I saw #\n# leave.", "١١ We rang #\n# twice."],
+    exhibit: "１１ I saw Jane\n１２ Citizen leave.\n\u{c}We met Jane １２ Citizen Street.\n",
+    recalled: "page 1",
+    replacements: ["１１ I saw #\n# leave."],
+  },
+  SplitPhrase {
+    restriction: "phrase: Jane Citizen",
+    exhibit: "١١ We rang Jane\n١٢ Citizen twice.\n",
+    recalled: "page 1",
+    replacements: ["١١ We rang #\n# twice."],
   },
 ]
 

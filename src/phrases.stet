@@ -1,9 +1,10 @@
 // Finds restricted phrases in a text.
 part proofs/phrases
 
-import unicode
 import ./interruptions { may_interrupt }
-import ./letters { Letter, come_from, include_plain, is_plain, is_separator, letters_of }
+import ./letters {
+  Letter, come_from, include_plain, is_plain, is_separator, is_word_edge, letters_of,
+}
 import ./partial_matches { Match, reaches, resume_all }
 import ./spans { Span, covers }
 
@@ -17,22 +18,6 @@ pub fn Phrase.parse(text: Str, reach: Reach) -> Phrase? {
 
   wanted = letters_of(text)
   if wanted.is_empty() { none } else { Phrase { letters: wanted, reach } }
-}
-
-// In these scripts, a word may end at any letter.
-fn has_no_spaces(script: unicode.Script) -> Bool {
-  script is :han | :hiragana | :katakana | :thai | :lao | :khmer | :myanmar
-}
-
-// A word also ends where digits or a sign begin, since a footnote's mark is often run on to a name.
-fn is_word_edge(text: [Letter], at: Size) -> Bool {
-  if at == 0 or at >= text.size { return true }
-  text[at].gap is not :nothing
-    or text[at].char.is_digit() != text[at - 1].char.is_digit()
-    or text[at].is_in_margin != text[at - 1].is_in_margin
-    or text[at].is_sign != text[at - 1].is_sign
-    or unicode.script(text[at].char) != unicode.script(text[at - 1].char)
-    or has_no_spaces(unicode.script(text[at].char))
 }
 
 // Inside longer words the spaces have to agree, or "Ann" would be found in "can not".
@@ -282,7 +267,7 @@ fn Reading.may_start(self, phrase: Phrase, at: Size) -> Bool {
     letter = @letters.get(at + i) else return false
     if letter.is_sign { return true }
     if letter.begins_line()
-        and (letter.is_in_margin or letter.is_in_header or is_word_edge(phrase.letters, i)) {
+        and (letter.is_in_margin() or letter.is_in_header or is_word_edge(phrase.letters, i)) {
       return true
     }
 

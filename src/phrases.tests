@@ -1,4 +1,5 @@
 import random
+import unicode
 import ./views { View }
 
 // Shows each redaction as #.
