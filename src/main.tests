@@ -311,6 +311,18 @@ const split_phrases: List<SplitPhrase> = [
     recalled: "page 1",
     replacements: ["١١ We rang #\n# twice."],
   },
+  SplitPhrase {
+    restriction: "phrase: Acme Holdings",
+    exhibit: "It was sold by Acme\n™\nHoldings in May.\n",
+    recalled: "page 1",
+    replacements: ["It was sold by #\n#\n# in May."],
+  },
+  SplitPhrase {
+    restriction: "word: Acme Holdings",
+    exhibit: "We wrote to Acme\n¹ Holdings twice.\nAcme\n™ and others have large\nholdings.\n",
+    recalled: "page 1",
+    replacements: ["We wrote to #\n# twice.\nAcme\n™ and others have large\nholdings."],
+  },
 ]
 
 test "just the pages with part of a split phrase are recalled and replaced" with scenarios {
