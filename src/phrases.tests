@@ -321,6 +321,7 @@ table Mark  | text: Str {
   footnotes | "¹², ³"
   lettered  | "ᵃ"
   circled   | "①"
+  ordinal   | "º"
 }
 
 test "nothing of a phrase survives, whatever marks its words have and however it's split" (
@@ -335,6 +336,49 @@ test "nothing of a phrase survives, whatever marks its words have and however it
     phrase = Phrase.parse(wording, reach) else panic("the phrase has letters")
     expect Search(text).find(phrase) == [Span { start: 0, end: text.size }]
   }
+}
+
+// Puts a mark at random beside any space or line break, and on lines of its own.
+fn with_marks(text: Str, edit rng: random.Rng) -> Text {
+  var marked = ""
+  for char in text.chars {
+    if char.is_space() {
+      (before, after) = (Mark.all[rng.below(Mark.all.size)], Mark.all[rng.below(Mark.all.size)])
+      marked.add("{before.text}{char}{after.text}")
+      if char == '\n' and rng.below(2) == 0 { marked.add("\n") }
+    } else {
+      marked.push_char(char)
+    }
+  }
+
+  marked
+}
+
+test "nothing of a phrase survives, whichever lines have marks between its words" (
+  first: Piece,
+  rest: [(Split, Piece); 3],
+  seed: u64,
+  reach: Reach,
+) {
+  var rng = random.new(seed), wording: Text = first.text, text: Text = first.text
+  for (split, piece) in rest {
+    wording.add(" {piece.text}")
+    text.add("{with_marks(split.text(), edit rng)}{piece.text}")
+    phrase = Phrase.parse(wording, reach) else panic("the phrase has letters")
+    expect Search(text).find(phrase) == [Span { start: 0, end: text.size }]
+  }
+}
+
+test "a line with only a mark counts as blank, in finding headers too" {
+  marks = "{each(Mark.all).text}\n".repeat(4)
+  text = "a\nb\nc\nMs Citi-\nPage 1\n{marks}\u{c}zen said\nd\ne\nf\nPage 2\n"
+  expect redact(text, "Citizen").contains("# said")
+}
+
+test "a mark lets a phrase pass no other words" {
+  mark = each(Mark.all).text
+  text = each("Jane\n{mark} said\nCitizen", "Jane\n5 {mark} 6 Citizen", "Jane {mark} 5 Citizen")
+  expect redact(text, "Jane Citizen") == text
 }
 
 table Writing | name_in_it: Str | sentence: Str | has_spaces: Bool {
