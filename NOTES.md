@@ -25,8 +25,8 @@
 
 ## Other rules
 - A running header or footer is a line among a page's first or last three that recurs, digits and invisible characters aside, at the edge of another page. A match crosses any number of them if no other words are among them, even inside a word or inside a page. Beside other lines, they count towards the three. Such a line may also be part of a match.
-- Spaces, punctuation and invisible characters may stand before a line's number. A bare carriage return, or any other Unicode line break, ends a line, in the staff's other files as in an exhibit. In finding headers, that's so only on a page with no line feed.
-- A line with only a number, or with no letter or digit, counts as blank, in finding headers too.
+- Spaces, punctuation, signs and invisible characters may stand before a line's number. A bare carriage return, or any other Unicode line break, ends a line, in the staff's other files as in an exhibit. In finding headers, that's so only on a page with no line feed.
+- A line with nothing but punctuation, signs, raised marks and one number counts as blank, in finding headers too.
 - Where a phrase could be matched in several ways, all of them are redacted.
 - A word ends where letters meet digits, so `word: Ng` is found in "Ng4". It also ends at a sign or a raised mark, as in "Acme™" and "1988¹". It ends where the script changes, and at any letter of Chinese, Japanese, Thai, Lao, Khmer or Burmese. A phrase's own words also part at all of those, and at punctuation.
 - A sign that's left out of a restriction leaves no gap, so `phrase: H₂O` also hides "ho" inside any word. Use `word` for the likes of that.

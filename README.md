@@ -132,7 +132,7 @@ An order that withholds a page also withholds its copies, from the same audience
 
 ## Phrases that are split
 
-A match crosses line breaks, hyphenation, page breaks, headers and footers that recur, and a sign or a raised mark after a word, as in "Acme™ Holdings" or "Jane¹ Citizen". Two more rules apply, together, to `phrase` and `word` alike:
+A match crosses line breaks, hyphenation, page breaks, headers and footers that recur, and signs or raised marks between its words, as in "Acme™ Holdings" or "Jane¹ Citizen", whichever line they fall on. Two more rules apply, together, to `phrase` and `word` alike:
 
 - Digits that begin a line may be a line number, or may be part of the phrase. Either counts, for each line by itself. Punctuation may come first, as in "[12]" or "- 2 -". Any script's decimal digits count, here and in a running header's page number.
 - Where a page break falls between two of a phrase's words, up to three lines at the foot of the page, and up to three at the top of the next, may stand between those words, whether or not they recur. Blank lines don't count towards the three.

@@ -1,6 +1,6 @@
 // Running headers and footers, which stand between the halves of a phrase at a page break.
 import unicode
-import ./letters { is_letter_or_digit, is_line_break }
+import ./letters { is_letter_or_digit, is_line_break, is_sign_char }
 import ./spans { Span }
 
 // How many lines at the top of a page, and at the bottom, may be part of one.
@@ -12,11 +12,13 @@ fn line_ending(page: Str) -> Text {
   "{page.chars.first_where(is_line_break) else '\n'}"
 }
 
-// A line with no letter or digit, or with only its number, counts as blank.
+fn is_wording(char: Char) -> Bool { is_letter_or_digit(char) and not is_sign_char(char) }
+
+// A line with nothing but punctuation, signs and its number counts as blank.
 fn has_wording(line: Str) -> Bool {
-  (_, rest) = unicode.split_prefix_where(line, char => not is_letter_or_digit(char))
+  (_, rest) = unicode.split_prefix_where(line, char => not is_wording(char))
   (_, wording) = unicode.split_prefix_where(rest, unicode.is_digit)
-  wording.chars.any(is_letter_or_digit)
+  wording.chars.any(is_wording)
 }
 
 fn lines_at_edges(page: Str) -> List<Span> {

@@ -1,12 +1,12 @@
-// What may stand between two letters of a phrase: line numbers, running headers, and the lines
-// around a page break.
+// What may stand between two letters of a phrase: line numbers, signs that begin a line, running
+// headers, and the lines around a page break.
 //
 // The text can't settle what is a line number or a header, so nothing here chooses. Each place
 // where the phrase could go on counts.
 import ./headers
 import ./letters { Letter, is_word_edge }
 
-// What a phrase passes over, besides line numbers. Running headers count towards a page's edges.
+// What a phrase passes over, besides margins. Running headers count towards a page's edges.
 pub type Crossing = running_headers | page_edges
 
 // Whether any number of such letters may be passed over.
@@ -14,18 +14,18 @@ pub fn Crossing.ignores(self, letter: Letter) -> Bool {
   letter.is_in_margin() or (self is :running_headers and letter.is_in_header)
 }
 
-// True of the first letter on a line, its number aside.
+// True of the first letter on a line, its margin aside.
 fn begins_wording(text: [Letter], at: Size) -> Bool {
   not text[at].is_in_margin()
     and (text[at].begins_line() or (at > 0 and text[at - 1].is_in_margin()))
 }
 
-// Whether a phrase may go on here: at the start of a line, or after what may be its number.
+// Whether a phrase may go on here: at the start of a line, or after its number or a sign there.
 fn may_resume(text: [Letter], at: Size) -> Bool {
   text[at].begins_line() or (at > 0 and text[at - 1].is_in_margin() and is_word_edge(text, at))
 }
 
-// A line with no letter or digit, or with only its number, counts as blank.
+// A line with nothing beyond its margin counts as blank.
 spec fn lines_before(text: [Letter], at: Int, crossing: Crossing) -> Int {
   claim every earlier in 0..at { lines_before(text, earlier, crossing) <= result }
 

@@ -8,9 +8,9 @@ import ./spans { Span }
 // What stands before a letter. Any of these but a space may be inside a word.
 pub type Gap = nothing | punctuation | space | line_break | page_break
 
-// The digits that begin a line, punctuation aside, may be its number. In "5１２", so may just
-// the 5.
-pub type Margin = ascii_digit | other_digit
+// What may come before a line's wording, punctuation aside: its number, and signs on either side of
+// that. In "5１２", the number may be just the 5.
+pub type Margin = ascii_digit | other_digit | sign
 
 // `is_in_header` marks the lines that may be running headers or footers.
 // `is_sign` marks what is spelled out from the likes of ™ or a raised ¹.
@@ -52,7 +52,7 @@ pub fn is_letter_or_digit(char: Char) -> Bool {
   unicode.is_letter(char) or unicode.is_digit(char)
 }
 
-fn is_sign_char(char: Char) -> Bool {
+pub fn is_sign_char(char: Char) -> Bool {
   char is 'ª' | 'º' or unicode.category(char) is :modifier_letter | :other_number | :other_symbol
 }
 
@@ -189,13 +189,24 @@ fn mark_layout(edit letters: List<Letter>, text: Str) {
   }
 
   body = without_headers(text)
-  var number_end: Size? = none
-  for index, edit letter in letters {
+  var is_in_margin = true, number_end: Size? = none
+  for edit letter in letters {
+    if letter.begins_line() {
+      is_in_margin = true
+      number_end = none
+    }
+
     at = letter.source.start
-    (char, size) = text.decode_char(at) else panic("a letter comes from a character")
-    if unicode.is_digit(char) and (index == 0 or letter.begins_line() or number_end == at) {
-      letter.margin = if size == 1 { :ascii_digit } else { :other_digit }
-      number_end = at + size
+    if is_in_margin {
+      (char, size) = text.decode_char(at) else panic("a letter comes from a character")
+      if letter.is_sign {
+        letter.margin = :sign
+      } else if unicode.is_digit(char) and (number_end is none or number_end == at) {
+        letter.margin = if size == 1 { :ascii_digit } else { :other_digit }
+        number_end = at + size
+      } else {
+        is_in_margin = false
+      }
     }
 
     letter.is_in_header = body[at] == ' '
