@@ -323,6 +323,12 @@ const split_phrases: List<SplitPhrase> = [
     recalled: "page 1",
     replacements: ["We wrote to #\n# twice.\nAcme\n™ and others have large\nholdings."],
   },
+  SplitPhrase {
+    restriction: "phrase: CO2 Holdings",
+    exhibit: "CO₂™ Holdings paid.\n\u{c}We wrote to CO₂¹ Holdings.\n\u{c}CO₃™ Holdings refused.\n",
+    recalled: "pages 1-2",
+    replacements: ["# paid.", "We wrote to #."],
+  },
 ]
 
 test "just the pages with part of a split phrase are recalled and replaced" with scenarios {
@@ -1686,5 +1692,15 @@ test "a # in a phrase or a word stops the command, even if its order has ended" 
     }
 
     expect not names_in("inquiry").has("bundles")
+  })
+}
+
+test "a subscript and a sign together don't hide a title's phrase" with scenarios {
+  (field, mark) = (each("phrase", "word"), each("™", "¹"))
+  with_titles(() => {
+    write_file("inquiry/titles.txt", "exhibit 10\ntitle: Accounts of CO₂{mark} Holdings")
+    write_file("inquiry/orders.txt", "order 1\nhide from: public\n{field}: CO2 Holdings")
+    _ = run_release()
+    expect titles_on(1, 2) == ["10: Accounts of █████"]
   })
 }
