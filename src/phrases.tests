@@ -381,6 +381,42 @@ test "a mark lets a phrase pass no other words" {
   expect redact(text, "Jane Citizen") == text
 }
 
+// Words that an exhibit writes partly in signs, and an order doesn't.
+table Styled | plain: Str | text: Str {
+  unstyled   | "Acme"     | "Acme"
+  subscript  | "CO2"      | "CO₂"
+  raised     | "m2"       | "m²"
+  ordinal    | "1st"      | "1ˢᵗ"
+  isotope    | "14C"      | "¹⁴C"
+  numero     | "No"       | "№"
+}
+
+test "nothing of a phrase survives, whatever marks are beside its words' own signs" (
+  first: Styled,
+  rest: [(Mark, Split, Mark, Styled); 3],
+  reach: Reach,
+) {
+  var wording: Text = first.plain, text: Text = first.text
+  for (after, split, before, word) in rest {
+    wording.add(" {word.plain}")
+    text.add("{after.text}{split.text()}{before.text} {word.text}")
+    phrase = Phrase.parse(wording, reach) else panic("the phrase has letters")
+    expect Search(text).find(phrase) == [Span { start: 0, end: text.size }]
+  }
+}
+
+test "a whole word ends where one kind of sign meets another" {
+  mark = each(Mark.all).text
+  expect redact("CO₂{mark}", "CO2", :whole_words) == "#{mark}"
+  expect redact("m²™", "m2", :whole_words) == "#™"
+  expect redact("CO₂₃", "CO2", :whole_words) == "CO₂₃"
+}
+
+test "a phrase doesn't take part of a sign, or go on from the middle of a raised number" {
+  (text, wording) = each(("Unit ½ High", "Unit 1 High"), ("Unit ½", "Unit 2"), ("Unit¹²", "Unit 2"))
+  expect redact(text, wording) == text
+}
+
 table Writing | name_in_it: Str | sentence: Str | has_spaces: Bool {
   latin       | "Ng"            | "said"        | true
   greek       | "Ελένη"         | "είπε"        | true
