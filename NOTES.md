@@ -28,7 +28,8 @@
 - Spaces, punctuation, signs and invisible characters may stand before a line's number. A bare carriage return, or any other Unicode line break, ends a line, in the staff's other files as in an exhibit. In finding headers, that's so only on a page with no line feed.
 - A line with nothing but punctuation, signs, raised marks and one number counts as blank, in finding headers too.
 - Where a phrase could be matched in several ways, all of them are redacted.
-- A word ends where letters meet digits, so `word: Ng` is found in "Ng4". It also ends at a sign or a raised mark, as in "Acme™" and "1988¹". It ends where the script changes, and at any letter of Chinese, Japanese, Thai, Lao, Khmer or Burmese. A phrase's own words also part at all of those, and at punctuation.
+- A word ends where letters meet digits, so `word: Ng` is found in "Ng4". It also ends at a sign or a raised mark, as in "Acme™" and "1988¹", and where a subscript, a raised mark and a symbol meet each other, as in "CO₂¹". It ends where the script changes, and at any letter of Chinese, Japanese, Thai, Lao, Khmer or Burmese. A phrase's own words also part at all of those, and at punctuation.
+- A match may pass over signs from any one of them, but only up to where a word could begin. So `Unit 2` isn't found in "Unit¹²".
 - A sign that's left out of a restriction leaves no gap, so `phrase: H₂O` also hides "ho" inside any word. Use `word` for the likes of that.
 - A redaction is always five blocks wide, and keeps the page's line breaks. A withheld page is sent as a placeholder under its own number.
 - The warning about a withheld page's copies lists them whether or not they're due to anyone.

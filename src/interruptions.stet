@@ -1,17 +1,51 @@
-// What may stand between two letters of a phrase: line numbers, signs that begin a line, running
-// headers, and the lines around a page break.
+// What may stand between two letters of a phrase: signs, line numbers, running headers, and the
+// lines around a page break.
 //
 // The text can't settle what is a line number or a header, so nothing here chooses. Each place
 // where the phrase could go on counts.
 import ./headers
 import ./letters { Letter, is_word_edge }
 
-// What a phrase passes over, besides margins. Running headers count towards a page's edges.
-pub type Crossing = running_headers | page_edges
+// What a phrase passes over. The last two also take in margins, and running headers count towards a
+// page's edges.
+pub type Crossing = signs | running_headers | page_edges
 
 // Whether any number of such letters may be passed over.
 pub fn Crossing.ignores(self, letter: Letter) -> Bool {
+  if self is :signs { return letter.is_sign() }
   letter.is_in_margin() or (self is :running_headers and letter.is_in_header)
+}
+
+// True of the first letter that's spelled out from a sign, such as the "t" of ™.
+pub fn begins_sign(text: [Letter], at: Size) -> Bool {
+  0 < at < text.size and text[at].is_sign() and text[at].source.start != text[at - 1].source.start
+}
+
+// Whether text[from..to] is just signs, and a word may begin after them.
+pub spec fn may_pass_signs(text: [Letter], from: Size, to: Size) -> Bool {
+  begins_sign(text, from)
+    and from < to <= text.size
+    and is_word_edge(text, to)
+    and every at in from..to { text[at].is_sign() }
+}
+
+// Returns where a phrase may go on, once it has reached the sign at `from`.
+pub fn sign_ends(text: [Letter], from: Size) -> List<Size> {
+  require begins_sign(text, from)
+  claim every to: Size { result.has(to) == may_pass_signs(text, from, to) }
+
+  var found = List<Size>()
+  for at in from..text.size {
+    invariant every passed in from..at { text[passed].is_sign() }
+    invariant every to: Size {
+      found.has(to) == (to <= at and may_pass_signs(text, from, to))
+    }
+
+    if not text[at].is_sign() { break }
+    if is_word_edge(text, at + 1) { found.push(at + 1) }
+  }
+
+  found
 }
 
 // True of the first letter on a line, its margin aside.
@@ -77,6 +111,9 @@ pub fn resumptions(text: [Letter], from: Size, crossing: Crossing) -> List<Size>
 
     if text[at].gap is :page_break and lines <= edge_lines { allowed_lines = lines + edge_lines }
     if lines > max(allowed_lines, edge_lines) { break }
+
+    // Most letters are in the middle of a line's wording.
+    if not text[at].begins_line() and not text[at - 1].is_in_margin() { continue }
 
     if lines <= allowed_lines and may_resume(text, at) { found.push(at) }
     if begins_wording(text, at) and not crossing.ignores(text[at]) { lines += 1 }

@@ -10,22 +10,27 @@ pub type Gap = nothing | punctuation | space | line_break | page_break
 
 // What may come before a line's wording, punctuation aside: its number, and signs on either side of
 // that. In "5１２", the number may be just the 5.
-pub type Margin = ascii_digit | other_digit | sign
+pub type Margin = outside | ascii_digit | other_digit | sign
+
+// A symbol is the likes of ™. Any other sign but a subscript counts as a raised mark, even ①.
+pub type Sign = no_sign | symbol | subscript | raised_mark
 
 // `is_in_header` marks the lines that may be running headers or footers.
-// `is_sign` marks what is spelled out from the likes of ™ or a raised ¹.
+// `sign` marks what is spelled out from the likes of ™ or a raised ¹.
 pub data Letter {
   char: Char,
   gap: Gap,
-  margin: Margin? = none,
+  margin: Margin = :outside,
   is_in_header: Bool = false,
-  is_sign: Bool,
+  sign: Sign,
   source: Span,
 }
 
 pub fn Letter.begins_line(self) -> Bool { @gap is :line_break | :page_break }
 
-pub fn Letter.is_in_margin(self) -> Bool { @margin is not none }
+pub fn Letter.is_sign(self) -> Bool { @sign is not :no_sign }
+
+pub fn Letter.is_in_margin(self) -> Bool { @margin is not :outside }
 
 // In these scripts, a word may end at any letter.
 fn has_no_spaces(script: unicode.Script) -> Bool {
@@ -38,7 +43,7 @@ pub fn is_word_edge(text: [Letter], at: Size) -> Bool {
   text[at].gap is not :nothing
     or unicode.is_digit(text[at].char) != unicode.is_digit(text[at - 1].char)
     or text[at].margin != text[at - 1].margin
-    or text[at].is_sign != text[at - 1].is_sign
+    or text[at].sign != text[at - 1].sign
     or unicode.script(text[at].char) != unicode.script(text[at - 1].char)
     or has_no_spaces(unicode.script(text[at].char))
 }
@@ -52,9 +57,17 @@ pub fn is_letter_or_digit(char: Char) -> Bool {
   unicode.is_letter(char) or unicode.is_digit(char)
 }
 
-pub fn is_sign_char(char: Char) -> Bool {
-  char is 'ª' | 'º' or unicode.category(char) is :modifier_letter | :other_number | :other_symbol
+fn sign_of(char: Char) -> Sign {
+  match unicode.category(char) {
+    :other_symbol => :symbol
+    :modifier_letter | :other_number => {
+      if char is '₀'..='ₜ' | 'ᵢ'..='ᵪ' | 'ⱼ' { :subscript } else { :raised_mark }
+    }
+    else => if char is 'ª' | 'º' { :raised_mark } else { :no_sign }
+  }
 }
+
+pub fn is_sign_char(char: Char) -> Bool { sign_of(char) is not :no_sign }
 
 pub fn without_signs(text: Str) -> Text {
   var kept = ""
@@ -126,7 +139,7 @@ fn add_letter(
   text: Str,
   char: Char,
   source: Span,
-  is_sign: Bool = false,
+  sign: Sign = :no_sign,
 ) {
   proved require come_from(letters, text) and stands_at(text, char, source)
   proved require every letter in letters {
@@ -139,7 +152,7 @@ fn add_letter(
 
   // The letters of a ligature share one source.
   gap_start = min(letters.last()?.source.end else 0, source.start)
-  letters.push(Letter { char, gap: gap_of(text[gap_start..source.start]), is_sign, source })
+  letters.push(Letter { char, gap: gap_of(text[gap_start..source.start]), sign, source })
 }
 
 pub fn letters_of(text: Str) -> List<Letter> {
@@ -169,7 +182,7 @@ pub fn letters_of(text: Str) -> List<Letter> {
       decomposed = unicode.nfkd("{char}").replace("\u{306}", "")
       for plain in text_search.fold(unicode.fold_full(decomposed)).chars {
         if is_letter_or_digit(plain) {
-          add_letter(edit letters, text, plain, source, is_sign: is_sign_char(char))
+          add_letter(edit letters, text, plain, source, sign: sign_of(char))
         }
       }
     }
@@ -199,7 +212,7 @@ fn mark_layout(edit letters: List<Letter>, text: Str) {
     at = letter.source.start
     if is_in_margin {
       (char, size) = text.decode_char(at) else panic("a letter comes from a character")
-      if letter.is_sign {
+      if letter.is_sign() {
         letter.margin = :sign
       } else if unicode.is_digit(char) and (number_end is none or number_end == at) {
         letter.margin = if size == 1 { :ascii_digit } else { :other_digit }

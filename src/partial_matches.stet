@@ -1,5 +1,8 @@
-// Carries partial matches of a phrase from the end of a line to wherever they may go on.
-import ./interruptions { Crossing, may_interrupt, resumptions }
+// Carries partial matches of a phrase from a sign, or the end of a line, to wherever they may go
+// on.
+import ./interruptions {
+  Crossing, begins_sign, may_interrupt, may_pass_signs, resumptions, sign_ends,
+}
 import ./letters { Letter }
 
 // A match of a phrase, or of its beginning. `start` is a byte offset, and `next` is the position of
@@ -10,7 +13,7 @@ pub spec fn reaches(matches: [Match], start: Int, next: Int) -> Bool {
   any found in matches { found.start <= start and found.next == next }
 }
 
-// Whether `leader` starts no later than `other`, and has only ignored lines to pass to catch up.
+// Whether `leader` starts no later than `other`, and has only ignored letters to pass to catch up.
 spec fn overtakes(text: [Letter], leader: Match, other: Match, crossing: Crossing) -> Bool {
   leader.start <= other.start
     and leader.next <= other.next
@@ -44,6 +47,55 @@ fn without_overtaken(text: [Letter], matches: [Match], crossing: Crossing) -> Li
   }
 
   kept
+}
+
+fn move_past_signs(text: [Letter], partial: Match) -> List<Match> {
+  claim every to: Size {
+    if may_pass_signs(text, partial.next, to) { reaches(result, partial.start, to) }
+  }
+
+  claim every moved in result {
+    moved.start == partial.start and may_pass_signs(text, partial.next, moved.next)
+  }
+
+  sign_ends(text, partial.next).map(next => Match { ..partial, next })
+}
+
+// Moves each match that has reached a sign to wherever it may go on after that.
+pub fn pass_signs(text: [Letter], matches: [Match]) -> List<Match> {
+  claim every partial in matches {
+    every to: Size {
+      if may_pass_signs(text, partial.next, to) { reaches(result, partial.start, to) }
+    }
+  }
+
+  claim every moved in result {
+    any partial in matches {
+      moved.start == partial.start and may_pass_signs(text, partial.next, moved.next)
+    }
+  }
+
+  at_signs = matches.filter(partial => begins_sign(text, partial.next))
+  if at_signs.is_empty() { return [] }
+  leaders = without_overtaken(text, at_signs, :signs)
+  passed = leaders.flat_map(leader => move_past_signs(text, leader))
+  prove every leader in leaders {
+    every to: Size {
+      if may_pass_signs(text, leader.next, to) { reaches(passed, leader.start, to) }
+    }
+  }
+
+  prove every other in at_signs {
+    every to: Size {
+      if may_pass_signs(text, other.next, to) {
+        any leader in leaders {
+          leader.start <= other.start and may_pass_signs(text, leader.next, to)
+        }
+      }
+    }
+  }
+
+  passed
 }
 
 pub spec fn is_resumed(

@@ -1,11 +1,11 @@
 // Finds restricted phrases in a text.
 part proofs/phrases
 
-import ./interruptions { may_interrupt }
+import ./interruptions { may_interrupt, may_pass_signs }
 import ./letters {
   Letter, come_from, include_plain, is_plain, is_separator, is_word_edge, letters_of,
 }
-import ./partial_matches { Match, reaches, resume_all }
+import ./partial_matches { Match, pass_signs, reaches, resume_all }
 import ./spans { Span, covers }
 
 pub type Reach = anywhere | whole_words
@@ -28,15 +28,6 @@ fn is_match(found: Letter, wanted: Letter, reach: Reach) -> Bool {
 
 type Reading { letters: List<Letter> }
 
-// Where the line goes on after any signs, such as ™ or a raised ¹, that begin at `at`.
-fn Reading.past_signs(self, at: Size) -> Size {
-  claim at <= result and every passed in at..result { @letters[passed].is_sign }
-
-  if not (0 < at < @letters.size) or @letters[at - 1].is_sign { return at }
-  rest = @letters[at..]
-  at + (rest.find_where(letter => not letter.is_sign or letter.begins_line()) else rest.size)
-}
-
 // Whether the phrase's letter at `index` can be the text's at `to`, for a match that got to `from`.
 // Signs there may be part of the phrase, or may interrupt it.
 spec fn Reading.continues(
@@ -48,7 +39,9 @@ spec fn Reading.continues(
   to: Int,
 ) -> Bool {
   next = Size.of(from) else return false
-  @follows(phrase, index, reach, next, to) or @follows(phrase, index, reach, @past_signs(next), to)
+  @follows(phrase, index, reach, next, to) or any past: Size {
+    may_pass_signs(@letters, next, past) and @follows(phrase, index, reach, past, to)
+  }
 }
 
 // The same, without passing over signs.
@@ -122,9 +115,7 @@ fn Reading.extend(
     }
   }
 
-  past_signs = matches
-    .filter(partial => @past_signs(partial.next) != partial.next)
-    .map(partial => Match { ..partial, next: @past_signs(partial.next) })
+  past_signs = pass_signs(@letters, matches)
   followed = @follow(matches, phrase, index, reach) + @follow(past_signs, phrase, index, reach)
   prove every partial in matches {
     every at in 0..@letters.size {
@@ -265,7 +256,7 @@ fn Reading.may_start(self, phrase: Phrase, at: Size) -> Bool {
     }
 
     letter = @letters.get(at + i) else return false
-    if letter.is_sign { return true }
+    if letter.is_sign() { return true }
     if letter.begins_line()
         and (letter.is_in_margin() or letter.is_in_header or is_word_edge(phrase.letters, i)) {
       return true
