@@ -1704,3 +1704,16 @@ test "a subscript and a sign together don't hide a title's phrase" with scenario
     expect titles_on(1, 2) == ["10: Accounts of █████"]
   })
 }
+
+test "a phrase that's only in a title isn't said to match nothing" with scenarios {
+  command = each("plan", "release")
+  with_titles(() => {
+    _ = run_release()
+    write_file("inquiry/orders.txt", "order 1\nhide from: public\nphrase: Deckhand")
+    expect run_command("{command} inquiry") == CommandResult {
+      stdout: "Nothing new on 2027-03-01. The last bundle is 1, of 2027-03-01.\n",
+      stderr: "exhibits: warning: orders.txt line 3 matches only in titles, "
+        + "and covers are never recalled\n",
+    }
+  })
+}
