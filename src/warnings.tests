@@ -62,3 +62,40 @@ test "each order in force has a line for each exhibit with copies that it doesn'
     "order 7 also withholds exhibit 10, pages 2-3",
   ]
 }
+
+type Place = due_exhibit | other_exhibit | given_title | other_title
+
+test "each restriction's warning says where it matches, if that's in no exhibit" (
+  places: [List<Place>; 3],
+  is_in_force: Bool,
+) {
+  // Each name is written in its own places. "Jane" ends one title, and "Citizen" begins the next.
+  var texts: List<Text> = ["", "", "", ""]
+  var orders = "order 1\nhide from: public\n", expected = List<Text>()
+  for at, (field, name) in [
+    ("phrase", "Jane Citizen"),
+    ("phrase", "Acme™ Ltd"),
+    ("word", "Tom Ng"),
+  ] {
+    orders.add("{field}: {name}\n")
+    for place in places[at] { texts[Int(place)].add(" {name.replace("™", "")},") }
+
+    if places[at].is_empty() {
+      expected.push("orders.txt line {at + 3} matches nothing in any exhibit")
+    } else if places[at].all(place => place is :given_title | :other_title) {
+      expected.push(
+        "orders.txt line {at + 3} matches only in titles, and covers are never recalled"
+      )
+    }
+  }
+
+  sources = Sources {
+    recipients: "recipient 1\nname: Website\naudience: public",
+    installments: "installment 1\nto: public\nexhibits: 1",
+    orders: if is_in_force { orders } else { "{orders}last day: 2027-02-28" },
+    titles: "exhibit 1\ntitle: {texts[2]} Jane\nexhibit 2\ntitle: Citizen {texts[3]}",
+  }
+
+  parsed = Inquiry.parse(sources, [Exhibit(1, texts[0]), Exhibit(2, texts[1])])
+  expect find(parsed, Date { year: 2027, month: 3, day: 1 }) == expected
+}
