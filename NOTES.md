@@ -3,6 +3,7 @@
 ## Open questions
 - An exhibit keeps its title if even one page isn't withheld, though that page may be blank or all blacked out. A blank page is never a copy, so a second tender of a withheld exhibit that has one keeps its title. Should such a page count?
 - A `#` after a `title` or a recipient's `name` is part of it, so a comment there goes out on the cover. Should it be a mistake, as in a phrase? That would also refuse a title such as "Log #2".
+- A phrase that's only in a recipient's name is blacked out there, but still gets "matches nothing in any exhibit". Should it have its own warning, as one in a title does?
 
 ## Rules that must always hold
 1. A restricted phrase or page never appears in a new bundle for an audience that it's hidden from, even when it's split in any way that README.md's rules allow.
@@ -35,7 +36,7 @@
 - The warning about a withheld page's copies lists them whether or not they're due to anyone.
 - The program's own wording, dates and numbering are never redacted, since blacking out "page" for a Mr Page would give the name away. Of the staff's text, only exhibits, their titles and recipients' names go into a bundle.
 - A recipient's name is redacted in their documents by every order in force, whatever its audience.
-- Each title is searched for phrases by itself. A phrase that's only in a title still gets the warning that it matches nothing in any exhibit.
+- Each title is searched for phrases by itself.
 - A copy that was replaced counts as held until it's recalled. Each copy is recalled once, so one that's restricted again before it's returned is overdue from its first due date.
 - The notice to someone who has been removed has 7 days, whatever recipients.txt used to give them.
 - A return dated in the future is checked straight away. `history` doesn't read returns.txt.

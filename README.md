@@ -98,6 +98,7 @@ A cover ends with the titles of the exhibits that its own folder sends, replaces
 
 - A title is given only if, that day, the exhibit is due to the recipient and at least one of its pages isn't withheld from them, by any order or as a copy. Someone who is no longer listed gets none. With no title left, a cover has no list.
 - A restricted `phrase` or `word` is blacked out of a title for the audiences that it's hidden from that day.
+- A phrase that matches no exhibit, but does match a title, given or not, gets the warning `orders.txt line 3 matches only in titles, and covers are never recalled`. Keep that order, and check the covers that have already gone out.
 - **Proofread the titles with `plan`.** They aren't recorded, so an edit or an order affects them from the next bundle on. A cover is never recalled, and uncovering a title needs no `--uncover`.
 - It's a mistake to name an exhibit that isn't in exhibits/, to list one twice, or to give one anything but a single title that isn't empty. That holds up a release and its recalls, so remove an exhibit's title along with its file. `history` doesn't read titles.txt.
 

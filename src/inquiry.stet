@@ -6,7 +6,7 @@ import ./copies { lists_copies, with_copies }
 import ./deadlines { Days, usual_days }
 import ./entries { Field }
 import ./exhibits { Exhibit, Number, are_distinct }
-import ./orders { Order }
+import ./orders { Order, RestrictedPhrase }
 import ./redaction
 
 pub data Recipient {
@@ -146,6 +146,14 @@ pub fn Inquiry.title_for(self, audience: Audience?, exhibit: Number, date: Date)
   written = try @titles.get(exhibit)
   if not @shows(try audience, exhibit, date) { return none }
   redaction.redact_line(written, @orders, audience, date)
+}
+
+// The phrases that are in no title, whether or not any cover gives it.
+pub fn Inquiry.missing_from_titles(self, phrases: [RestrictedPhrase]) -> List<RestrictedPhrase> {
+  var missing = copy phrases
+  for _, title in @titles { orders.remove_found(edit missing, title) }
+
+  missing
 }
 
 fn parse_recipients(text: Str) -> List<Recipient> {

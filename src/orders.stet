@@ -4,7 +4,7 @@ import ./audiences { Audience, parse_audiences }
 import ./entries { Entry, Field, NumberRange }
 import ./exhibits { Number, PageId, parse_number }
 import ./letters { without_signs }
-import ./phrases { Phrase, Reach }
+import ./phrases { Phrase, Reach, Search }
 
 pub type HiddenFrom = only(List<Audience>) | everyone_except(List<Audience>)
 
@@ -13,6 +13,13 @@ pub data Withholding { exhibit: Number, pages: List<NumberRange>? }
 
 // Reports name a phrase by its line, so that they needn't repeat it. Each of its forms is hidden.
 pub data RestrictedPhrase { line: Int, forms: List<Phrase> }
+
+// Leaves just the phrases that the text doesn't have in any form.
+pub fn remove_found(edit unmatched: List<RestrictedPhrase>, text: Str) {
+  if unmatched.is_empty() { return }
+  search = Search(text)
+  unmatched.retain(restricted => restricted.forms.all(form => search.find(form).is_empty()))
+}
 
 pub data Order {
   number: Number,

@@ -1,8 +1,8 @@
 // Things that are allowed, but that staff should look at before they send a bundle.
 import time { Date }
 import ./inquiry { Inquiry }
+import ./orders { remove_found }
 import ./outstanding { Outstanding }
-import ./phrases { Search }
 import ./wording { numbered }
 
 pub fn find(inquiry: Inquiry, date: Date) -> List<Text> {
@@ -15,13 +15,16 @@ pub fn find(inquiry: Inquiry, date: Date) -> List<Text> {
 // A phrase that's found nowhere may be misspelled.
 fn unmatched_phrases(inquiry: Inquiry) -> List<Text> {
   var unmatched = inquiry.orders.flat_map(order => order.phrases)
-  for exhibit in inquiry.exhibits {
-    if unmatched.is_empty() { break }
-    search = Search(exhibit.text())
-    unmatched.retain(restricted => restricted.forms.all(form => search.find(form).is_empty()))
-  }
+  for exhibit in inquiry.exhibits { remove_found(edit unmatched, exhibit.text()) }
 
-  unmatched.map(restricted => "orders.txt line {restricted.line} matches nothing in any exhibit")
+  nowhere = Set.of(inquiry.missing_from_titles(unmatched).map(restricted => restricted.line))
+  unmatched.map(restricted => {
+    if nowhere.has(restricted.line) {
+      "orders.txt line {restricted.line} matches nothing in any exhibit"
+    } else {
+      "orders.txt line {restricted.line} matches only in titles, and covers are never recalled"
+    }
+  })
 }
 
 fn future_orders(inquiry: Inquiry, date: Date) -> List<Text> {
