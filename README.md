@@ -185,4 +185,4 @@ Only tested:
 - That the recorded due date is the one that's used later, that an earlier register opens, and that its notices have 7 days.
 - That a valid inquiry is accepted. Generated histories are compared with an independent model, down to each recipient's pages, notices, outstanding copies and reminders.
 - That a release is whole or absent after a kill, a power cut or a disk fault, that later runs name each bundle whose release failed or was cut off, and that two runs on one machine take turns.
-- Size. A test releases 10,000 pages to 12 recipients in seconds, another a column of 200,000 figures, a third a log with 200,000 restricted numbers, and a fourth 50,000 copies of withheld pages. A fifth follows 120,000 recalled copies through 60,000 returns, and a sixth redacts 2,000 titles under 200 orders. Searching takes up to about 60 times the size of the largest exhibit in memory, and finding copies about 4 times the size of them all.
+- Size. A test releases 10,000 pages to 12 recipients in seconds, another a column of 200,000 figures, a third a log with 200,000 restricted numbers, and a fourth 50,000 copies of withheld pages. A fifth follows 120,000 recalled copies through 60,000 returns, a sixth redacts 2,000 titles under 200 orders, and a seventh runs of 200,000 signs. Searching takes up to about 60 times the size of the largest exhibit in memory, and finding copies about 4 times the size of them all.
