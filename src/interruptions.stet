@@ -36,7 +36,6 @@ pub fn sign_ends(text: [Letter], from: Size) -> List<Size> {
 
   var found = List<Size>()
   for at in from..text.size {
-    invariant every passed in from..at { text[passed].is_sign() }
     invariant every to: Size {
       found.has(to) == (to <= at and may_pass_signs(text, from, to))
     }

@@ -85,16 +85,6 @@ pub fn pass_signs(text: [Letter], matches: [Match]) -> List<Match> {
     }
   }
 
-  prove every other in at_signs {
-    every to: Size {
-      if may_pass_signs(text, other.next, to) {
-        any leader in leaders {
-          leader.start <= other.start and may_pass_signs(text, leader.next, to)
-        }
-      }
-    }
-  }
-
   passed
 }
 

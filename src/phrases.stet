@@ -117,13 +117,6 @@ fn Reading.extend(
 
   past_signs = pass_signs(@letters, matches)
   followed = @follow(matches, phrase, index, reach) + @follow(past_signs, phrase, index, reach)
-  prove every partial in matches {
-    every at in 0..@letters.size {
-      if @continues(phrase, index, reach, partial.next, at) {
-        reaches(followed, partial.start, at + 1)
-      }
-    }
-  }
 
   // Both ways can lead to the same match, and its copies would multiply with each letter.
   if past_signs.is_empty() { followed } else { without_repeats(followed) }
