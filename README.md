@@ -144,6 +144,7 @@ A phrase is **still missed** when it's split by:
 - four or more lines on one side of a page break, such as a footnote of four lines, or one of three above a footer.
 - a whole page between two of its words, unless one of the page breaks has at most three lines between it and each word, or all the lines are running headers. That page's lines, such as a photograph's caption, count too.
 - a line of other words inside a page, or by anything else on its own lines, such as a table's other column, a speaker's name or a footnote's mark in ordinary digits.
+- a mark that runs straight on to a word that itself begins with one, as "¹²nd" does for "2nd".
 - a page break inside one of its words, with lines there that don't recur, as in "Citi-", "Second sheet", "zen". The words are those of the order, so write `0491 570 156` and not `0491570156`.
 
 List each half of such a phrase yourself. There's no warning if the phrase is found somewhere else.

@@ -1,5 +1,7 @@
 # Reviews
 
+Each describes the program at its own commit. Of their bugs, only the second review's 3, 4 and 5 still stand. README.md and NOTES.md have today's rules.
+
 ## 2027-01-08, at 3d86e76
 
 Two bugs, both in the search and both on uncommon text. None in the handling of titles.
