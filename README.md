@@ -140,20 +140,11 @@ A match crosses line breaks, hyphenation, page breaks, headers and footers that 
 
 Whatever interrupts a phrase is blacked out with it. So a restricted number can black out much of a long column of figures: `word: 1988` hides all from a "19" to a later "88". A match can likewise black out a run of short pages on which every line recurs. The next `release` recalls and replaces any copy that shows part of a match, even if no order has changed.
 
-A phrase is **still missed** when it's split by:
-- four or more lines on one side of a page break, such as a footnote of four lines, or one of three above a footer.
-- a whole page between two of its words, unless one of the page breaks has at most three lines between it and each word, or all the lines are running headers. That page's lines, such as a photograph's caption, count too.
-- a line of other words inside a page, or by anything else on its own lines, such as a table's other column, a speaker's name or a footnote's mark in ordinary digits.
-- a mark that runs straight on to a word that itself begins with one, as "¹²nd" does for "2nd".
-- a page break inside one of its words, with lines there that don't recur, as in "Citi-", "Second sheet", "zen". The words are those of the order, so write `0491 570 156` and not `0491570156`.
-
-List each half of such a phrase yourself. There's no warning if the phrase is found somewhere else.
-
 ## What's proved, and what's tested
 
 The proofs start once the folder's files have been read, and end at the bytes that `release` saves. They're about runs that don't crash, and don't show that a release succeeds. src/obligations.stet has the rules for a bundle.
 
-Several rules speak of a phrase's matches or a page's copies. What counts as one is only partly proved, so a phrase or a copy that the program overlooks could still go out, and wouldn't be recalled. REVIEWS.md has known cases.
+Several rules speak of a phrase's matches or a page's copies. What counts as one is only partly proved, so a phrase or a copy that the program overlooks could still go out, and wouldn't be recalled. [Limits](#limits) has the known cases.
 
 Proved:
 - **What goes out.** A recipient is sent only exhibits that are due to their audience today. A page is withheld exactly when an order that binds that audience today names it, or names a page that it's a copy of. On any other page, just the matches of those orders' phrases are blacked out. So what one order hides stays hidden, whichever others are lifted.
@@ -187,3 +178,30 @@ Only tested:
 - That a valid inquiry is accepted. Generated histories are compared with an independent model, down to each recipient's pages, notices, outstanding copies and reminders.
 - That a release is whole or absent after a kill, a power cut or a disk fault, that later runs name each bundle whose release failed or was cut off, and that two runs on one machine take turns.
 - Size. A test releases 10,000 pages to 12 recipients in seconds, another a column of 200,000 figures, a third a log with 200,000 restricted numbers, and a fourth 50,000 copies of withheld pages. A fifth follows 120,000 recalled copies through 60,000 returns, a sixth redacts 2,000 titles under 200 orders, and a seventh runs of 200,000 signs. Searching takes up to about 60 times the size of the largest exhibit in memory, and finding copies about 4 times the size of them all.
+
+## Limits
+
+**A phrase can be missed,** with no warning if it's found somewhere else. List each half of a phrase that's split by:
+- four or more lines on one side of a page break, even if they're a running header, or are a footnote and a footer together.
+- a whole page, even one with just a caption, unless all the lines in between are running headers, or one of the page breaks has at most three lines between it and each word.
+- other words inside a page, such as another line, a table's other column, a speaker's name or a footnote's mark in ordinary digits.
+- a mark that runs straight on to a word that itself begins with one, as "¹²nd" does for "2nd".
+- a page break inside one of its words, with lines there that don't recur. The words are those of the order, so write `0491 570 156` and not `0491570156`.
+
+**Matching has other flaws.**
+- `phrase: McDonald` misses "Mc Donalds", and `word: Ian` hides "I an".
+- Some Japanese, Korean and Hindi names black out other words, and a final ー or 々 stays visible.
+- A redaction swallows the rarer line breaks, such as a vertical tab. Newly hiding only a no-break space recalls a page.
+- Thousands of restricted names make each run slow. With 4,000 names and 10,000 pages, it takes minutes.
+
+**Some slips aren't caught.**
+- An order that has ended and an empty exhibit get no warning.
+- A bundle's own file, tendered again, isn't a copy, since its pages are stamped.
+- A blank page keeps its exhibit's title on the cover, even if every other page is withheld.
+- A `#` in a title or a name goes out, along with any comment after it.
+- A phrase that's only in a recipient's name is blacked out there, but the warning says that it "matches nothing".
+
+**The register has gaps.**
+- An old backup of it is accepted once the later bundles are moved away.
+- A folder such as bundles/2027 is taken for a bundle.
+- A recipient's new name is forgotten unless a bundle goes out under it.
