@@ -4,8 +4,8 @@
 //       hide from: public
 import time
 import unicode
+import ./characters { is_line_break }
 import ./exhibits { Number, are_distinct, parse_number }
-import ./letters { is_line_break }
 
 pub data Mistake { line: Int, message: Text }
 

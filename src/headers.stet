@@ -1,6 +1,6 @@
 // Running headers and footers, which stand between the halves of a phrase at a page break.
 import unicode
-import ./letters { is_letter_or_digit, is_line_break, is_sign_char }
+import ./characters { is_letter_or_digit, is_line_break, is_sign_char }
 import ./spans { Span }
 
 // How many lines at the top of a page, and at the bottom, may be part of one.
@@ -44,8 +44,8 @@ fn wording_of(page: Str, line: Span) -> List<Char> {
   )
 }
 
-// Puts spaces over each line that recurs at the edge of another page. Offsets don't change.
-pub fn without_headers(text: Str) -> Text {
+// Returns each line at the edge of a page that recurs at the edge of another.
+pub fn find(text: Str) -> List<Span> {
   pages = text.split('\u{c}').list()
   var page_counts = Map<List<Char>, Int>()
   for page in pages {
@@ -53,18 +53,18 @@ pub fn without_headers(text: Str) -> Text {
     for wording in wordings { page_counts.increment(wording) }
   }
 
-  var blanked = copy text.bytes, page_start = 0
+  var found = List<Span>(), page_start = 0
   for page in pages {
     for line in lines_at_edges(page) {
       if page_counts.get(wording_of(page, line)) == 1 { continue }
-      for at in line.start..line.end { blanked[page_start + at] = ' ' }
+      found.push(Span { start: page_start + line.start, end: page_start + line.end })
     }
 
     page_start += page.size + 1
   }
 
-  blanked.into_text() else panic("only whole lines were blanked")
+  found
 }
 
-expect without_headers("a\np. 9\n\u{c}b\np. 10\n") == "a\n    \n\u{c}b\n     \n"
-expect without_headers("a\na\n\u{c}b") == "a\na\n\u{c}b"
+expect find("a\np. 9\n\u{c}b\np. 10\n") == [Span { start: 2, end: 6 }, Span { start: 10, end: 15 }]
+expect find("a\na\n\u{c}b").is_empty()

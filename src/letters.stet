@@ -2,7 +2,8 @@
 // disguise a phrase.
 import text_search
 import unicode
-import ./headers { without_headers }
+import ./characters { Sign, is_accent, is_letter_or_digit, is_line_break, sign_of }
+import ./headers
 import ./spans { Span }
 
 // What stands before a letter. Any of these but a space may be inside a word.
@@ -11,9 +12,6 @@ pub type Gap = nothing | punctuation | space | line_break | page_break
 // What may come before a line's wording, punctuation aside: its number, and signs on either side of
 // that. In "5１２", the number may be just the 5.
 pub type Margin = outside | ascii_digit | other_digit | sign
-
-// A symbol is the likes of ™. Any other sign but a subscript counts as a raised mark, even ①.
-pub type Sign = no_sign | symbol | subscript | raised_mark
 
 // `is_in_header` marks the lines that may be running headers or footers.
 // `sign` marks what is spelled out from the likes of ™ or a raised ¹.
@@ -46,44 +44,6 @@ pub fn is_word_edge(text: [Letter], at: Size) -> Bool {
     or text[at].sign != text[at - 1].sign
     or unicode.script(text[at].char) != unicode.script(text[at - 1].char)
     or has_no_spaces(unicode.script(text[at].char))
-}
-
-pub fn is_letter_or_digit(char: Char) -> Bool {
-  // Modifier letters serve as apostrophes, as in OʼBrien.
-  if unicode.category(char) is :modifier_letter or unicode.is_default_ignorable(char) {
-    return false
-  }
-
-  unicode.is_letter(char) or unicode.is_digit(char)
-}
-
-fn sign_of(char: Char) -> Sign {
-  match unicode.category(char) {
-    :other_symbol => :symbol
-    :modifier_letter | :other_number => {
-      if char is '₀'..='ₜ' | 'ᵢ'..='ᵪ' | 'ⱼ' { :subscript } else { :raised_mark }
-    }
-    else => if char is 'ª' | 'º' { :raised_mark } else { :no_sign }
-  }
-}
-
-pub fn is_sign_char(char: Char) -> Bool { sign_of(char) is not :no_sign }
-
-pub fn without_signs(text: Str) -> Text {
-  var kept = ""
-  for char in text.chars {
-    if not is_sign_char(char) { kept.push_char(char) }
-  }
-
-  kept
-}
-
-fn is_accent(char: Char) -> Bool {
-  unicode.category(char) is :nonspacing_mark | :spacing_mark | :enclosing_mark
-}
-
-pub fn is_line_break(char: Char) -> Bool {
-  char is '\n' | '\r' | '\u{b}' | '\u{c}' | '\u{85}' | '\u{2028}' | '\u{2029}'
 }
 
 fn gap_of(between: Str) -> Gap {
@@ -201,7 +161,7 @@ fn mark_layout(edit letters: List<Letter>, text: Str) {
     marked == Letter { ..letter, margin: marked.margin, is_in_header: marked.is_in_header }
   }
 
-  body = without_headers(text)
+  is_in_header = spans.mask(headers.find(text), text.size)
   var is_in_margin = true, number_end: Size? = none
   for edit letter in letters {
     if letter.begins_line() {
@@ -222,7 +182,7 @@ fn mark_layout(edit letters: List<Letter>, text: Str) {
       }
     }
 
-    letter.is_in_header = body[at] == ' '
+    letter.is_in_header = is_in_header[at]
   }
 }
 

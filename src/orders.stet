@@ -1,9 +1,9 @@
 // Confidentiality orders: what each restricts, for whom and when.
 import time { Date }
 import ./audiences { Audience, parse_audiences }
+import ./characters { without_signs }
 import ./entries { Entry, Field, NumberRange }
 import ./exhibits { Number, PageId, parse_number }
-import ./letters { without_signs }
 import ./phrases { Phrase, Reach, Search }
 
 pub type HiddenFrom = only(List<Audience>) | everyone_except(List<Audience>)

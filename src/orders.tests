@@ -78,7 +78,7 @@ const every_field: List<Text> = [
 test "a remark at the end of a line is refused, and never becomes part of an order" (remark: Text) {
   (at, space) = (each(0..every_field.size), each("", " "))
   var fields = copy every_field
-  fields[at].add("{space}#{unicode.split_where(remark, letters.is_line_break)[0]}")
+  fields[at].add("{space}#{unicode.split_where(remark, characters.is_line_break)[0]}")
   _ = order_with(fields.join("\n")) catch mistake {
     expect mistake.line == at + 2
     return
