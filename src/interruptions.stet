@@ -3,18 +3,15 @@
 //
 // The text can't settle what is a line number or a header, so nothing here chooses. Each place
 // where the phrase could go on counts.
+//
+// A phrase passes over signs in two ways, and needs both:
+// - `sign_ends` passes a run of them wherever the phrase meets one, as in "Acme™ Holdings". It
+//   passes nothing else, so it stops at a line's number.
+// - `resumptions` passes those that begin a line as part of its margin. There they may be on either
+//   side of the line's number, or below a header, and a line with nothing more counts as blank. It
+//   only starts from a line break, so it can't help inside a line.
 import ./headers
 import ./letters { Letter, is_word_edge }
-
-// What a phrase passes over. The last two also take in margins, and running headers count towards a
-// page's edges.
-pub type Crossing = signs | running_headers | page_edges
-
-// Whether any number of such letters may be passed over.
-pub fn Crossing.ignores(self, letter: Letter) -> Bool {
-  if self is :signs { return letter.is_sign() }
-  letter.is_in_margin() or (self is :running_headers and letter.is_in_header)
-}
 
 // True of the first letter that's spelled out from a sign, such as the "t" of ™.
 pub fn begins_sign(text: [Letter], at: Size) -> Bool {
@@ -45,6 +42,15 @@ pub fn sign_ends(text: [Letter], from: Size) -> List<Size> {
   }
 
   found
+}
+
+// The lines that a phrase may pass over. Either way it passes margins too, and running headers
+// count towards a page's edges.
+pub type Crossing = running_headers | page_edges
+
+// Whether any number of such letters may be passed over.
+pub fn Crossing.ignores(self, letter: Letter) -> Bool {
+  letter.is_in_margin() or (self is :running_headers and letter.is_in_header)
 }
 
 // True of the first letter on a line, its margin aside.

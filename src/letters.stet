@@ -10,7 +10,7 @@ import ./spans { Span }
 pub type Gap = nothing | punctuation | space | line_break | page_break
 
 // What may come before a line's wording, punctuation aside: its number, and signs on either side of
-// that. In "5１２", the number may be just the 5.
+// that. In "5１２", the number may be just the 5. interruptions.stet says why signs are here too.
 pub type Margin = outside | ascii_digit | other_digit | sign
 
 // `is_in_header` marks the lines that may be running headers or footers.

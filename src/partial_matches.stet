@@ -14,25 +14,34 @@ pub spec fn reaches(matches: [Match], start: Int, next: Int) -> Bool {
 }
 
 // Whether `leader` starts no later than `other`, and has only ignored letters to pass to catch up.
-spec fn overtakes(text: [Letter], leader: Match, other: Match, crossing: Crossing) -> Bool {
+spec fn overtakes(
+  text: [Letter],
+  leader: Match,
+  other: Match,
+  is_ignored: pure fn(Letter) -> Bool,
+) -> Bool {
   leader.start <= other.start
     and leader.next <= other.next
-    and every at in leader.next..other.next { at < text.size and crossing.ignores(text[at]) }
+    and every at in leader.next..other.next { at < text.size and is_ignored(text[at]) }
 }
 
 // An overtaken match can hide nothing more, and a column of figures would have vast numbers of
 // them.
-fn without_overtaken(text: [Letter], matches: [Match], crossing: Crossing) -> List<Match> {
+fn without_overtaken(
+  text: [Letter],
+  matches: [Match],
+  is_ignored: pure fn(Letter) -> Bool,
+) -> List<Match> {
   claim every leader in result { matches.has(leader) }
   claim every other in matches {
-    any leader in result { overtakes(text, leader, other, crossing) }
+    any leader in result { overtakes(text, leader, other, is_ignored) }
   }
 
   sorted = matches.sorted_by(partial => (partial.next, partial.start))
   var kept = List<Match>(), ignored_end = 0
   for partial in sorted {
     invariant if kept.last() is some(last) {
-      every at in last.next..ignored_end { at < text.size and crossing.ignores(text[at]) }
+      every at in last.next..ignored_end { at < text.size and is_ignored(text[at]) }
     }
 
     if kept.last() is some(last)
@@ -43,7 +52,7 @@ fn without_overtaken(text: [Letter], matches: [Match], crossing: Crossing) -> Li
 
     kept.push(partial)
     ignored_end = partial.next
-    while ignored_end < text.size and crossing.ignores(text[ignored_end]) { ignored_end += 1 }
+    while ignored_end < text.size and is_ignored(text[ignored_end]) { ignored_end += 1 }
   }
 
   kept
@@ -77,7 +86,7 @@ pub fn pass_signs(text: [Letter], matches: [Match]) -> List<Match> {
 
   at_signs = matches.filter(partial => begins_sign(text, partial.next))
   if at_signs.is_empty() { return [] }
-  leaders = without_overtaken(text, at_signs, :signs)
+  leaders = without_overtaken(text, at_signs, letter => letter.is_sign())
   passed = leaders.flat_map(leader => move_past_signs(text, leader))
   prove every leader in leaders {
     every to: Size {
@@ -139,12 +148,12 @@ pub fn resume_all(
     any partial in matches { resumes(longer, text, partial, wanted, crossing) }
   }
 
-  leaders = without_overtaken(text, matches, crossing)
+  leaders = without_overtaken(text, matches, letter => crossing.ignores(letter))
   resumed = leaders.flat_map(leader => resume(text, leader, wanted, crossing))
   prove every leader in leaders { is_resumed(resumed, text, leader, wanted, crossing) }
   prove every leader in leaders {
     every other in matches {
-      if overtakes(text, leader, other, crossing) {
+      if overtakes(text, leader, other, letter => crossing.ignores(letter)) {
         is_resumed(resumed, text, other, wanted, crossing)
       }
     }

@@ -29,23 +29,8 @@ fn is_match(found: Letter, wanted: Letter, reach: Reach) -> Bool {
 type Reading { letters: List<Letter> }
 
 // Whether the phrase's letter at `index` can be the text's at `to`, for a match that got to `from`.
-// Signs there may be part of the phrase, or may interrupt it.
-spec fn Reading.continues(
-  self,
-  phrase: Phrase,
-  index: Size,
-  reach: Reach,
-  from: Int,
-  to: Int,
-) -> Bool {
-  next = Size.of(from) else return false
-  @follows(phrase, index, reach, next, to) or any past: Size {
-    may_pass_signs(@letters, next, past) and @follows(phrase, index, reach, past, to)
-  }
-}
-
-// The same, without passing over signs.
-spec fn Reading.follows(
+// It's either the very next letter, or one where the phrase may go on after a line break.
+spec fn Reading.may_extend(
   self,
   phrase: Phrase,
   index: Size,
@@ -62,13 +47,31 @@ spec fn Reading.follows(
       or (is_word_edge(phrase.letters, index) and may_interrupt(@letters, from, to, :page_edges)))
 }
 
+// The same, for a match that may first pass over any signs at `from`. It needn't, since they may be
+// part of the phrase.
+spec fn Reading.may_pass_signs_and_extend(
+  self,
+  phrase: Phrase,
+  index: Size,
+  reach: Reach,
+  from: Int,
+  to: Int,
+) -> Bool {
+  next = Size.of(from) else return false
+  @may_extend(phrase, index, reach, next, to) or any past: Size {
+    may_pass_signs(@letters, next, past) and @may_extend(phrase, index, reach, past, to)
+  }
+}
+
 // Whether the phrase's first letters are at these places, with only what may interrupt it between
 // them.
 spec fn Reading.begins(self, phrase: Phrase, places: [Size], reach: Reach) -> Bool {
   places.size > 0
     and places[0] < @letters.size
     and @letters[places[0]].char == phrase.letters[0].char
-    and every i in 1..places.size { @continues(phrase, i, reach, places[i - 1] + 1, places[i]) }
+    and every i in 1..places.size {
+      @may_pass_signs_and_extend(phrase, i, reach, places[i - 1] + 1, places[i])
+    }
 }
 
 spec fn Reading.spells(self, phrase: Phrase, places: [Size], reach: Reach) -> Bool {
@@ -91,7 +94,7 @@ spec fn Reading.is_in_occurrence(self, phrase: Phrase, at: Int) -> Bool {
   }
 }
 
-// Extends each match by the phrase's letter at `index`, in every way that it can be.
+// Extends each match by the phrase's letter at `index`, in every way that `may_extend` allows.
 fn Reading.extend(
   self,
   matches: [Match],
@@ -102,7 +105,7 @@ fn Reading.extend(
   require index < phrase.letters.size
   claim every partial in matches {
     every at in 0..@letters.size {
-      if @continues(phrase, index, reach, partial.next, at) {
+      if @may_extend(phrase, index, reach, partial.next, at) {
         reaches(result, partial.start, at + 1)
       }
     }
@@ -111,47 +114,7 @@ fn Reading.extend(
   claim every longer in result {
     any partial in matches {
       longer.start == partial.start
-        and @continues(phrase, index, reach, partial.next, longer.next - 1)
-    }
-  }
-
-  past_signs = pass_signs(@letters, matches)
-  followed = @follow(matches, phrase, index, reach) + @follow(past_signs, phrase, index, reach)
-
-  // Both ways can lead to the same match, and its copies would multiply with each letter.
-  if past_signs.is_empty() { followed } else { without_repeats(followed) }
-}
-
-fn without_repeats(matches: [Match]) -> List<Match> {
-  claim every start: Int {
-    every next: Int {
-      reaches(result, start, next) == reaches(matches, start, next)
-    }
-  }
-
-  claim every each in result { matches.has(each) }
-
-  Set.of(matches).keys()
-}
-
-fn Reading.follow(
-  self,
-  matches: [Match],
-  phrase: Phrase,
-  index: Size,
-  reach: Reach,
-) -> List<Match> {
-  require index < phrase.letters.size
-  claim every partial in matches {
-    every at in 0..@letters.size {
-      if @follows(phrase, index, reach, partial.next, at) { reaches(result, partial.start, at + 1) }
-    }
-  }
-
-  claim every longer in result {
-    any partial in matches {
-      longer.start == partial.start
-        and @follows(phrase, index, reach, partial.next, longer.next - 1)
+        and @may_extend(phrase, index, reach, partial.next, longer.next - 1)
     }
   }
 
@@ -168,6 +131,49 @@ fn Reading.follow(
     + resume_all(@letters, at_line_ends, wanted.char, :running_headers)
   if not is_word_edge(phrase.letters, index) { return extended }
   extended + resume_all(@letters, at_line_ends, wanted.char, :page_edges)
+}
+
+// Extends each match both from where it is, and from past any signs that it has reached.
+fn Reading.pass_signs_and_extend(
+  self,
+  matches: [Match],
+  phrase: Phrase,
+  index: Size,
+  reach: Reach,
+) -> List<Match> {
+  require index < phrase.letters.size
+  claim every partial in matches {
+    every at in 0..@letters.size {
+      if @may_pass_signs_and_extend(phrase, index, reach, partial.next, at) {
+        reaches(result, partial.start, at + 1)
+      }
+    }
+  }
+
+  claim every longer in result {
+    any partial in matches {
+      longer.start == partial.start
+        and @may_pass_signs_and_extend(phrase, index, reach, partial.next, longer.next - 1)
+    }
+  }
+
+  past_signs = pass_signs(@letters, matches)
+  extended = @extend(matches, phrase, index, reach) + @extend(past_signs, phrase, index, reach)
+
+  // Both ways can lead to the same match, and its copies would multiply with each letter.
+  if past_signs.is_empty() { extended } else { without_repeats(extended) }
+}
+
+fn without_repeats(matches: [Match]) -> List<Match> {
+  claim every start: Int {
+    every next: Int {
+      reaches(result, start, next) == reaches(matches, start, next)
+    }
+  }
+
+  claim every each in result { matches.has(each) }
+
+  Set.of(matches).keys()
 }
 
 // Whether `partial` is a match of the phrase's first `count` letters, from one of `starts`.
@@ -217,11 +223,11 @@ fn Reading.matches(self, phrase: Phrase, starts: [Size], reach: Reach) -> List<M
     }
 
     spec shorter = found
-    found = @extend(found, phrase, index, reach)
+    found = @pass_signs_and_extend(found, phrase, index, reach)
     prove every longer in found {
       every partial in shorter {
         if longer.start == partial.start
-            and @continues(phrase, index, reach, partial.next, longer.next - 1) {
+            and @may_pass_signs_and_extend(phrase, index, reach, partial.next, longer.next - 1) {
           @is_partial(longer, phrase, index + 1, starts, reach)
         }
       }

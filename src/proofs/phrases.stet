@@ -27,7 +27,7 @@ proof fn a_partial_grows(
 ) {
   require reading.is_partial(partial, phrase, count, starts, reach)
   require longer.start == partial.start
-  require reading.continues(phrase, count, reach, partial.next, longer.next - 1)
+  require reading.may_pass_signs_and_extend(phrase, count, reach, partial.next, longer.next - 1)
   claim reading.is_partial(longer, phrase, count + 1, starts, reach)
 
   prove every places: List<Size> {
