@@ -6,10 +6,10 @@ import time { Date }
 import unix { Stderr }
 import zone
 import ./exhibits { Number }
-import ./inquiry
+import ./inquiry { Inquiry }
 import ./obligations
 import ./planning
-import ./register { Register }
+import ./register { Bundle, Register }
 import ./reports
 import ./storage
 import ./titles
@@ -97,18 +97,24 @@ fn remind_of(bundle: Int) {
   if Stderr.write(warning) is :failed(reason) { fail io.Error { path: "standard error", reason } }
 }
 
+// Plans the next bundle from the staff's files, and gives the warnings that `plan` and `release`
+// share.
+fn prepare_bundle(folder: Path, earlier: Register, date: Date, remind: Bool) -> (Inquiry, Bundle) {
+  current = storage.load_inquiry(folder)
+  all_returns = storage.load_returns(folder, earlier)
+  warn(warnings.find(current, date))
+  next = planning.make_plan(current, earlier, date, all_returns, remind)
+  warn(warnings.overdue_notices(next.outstanding))
+  (current, next.bundle)
+}
+
 fn plan(folder: Path, options: PlanOptions) -> Text {
   claim never uses files except [files.read, io.lock]
 
   _lock = io.lock("{folder}/", shared: true)
   date = options.date else today()
   earlier = storage.load_register(folder)
-  current = storage.load_inquiry(folder)
-  all_returns = storage.load_returns(folder, earlier)
-  warn(warnings.find(current, date))
-  next = planning.make_plan(current, earlier, date, all_returns, options.remind)
-  warn(warnings.overdue_notices(next.outstanding))
-  bundle = next.bundle
+  (current, bundle) = prepare_bundle(folder, earlier, date, options.remind)
   if bundle.deliveries.is_empty() { return reports.nothing_new(earlier, date) }
   warn(uncovering.find(bundle, earlier).map(uncovered => uncovered.text()))
   report = reports.describe_bundle(bundle, titles.for_bundle(bundle, current))
@@ -173,12 +179,7 @@ fn release(folder: Path, options: ReleaseOptions) {
 // order that's in force.
 fn write_bundle(folder: Path, earlier: Register, options: ReleaseOptions) -> Text {
   date = today()
-  current = storage.load_inquiry(folder)
-  all_returns = storage.load_returns(folder, earlier)
-  warn(warnings.find(current, date))
-  next = planning.make_plan(current, earlier, date, all_returns, options.remind)
-  warn(warnings.overdue_notices(next.outstanding))
-  bundle = next.bundle
+  (current, bundle) = prepare_bundle(folder, earlier, date, options.remind)
   if bundle.deliveries.is_empty() { return reports.nothing_new(earlier, date) }
 
   if not options.uncover {
@@ -212,16 +213,17 @@ fn list_outstanding(folder: Path, options: OutstandingOptions) -> Text {
   reports.describe_outstanding(next.outstanding, chosen, date)
 }
 
-// Returns what's left to print.
-fn run(command: Command) -> Text {
+fn print(report: Str) {
+  for line in report.lines() { Console.print(line) }
+}
+
+// Only `release` prints while it holds the folder's lock.
+fn run(command: Command) {
   match command {
-    :plan(folder, options) => plan(folder.path(), options)
-    :release(folder, options) => {
-      release(folder.path(), options)
-      ""
-    }
-    :history(folder, options) => history(folder.path(), options)
-    :outstanding(folder, options) => list_outstanding(folder.path(), options)
+    :plan(folder, options) => print(plan(folder.path(), options))
+    :release(folder, options) => release(folder.path(), options)
+    :history(folder, options) => print(history(folder.path(), options))
+    :outstanding(folder, options) => print(list_outstanding(folder.path(), options))
   }
 }
 
@@ -246,7 +248,7 @@ fn describe_folder_error(error: storage.FolderError) -> Text {
 
 fn main() -> u8 {
   arguments = cli.read<Arguments>("exhibits") catch e { return cli.report(e) }
-  output = run(arguments.command) catch e {
+  run(arguments.command) catch e {
     message: Text = match e {
       inquiry.InvalidFile(file) => "{file.name} line {file.mistake.line}: {file.mistake.message}"
       planning.Conflict(conflict) => describe_conflict(conflict)
@@ -263,6 +265,5 @@ fn main() -> u8 {
     return io.report(1, "exhibits: {system.unquoted_line(message)}")
   }
 
-  for line in output.lines() { Console.print(line) }
   0
 }
