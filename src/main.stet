@@ -3,7 +3,6 @@ import cli
 import io
 import system
 import time { Date }
-import unix { Stderr }
 import zone
 import ./exhibits { Number }
 import ./inquiry { Inquiry }
@@ -87,16 +86,6 @@ fn warn(messages: [Text]) {
   for message in messages { io.print_error("exhibits: warning: {message}") }
 }
 
-// The register has this bundle as sent, though the run that wrote it may never have said to send
-// it. Unlike other warnings, this one fails if it can't be written.
-fn remind_of(bundle: Int) {
-  claim if succeeds { Stderr.write returned :done }
-
-  warning = "exhibits: warning: the release of bundle {bundle} was cut off, "
-    + "so see that bundles/{storage.bundle_name(bundle)} is sent\n"
-  if Stderr.write(warning) is :failed(reason) { fail io.Error { path: "standard error", reason } }
-}
-
 // Plans the next bundle from the staff's files, and gives the warnings that `plan` and `release`
 // share.
 fn prepare_bundle(folder: Path, earlier: Register, date: Date, remind: Bool) -> (Inquiry, Bundle) {
@@ -129,7 +118,7 @@ fn release(folder: Path, options: ReleaseOptions) {
   // No bundle counts as reported until its warning, and the whole report, have been written.
   claim before storage.clear_unreported(_) {
     any storage.load_unreported(listed_in) returned listed {
-      listed_in == folder and every bundle in listed { remind_of(bundle) returned _ }
+      listed_in == folder and every bundle in listed { storage.warn_of_cut_off(bundle) returned _ }
     }
   }
 
@@ -156,21 +145,7 @@ fn release(folder: Path, options: ReleaseOptions) {
   }
 
   _lock = io.lock("{folder}/")
-
-  // These come first, so that no refusal can hold them up.
-  unreported = storage.load_unreported(folder)
-  for at, bundle in unreported {
-    invariant every done in unreported[..at] { remind_of(done) returned _ }
-
-    remind_of(bundle)
-  }
-
-  earlier = storage.load_register(folder)
-  if storage.is_unfinished(folder, earlier) and not unreported.has(earlier.bundles.size) {
-    remind_of(earlier.bundles.size)
-  }
-
-  storage.finish_publishing(folder, earlier)
+  earlier = storage.recover(folder)
   io.write_stdout(write_bundle(folder, earlier, options))
   storage.clear_unreported(folder)
 }

@@ -1,4 +1,4 @@
-// Reads an inquiry's folder, and writes its bundles.
+// Reads an inquiry's folder, writes its bundles, and recovers from a release that was cut off.
 //
 // A bundle is built in a draft folder, along with the register that records it, so that one rename
 // publishes both. The register is then saved in the inquiry's folder, where it outlasts the bundle,
@@ -7,6 +7,7 @@
 // Before that copy goes, the bundle is listed in unreported.txt, which stays until a release has
 // printed all that it has to say. So one or the other marks each bundle that staff may not know of.
 import io
+import unix { Stderr }
 import ./documents { Document }
 import ./exhibits { Exhibit, Number, are_distinct }
 import ./inquiry { Inquiry, Sources }
@@ -206,18 +207,48 @@ fn write_parcel(parcel: Path, enclosed: [Document]) {
   }
 }
 
+// Loads the register for a release, and finishes recording its last bundle if that's still to do.
+// It warns of each bundle that was cut off as soon as it can, so that no failure holds that up.
+// The caller holds the folder's lock.
+pub fn recover(folder: Path) -> Register {
+  unreported = load_unreported(folder)
+  for at, bundle in unreported {
+    invariant every done in unreported[..at] { warn_of_cut_off(done) returned _ }
+
+    warn_of_cut_off(bundle)
+  }
+
+  latest = load_register(folder)
+  if is_unfinished(folder, latest) and not unreported.has(latest.bundles.size) {
+    warn_of_cut_off(latest.bundles.size)
+  }
+
+  finish_publishing(folder, latest)
+  latest
+}
+
+// The register has this bundle as sent, though the run that wrote it may never have said to send
+// it. Unlike other warnings, this one fails if it can't be written.
+fn warn_of_cut_off(bundle: Int) {
+  claim if succeeds { Stderr.write returned :done }
+
+  warning = "exhibits: warning: the release of bundle {bundle} was cut off, "
+    + "so see that bundles/{bundle_name(bundle)} is sent\n"
+  if Stderr.write(warning) is :failed(reason) { fail io.Error { path: "standard error", reason } }
+}
+
 fn unfiled_register(folder: Path, latest: Register) -> Path {
   register_in("{folder}/bundles/{bundle_name(latest.bundles.size)}")
 }
 
 // Whether the last bundle still has its copy of the register.
-pub fn is_unfinished(folder: Path, latest: Register) -> Bool {
+fn is_unfinished(folder: Path, latest: Register) -> Bool {
   io.exists(unfiled_register(folder, latest))
 }
 
 // Saves the register in the inquiry's folder and lists its last bundle as unreported, if that's
 // still to do.
-pub fn finish_publishing(folder: Path, latest: Register) {
+fn finish_publishing(folder: Path, latest: Register) {
   // The register is only ever saved, which keeps its permissions, and only as `latest`.
   claim never uses files except [files.read, io.sync, io.save, io.remove, add_unreported]
   claim before io.save(path, text, _) {
@@ -240,7 +271,7 @@ pub fn finish_publishing(folder: Path, latest: Register) {
 
 fn unreported_in(folder: Path) -> Path { "{folder}/unreported.txt" }
 
-pub fn load_unreported(folder: Path) -> List<Int> {
+fn load_unreported(folder: Path) -> List<Int> {
   path = unreported_in(folder)
   if not io.exists(path) { return [] }
   io.read_text(path)
