@@ -136,15 +136,14 @@ fn Inquiry.shows(self, audience: Audience, number: Number, date: Date) -> Bool {
   false
 }
 
-pub fn Inquiry.title_for(self, audience: Audience?, exhibit: Number, date: Date) -> Text? {
-  claim (result is not none)
-    == (@titles.has(exhibit) and audience is some(known) and is_shown(self, known, exhibit, date))
+pub fn Inquiry.title_for(self, audience: Audience, exhibit: Number, date: Date) -> Text? {
+  claim (result is not none) == (@titles.has(exhibit) and is_shown(self, audience, exhibit, date))
   claim if result is some(title) and @titles.get(exhibit) is some(written) {
     title == redaction.redact_line(written, @orders, audience, date)
   }
 
   written = try @titles.get(exhibit)
-  if not @shows(try audience, exhibit, date) { return none }
+  if not @shows(audience, exhibit, date) { return none }
   redaction.redact_line(written, @orders, audience, date)
 }
 

@@ -51,7 +51,7 @@ HistoryOptions is cli.Cli
 OutstandingOptions is cli.Cli { date as "--date DATE" }
 
 // What's published was planned for today, from what the same folder held once it was locked.
-claim before storage.publish(folder, current, earlier, bundle) {
+claim before storage.publish(folder, current, earlier, bundle, _) {
   last today returned date
     and date == bundle.date
     and last storage.load_register(folder) returned recorded
@@ -61,7 +61,7 @@ claim before storage.publish(folder, current, earlier, bundle) {
 }
 
 // Without --uncover, nobody is sent anything that their last copy of that page hid.
-claim before storage.publish(_, _, earlier, bundle) {
+claim before storage.publish(_, _, earlier, bundle, _) {
   obligations.uncovers_nothing(bundle, earlier)
     or any cli.read<Arguments>(_, _, _, _, _) returned arguments {
       arguments.command is :release(_, options) and options.uncover
@@ -141,7 +141,7 @@ fn release(folder: Path, options: ReleaseOptions) {
       and last storage.load_inquiry(folder) returned loaded
       and identical(loaded, planned_from)
       and (planned.bundle.deliveries.is_empty()
-        or storage.publish(folder, _, _, planned.bundle) returned _)
+        or storage.publish(folder, _, _, planned.bundle, _) returned _)
   }
 
   _lock = io.lock("{folder}/")
@@ -162,8 +162,9 @@ fn write_bundle(folder: Path, earlier: Register, options: ReleaseOptions) -> Tex
     if not found.is_empty() { fail WouldUncover { found } }
   }
 
-  report = reports.describe_bundle(bundle, titles.for_bundle(bundle, current))
-  storage.publish(folder, current, earlier, bundle)
+  all_titles = titles.for_bundle(bundle, current)
+  report = reports.describe_bundle(bundle, all_titles)
+  storage.publish(folder, current, earlier, bundle, all_titles)
   name = storage.bundle_name(bundle.number)
   "{report}Send each recipient their own folder from bundles/{name}.\n"
 }

@@ -57,16 +57,15 @@ pub proof fn no_copy_is_shown(
 // No cover gives the title of an exhibit whose pages are all kept from its recipient.
 pub proof fn a_title_needs_a_shown_page(
   inquiry: Inquiry,
-  audience: Audience?,
+  audience: Audience,
   exhibit: Exhibit,
   allowed: [View],
   date: Date,
 ) {
   require inquiry.exhibits.has(exhibit)
   claim if inquiry.title_for(audience, exhibit.number, date) is not none {
-    audience is some(known)
-      and is_due(inquiry, known, exhibit.number, date)
-      and if are_allowed(allowed, exhibit, inquiry.orders, known, date) {
+    is_due(inquiry, audience, exhibit.number, date)
+      and if are_allowed(allowed, exhibit, inquiry.orders, audience, date) {
         any view in allowed { view is not :withheld }
       }
   }

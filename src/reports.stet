@@ -11,12 +11,12 @@ pub fn nothing_new(register: Register, date: Date) -> Text {
   "Nothing new on {date}. The last bundle is {last.number}, of {last.date}.\n"
 }
 
-pub fn describe_bundle(bundle: Bundle, all_titles: Titles = Map()) -> Text {
+pub fn describe_bundle(bundle: Bundle, all_titles: Titles) -> Text {
   var text = "Bundle {bundle.number}, {bundle.date}\n"
   for delivery in bundle.deliveries {
     text.add("  {describe_addressee(delivery.to)}\n")
     for update in delivery.updates {
-      title = all_titles.get((delivery.to.audience, update.exhibit))
+      title = all_titles.get(delivery.to, update.exhibit)
       for action in actions(update, title) { text.add("    exhibit {update.exhibit}: {action}\n") }
     }
   }
@@ -48,7 +48,8 @@ pub fn history(register: Register, exhibit: Number?, recipient: Number?) -> Text
   bundles = register.bundles.filter_map(bundle => narrow(bundle, exhibit, recipient))
   if bundles.is_empty() { return "The register has no such release.\n" }
 
-  "{bundles.map(bundle => describe_bundle(bundle)).join("")}Versions\n{versions_sent(bundles, register)}"
+  described = bundles.map(bundle => describe_bundle(bundle, Titles.empty())).join("")
+  "{described}Versions\n{versions_sent(bundles, register)}"
 }
 
 fn narrow(bundle: Bundle, exhibit: Number?, recipient: Number?) -> Bundle? {

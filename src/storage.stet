@@ -14,7 +14,7 @@ import ./inquiry { Inquiry, Sources }
 import ./obligations
 import ./register { Bundle, Catalog, Delivery, Register }
 import ./returns { Return }
-import ./titles
+import ./titles { Titles }
 
 pub type FolderError =
   | unnumbered_exhibit(file_name: Text)
@@ -99,11 +99,20 @@ pub fn load_returns(folder: Path, register: Register) -> List<Return> {
 }
 
 // Writes the bundle, and adds it to the register. The caller holds the folder's lock.
-pub fn publish(folder: Path, inquiry: Inquiry, earlier: Register, bundle: Bundle) {
+pub fn publish(
+  folder: Path,
+  inquiry: Inquiry,
+  earlier: Register,
+  bundle: Bundle,
+  all_titles: Titles,
+) {
   proved require obligations.are_met(bundle, inquiry, earlier)
+  proved require every delivery in bundle.deliveries {
+    titles.are_for(all_titles, delivery, inquiry, bundle.date)
+  }
 
   // The record of earlier bundles never changes.
-  claim before write_draft(_, drawn_from, saved, written) {
+  claim before write_draft(_, drawn_from, saved, written, _) {
     saved.bundles == earlier.bundles + [bundle]
       and written == bundle
       and identical(drawn_from, inquiry)
@@ -122,7 +131,7 @@ pub fn publish(folder: Path, inquiry: Inquiry, earlier: Register, bundle: Bundle
   var updated = copy earlier
   updated.add(bundle)
   draft: Path = "{folder}/bundles/.draft"
-  write_draft(draft, inquiry, updated, bundle)
+  write_draft(draft, inquiry, updated, bundle, all_titles)
   io.sync_tree(draft)
   io.rename_new(draft, "{folder}/bundles/{bundle_name(bundle.number)}")
   finish_publishing(folder, updated)
@@ -130,7 +139,17 @@ pub fn publish(folder: Path, inquiry: Inquiry, earlier: Register, bundle: Bundle
 
 fn parcel_in(draft: Path, recipient: Number) -> Path { "{draft}/recipient-{recipient}" }
 
-fn write_draft(draft: Path, inquiry: Inquiry, updated: Register, bundle: Bundle) {
+fn write_draft(
+  draft: Path,
+  inquiry: Inquiry,
+  updated: Register,
+  bundle: Bundle,
+  all_titles: Titles,
+) {
+  proved require every delivery in bundle.deliveries {
+    titles.are_for(all_titles, delivery, inquiry, bundle.date)
+  }
+
   proved require every delivery in bundle.deliveries {
     every update in delivery.updates {
       obligations.sends_right_version(
@@ -168,7 +187,6 @@ fn write_draft(draft: Path, inquiry: Inquiry, updated: Register, bundle: Bundle)
   io.make_folders(draft)
   save_register(draft, updated)
   catalog = updated.catalog()
-  all_titles = titles.for_bundle(bundle, inquiry)
   for delivery in bundle.deliveries {
     enclosed = documents.for_delivery(delivery, bundle, inquiry, catalog, all_titles)
     write_parcel(parcel_in(draft, delivery.to.number), enclosed)

@@ -3,57 +3,55 @@ import time { Date }
 import ./audiences { Audience }
 import ./exhibits { Number }
 import ./inquiry { Inquiry }
-import ./register { Bundle, Delivery }
+import ./register { Addressee, Bundle, Delivery }
 
-// Redacted titles, by audience and exhibit. Each is worked out once for a whole audience.
-pub type Titles = Map<(Audience?, Number), Text>
+// Each title is redacted once for a whole audience.
+pub type Titles { redacted: Map<(Audience, Number), Text> }
 
+pub fn Titles.empty() -> Titles { Titles { redacted: Map() } }
+
+// Covers and reports both ask this, so they agree. Someone who is off the list gets no title.
+pub fn Titles.get(self, to: Addressee, exhibit: Number) -> read Text? {
+  @redacted.get((try to.audience, exhibit))
+}
+
+// Whether these have the title of each of the delivery's exhibits, as its audience may see it.
 pub spec fn are_for(titles: Titles, delivery: Delivery, inquiry: Inquiry, date: Date) -> Bool {
   opaque
 
-  audience = delivery.to.audience
+  audience = delivery.to.audience else return true
   every update in delivery.updates {
-    titles.get((audience, update.exhibit)) == inquiry.title_for(audience, update.exhibit, date)
+    titles.redacted.get((audience, update.exhibit))
+      == inquiry.title_for(audience, update.exhibit, date)
   }
-}
-
-spec fn are_right(
-  titles: Titles,
-  tried: Set<(Audience?, Number)>,
-  inquiry: Inquiry,
-  date: Date,
-) -> Bool {
-  (every key, _ in titles { tried.has(key) })
-    and every key in tried { titles.get(key) == inquiry.title_for(key.0, key.1, date) }
 }
 
 pub fn for_bundle(bundle: Bundle, inquiry: Inquiry) -> Titles {
   claim every delivery in bundle.deliveries { are_for(result, delivery, inquiry, bundle.date) }
 
-  var titles: Titles = Map(), tried = Set<(Audience?, Number)>()
-  for at, delivery in bundle.deliveries {
-    invariant are_right(titles, tried, inquiry, bundle.date)
+  var redacted = Map<(Audience, Number), Text>()
+  for (audience, exhibit) in wanted_by(bundle) {
+    title = inquiry.title_for(audience, exhibit, bundle.date) else continue
+    redacted[(audience, exhibit)] = title
+  }
 
-    audience = delivery.to.audience
-    for index, update in delivery.updates {
-      invariant are_right(titles, tried, inquiry, bundle.date)
-      invariant every done in bundle.deliveries[..at] {
-        are_for(titles, done, inquiry, bundle.date)
-      }
+  Titles { redacted }
+}
 
-      invariant every done in delivery.updates[..index] {
-        titles.get((audience, done.exhibit))
-          == inquiry.title_for(audience, done.exhibit, bundle.date)
-      }
-
-      if tried.has((audience, update.exhibit)) { continue }
-      tried.add((audience, update.exhibit))
-      title = inquiry.title_for(audience, update.exhibit, bundle.date) else continue
-      titles[(audience, update.exhibit)] = title
+fn wanted_by(bundle: Bundle) -> Set<(Audience, Number)> {
+  claim every delivery in bundle.deliveries {
+    if delivery.to.audience is some(audience) {
+      every update in delivery.updates { result.has((audience, update.exhibit)) }
     }
   }
 
-  titles
+  var wanted = Set<(Audience, Number)>()
+  for delivery in bundle.deliveries {
+    audience = delivery.to.audience else continue
+    for update in delivery.updates { wanted.add((audience, update.exhibit)) }
+  }
+
+  wanted
 }
 
 pub data Title { exhibit: Number, text: Text }
@@ -63,10 +61,11 @@ pub data Title { exhibit: Number, text: Text }
 pub spec fn are_listed(listed: [Title], delivery: Delivery, inquiry: Inquiry, date: Date) -> Bool {
   opaque
 
+  audience = delivery.to.audience else return listed.is_empty()
   every title: Title {
     listed.has(title) == any update in delivery.updates {
       update.exhibit == title.exhibit
-        and inquiry.title_for(delivery.to.audience, update.exhibit, date) == title.text
+        and inquiry.title_for(audience, update.exhibit, date) == title.text
     }
   }
 }
@@ -79,6 +78,6 @@ pub fn on_cover(delivery: Delivery, titles: Titles) -> List<Title> {
   }
 
   delivery.updates.filter_map(update => {
-    Title { exhibit: update.exhibit, text: try titles.get((delivery.to.audience, update.exhibit)) }
+    Title { exhibit: update.exhibit, text: try titles.get(delivery.to, update.exhibit) }
   })
 }
