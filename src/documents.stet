@@ -3,6 +3,7 @@
 // They hold only fixed wording, numbers, and text that has been redacted. File names, audiences'
 // names and the like are kept out, since any of them could contain a restricted phrase.
 import time { Date }
+import ./documents/copy_lines { CopyLine, Remark, list_copy }
 import ./exhibits { Exhibit, Number }
 import ./holdings { Recall, recalls_copy }
 import ./inquiry { Inquiry, is_due }
@@ -12,7 +13,7 @@ import ./redaction { are_allowed }
 import ./register { Addressee, Bundle, Catalog, Delivery, Sent, Update }
 import ./titles { Title, Titles }
 import ./views { View, rendering }
-import ./wording { RecalledPages, numbered, recalled_pages }
+import ./wording { numbered }
 
 pub data Document { name: Text, text: Text }
 
@@ -258,71 +259,43 @@ fn instructions(due: Date) -> Text {
     """
 }
 
-data NoticeLine { exhibit: Number, recalled: RecalledPages, is_replaced: Bool }
-
-spec fn NoticeLine.spelling(self) -> [u8] {
-  "  Exhibit ".bytes
-    + signed_decimal(@exhibit)
-    + ", ".bytes
-    + @recalled.spelling()
-    + (if @is_replaced { " (replaced in this bundle)\n" } else { " (not replaced)\n" }).bytes
-}
-
-fn NoticeLine.text(self) -> Text {
-  claim result.bytes == @spelling()
-
-  replacement = if @is_replaced { "replaced in this bundle" } else { "not replaced" }
-  "  Exhibit {@exhibit}, {@recalled.text()} ({replacement})\n"
-}
-
 // Whether the lines name each recalled page, with its exhibit and its bundle, and no other page.
-spec fn list_recalls(lines: [NoticeLine], delivery: Delivery) -> Bool {
-  every exhibit: Int {
+spec fn list_recalls(lines: [CopyLine], delivery: Delivery) -> Bool {
+  (every line in lines { line.remark is :replaced | :not_replaced }) and every exhibit: Int {
     every page: Int {
       every bundle: Int {
-        delivery.recalls(exhibit, page, bundle)
-          == any line in lines { line.exhibit == exhibit and line.recalled.has(page, bundle) }
+        delivery.recalls(exhibit, page, bundle) == list_copy(lines, exhibit, page, bundle)
       }
     }
   }
 }
 
-fn notice_lines(delivery: Delivery) -> List<NoticeLine> {
+fn notice_lines(delivery: Delivery) -> List<CopyLine> {
   claim list_recalls(result, delivery)
 
   delivery.updates.flat_map(update => {
-    recalled_pages(update.recalls).map(recalled => {
-      NoticeLine { exhibit: update.exhibit, recalled, is_replaced: update.sent is not none }
-    })
+    remark: Remark = if update.sent is none { :not_replaced } else { :replaced }
+    copy_lines.for_exhibit(update.exhibit, update.recalls, remark)
   })
 }
 
 spec fn words_recalls(text: [u8], heading: [u8], delivery: Delivery, due: Date) -> Bool {
   opaque
 
-  any lines: List<NoticeLine> {
+  any lines: List<CopyLine> {
     list_recalls(lines, delivery)
       and text
         == "RECALL NOTICE\n".bytes
           + heading
           + "\n{instructions(due)}\n\n".bytes
-          + lines.flat_map(line => line.spelling())
+          + copy_lines.spelling(lines)
   }
 }
 
 fn recall_notice(heading: Str, delivery: Delivery, due: Date) -> Text {
   claim words_recalls(result, heading, delivery, due)
 
-  lines = notice_lines(delivery)
-  var text = "RECALL NOTICE\n{heading}\n{instructions(due)}\n\n"
-  spec top = text
-  for at, line in lines {
-    invariant text.bytes == top.bytes + lines[..at].flat_map(each => each.spelling())
-
-    text.add(line.text())
-  }
-
-  text
+  "RECALL NOTICE\n{heading}\n{instructions(due)}\n\n" + copy_lines.join(notice_lines(delivery))
 }
 
 const reminder_instructions = """
@@ -331,77 +304,59 @@ const reminder_instructions = """
   The top of each page says which bundle it came in.
   """
 
-data ReminderLine { exhibit: Number, recalled: RecalledPages }
-
-spec fn ReminderLine.spelling(self) -> [u8] {
-  "  Exhibit ".bytes + signed_decimal(@exhibit) + ", ".bytes + @recalled.spelling() + "\n".bytes
-}
-
-fn ReminderLine.text(self) -> Text {
-  claim result.bytes == @spelling()
-
-  "  Exhibit {@exhibit}, {@recalled.text()}\n"
-}
-
-data ReminderSection { notice: Number, due: Date, lines: List<ReminderLine> }
+data ReminderSection { notice: Number, due: Date, lines: List<CopyLine> }
 
 fn ReminderSection.title(self) -> Text { "\nNotice {@notice}, due {@due}\n" }
 
-spec fn ReminderSection.spelling(self) -> [u8] {
-  @title().bytes + @lines.map(line => line.spelling()).join("")
-}
+spec fn ReminderSection.spelling(self) -> [u8] { @title().bytes + copy_lines.spelling(@lines) }
 
 fn ReminderSection.text(self) -> Text {
   claim result.bytes == @spelling()
 
-  @title() + @lines.map(line => line.text()).join("")
-}
-
-spec fn list_copy(lines: [ReminderLine], exhibit: Int, recall: Recall) -> Bool {
-  any line in lines {
-    line.exhibit == exhibit and line.recalled.has(recall.page, recall.bundle)
-  }
+  @title() + copy_lines.join(@lines)
 }
 
 // Whether the sections name each overdue copy, under its notice and due date, and no other copy.
 spec fn list_reminders(sections: [ReminderSection], delivery: Delivery) -> Bool {
-  every recalled: RecalledCopy {
+  has_no_remarks = every section in sections {
+    every line in section.lines { line.remark is :nothing }
+  }
+
+  has_no_remarks and every recalled: RecalledCopy {
     delivery.reminds(recalled.notice, recalled.due, recalled.exhibit, recalled.recall)
       == any section in sections {
         section.notice == recalled.notice
           and section.due == recalled.due
-          and list_copy(section.lines, recalled.exhibit, recalled.recall)
+          and list_copy(
+            section.lines, recalled.exhibit, recalled.recall.page, recalled.recall.bundle,
+          )
       }
   }
 }
 
-fn reminder_lines(delivery: Delivery, notice: Number, due: Date) -> List<ReminderLine> {
+fn reminder_lines(delivery: Delivery, notice: Number, due: Date) -> List<CopyLine> {
+  claim every line in result { line.remark is :nothing }
   claim every exhibit: Number {
     every recall: Recall {
-      list_copy(result, exhibit, recall) == delivery.reminds(notice, due, exhibit, recall)
+      list_copy(result, exhibit, recall.page, recall.bundle)
+        == delivery.reminds(notice, due, exhibit, recall)
     }
   }
 
   delivery.updates.flat_map(update => {
-    overdue_pages(update, notice, due)
-      .map(recalled => ReminderLine { exhibit: update.exhibit, recalled })
+    copy_lines.for_exhibit(update.exhibit, overdue_copies(update, notice, due), :nothing)
   })
 }
 
-fn overdue_pages(update: Update, notice: Number, due: Date) -> List<RecalledPages> {
+fn overdue_copies(update: Update, notice: Number, due: Date) -> List<Recall> {
   claim every recall: Recall {
-    (any recalled in result { recalled.has(recall.page, recall.bundle) })
+    recalls_copy(result, recall.page, recall.bundle)
       == any reminder in update.reminders { reminder.has(notice, due, recall) }
   }
 
-  on_notice = update.reminders.filter(reminder => reminder.notice == notice and reminder.due == due)
-  copies = on_notice.flat_map(reminder => reminder.copies)
-  prove every recall: Recall {
-    recalls_copy(copies, recall.page, recall.bundle)
-      == any reminder in update.reminders { reminder.has(notice, due, recall) }
-  }
-
-  recalled_pages(copies)
+  update.reminders
+    .filter(reminder => reminder.notice == notice and reminder.due == due)
+    .flat_map(reminder => reminder.copies)
 }
 
 fn overdue_notices(delivery: Delivery) -> List<(Number, Date)> {
