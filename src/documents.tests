@@ -1,4 +1,5 @@
 import time { Date }
+import ./exhibits { Exhibit }
 import ./inquiry { Sources }
 import ./planning
 import ./register { Register }

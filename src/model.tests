@@ -2,7 +2,8 @@
 // with a slow model. The model works on whole words, and shares no code with the program.
 import random
 import time { Date }
-import ./documents { Document }
+import ./documents
+import ./documents/document { Document }
 import ./exhibits { Exhibit }
 import ./inquiry { Inquiry, Sources }
 import ./outstanding { Status }

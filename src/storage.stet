@@ -8,7 +8,8 @@
 // printed all that it has to say. So one or the other marks each bundle that staff may not know of.
 import io
 import unix { Stderr }
-import ./documents { Document }
+import ./documents
+import ./documents/document { Document }
 import ./exhibits { Exhibit, Number, are_distinct }
 import ./inquiry { Inquiry, Sources }
 import ./obligations
