@@ -23,7 +23,7 @@ pub fn for_delivery(
   proved require every update in delivery.updates {
     sends_right_version(
       update,
-      catalog.get(update.exhibit) else [],
+      catalog.versions(update.exhibit),
       delivery.to.number,
       inquiry,
       bundle.date,

@@ -37,7 +37,7 @@ pub spec fn Entitlements.are_right(self, inquiry: Inquiry, catalog: Catalog, dat
   every audience: Audience {
     every number: Number {
       if @granted.get((audience, number)) is some(entitlement) {
-        versions = (catalog.get(number) else []) + versions_of(@new_versions, number)
+        versions = catalog.versions(number) + versions_of(@new_versions, number)
         versions.get(entitlement.version - 1) is some(version)
           and version.views == entitlement.views
           and is_right_version(version, number, inquiry, audience, date)
@@ -72,7 +72,7 @@ pub fn Entitlements.new(inquiry: Inquiry, catalog: Catalog, date: Date) -> Entit
 
     prove every i in at + 1..inquiry.exhibits.size { inquiry.exhibits[i].number != exhibit.number }
     findings = redaction.find_all(exhibit, inquiry.orders)
-    var versions: List<Version> = copy (catalog.get(exhibit.number) else [])
+    var versions: List<Version> = copy catalog.versions(exhibit.number)
     for audience in audiences {
       invariant entitlements.are_right(inquiry, catalog, date)
       invariant every done in inquiry.exhibits[..at] {
@@ -84,8 +84,7 @@ pub fn Entitlements.new(inquiry: Inquiry, catalog: Catalog, date: Date) -> Entit
       }
 
       invariant versions
-        == (catalog.get(exhibit.number) else [])
-          + versions_of(entitlements.new_versions, exhibit.number)
+        == catalog.versions(exhibit.number) + versions_of(entitlements.new_versions, exhibit.number)
       invariant every each in audiences {
         if not _rest.has(each) and is_due(inquiry, each, exhibit.number, date) {
           entitlements.granted.has((each, exhibit.number))

@@ -83,8 +83,7 @@ pub fn find(
 // Only a register that was edited by hand recalls a copy that it never sent.
 fn view_of(recalled: RecalledCopy, sent: VersionsSent, catalog: Catalog) -> read View? {
   version = try sent.get((recalled.recipient, recalled.exhibit, recalled.recall.bundle))
-  versions = catalog.get(recalled.exhibit) else panic("a sent exhibit has a version")
-  versions[version - 1].views[recalled.recall.page - 1]
+  catalog.view(recalled.exhibit, version, recalled.recall.page)
 }
 
 fn status_on(date: Date, due: Date, may_be_held: Bool) -> Status {

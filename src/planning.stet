@@ -148,8 +148,8 @@ spec fn have_same_pages(bundle: Bundle, other: Bundle) -> Bool {
 }
 
 fn is_unchanged(exhibit: Exhibit, catalog: Catalog) -> Bool {
-  versions = catalog.get(exhibit.number) else return true
-  versions.all(sent => sent.sha256 == exhibit.sha256 and sent.views.size == exhibit.pages.size)
+  catalog.versions(exhibit.number)
+    .all(sent => sent.sha256 == exhibit.sha256 and sent.views.size == exhibit.pages.size)
 }
 
 fn find_conflict(inquiry: Inquiry, register: Register, catalog: Catalog, date: Date) -> Conflict? {

@@ -1,5 +1,5 @@
 // The saved record of every bundle. It holds none of an exhibit's text, and no order's phrases.
-part proofs/register
+part register/catalog, proofs/register
 
 import json { Json }
 import time { Date }
@@ -111,9 +111,6 @@ Register is Json { is_saved = true }
 
 pub data Damaged { reason: Text }
 
-// Each released exhibit's versions, in order.
-pub type Catalog = Map<Number, List<Version>>
-
 pub fn Register.new() -> Register { Register { bundles: [] } }
 
 pub fn Register.next_number(self) -> Number { @bundles.size + 1 }
@@ -129,41 +126,6 @@ pub fn Register.add(edit self, take bundle: Bundle) {
   }
 
   @bundles.push(bundle)
-}
-
-pub spec fn versions_of(versions: [Version], exhibit: Int) -> [Version] {
-  versions.filter(version => version.exhibit == exhibit)
-}
-
-pub spec fn Register.versions(self, exhibit: Int) -> [Version] {
-  versions_of(@bundles.flat_map(bundle => bundle.new_versions), exhibit)
-}
-
-pub spec fn Register.has_catalog(self, catalog: Catalog) -> Bool {
-  every exhibit: Number { (catalog.get(exhibit) else []) == @versions(exhibit) }
-}
-
-pub fn Register.catalog(self) -> Catalog {
-  claim @has_catalog(result)
-
-  var catalog: Catalog = Map()
-  for index, bundle in @bundles {
-    spec earlier = @bundles[..index].flat_map(each => each.new_versions)
-
-    invariant every exhibit: Number {
-      (catalog.get(exhibit) else []) == versions_of(earlier, exhibit)
-    }
-
-    for at, version in bundle.new_versions {
-      invariant every exhibit: Number {
-        (catalog.get(exhibit) else []) == versions_of(earlier + bundle.new_versions[..at], exhibit)
-      }
-
-      catalog.get_or_insert(version.exhibit, []).push(version)
-    }
-  }
-
-  catalog
 }
 
 // Everyone who has been sent anything, with the name that they were last sent it under.
@@ -390,15 +352,15 @@ pub fn Register.holdings_of(self, recipient: Number, catalog: Catalog) -> Map<Nu
     }
 
     exhibit = issued.update.exhibit
-    versions = catalog.get(exhibit) else panic("a sent exhibit has a version")
-    edit holding = held.get_or_insert_by(exhibit, () => Holding(versions[0].views.size))
-    apply(edit holding, issued, versions)
+    edit holding = held.get_or_insert_by(exhibit, () => Holding(catalog.page_count(exhibit)))
+    apply(edit holding, issued, catalog)
   }
 
   held
 }
 
-fn apply(edit holding: Holding, issued: Issued, versions: [Version]) {
+fn apply(edit holding: Holding, issued: Issued, catalog: Catalog) {
+  spec versions = catalog.versions(issued.update.exhibit)
   claim every page: Number {
     holding.copies(page)
       == copies_kept((old holding).copies(page), issued.update.recalls, page)
@@ -428,7 +390,7 @@ fn apply(edit holding: Holding, issued: Issued, versions: [Version]) {
         == kept.copies(each) + copies_sent(sent.pages[..at], each, copy_of(issued, versions, each))
     }
 
-    view = versions[sent.version - 1].views[page - 1]
+    view = catalog.view(issued.update.exhibit, sent.version, page)
     holding.receive(page, PageCopy { bundle: issued.bundle, view })
   }
 }
@@ -461,18 +423,15 @@ pub fn Register.decode(saved: [u8]) -> Register {
 }
 
 fn Bundle.agrees_with(self, catalog: Catalog) -> Bool {
-  @new_versions.all(version => version.views.size == page_count(catalog, version.exhibit))
+  @new_versions.all(version => version.views.size == catalog.page_count(version.exhibit))
     and @deliveries.all(delivery => delivery.updates.all(update => update.agrees_with(catalog)))
 }
 
 fn Update.agrees_with(self, catalog: Catalog) -> Bool {
-  versions = catalog.get(@exhibit) else return false
-  last_page = versions[0].views.size
+  versions = catalog.versions(@exhibit)
+  if versions.is_empty() { return false }
+  last_page = catalog.page_count(@exhibit)
   if @recalls.any(recall => recall.page > last_page) { return false }
   sent = @sent else return true
   sent.version <= versions.size and sent.pages.all(page => page <= last_page)
-}
-
-fn page_count(catalog: Catalog, exhibit: Number) -> Int? {
-  (try catalog.get(exhibit))[0].views.size
 }

@@ -69,8 +69,8 @@ fn versions_sent(bundles: [Bundle], register: Register) -> Text {
   catalog = register.catalog()
   var text = ""
   for (exhibit, version) in sent.keys().sorted() {
-    versions = catalog.get(exhibit) else panic("a sent exhibit has a version")
-    text.add("  exhibit {exhibit}, version {version}: {describe_version(versions[version - 1])}\n")
+    hidden = describe_version(catalog.version(exhibit, version))
+    text.add("  exhibit {exhibit}, version {version}: {hidden}\n")
   }
 
   text

@@ -2,7 +2,7 @@
 // looks just like an order that was lifted, so staff have to confirm these.
 import ./exhibits { Number }
 import ./obligations { uncovers, uncovers_nothing }
-import ./register { Bundle, Catalog, Delivery, Register, Update, Version, versions_of }
+import ./register { Bundle, Catalog, Delivery, Register, versions_of }
 import ./wording { numbered }
 
 pub data Uncovered { recipient: Number, exhibit: Number, pages: List<Number> }
@@ -29,7 +29,7 @@ fn find_in_delivery(
   catalog: Catalog,
 ) -> List<Uncovered> {
   proved require every exhibit: Number {
-    (catalog.get(exhibit) else [])
+    catalog.versions(exhibit)
       == earlier.versions(exhibit) + versions_of(bundle.new_versions, exhibit)
   }
 
@@ -43,12 +43,10 @@ fn find_in_delivery(
   var found = List<Uncovered>()
   for update in delivery.updates {
     sent = update.sent else continue
-    versions = catalog.get(update.exhibit) else panic("a sent exhibit has a version")
     pages = sent.pages.filter(page => {
       last = last_versions.get((update.exhibit, page)) else return false
-      versions[sent.version - 1].views[page - 1].reveals_more_than(
-        versions[last - 1].views[page - 1]
-      )
+      view = catalog.view(update.exhibit, sent.version, page)
+      view.reveals_more_than(catalog.view(update.exhibit, last, page))
     })
 
     if not pages.is_empty() {

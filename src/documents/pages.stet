@@ -13,7 +13,7 @@ pub fn for_update(update: Update, bundle: Bundle, inquiry: Inquiry, catalog: Cat
     if result is some(document)
         and sends_right_version(
           update,
-          catalog.get(update.exhibit) else [],
+          catalog.versions(update.exhibit),
           to,
           inquiry,
           bundle.date,
@@ -25,10 +25,10 @@ pub fn for_update(update: Update, bundle: Bundle, inquiry: Inquiry, catalog: Cat
   sent = try update.sent
   exhibit = inquiry.exhibits.first_where(exhibit => exhibit.number == update.exhibit)
     else panic("only the inquiry's exhibits are sent")
-  versions = catalog.get(update.exhibit) else panic("a sent exhibit has a version")
+  version = catalog.version(update.exhibit, sent.version)
   Document {
     name: file_name(update.exhibit, sent),
-    text: stamp_all(exhibit, versions[sent.version - 1].views, sent, bundle.number),
+    text: stamp_all(exhibit, version.views, sent, bundle.number),
   }
 }
 
@@ -68,7 +68,7 @@ pub spec fn has_pages(
   opaque
 
   sent = update.sent else return false
-  version = (catalog.get(update.exhibit) else []).get(sent.version - 1) else return false
+  version = catalog.versions(update.exhibit).get(sent.version - 1) else return false
   document.name == file_name(update.exhibit, sent) and any exhibit in inquiry.exhibits {
     exhibit.number == update.exhibit
       and document.text.bytes
