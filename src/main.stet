@@ -93,7 +93,7 @@ fn prepare_bundle(folder: Path, earlier: Register, date: Date, remind: Bool) -> 
   all_returns = storage.load_returns(folder, earlier)
   warn(warnings.find(current, date))
   next = planning.make_plan(current, earlier, date, all_returns, remind)
-  warn(warnings.overdue_notices(next.outstanding))
+  warn(warnings.about_overdue_notices(next.outstanding))
   (current, next.bundle)
 }
 

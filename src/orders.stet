@@ -2,14 +2,12 @@
 import time { Date }
 import ./audiences { Audience, parse_audiences }
 import ./characters { without_signs }
-import ./entries { Entry, Field, NumberRange }
-import ./exhibits { Number, PageId, parse_number }
+import ./entries { Entry, Field }
+import ./exhibits { Number, PageId }
 import ./phrases { Phrase, Reach, Search }
+import ./selections { Selection, read_selection }
 
 pub type HiddenFrom = only(List<Audience>) | everyone_except(List<Audience>)
-
-// If `pages` is none, every page is withheld.
-pub data Withholding { exhibit: Number, pages: List<NumberRange>? }
 
 // Reports name a phrase by its line, so that they needn't repeat it. Each of its forms is hidden.
 pub data RestrictedPhrase { line: Int, forms: List<Phrase> }
@@ -26,7 +24,7 @@ pub data Order {
   hidden_from: HiddenFrom,
   first_day: Date?,
   last_day: Date?,
-  withholdings: List<Withholding>,
+  withholdings: List<Selection>,
   phrases: List<RestrictedPhrase>,
   // The copies of its withheld pages that it doesn't itself name. Inquiry.parse fills these in.
   copies: Set<PageId> = Set(),
@@ -97,11 +95,6 @@ pub fn Order.names(self, exhibit: Number, page: Number) -> Bool {
   @withholdings.any(withholding => withholding.exhibit == exhibit and withholding.has_page(page))
 }
 
-fn Withholding.has_page(self, page: Int) -> Bool {
-  ranges = @pages else return true
-  ranges.any(range => range.has(page))
-}
-
 // What an order may refer to. Anything else is probably a slip that would leave text uncovered.
 pub data Known { audiences: List<Audience>, page_counts: Map<Number, Int> }
 
@@ -146,7 +139,7 @@ fn parse_order(entry: Entry, known: Known) -> Order {
   claim if succeeds {
     every field in entry.fields {
       if field.name == "withhold" {
-        any each in result.withholdings { read_withholding(field.value) == each }
+        any each in result.withholdings { read_selection(field.value) == each }
       }
     }
   }
@@ -201,10 +194,10 @@ fn parse_hidden_from(field: Field, known: Known) -> HiddenFrom {
   if exceptions is none { :only(named) } else { :everyone_except(named) }
 }
 
-fn parse_withholding(field: Field, known: Known) -> Withholding {
-  claim if succeeds { read_withholding(field.value) == result }
+fn parse_withholding(field: Field, known: Known) -> Selection {
+  claim if succeeds { read_selection(field.value) == result }
 
-  withholding = Withholding.parse(field)
+  withholding = Selection.parse(field)
   page_count = known.page_counts.get(withholding.exhibit)
     else fail field.mistake("there's no exhibit {withholding.exhibit}")
   if withholding.pages is some(ranges) and ranges.any(range => range.last > page_count) {
@@ -212,24 +205,6 @@ fn parse_withholding(field: Field, known: Known) -> Withholding {
   }
 
   withholding
-}
-
-pub fn Withholding.parse(field: Field) -> Withholding {
-  read_withholding(field.value)
-    else fail field.mistake("expected the likes of 'exhibit 3' or 'exhibit 3 pages 2, 5-7'")
-}
-
-fn read_withholding(text: Str) -> Withholding? {
-  lower = text.lower_ascii()
-  words = lower.words().list()
-  match words {
-    ["exhibit", number] => Withholding { exhibit: try parse_number(number), pages: none }
-    ["exhibit", number, "page" | "pages", ..] => {
-      pages = try entries.parse_ranges(words[3..].join(" "))
-      Withholding { exhibit: try parse_number(number), pages }
-    }
-    else => none
-  }
 }
 
 fn parse_phrase(field: Field, reach: Reach) -> RestrictedPhrase {

@@ -49,7 +49,7 @@ pub fn history(register: Register, exhibit: Number?, recipient: Number?) -> Text
   if bundles.is_empty() { return "The register has no such release.\n" }
 
   described = bundles.map(bundle => describe_bundle(bundle, Titles.empty())).join("")
-  "{described}Versions\n{versions_sent(bundles, register)}"
+  "{described}Versions\n{describe_versions(bundles, register)}"
 }
 
 fn narrow(bundle: Bundle, exhibit: Number?, recipient: Number?) -> Bundle? {
@@ -63,7 +63,7 @@ fn narrow(bundle: Bundle, exhibit: Number?, recipient: Number?) -> Bundle? {
   if deliveries.is_empty() { none } else { Bundle { ..bundle, deliveries } }
 }
 
-fn versions_sent(bundles: [Bundle], register: Register) -> Text {
+fn describe_versions(bundles: [Bundle], register: Register) -> Text {
   updates = bundles.flat_map(bundle => bundle.deliveries.flat_map(delivery => delivery.updates))
   sent = Set.of(updates.filter_map(update => (update.exhibit, (try update.sent).version)))
   catalog = register.catalog()

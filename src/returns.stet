@@ -4,8 +4,8 @@ import ./entries { Entry, Field }
 import ./exhibits { Number, parse_number }
 import ./inquiry { InvalidFile }
 import ./notices { RecalledCopy }
-import ./orders { Withholding }
 import ./register { Register }
+import ./selections { Selection }
 
 pub type Extent = everything | exhibit(Number) | page(exhibit: Number, page: Number)
 
@@ -90,7 +90,7 @@ fn number_in(field: Field) -> Number {
 }
 
 fn parse_only(field: Field, whole: Portion, sent: Set<Portion>) -> List<Portion> {
-  named = Withholding.parse(field)
+  named = Selection.parse(field)
   exhibit = Portion { ..whole, extent: :exhibit(named.exhibit) }
   if not sent.has(exhibit) {
     fail field.mistake("exhibit {named.exhibit} isn't on notice {whole.notice}")

@@ -53,7 +53,7 @@ fn unmatched_audiences(inquiry: Inquiry) -> List<Text> {
     + scheduled.difference(listed).map(audience => "the audience '{audience}' has no recipients")
 }
 
-pub fn overdue_notices(all: [Outstanding]) -> List<Text> {
+pub fn about_overdue_notices(all: [Outstanding]) -> List<Text> {
   late = Set.of(outstanding.overdue(all).map(recalled => (recalled.recipient, recalled.notice)))
   late.keys()
     .sorted()
