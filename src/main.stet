@@ -4,6 +4,7 @@ import io
 import system
 import time { Date }
 import zone
+import ./conflicts
 import ./exhibits { Number }
 import ./inquiry { Inquiry }
 import ./obligations
@@ -203,33 +204,14 @@ fn run(command: Command) {
   }
 }
 
-fn describe_conflict(conflict: planning.Conflict) -> Text {
-  match conflict {
-    :changed_exhibit(number) => "exhibit {number} has changed since it was released: "
-      + "restore it, and give the new text a number of its own"
-    :changed_recipient(number, was) => "recipient {number} was '{was}': "
-      + "give a new recipient a new number, or add 'formerly: {was}' if only the name has changed"
-    :before_last_bundle(date) => "the date is before that of the last bundle, {date}"
-  }
-}
-
-fn describe_folder_error(error: storage.FolderError) -> Text {
-  match error {
-    :unnumbered_exhibit(name) => "exhibits/{name}: expected a name such as 12.txt or 12-title.txt"
-    :repeated_exhibit(number) => "two files in exhibits have the number {number}"
-    :unrecorded_bundle(number) => "the register has no bundle {number}: restore register.json"
-    :damaged_unreported_list => "unreported.txt: expected a bundle's number on each line"
-  }
-}
-
 fn main() -> u8 {
   arguments = cli.read<Arguments>("exhibits") catch e { return cli.report(e) }
   run(arguments.command) catch e {
     message: Text = match e {
       inquiry.InvalidFile(file) => "{file.name} line {file.mistake.line}: {file.mistake.message}"
-      planning.Conflict(conflict) => describe_conflict(conflict)
+      conflicts.Conflict(conflict) => conflict.text()
       register.Damaged(damage) => "the register is damaged: {damage.reason}"
-      storage.FolderError(error) => describe_folder_error(error)
+      storage.FolderError(error) => error.text()
       WouldUncover(refusal) => {
         for uncovered in refusal.found { io.print_error("exhibits: {uncovered.text()}") }
         "nothing was released: check orders.txt, and use --uncover if this is meant"

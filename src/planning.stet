@@ -2,9 +2,10 @@
 part proofs/planning
 
 import time { Date }
+import ./conflicts { is_unchanged }
 import ./deadlines { due_after }
 import ./entitlements { Entitlement, Entitlements, is_covered }
-import ./exhibits { Exhibit, Number, are_distinct }
+import ./exhibits { Number, are_distinct }
 import ./holdings {
   Holding, Recall, is_of_changed_copy, lists_outdated, recalls_every_leak, recalls_everything,
 }
@@ -12,16 +13,10 @@ import ./inquiry { Inquiry, differ_only_in_titles }
 import ./notices { RecalledCopy }
 import ./obligations
 import ./outstanding { Outstanding }
-import ./register { Addressee, Bundle, Catalog, Delivery, Register, Sent, Update, copies_in }
+import ./register { Addressee, Bundle, Catalog, Delivery, Register, Sent, Update }
 import ./reminders { are_alike, reminds_of }
 import ./returns { Return }
-import ./views { View, hides }
-
-// Ways in which the inquiry's files, or the date, contradict the register.
-pub type Conflict =
-  | changed_exhibit(Number)
-  | changed_recipient(number: Number, was: Text)
-  | before_last_bundle(Date)
+import ./views { View }
 
 // The bundle has no deliveries if everyone is up to date.
 pub data Plan { bundle: Bundle, outstanding: List<Outstanding> }
@@ -45,7 +40,8 @@ pub fn make_plan(
     every delivery in result.bundle.deliveries { has_due_date(delivery, inquiry, date) }
   }
 
-  // A cover gives the title of each update's exhibit, redacted for the delivery's audience.
+  // A cover's titles are chosen by its delivery's audience and updates. So the audience has to be
+  // the recipient's own, and each update has to send, recall or remind of something.
   claim if succeeds {
     every delivery in result.bundle.deliveries {
       is_addressee(delivery.to, inquiry) and delivery.has_no_idle_update()
@@ -77,7 +73,7 @@ pub fn make_plan(
   }
 
   catalog = register.catalog()
-  if find_conflict(inquiry, register, catalog, date) is some(conflict) { fail conflict }
+  if conflicts.find(inquiry, register, catalog, date) is some(conflict) { fail conflict }
 
   entitlements = Entitlements(inquiry, catalog, date)
   spec granted = entitlements
@@ -97,104 +93,7 @@ pub fn make_plan(
   Plan { bundle, outstanding: unsettled }
 }
 
-// Neither a return nor a reminder changes which pages are sent or recalled.
-pub proof fn returns_change_no_page(
-  inquiry: Inquiry,
-  register: Register,
-  date: Date,
-  all_returns: [Return],
-  remind: Bool,
-) {
-  claim if make_plan(inquiry, register, date, all_returns, remind) returns chased
-      and make_plan(inquiry, register, date) returns plain {
-    have_same_pages(chased.bundle, plain.bundle)
-  }
-
-  if make_plan(inquiry, register, date, all_returns, remind) returns chased
-      and make_plan(inquiry, register, date) returns plain {
-    catalog = register.catalog()
-    all = addressees(inquiry, register)
-    entitlements = Entitlements(inquiry, catalog, date)
-    planned_pages_agree(chased.bundle, plain.bundle, all, inquiry, register, catalog, entitlements)
-  }
-}
-
-// No title causes a bundle, or changes which pages are sent, recalled or reminded of.
-pub proof fn titles_change_no_plan(
-  inquiry: Inquiry,
-  retitled: Inquiry,
-  register: Register,
-  date: Date,
-  all_returns: [Return],
-  remind: Bool,
-) {
-  require differ_only_in_titles(inquiry, retitled)
-  claim if make_plan(inquiry, register, date, all_returns, remind) returns before
-      and make_plan(retitled, register, date, all_returns, remind) returns after {
-    before == after
-  }
-}
-
-spec fn have_same_pages(bundle: Bundle, other: Bundle) -> Bool {
-  every to: Int {
-    every exhibit: Int {
-      every page: Int {
-        bundle.sends(to, exhibit, page) == other.sends(to, exhibit, page) and every from: Int {
-          bundle.recalls(to, exhibit, page, from) == other.recalls(to, exhibit, page, from)
-        }
-      }
-    }
-  }
-}
-
-fn is_unchanged(exhibit: Exhibit, catalog: Catalog) -> Bool {
-  catalog.versions(exhibit.number)
-    .all(sent => sent.sha256 == exhibit.sha256 and sent.views.size == exhibit.pages.size)
-}
-
-fn find_conflict(inquiry: Inquiry, register: Register, catalog: Catalog, date: Date) -> Conflict? {
-  if inquiry.exhibits.first_where(exhibit => not is_unchanged(exhibit, catalog)) is some(changed) {
-    return :changed_exhibit(changed.number)
-  }
-
-  // If a number passed to someone else, recall notices would go to the wrong person.
-  names = register.recipient_names()
-  for recipient in inquiry.recipients {
-    was = names.get(recipient.number) else continue
-    if was != recipient.name and not recipient.former_names.has(was) {
-      return :changed_recipient(recipient.number, was)
-    }
-  }
-
-  // A clock that has gone back would lift the orders that began since.
-  if register.bundles.last() is some(last) and date < last.date {
-    return :before_last_bundle(last.date)
-  }
-
-  none
-}
-
-spec fn is_addressee(to: Addressee, inquiry: Inquiry) -> Bool {
-  to.audience is none or any recipient in inquiry.recipients {
-    recipient.number == to.number and to.audience == recipient.audience
-  }
-}
-
 // Everyone on the list, and everyone who has been taken off it.
-spec fn are_addressees(all: [Addressee], inquiry: Inquiry, register: Register) -> Bool {
-  (every to in all { is_addressee(to, inquiry) })
-    and (every recipient in inquiry.recipients {
-      any to in all {
-        to.number == recipient.number and to.audience == recipient.audience
-      }
-    })
-    and every bundle in register.bundles {
-      every delivery in bundle.deliveries {
-        any to in all { to.number == delivery.to.number }
-      }
-    }
-}
-
 pub fn addressees(inquiry: Inquiry, register: Register) -> List<Addressee> {
   claim are_addressees(result, inquiry, register)
   claim are_distinct(result.map(to => to.number))
@@ -210,135 +109,6 @@ pub fn addressees(inquiry: Inquiry, register: Register) -> List<Addressee> {
   }
 
   all
-}
-
-// True if these recalls and pages leave the holder with what they may see, and nothing more.
-spec fn settles(
-  recalls: [Recall],
-  pages: [Number],
-  holding: Holding,
-  entitlement: Entitlement?,
-) -> Bool {
-  allowed = entitlement else return recalls_everything(recalls, holding) and pages.is_empty()
-  allowed.views.size == holding.pages.size
-    and recalls_every_leak(recalls, holding, allowed.views)
-    and lists_outdated(pages, holding, allowed.views)
-}
-
-spec fn has_settlement(
-  delivery: Delivery,
-  exhibit: Int,
-  holding: Holding,
-  entitlement: Entitlement?,
-) -> Bool {
-  any update in delivery.updates {
-    update.exhibit == exhibit
-      and settles(update.recalls, update.sent?.pages else [], holding, entitlement)
-  }
-}
-
-spec fn recalls_enough(delivery: Delivery, register: Register, entitlements: Entitlements) -> Bool {
-  every exhibit: Number {
-    every page: Number {
-      every held in register.copies_held(delivery.to.number, exhibit, page) {
-        is_covered(held.view, page, entitlements.get(delivery.to.audience, exhibit))
-          or delivery.recalls(exhibit, page, held.bundle)
-      }
-    }
-  }
-}
-
-spec fn sends_enough(
-  delivery: Delivery,
-  inquiry: Inquiry,
-  register: Register,
-  entitlements: Entitlements,
-) -> Bool {
-  every exhibit in inquiry.exhibits {
-    if entitlements.get(delivery.to.audience, exhibit.number) is some(allowed) {
-      every index, view in allowed.views {
-        register.copies_held(delivery.to.number, exhibit.number, index + 1).last()?.view == view
-          or delivery.sends(exhibit.number, index + 1)
-      }
-    }
-  }
-}
-
-spec fn is_enough(
-  delivery: Delivery,
-  inquiry: Inquiry,
-  register: Register,
-  entitlements: Entitlements,
-) -> Bool {
-  recalls_enough(delivery, register, entitlements)
-    and sends_enough(delivery, inquiry, register, entitlements)
-}
-
-spec fn is_served(
-  to: Addressee,
-  deliveries: [Delivery],
-  inquiry: Inquiry,
-  register: Register,
-  entitlements: Entitlements,
-) -> Bool {
-  any delivery: Delivery {
-    delivery.to == to
-      and is_enough(delivery, inquiry, register, entitlements)
-      and (delivery.updates.is_empty() or deliveries.has(delivery))
-  }
-}
-
-// Whether the update recalls and sends only what differs from the entitlement.
-spec fn is_warranted(update: Update, holding: Holding, entitlement: Entitlement?) -> Bool {
-  views = entitlement?.views else []
-  (every recall in update.recalls { is_of_changed_copy(recall, holding, views) })
-    and (update.sent is none or update.sent?.version == entitlement?.version)
-    and every page in update.pages() {
-      views.get(page - 1) is some(view) and holding.copies(page).last()?.view != view
-    }
-}
-
-spec fn is_needed(delivery: Delivery, register: Register, entitlements: Entitlements) -> Bool {
-  every update in delivery.updates {
-    entitlement = entitlements.get(delivery.to.audience, update.exhibit)
-    views = entitlement?.views else []
-    (every recall in update.recalls {
-      any held in register.copies_held(delivery.to.number, update.exhibit, recall.page) {
-        held.bundle == recall.bundle and views.get(recall.page - 1) != held.view
-      }
-    })
-      and (update.sent is none or update.sent?.version == entitlement?.version)
-      and every page in update.pages() {
-        views.get(page - 1) is some(view)
-          and register.copies_held(delivery.to.number, update.exhibit, page).last()?.view != view
-      }
-  }
-}
-
-// Whether the deliveries send and recall just what `bring_up_to_date` does, which sees no returns.
-spec fn have_planned_pages(
-  deliveries: [Delivery],
-  all: [Addressee],
-  inquiry: Inquiry,
-  register: Register,
-  catalog: Catalog,
-  entitlements: Entitlements,
-) -> Bool {
-  opaque
-
-  register.has_catalog(catalog)
-    and (every delivery in deliveries {
-      all.has(delivery.to)
-        and are_alike(
-          delivery,
-          bring_up_to_date(delivery.to, inquiry, register, catalog, entitlements),
-        )
-    })
-    and every to in all {
-      planned = bring_up_to_date(to, inquiry, register, catalog, entitlements)
-      are_alike(Delivery { to, updates: [] }, planned)
-        or any delivery in deliveries { delivery.to == to }
-    }
 }
 
 fn plan_deliveries(
@@ -369,13 +139,6 @@ fn plan_deliveries(
   all
     .map(to => serve(to, inquiry, register, catalog, entitlements, overdue, date))
     .filter(delivery => not delivery.updates.is_empty())
-}
-
-spec fn has_due_date(delivery: Delivery, inquiry: Inquiry, date: Date) -> Bool {
-  opaque
-
-  not delivery.has_recalls()
-    or delivery.due == due_after(date, inquiry.days_to_return(delivery.to.number))
 }
 
 fn with_due_date(take delivery: Delivery, inquiry: Inquiry, date: Date) -> Delivery {
@@ -489,4 +252,67 @@ fn plan_update(exhibit: Number, holding: Holding, entitlement: Entitlement?) -> 
     recalls: holding.revealing_copies(allowed.views),
     sent: if pages.is_empty() { none } else { sent },
   }
+}
+
+// Neither a return nor a reminder changes which pages are sent or recalled.
+pub proof fn returns_change_no_page(
+  inquiry: Inquiry,
+  register: Register,
+  date: Date,
+  all_returns: [Return],
+  remind: Bool,
+) {
+  claim if make_plan(inquiry, register, date, all_returns, remind) returns chased
+      and make_plan(inquiry, register, date) returns plain {
+    have_same_pages(chased.bundle, plain.bundle)
+  }
+
+  if make_plan(inquiry, register, date, all_returns, remind) returns chased
+      and make_plan(inquiry, register, date) returns plain {
+    catalog = register.catalog()
+    all = addressees(inquiry, register)
+    entitlements = Entitlements(inquiry, catalog, date)
+    planned_pages_agree(chased.bundle, plain.bundle, all, inquiry, register, catalog, entitlements)
+  }
+}
+
+// No title causes a bundle, or changes which pages are sent, recalled or reminded of.
+pub proof fn titles_change_no_plan(
+  inquiry: Inquiry,
+  retitled: Inquiry,
+  register: Register,
+  date: Date,
+  all_returns: [Return],
+  remind: Bool,
+) {
+  require differ_only_in_titles(inquiry, retitled)
+  claim if make_plan(inquiry, register, date, all_returns, remind) returns before
+      and make_plan(retitled, register, date, all_returns, remind) returns after {
+    before == after
+  }
+}
+
+spec fn have_same_pages(bundle: Bundle, other: Bundle) -> Bool {
+  every to: Int {
+    every exhibit: Int {
+      every page: Int {
+        bundle.sends(to, exhibit, page) == other.sends(to, exhibit, page) and every from: Int {
+          bundle.recalls(to, exhibit, page, from) == other.recalls(to, exhibit, page, from)
+        }
+      }
+    }
+  }
+}
+
+spec fn is_addressee(to: Addressee, inquiry: Inquiry) -> Bool {
+  to.audience is none or any recipient in inquiry.recipients {
+    recipient.number == to.number and to.audience == recipient.audience
+  }
+}
+
+spec fn has_due_date(delivery: Delivery, inquiry: Inquiry, date: Date) -> Bool {
+  opaque
+
+  not delivery.has_recalls()
+    or delivery.due == due_after(date, inquiry.days_to_return(delivery.to.number))
 }

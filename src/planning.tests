@@ -13,7 +13,7 @@ const unrestricted = Sources {
 const statement = "Nothing here\u{c}Jane was there"
 
 fn plan(register: Register, sources: Sources, text: Str = statement, date: Date = today) -> Bundle {
-  make_plan(Inquiry.parse(sources, [Exhibit(1, text)]), register, date).bundle
+  make_plan(Inquiry.parse(sources, [exhibits.Exhibit(1, text)]), register, date).bundle
 }
 
 fn after_first_release() -> Register {

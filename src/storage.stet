@@ -23,6 +23,15 @@ pub type FolderError =
   | unrecorded_bundle(Number)
   | damaged_unreported_list
 
+pub fn FolderError.text(self) -> Text {
+  match self {
+    :unnumbered_exhibit(name) => "exhibits/{name}: expected a name such as 12.txt or 12-title.txt"
+    :repeated_exhibit(number) => "two files in exhibits have the number {number}"
+    :unrecorded_bundle(number) => "the register has no bundle {number}: restore register.json"
+    :damaged_unreported_list => "unreported.txt: expected a bundle's number on each line"
+  }
+}
+
 pub fn bundle_name(number: Int) -> Text { number.zero_pad(4) }
 
 fn file_in(folder: Path, name: Str) -> Path { "{folder}/{name}" }

@@ -1,5 +1,150 @@
-// Why a bundle that follows the entitlements meets its obligations.
+// What each step of planning has to achieve, and why a bundle that's planned so meets its
+// obligations.
 part of planning
+
+// Everyone on the list, and everyone who has been taken off it.
+spec fn are_addressees(all: [Addressee], inquiry: Inquiry, register: Register) -> Bool {
+  (every to in all { is_addressee(to, inquiry) })
+    and (every recipient in inquiry.recipients {
+      any to in all {
+        to.number == recipient.number and to.audience == recipient.audience
+      }
+    })
+    and every bundle in register.bundles {
+      every delivery in bundle.deliveries {
+        any to in all { to.number == delivery.to.number }
+      }
+    }
+}
+
+// True if these recalls and pages leave the holder with what they may see, and nothing more.
+spec fn settles(
+  recalls: [Recall],
+  pages: [Number],
+  holding: Holding,
+  entitlement: Entitlement?,
+) -> Bool {
+  allowed = entitlement else return recalls_everything(recalls, holding) and pages.is_empty()
+  allowed.views.size == holding.pages.size
+    and recalls_every_leak(recalls, holding, allowed.views)
+    and lists_outdated(pages, holding, allowed.views)
+}
+
+spec fn has_settlement(
+  delivery: Delivery,
+  exhibit: Int,
+  holding: Holding,
+  entitlement: Entitlement?,
+) -> Bool {
+  any update in delivery.updates {
+    update.exhibit == exhibit
+      and settles(update.recalls, update.sent?.pages else [], holding, entitlement)
+  }
+}
+
+spec fn recalls_enough(delivery: Delivery, register: Register, entitlements: Entitlements) -> Bool {
+  every exhibit: Number {
+    every page: Number {
+      every held in register.copies_held(delivery.to.number, exhibit, page) {
+        is_covered(held.view, page, entitlements.get(delivery.to.audience, exhibit))
+          or delivery.recalls(exhibit, page, held.bundle)
+      }
+    }
+  }
+}
+
+spec fn sends_enough(
+  delivery: Delivery,
+  inquiry: Inquiry,
+  register: Register,
+  entitlements: Entitlements,
+) -> Bool {
+  every exhibit in inquiry.exhibits {
+    if entitlements.get(delivery.to.audience, exhibit.number) is some(allowed) {
+      every index, view in allowed.views {
+        register.copies_held(delivery.to.number, exhibit.number, index + 1).last()?.view == view
+          or delivery.sends(exhibit.number, index + 1)
+      }
+    }
+  }
+}
+
+spec fn is_enough(
+  delivery: Delivery,
+  inquiry: Inquiry,
+  register: Register,
+  entitlements: Entitlements,
+) -> Bool {
+  recalls_enough(delivery, register, entitlements)
+    and sends_enough(delivery, inquiry, register, entitlements)
+}
+
+spec fn is_served(
+  to: Addressee,
+  deliveries: [Delivery],
+  inquiry: Inquiry,
+  register: Register,
+  entitlements: Entitlements,
+) -> Bool {
+  any delivery: Delivery {
+    delivery.to == to
+      and is_enough(delivery, inquiry, register, entitlements)
+      and (delivery.updates.is_empty() or deliveries.has(delivery))
+  }
+}
+
+// Whether the update recalls and sends only what differs from the entitlement.
+spec fn is_warranted(update: Update, holding: Holding, entitlement: Entitlement?) -> Bool {
+  views = entitlement?.views else []
+  (every recall in update.recalls { is_of_changed_copy(recall, holding, views) })
+    and (update.sent is none or update.sent?.version == entitlement?.version)
+    and every page in update.pages() {
+      views.get(page - 1) is some(view) and holding.copies(page).last()?.view != view
+    }
+}
+
+spec fn is_needed(delivery: Delivery, register: Register, entitlements: Entitlements) -> Bool {
+  every update in delivery.updates {
+    entitlement = entitlements.get(delivery.to.audience, update.exhibit)
+    views = entitlement?.views else []
+    (every recall in update.recalls {
+      any held in register.copies_held(delivery.to.number, update.exhibit, recall.page) {
+        held.bundle == recall.bundle and views.get(recall.page - 1) != held.view
+      }
+    })
+      and (update.sent is none or update.sent?.version == entitlement?.version)
+      and every page in update.pages() {
+        views.get(page - 1) is some(view)
+          and register.copies_held(delivery.to.number, update.exhibit, page).last()?.view != view
+      }
+  }
+}
+
+// Whether the deliveries send and recall just what `bring_up_to_date` does, which sees no returns.
+spec fn have_planned_pages(
+  deliveries: [Delivery],
+  all: [Addressee],
+  inquiry: Inquiry,
+  register: Register,
+  catalog: Catalog,
+  entitlements: Entitlements,
+) -> Bool {
+  opaque
+
+  register.has_catalog(catalog)
+    and (every delivery in deliveries {
+      all.has(delivery.to)
+        and are_alike(
+          delivery,
+          bring_up_to_date(delivery.to, inquiry, register, catalog, entitlements),
+        )
+    })
+    and every to in all {
+      planned = bring_up_to_date(to, inquiry, register, catalog, entitlements)
+      are_alike(Delivery { to, updates: [] }, planned)
+        or any delivery in deliveries { delivery.to == to }
+    }
+}
 
 proof fn only_allowed_pages_are_sent(
   bundle: Bundle,
