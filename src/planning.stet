@@ -62,14 +62,10 @@ pub fn make_plan(
   }
 
   claim if succeeds {
-    have_planned_pages(
-      result.bundle.deliveries,
-      addressees(inquiry, register),
-      inquiry,
-      register,
-      register.catalog(),
-      Entitlements(inquiry, register.catalog(), date),
-    )
+    catalog = register.catalog()
+    entitlements = Entitlements(inquiry, catalog, date)
+    planner = Planner { inquiry, register, catalog, entitlements, date }
+    have_planned_pages(result.bundle.deliveries, addressees(inquiry, register), planner)
   }
 
   catalog = register.catalog()
@@ -80,11 +76,12 @@ pub fn make_plan(
   unsettled = outstanding.find(inquiry, register, catalog, entitlements, all_returns, date)
   overdue: List<RecalledCopy> = if remind { outstanding.overdue(unsettled) } else { [] }
   all = addressees(inquiry, register)
+  deliveries = Planner { inquiry, register, catalog, entitlements, date }.deliveries(all, overdue)
   bundle = Bundle {
     number: register.next_number(),
     date,
     new_versions: entitlements.new_versions,
-    deliveries: plan_deliveries(all, inquiry, register, catalog, entitlements, overdue, date),
+    deliveries,
   }
 
   proof only_allowed_pages_are_sent(bundle, inquiry, register, catalog, granted, all)
@@ -111,86 +108,76 @@ pub fn addressees(inquiry: Inquiry, register: Register) -> List<Addressee> {
   all
 }
 
-fn plan_deliveries(
-  all: [Addressee],
-  inquiry: Inquiry,
-  register: Register,
-  catalog: Catalog,
-  entitlements: Entitlements,
-  overdue: [RecalledCopy],
+// What all of a bundle's deliveries are planned from. It has no returns, so they can't change which
+// pages are sent or recalled.
+data Planner {
+  inquiry: read Inquiry,
+  register: read Register,
+  catalog: read Catalog,
+  entitlements: read Entitlements,
   date: Date,
-) -> List<Delivery> {
-  proved require register.has_catalog(catalog) and are_distinct(all.map(to => to.number))
-  claim every to in all { is_served(to, result, inquiry, register, entitlements) }
+}
+
+// Leaves out everyone who has nothing to receive.
+fn Planner.deliveries(self, all: [Addressee], overdue: [RecalledCopy]) -> List<Delivery> {
+  proved require @register.has_catalog(@catalog) and are_distinct(all.map(to => to.number))
+  claim every to in all { is_served(to, result, @inquiry, @register, @entitlements) }
   claim every delivery in result {
-    all.has(delivery.to) and is_needed(delivery, register, entitlements)
+    all.has(delivery.to) and is_needed(delivery, @register, @entitlements)
   }
 
   claim are_distinct(result.map(delivery => delivery.to.number))
-  claim every delivery in result { has_due_date(delivery, inquiry, date) }
+  claim every delivery in result { has_due_date(delivery, @inquiry, @date) }
   claim every delivery in result { delivery.has_no_idle_update() }
   claim every recalled: RecalledCopy {
     (any delivery in result { reminds_of(delivery, recalled) })
       == (overdue.has(recalled) and any to in all { to.number == recalled.recipient })
   }
 
-  claim have_planned_pages(result, all, inquiry, register, catalog, entitlements)
+  claim have_planned_pages(result, all, self)
 
-  all
-    .map(to => serve(to, inquiry, register, catalog, entitlements, overdue, date))
-    .filter(delivery => not delivery.updates.is_empty())
+  all.map(to => @whole_delivery(to, overdue)).filter(delivery => not delivery.updates.is_empty())
 }
 
-fn with_due_date(take delivery: Delivery, inquiry: Inquiry, date: Date) -> Delivery {
-  if not delivery.has_recalls() { return delivery }
-  due = due_after(date, inquiry.days_to_return(delivery.to.number))
-  Delivery { ..delivery, due }
-}
-
-fn serve(
-  to: Addressee,
-  inquiry: Inquiry,
-  register: Register,
-  catalog: Catalog,
-  entitlements: Entitlements,
-  overdue: [RecalledCopy],
-  date: Date,
-) -> Delivery {
-  proved require register.has_catalog(catalog)
-  claim result.to == to and has_due_date(result, inquiry, date)
+// Adds a due date and reminders to the recipient's pages and recalls.
+fn Planner.whole_delivery(self, to: Addressee, overdue: [RecalledCopy]) -> Delivery {
+  proved require @register.has_catalog(@catalog)
+  claim result.to == to and has_due_date(result, @inquiry, @date)
   claim result.has_no_idle_update()
-  claim is_enough(result, inquiry, register, entitlements)
-  claim is_needed(result, register, entitlements)
-  claim are_alike(result, bring_up_to_date(to, inquiry, register, catalog, entitlements))
+  claim is_enough(result, @inquiry, @register, @entitlements)
+  claim is_needed(result, @register, @entitlements)
+  claim are_alike(result, @pages_and_recalls(to))
   claim every recalled: RecalledCopy {
     reminds_of(result, recalled) == (overdue.has(recalled) and recalled.recipient == to.number)
   }
 
-  planned = bring_up_to_date(to, inquiry, register, catalog, entitlements)
+  planned = @pages_and_recalls(to)
   spec before = planned
-  delivery = reminders.add_to(with_due_date(planned, inquiry, date), overdue)
-  proof alike_deliveries_serve_alike(delivery, before, inquiry, register, entitlements)
+  delivery = reminders.add_to(@with_due_date(planned), overdue)
+  proof alike_deliveries_serve_alike(delivery, before, @inquiry, @register, @entitlements)
   delivery
 }
 
-fn bring_up_to_date(
-  to: Addressee,
-  inquiry: Inquiry,
-  register: Register,
-  catalog: Catalog,
-  entitlements: Entitlements,
-) -> Delivery {
-  proved require register.has_catalog(catalog)
-  claim result.to == to and not result.has_reminders() and result.has_no_idle_update()
-  claim recalls_enough(result, register, entitlements)
-  claim sends_enough(result, inquiry, register, entitlements)
-  claim is_needed(result, register, entitlements)
-
-  numbers = inquiry.exhibits.map(exhibit => exhibit.number)
-  plan_delivery(to, register.holdings_of(to.number, catalog), numbers, entitlements)
+fn Planner.with_due_date(self, take delivery: Delivery) -> Delivery {
+  if not delivery.has_recalls() { return delivery }
+  due = due_after(@date, @inquiry.days_to_return(delivery.to.number))
+  Delivery { ..delivery, due }
 }
 
-fn plan_delivery(
+// Finds what the recipient holds, and what to send and recall to bring that up to date.
+fn Planner.pages_and_recalls(self, to: Addressee) -> Delivery {
+  proved require @register.has_catalog(@catalog)
+  claim result.to == to and not result.has_reminders() and result.has_no_idle_update()
+  claim recalls_enough(result, @register, @entitlements)
+  claim sends_enough(result, @inquiry, @register, @entitlements)
+  claim is_needed(result, @register, @entitlements)
+
+  numbers = @inquiry.exhibits.map(exhibit => exhibit.number)
+  compare_all_exhibits(to, @register.holdings_of(to.number, @catalog), numbers, @entitlements)
+}
+
+// Has an update for each exhibit whose holding differs from the entitlement.
+fn compare_all_exhibits(
   to: Addressee,
   held: Map<Number, Holding>,
   exhibit_numbers: [Number],
@@ -219,12 +206,12 @@ fn plan_delivery(
 
   var updates = List<Update>()
   for exhibit, holding in held {
-    updates.push(plan_update(exhibit, holding, entitlements.get(to.audience, exhibit)))
+    updates.push(compare_exhibit(exhibit, holding, entitlements.get(to.audience, exhibit)))
   }
 
   for exhibit in exhibit_numbers {
     if not held.has(exhibit) and entitlements.get(to.audience, exhibit) is some(entitlement) {
-      updates.push(plan_update(exhibit, Holding(entitlement.views.size), entitlement))
+      updates.push(compare_exhibit(exhibit, Holding(entitlement.views.size), entitlement))
     }
   }
 
@@ -239,7 +226,7 @@ fn plan_delivery(
   Delivery { to, updates: needed.sorted_by(update => update.exhibit) }
 }
 
-fn plan_update(exhibit: Number, holding: Holding, entitlement: Entitlement?) -> Update {
+fn compare_exhibit(exhibit: Number, holding: Holding, entitlement: Entitlement?) -> Update {
   require if entitlement is some(allowed) { allowed.views.size == holding.pages.size }
   claim result.exhibit == exhibit and is_warranted(result, holding, entitlement)
   claim settles(result.recalls, result.sent?.pages else [], holding, entitlement)
@@ -272,7 +259,8 @@ pub proof fn returns_change_no_page(
     catalog = register.catalog()
     all = addressees(inquiry, register)
     entitlements = Entitlements(inquiry, catalog, date)
-    planned_pages_agree(chased.bundle, plain.bundle, all, inquiry, register, catalog, entitlements)
+    planner = Planner { inquiry, register, catalog, entitlements, date }
+    planned_pages_agree(chased.bundle, plain.bundle, all, planner)
   }
 }
 

@@ -120,28 +120,16 @@ spec fn is_needed(delivery: Delivery, register: Register, entitlements: Entitlem
   }
 }
 
-// Whether the deliveries send and recall just what `bring_up_to_date` does, which sees no returns.
-spec fn have_planned_pages(
-  deliveries: [Delivery],
-  all: [Addressee],
-  inquiry: Inquiry,
-  register: Register,
-  catalog: Catalog,
-  entitlements: Entitlements,
-) -> Bool {
+// Whether the deliveries send and recall just what `pages_and_recalls` does, which sees no returns.
+spec fn have_planned_pages(deliveries: [Delivery], all: [Addressee], planner: Planner) -> Bool {
   opaque
 
-  register.has_catalog(catalog)
+  planner.register.has_catalog(planner.catalog)
     and (every delivery in deliveries {
-      all.has(delivery.to)
-        and are_alike(
-          delivery,
-          bring_up_to_date(delivery.to, inquiry, register, catalog, entitlements),
-        )
+      all.has(delivery.to) and are_alike(delivery, planner.pages_and_recalls(delivery.to))
     })
     and every to in all {
-      planned = bring_up_to_date(to, inquiry, register, catalog, entitlements)
-      are_alike(Delivery { to, updates: [] }, planned)
+      are_alike(Delivery { to, updates: [] }, planner.pages_and_recalls(to))
         or any delivery in deliveries { delivery.to == to }
     }
 }
@@ -262,16 +250,8 @@ proof fn alike_deliveries_serve_alike(
   claim is_needed(delivery, register, entitlements)
 }
 
-proof fn planned_pages_agree(
-  bundle: Bundle,
-  other: Bundle,
-  all: [Addressee],
-  inquiry: Inquiry,
-  register: Register,
-  catalog: Catalog,
-  entitlements: Entitlements,
-) {
-  require have_planned_pages(bundle.deliveries, all, inquiry, register, catalog, entitlements)
-  require have_planned_pages(other.deliveries, all, inquiry, register, catalog, entitlements)
+proof fn planned_pages_agree(bundle: Bundle, other: Bundle, all: [Addressee], planner: Planner) {
+  require have_planned_pages(bundle.deliveries, all, planner)
+  require have_planned_pages(other.deliveries, all, planner)
   claim have_same_pages(bundle, other)
 }
