@@ -38,6 +38,12 @@ fn with_inquiry(scene: fn()) {
   )
 }
 
+const only_a_plan = "This is only a plan. Nothing was written."
+
+fn saved_register() -> Text {
+  read_file("inquiry/register.json") else panic("there's no register")
+}
+
 fn refusal(message: Str) -> CommandResult {
   CommandResult { exit_code: 1, stderr: "exhibits: {message}\n" }
 }
@@ -50,7 +56,7 @@ test "plan shows the next bundle" with scenarios {
           exhibit 1: release pages 1-2 (version 1)
         recipient 2: Website (public)
           exhibit 1: release pages 1-2 (version 1)
-      This is only a plan. Nothing was written.
+      {only_a_plan}
 
       """
     expect run_command("plan inquiry --date 2027-03-01") == CommandResult { stdout }
@@ -158,8 +164,7 @@ test "an order begins at midnight in the machine's time zone" with scenarios {
 test "the register outlasts bundles that are taken away" with scenarios {
   with_inquiry(() => {
     _ = run_release()
-    scenarios.main_host()
-      .run_function(() => io.remove_tree("inquiry/bundles") catch e { panic("{e}") })
+    by_hand(() => io.remove_tree("inquiry/bundles"))
     write_file("inquiry/orders.txt", name_order)
     expect run_release().contains("recall page 2 from bundle 1")
   })
@@ -340,7 +345,7 @@ test "just the pages with part of a split phrase are recalled and replaced" with
         recipient 2: Website (public)
           exhibit 1: recall {split.recalled} from bundle 1
           exhibit 1: replace {split.recalled} (version 2)
-      This is only a plan. Nothing was written.
+      {only_a_plan}
 
       """
     expect run_command("plan inquiry") == CommandResult { stdout }
@@ -487,7 +492,7 @@ test "nothing goes out from the draft of a release that was cut off" with scenar
 test "a register from an old backup stops the command" with scenarios {
   with_inquiry(() => {
     _ = run_release()
-    backup = read_file("inquiry/register.json") else panic("it was saved")
+    backup = saved_register()
     write_file("inquiry/orders.txt", name_order)
     _ = run_release()
     write_file("inquiry/register.json", backup)
@@ -496,7 +501,7 @@ test "a register from an old backup stops the command" with scenarios {
   })
 }
 
-test "an exhibit's title may change, and its text may not" with scenarios {
+test "an exhibit's file may be renamed, and its text may not change" with scenarios {
   with_inquiry(() => {
     _ = run_release()
     text = read_file("inquiry/exhibits/1-jane-citizen.txt") else panic("it was written")
@@ -570,7 +575,7 @@ test "a link to a register that's out of reach isn't taken for a new inquiry" wi
 test "an old backup in the last bundle's folder doesn't replace the register" with scenarios {
   with_inquiry(() => {
     _ = run_release()
-    backup = read_file("inquiry/register.json") else panic("it was saved")
+    backup = saved_register()
     write_file("inquiry/orders.txt", name_order)
     _ = run_release()
     history = run_command("history inquiry")
@@ -580,13 +585,15 @@ test "an old backup in the last bundle's folder doesn't replace the register" wi
   })
 }
 
-const reminder =
-  "exhibits: warning: the release of bundle 2 was cut off, so see that bundles/0002 is sent\n"
+fn cut_off_warning(bundle: Int) -> Text {
+  "exhibits: warning: the release of bundle {bundle} was cut off, "
+    + "so see that bundles/000{bundle} is sent\n"
+}
 
 test "staff are told to send a bundle whose release was cut off, once" with scenarios {
   with_inquiry(() => {
     _ = run_release()
-    earlier = read_file("inquiry/register.json") else panic("it was saved")
+    earlier = saved_register()
     write_file("inquiry/orders.txt", name_order)
     _ = run_release()
     by_hand(() => io.rename("inquiry/register.json", "inquiry/bundles/0002/register.json"))
@@ -594,7 +601,7 @@ test "staff are told to send a bundle whose release was cut off, once" with scen
 
     write_file("inquiry/recipients.txt", "{recipients}\nrecipient 3\nname: Tom\naudience: public")
     outcome = run_command("release inquiry")
-    expect outcome.stdout.starts_with("Bundle 3") and outcome.stderr == reminder
+    expect outcome.stdout.starts_with("Bundle 3") and outcome.stderr == cut_off_warning(2)
     expect run_command("release inquiry").stderr == ""
   })
 }
@@ -633,7 +640,7 @@ test "a recall whose report was lost is named along with the next bundle" with s
     write_file("inquiry/exhibits/2.txt", "The ferry left.")
     write_file("inquiry/installments.txt", "installment 1\nto: lawyers, public\nexhibits: 1-2")
     outcome = run_command("release inquiry")
-    expect outcome.stdout.starts_with("Bundle 3") and outcome.stderr == reminder
+    expect outcome.stdout.starts_with("Bundle 3") and outcome.stderr == cut_off_warning(2)
     expect lost.exit_code == 1 and run_command("release inquiry").stderr == ""
   })
 }
@@ -643,16 +650,16 @@ test "a cut-off bundle is named though it's been moved, or the register is damag
     restrict_after_release("Jane", "word: Jane")
     _ = release_unread()
     by_hand(() => io.remove_tree("inquiry/bundles"))
-    saved = read_file("inquiry/register.json") else panic("it was saved")
+    saved = saved_register()
     write_file("inquiry/register.json", "")
     expect run_command("release inquiry").stderr
-      .starts_with("{reminder}exhibits: the register is damaged")
+      .starts_with("{cut_off_warning(2)}exhibits: the register is damaged")
 
     write_file("inquiry/register.json", saved)
     write_file("inquiry/orders.txt", "")
     expect run_command("release inquiry").stderr
-      .starts_with("{reminder}exhibits: recipient 2, exhibit 1: uncovers page 1\n")
-    expect run_command("release inquiry --uncover").stderr == reminder
+      .starts_with("{cut_off_warning(2)}exhibits: recipient 2, exhibit 1: uncovers page 1\n")
+    expect run_command("release inquiry --uncover").stderr == cut_off_warning(2)
   })
 }
 
@@ -707,7 +714,7 @@ test "each release warns of just the bundles recorded since the last one that su
       outcome = release_with(mishap)
       warnings = outcome.stderr.lines().filter(line => line.contains("cut off"))
       expect warnings.map(line => "{line}\n")
-        == List.filled_by(recorded - reported, at => reminder.replace("2", "{reported + at + 1}"))
+        == List.filled_by(recorded - reported, at => cut_off_warning(reported + at + 1))
       match mishap {
         :nothing => expect outcome.exit_code == 0
         :disk_fault(_) => expect outcome.exit_code is 0 | 1
@@ -768,12 +775,12 @@ fn release_statement(orders: Str = medical_order) {
 }
 
 fn expect_refusal_to_uncover(lines: [Str]) {
-  saved = read_file("inquiry/register.json")
+  saved = saved_register()
   bundles = names_in("inquiry/bundles")
   stderr = lines.map(line => "exhibits: {line}\n").join("")
     + "exhibits: nothing was released: check orders.txt, and use --uncover if this is meant\n"
   expect run_command("release inquiry") == CommandResult { exit_code: 1, stderr }
-  expect read_file("inquiry/register.json") == saved and names_in("inquiry/bundles") == bundles
+  expect saved_register() == saved and names_in("inquiry/bundles") == bundles
 }
 
 test "a slip in orders.txt doesn't publish what it protected" with scenarios {
@@ -797,7 +804,7 @@ test "plan warns of the pages that an order's end will uncover" with scenarios {
       Bundle 2, 2027-03-02
         recipient 2: Website (public)
           exhibit 1: replace pages 1, 3 (version 1)
-      This is only a plan. Nothing was written.
+      {only_a_plan}
 
       """
     stderr = "exhibits: warning: recipient 2, exhibit 1: uncovers pages 1, 3\n"
@@ -929,7 +936,7 @@ test "the copies of a withheld page are recalled and replaced, with a warning" w
         recipient 2: Website (public)
           exhibit {copied.exhibit}: recall {copied.recalled} from bundle 1
           exhibit {copied.exhibit}: replace {copied.recalled} (version 2)
-      This is only a plan. Nothing was written.
+      {only_a_plan}
 
       """
     stderr = "exhibits: warning: order 1 also withholds exhibit {copied.exhibit}, {copied.copies}\n"
@@ -946,7 +953,7 @@ test "a name that's pasted with its sign is hidden without it too" with scenario
         recipient 2: Website (public)
           exhibit 1: recall pages 1, 3 from bundle 1
           exhibit 1: replace pages 1, 3 (version 2)
-      This is only a plan. Nothing was written.
+      {only_a_plan}
 
       """
     expect run_command("plan inquiry") == CommandResult { stdout }
@@ -959,7 +966,7 @@ test "after a clock that was ahead, correcting the bundle's date lets releases g
     with scenarios {
   with_inquiry(() => {
     _ = run_release()
-    saved = read_file("inquiry/register.json") else panic("it was saved")
+    saved = saved_register()
     write_file("inquiry/register.json", saved.replace("2027-03-01", "2037-03-01"))
     write_file("inquiry/orders.txt", name_order)
     expect run_command("release inquiry")
@@ -1218,7 +1225,7 @@ test "--remind plans a bundle, though nothing else has changed" with scenarios {
   with_notices(() => {
     write_overlapping_returns()
     expect run_command("plan inquiry --date 2027-03-03 --remind") == CommandResult {
-      stdout: "{only_reminders}This is only a plan. Nothing was written.\n",
+      stdout: "{only_reminders}{only_a_plan}\n",
       stderr: overdue_warnings([(2, 3), (3, 2), (3, 3)]),
     }
   })
@@ -1240,7 +1247,7 @@ test "an exhibit's reminders are reported between its recalls and its pages" wit
           exhibit 1: remind of page 1 from bundle 1
           exhibit 2: recall page 1 from bundle 3
           exhibit 2: remind of page 1 from bundle 1
-      This is only a plan. Nothing was written.
+      {only_a_plan}
 
       """
     stderr = overdue_warnings([(2, 2), (3, 2)])
@@ -1327,10 +1334,10 @@ test "someone who is off the list is reminded, without their restricted name" wi
 test "a refusal to uncover holds up reminders too" with scenarios {
   with_notices(() => {
     end_order_and_remove_newspaper()
-    saved = read_file("inquiry/register.json")
+    saved = saved_register()
     outcome = run_command("release inquiry --remind")
     expect outcome.exit_code == 1 and outcome.stderr.contains("nothing was released")
-    expect read_file("inquiry/register.json") == saved and not names_in("inquiry").has("bundles")
+    expect saved_register() == saved and not names_in("inquiry").has("bundles")
 
     _ = run_release("--remind --uncover")
     expect names_in("inquiry/bundles/0004/recipient-3")
@@ -1357,7 +1364,7 @@ test "correcting a bundle's date doesn't move the date that its notices gave" wi
   with_inquiry(() => {
     restrict_after_release("Jane", "word: Jane")
     _ = run_release()
-    saved = read_file("inquiry/register.json") else panic("it was saved")
+    saved = saved_register()
     write_file("inquiry/register.json", saved.replace("2027-03-01", "2027-02-01"))
     expect run_command("outstanding inquiry").stdout.contains("notice 2, due 2027-03-08")
   })
@@ -1365,7 +1372,7 @@ test "correcting a bundle's date doesn't move the date that its notices gave" wi
 
 test "a recalled copy that the register never sent is taken to be restricted" with scenarios {
   with_notices(() => {
-    saved = read_file("inquiry/register.json") else panic("it was written")
+    saved = saved_register()
     write_file("inquiry/register.json", saved.replace(`3,"bundle":1`, `3,"bundle":9`))
     write_file("inquiry/orders.txt", "")
     expect run_command("outstanding inquiry").stdout.contains("page 3 from bundle 9 (overdue)")
@@ -1466,7 +1473,7 @@ test "a title changes only the covers that give it, and isn't recorded" with sce
   with_titles(() => {
     remove_file("inquiry/titles.txt")
     _ = run_release()
-    saved = read_file("inquiry/register.json")
+    saved = saved_register()
     var expected = files_in_bundle("0001")
     expected["recipient-1/cover.txt"] = "{cover_of(1, 1)}\nTitles:\n  Exhibit 2: Log\n"
 
@@ -1474,7 +1481,7 @@ test "a title changes only the covers that give it, and isn't recorded" with sce
     by_hand(() => io.remove_tree("inquiry/bundles"))
     write_file("inquiry/titles.txt", "exhibit 2\ntitle: Log")
     _ = run_release()
-    expect files_in_bundle("0001") == expected and read_file("inquiry/register.json") == saved
+    expect files_in_bundle("0001") == expected and saved_register() == saved
   })
 }
 
@@ -1558,8 +1565,7 @@ test "plan and release report each title that a cover gives" with scenarios {
           exhibit 10: release page 1 (version 1)
 
       """
-    expect run_command("plan inquiry")
-      == CommandResult { stdout: "{report}This is only a plan. Nothing was written.\n" }
+    expect run_command("plan inquiry") == CommandResult { stdout: "{report}{only_a_plan}\n" }
     expect run_release() == "{report}Send each recipient their own folder from bundles/0001.\n"
   })
 }
@@ -1582,7 +1588,7 @@ test "a title is reported ahead of a recall, and not for an exhibit that's left 
           exhibit 1: titled Deckhand's statement
           exhibit 1: recall page 2 from bundle 1
           exhibit 1: replace page 2 (version 2)
-      This is only a plan. Nothing was written.
+      {only_a_plan}
 
       """
     expect run_command("plan inquiry") == CommandResult { stdout }
@@ -1608,7 +1614,7 @@ test "reminders get titles, but former recipients, history and outstanding get n
           exhibit 1: recall page 2 from bundle 2
           exhibit 1: remind of page 2 from bundle 1
           exhibit 10: recall page 1 from bundle 1
-      This is only a plan. Nothing was written.
+      {only_a_plan}
 
       """
 

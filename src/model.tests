@@ -549,9 +549,7 @@ test "an order recalls and hides exactly what the model does, however the exhibi
     var model = Model { tokens: draw_tokens(edit rng) }, register = Register()
     for step in [Step.next_day, :make_order(:public, restriction, 0, 0)] {
       model.take_step(step)
-      expected = [0, 1, 2].map(recipient => model.deliver(recipient))
-      expect release(edit register, model) == expected
-      model.bundle += 1
+      expect_release_as_modeled(edit register, edit model)
     }
   }
 }
