@@ -5,7 +5,7 @@ import server/scenarios {
   write_file,
 }
 
-const recipients = """
+pub const recipients = """
   recipient 1
     name: Mei Chen
     audience: lawyers
@@ -14,14 +14,14 @@ const recipients = """
     audience: public
   """
 
-const name_order = "order 1\nhide from: public\nphrase: Jane Citizen\n"
+pub const name_order = "order 1\nhide from: public\nphrase: Jane Citizen\n"
 
-fn set_clock(to: Str) {
+pub fn set_clock(to: Str) {
   moment = time.parse(to) else panic("that's a time")
   scenarios.move_clock(moment - scenarios.main_host().run_function(() => Clock.now()))
 }
 
-fn with_inquiry(scene: fn()) {
+pub fn with_inquiry(scene: fn()) {
   scenarios.run(
     main,
     autostart: false,
@@ -38,60 +38,14 @@ fn with_inquiry(scene: fn()) {
   )
 }
 
-const only_a_plan = "This is only a plan. Nothing was written."
+pub const only_a_plan = "This is only a plan. Nothing was written."
 
 fn saved_register() -> Text {
   read_file("inquiry/register.json") else panic("there's no register")
 }
 
-fn refusal(message: Str) -> CommandResult {
+pub fn refusal(message: Str) -> CommandResult {
   CommandResult { exit_code: 1, stderr: "exhibits: {message}\n" }
-}
-
-test "plan shows the next bundle" with scenarios {
-  with_inquiry(() => {
-    stdout = """
-      Bundle 1, 2027-03-01
-        recipient 1: Mei Chen (lawyers)
-          exhibit 1: release pages 1-2 (version 1)
-        recipient 2: Website (public)
-          exhibit 1: release pages 1-2 (version 1)
-      {only_a_plan}
-
-      """
-    expect run_command("plan inquiry --date 2027-03-01") == CommandResult { stdout }
-    expect read_file("inquiry/register.json") is none
-    expect run_command("plan inquiry --date tomorrow").exit_code == 2
-  })
-}
-
-test "orders that are wrong or missing stop the command" with scenarios {
-  with_inquiry(() => {
-    write_file("inquiry/orders.txt", "order 1\nhide from: pubic\nphrase: Jane")
-    expect run_command("plan inquiry")
-      == refusal("orders.txt line 2: no recipient or installment has the audience 'pubic'")
-    remove_file("inquiry/orders.txt")
-    expect run_command("plan inquiry") == refusal("inquiry/orders.txt: no such file or folder")
-  })
-}
-
-test "plan looks ahead to the day that an order begins" with scenarios {
-  with_inquiry(() => {
-    write_file("inquiry/orders.txt", "{name_order}first day: 2027-04-01")
-    _ = run_release()
-    expect run_command("plan inquiry --date 2027-03-31").stdout.starts_with("Nothing new")
-    expect run_command("plan inquiry --date 2027-04-01").stdout.contains("recall page 2")
-  })
-}
-
-// Guessing at the encoding could leave a name such as José unmatched.
-test "a file that isn't UTF-8 stops the command" with scenarios {
-  path = each("inquiry/orders.txt", "inquiry/titles.txt", "inquiry/exhibits/2.txt")
-  with_inquiry(() => {
-    write_file(path, concat(["{name_order}word: Jos", [0xe9]]))
-    outcome = run_command("release inquiry")
-    expect outcome.exit_code == 1 and outcome.stderr.starts_with("exhibits: {path}: ")
-  })
 }
 
 test "a register that can't be read isn't taken for a new one" with scenarios {
@@ -103,16 +57,6 @@ test "a register that can't be read isn't taken for a new one" with scenarios {
   })
 }
 
-test "every exhibit needs a number of its own" with scenarios {
-  with_inquiry(() => {
-    write_file("inquiry/exhibits/notes.txt", "")
-    expect run_command("plan inquiry")
-      == refusal("exhibits/notes.txt: expected a name such as 12.txt or 12-title.txt")
-    write_file("inquiry/exhibits/01.txt", "")
-    expect run_command("plan inquiry") == refusal("two files in exhibits have the number 1")
-  })
-}
-
 test "a damaged register stops the command" with scenarios {
   with_inquiry(() => {
     write_file("inquiry/register.json", "")
@@ -121,44 +65,10 @@ test "a damaged register stops the command" with scenarios {
   })
 }
 
-fn run_release(options: Str = "") -> Text {
+pub fn run_release(options: Str = "") -> Text {
   outcome = run_command("release inquiry {options}")
   expect outcome.exit_code == 0
   outcome.stdout
-}
-
-test "an exhibit is released, restricted, and restored when the order ends" with scenarios {
-  with_inquiry(() => {
-    expect run_release().ends_with("Send each recipient their own folder from bundles/0001.\n")
-    expect run_release() == "Nothing new on 2027-03-01. The last bundle is 1, of 2027-03-01.\n"
-
-    write_file("inquiry/orders.txt", "{name_order}last day: 2027-03-01")
-    expect run_release() == """
-      Bundle 2, 2027-03-01
-        recipient 2: Website (public)
-          exhibit 1: recall page 2 from bundle 1
-          exhibit 1: replace page 2 (version 2)
-      Send each recipient their own folder from bundles/0002.
-
-      """
-    expect read_file("inquiry/bundles/0002/recipient-2/recall-notice.txt") is not none
-    expect read_file("inquiry/bundles/0002/recipient-2/exhibit-1-replacement-pages.txt")
-      == "Exhibit 1, page 2 of 2 (bundle 2, replacement)\n\nI am █████\n█████.\n"
-
-    set_clock("2027-03-02T00:00:00Z")
-    expect run_release("--uncover").contains("exhibit 1: replace page 2 (version 1)")
-    expect read_file("inquiry/bundles/0003/recipient-2/recall-notice.txt") is none
-  })
-}
-
-test "an order begins at midnight in the machine's time zone" with scenarios {
-  with_inquiry(() => {
-    write_file("inquiry/orders.txt", "{name_order}first day: 2027-03-02")
-    set_clock("2027-03-01T13:59:00Z")
-    expect run_command("TZ=AEST-10 release inquiry").stdout.starts_with("Bundle 1, 2027-03-01")
-    set_clock("2027-03-01T14:00:00Z")
-    expect run_command("TZ=AEST-10 release inquiry").stdout.contains("recall page 2")
-  })
 }
 
 test "the register outlasts bundles that are taken away" with scenarios {
@@ -193,40 +103,6 @@ test "two commands at once act as if one ran after the other" with scenarios {
   set_time_limit(120s)
   (first, second) = each(("release", "release"), ("release", "plan"), ("plan", "release"))
   with_inquiry(() => check_concurrent("{first} inquiry", "{second} inquiry"))
-}
-
-test "history says which version went to whom" with scenarios {
-  with_inquiry(() => {
-    _ = run_release()
-    write_file("inquiry/orders.txt", "{name_order}withhold: exhibit 1 page 1")
-    _ = run_release()
-    expect run_command("history inquiry --exhibit 1 --recipient 2").stdout == """
-      Bundle 1, 2027-03-01
-        recipient 2: Website (public)
-          exhibit 1: release pages 1-2 (version 1)
-      Bundle 2, 2027-03-01
-        recipient 2: Website (public)
-          exhibit 1: recall pages 1-2 from bundle 1
-          exhibit 1: replace pages 1-2 (version 2)
-      Versions
-        exhibit 1, version 1: in full
-        exhibit 1, version 2: page 2 redacted; page 1 withheld
-
-      """
-    expect run_command("history inquiry").stdout.contains("Mei Chen")
-    expect run_command("history inquiry --exhibit 2").stdout
-      == "The register has no such release.\n"
-  })
-}
-
-test "a warning doesn't stop the command" with scenarios {
-  command = each("plan", "release")
-  with_inquiry(() => {
-    write_file("inquiry/orders.txt", "{name_order}phrase: Jnae")
-    outcome = run_command("{command} inquiry")
-    expect outcome.exit_code == 0 and outcome.stdout.starts_with("Bundle 1")
-    expect outcome.stderr == "exhibits: warning: orders.txt line 4 matches nothing in any exhibit\n"
-  })
 }
 
 // Releases the exhibit in full, and then makes an order against the public.
@@ -386,12 +262,12 @@ test "a copy that shows a phrase is recalled, though no order has changed" with 
   })
 }
 
-fn names_in(folder: Path) -> List<Text> {
+pub fn names_in(folder: Path) -> List<Text> {
   scenarios.main_host().run_function(() => io.list_names(folder) catch e { panic("{e}") })
 }
 
 // Each file in the bundle, by its path from there.
-fn files_in_bundle(name: Str) -> Map<Text, Text> {
+pub fn files_in_bundle(name: Str) -> Map<Text, Text> {
   var found = Map<Text, Text>()
   for parcel in names_in("inquiry/bundles/{name}") {
     for file in names_in("inquiry/bundles/{name}/{parcel}") {
@@ -401,83 +277,6 @@ fn files_in_bundle(name: Str) -> Map<Text, Text> {
   }
 
   found
-}
-
-test "each exhibit has its own file, with what that recipient may see of it" with scenarios {
-  with_inquiry(() => {
-    write_file("inquiry/exhibits/2.txt", "Tom rang\u{c}the pilot")
-    write_file("inquiry/exhibits/10.txt", "The pilot rang Tom")
-    write_file("inquiry/exhibits/11.txt", "Not yet due")
-    write_file("inquiry/exhibits/.2.txt", "An editor's backup")
-    write_file(
-      "inquiry/installments.txt",
-      """
-        installment 1
-          to: lawyers, public
-          exhibits: 2, 10
-        installment 2
-          to: lawyers
-          exhibits: 11
-          first day: 2027-03-02
-        """,
-    )
-    write_file(
-      "inquiry/orders.txt",
-      """
-        order 1
-          hide from: everyone except lawyers
-          word: Tom
-          withhold: exhibit 2 page 2
-        order 2
-          hide from: everyone
-          word: pilot
-        """,
-    )
-    _ = run_release()
-
-    first = "Exhibit 2, page 1 of 2 (bundle 1)\n\n"
-    second = "\u{c}Exhibit 2, page 2 of 2 (bundle 1)\n\n"
-    only = "Exhibit 10, page 1 of 1 (bundle 1)\n\n"
-    enclosed = "\nEnclosed:\n  exhibit-2.txt: pages 1-2\n  exhibit-10.txt: page 1\n"
-    expect files_in_bundle("0001") == Map.of_pairs([
-      ("recipient-1/cover.txt", "Bundle 1, 2027-03-01\nTo recipient 1: Mei Chen\n{enclosed}"),
-      ("recipient-1/exhibit-2.txt", "{first}Tom rang{second}the █████"),
-      ("recipient-1/exhibit-10.txt", "{only}The █████ rang Tom"),
-      ("recipient-2/cover.txt", "Bundle 1, 2027-03-01\nTo recipient 2: Website\n{enclosed}"),
-      ("recipient-2/exhibit-2.txt", "{first}█████ rang{second}[This page is withheld.]\n"),
-      ("recipient-2/exhibit-10.txt", "{only}The █████ rang █████"),
-    ])
-  })
-}
-
-test "someone who is taken off the list gets only a notice, and gets it once" with scenarios {
-  with_inquiry(() => {
-    write_file(
-      "inquiry/recipients.txt",
-      "{recipients}\nrecipient 3\nname: Jane Citizen\naudience: lawyers",
-    )
-    write_file("inquiry/orders.txt", name_order)
-    _ = run_release()
-    write_file("inquiry/recipients.txt", recipients)
-    expect run_release().contains("recipient 3: Jane Citizen (no longer listed)")
-    heading = "Bundle 2, 2027-03-01\nTo recipient 3: █████\n"
-    notice = """
-      RECALL NOTICE
-      {heading}
-      You may no longer hold the copies listed below. Stop using and publishing them,
-      and return or destroy them, along with any copies that were made from them.
-      Confirm by 2027-03-08 that you have done so.
-      The top of each page says which bundle it came in.
-
-        Exhibit 1, pages 1-2 from bundle 1 (not replaced)
-
-      """
-    expect files_in_bundle("0002") == Map.of_pairs([
-      ("recipient-3/cover.txt", "{heading}\nEnclosed:\n  recall-notice.txt: read this first\n"),
-      ("recipient-3/recall-notice.txt", notice),
-    ])
-    expect run_release().starts_with("Nothing new")
-  })
 }
 
 test "nothing goes out from the draft of a release that was cut off" with scenarios {
@@ -498,35 +297,6 @@ test "a register from an old backup stops the command" with scenarios {
     write_file("inquiry/register.json", backup)
     expect run_command("release inquiry")
       == refusal("the register has no bundle 2: restore register.json")
-  })
-}
-
-test "an exhibit's file may be renamed, and its text may not change" with scenarios {
-  with_inquiry(() => {
-    _ = run_release()
-    text = read_file("inquiry/exhibits/1-jane-citizen.txt") else panic("it was written")
-    remove_file("inquiry/exhibits/1-jane-citizen.txt")
-    write_file("inquiry/exhibits/001-statement.txt", text)
-    expect run_release().starts_with("Nothing new")
-    write_file("inquiry/exhibits/001-statement.txt", text.replace("\u{c}I am ", "I am \u{c}"))
-    expect run_command("release inquiry") == refusal(
-      "exhibit 1 has changed since it was released: "
-        + "restore it, and give the new text a number of its own"
-    )
-  })
-}
-
-test "a reused recipient's number, or a clock that went back, stops a release" with scenarios {
-  with_inquiry(() => {
-    _ = run_release()
-    write_file("inquiry/recipients.txt", recipients.replace("Website", "Tom"))
-    expect run_command("release inquiry") == refusal(
-      "recipient 2 was 'Website': give a new recipient a new number, "
-        + "or add 'formerly: Website' if only the name has changed"
-    )
-    write_file("inquiry/recipients.txt", recipients)
-    expect run_command("TZ=HST10 release inquiry")
-      == refusal("the date is before that of the last bundle, 2027-03-01")
   })
 }
 
@@ -1679,25 +1449,6 @@ test "an exhibit that's no longer due is recalled without its title" with scenar
     expect not run_release().contains("titled")
     expect titles_on(2, 1).is_empty()
     expect cover_of(2, 2).ends_with("\n\nEnclosed:\n  recall-notice.txt: read this first\n")
-  })
-}
-
-test "a # in a phrase or a word stops the command, even if its order has ended" with scenarios {
-  (fields, line) =
-    each(("phrase: Jane Citizen # the deckhand", 4), ("last day: 2026-06-30\nword: Unit #4", 5))
-  with_inquiry(() => {
-    write_file(
-      "inquiry/orders.txt",
-      "# As in #12 of the list\norder 1\nhide from: public\n{fields}",
-    )
-    for command in ["plan", "release", "outstanding"] {
-      expect run_command("{command} inquiry") == refusal(
-        "orders.txt line {line}: put a comment on its own line, "
-          + "and otherwise write a space for the '#'"
-      )
-    }
-
-    expect not names_in("inquiry").has("bundles")
   })
 }
 
