@@ -40,29 +40,12 @@ pub fn with_inquiry(scene: fn()) {
 
 pub const only_a_plan = "This is only a plan. Nothing was written."
 
-fn saved_register() -> Text {
+pub fn saved_register() -> Text {
   read_file("inquiry/register.json") else panic("there's no register")
 }
 
 pub fn refusal(message: Str) -> CommandResult {
   CommandResult { exit_code: 1, stderr: "exhibits: {message}\n" }
-}
-
-test "a register that can't be read isn't taken for a new one" with scenarios {
-  with_inquiry(() => {
-    write_file("inquiry/register.json/stray", "")
-    outcome = run_command("plan inquiry")
-    expect outcome.exit_code == 1
-      and outcome.stderr.starts_with("exhibits: inquiry/register.json: ")
-  })
-}
-
-test "a damaged register stops the command" with scenarios {
-  with_inquiry(() => {
-    write_file("inquiry/register.json", "")
-    outcome = run_command("plan inquiry")
-    expect outcome.exit_code == 1 and outcome.stderr.contains("the register is damaged")
-  })
 }
 
 pub fn run_release(options: Str = "") -> Text {
@@ -71,42 +54,8 @@ pub fn run_release(options: Str = "") -> Text {
   outcome.stdout
 }
 
-test "the register outlasts bundles that are taken away" with scenarios {
-  with_inquiry(() => {
-    _ = run_release()
-    by_hand(() => io.remove_tree("inquiry/bundles"))
-    write_file("inquiry/orders.txt", name_order)
-    expect run_release().contains("recall page 2 from bundle 1")
-  })
-}
-
-test "a lost register stops the command" with scenarios {
-  with_inquiry(() => {
-    _ = run_release()
-    remove_file("inquiry/register.json")
-    expect run_command("release inquiry")
-      == refusal("the register has no bundle 1: restore register.json")
-  })
-}
-
-test "whatever fails, a release happens whole or not at all" with scenarios {
-  set_time_limit(300s)
-  is_first = each(true, false)
-  with_inquiry(() => {
-    if not is_first { _ = run_release() }
-    write_file("inquiry/orders.txt", name_order)
-    check_all_or_nothing("release inquiry", reads: ["history inquiry", "plan inquiry"])
-  })
-}
-
-test "two commands at once act as if one ran after the other" with scenarios {
-  set_time_limit(120s)
-  (first, second) = each(("release", "release"), ("release", "plan"), ("plan", "release"))
-  with_inquiry(() => check_concurrent("{first} inquiry", "{second} inquiry"))
-}
-
 // Releases the exhibit in full, and then makes an order against the public.
-fn restrict_after_release(exhibit: Str, restriction: Str) {
+pub fn restrict_after_release(exhibit: Str, restriction: Str) {
   write_file("inquiry/exhibits/1-jane-citizen.txt", exhibit)
   _ = run_release()
   write_file("inquiry/orders.txt", "order 1\nhide from: public\n{restriction}\n")
@@ -279,257 +228,9 @@ pub fn files_in_bundle(name: Str) -> Map<Text, Text> {
   found
 }
 
-test "nothing goes out from the draft of a release that was cut off" with scenarios {
-  with_inquiry(() => {
-    write_file("inquiry/bundles/.draft/recipient-2/exhibit-7.txt", "Withdrawn since")
-    _ = run_release()
-    expect names_in("inquiry/bundles") == ["0001"]
-    expect names_in("inquiry/bundles/0001/recipient-2") == ["cover.txt", "exhibit-1.txt"]
-  })
-}
-
-test "a register from an old backup stops the command" with scenarios {
-  with_inquiry(() => {
-    _ = run_release()
-    backup = saved_register()
-    write_file("inquiry/orders.txt", name_order)
-    _ = run_release()
-    write_file("inquiry/register.json", backup)
-    expect run_command("release inquiry")
-      == refusal("the register has no bundle 2: restore register.json")
-  })
-}
-
 // Does to the inquiry's files what staff might.
-fn by_hand(change: fn() fails io.Error) {
+pub fn by_hand(change: fn() fails io.Error) {
   scenarios.main_host().run_function(() => change() catch e { panic("{e}") })
-}
-
-test "a register that's kept to staff stays that way" with scenarios {
-  with_inquiry(() => {
-    _ = run_release()
-    by_hand(() => file_details.chmod("inquiry/register.json", 0o640))
-    write_file("inquiry/orders.txt", name_order)
-    _ = run_release()
-    by_hand(() => {
-      expect file_details.metadata("inquiry/register.json", follow: true)?.mode == 0o640
-    })
-  })
-}
-
-test "a register that's reached through a link is kept up to date" with scenarios {
-  with_inquiry(() => {
-    _ = run_release()
-    by_hand(() => {
-      io.make_folders("inquiry/backed-up")
-      io.rename("inquiry/register.json", "inquiry/backed-up/register.json")
-      file_details.make_symlink("backed-up/register.json", "inquiry/register.json")
-    })
-
-    write_file("inquiry/orders.txt", name_order)
-    _ = run_release()
-    expect read_file("inquiry/backed-up/register.json") is some(saved)
-      and register.Register.decode(saved).bundles.size == 2
-  })
-}
-
-test "a link to a register that's out of reach isn't taken for a new inquiry" with scenarios {
-  with_inquiry(() => {
-    by_hand(() => file_details.make_symlink("unmounted/register.json", "inquiry/register.json"))
-    expect run_command("release inquiry")
-      == refusal("inquiry/register.json: no such file or folder")
-    expect read_file("inquiry/bundles/0001/recipient-1/cover.txt") is none
-  })
-}
-
-test "an old backup in the last bundle's folder doesn't replace the register" with scenarios {
-  with_inquiry(() => {
-    _ = run_release()
-    backup = saved_register()
-    write_file("inquiry/orders.txt", name_order)
-    _ = run_release()
-    history = run_command("history inquiry")
-    write_file("inquiry/bundles/0002/register.json", backup)
-    expect run_release().starts_with("Nothing new")
-    expect run_command("history inquiry") == history
-  })
-}
-
-fn cut_off_warning(bundle: Int) -> Text {
-  "exhibits: warning: the release of bundle {bundle} was cut off, "
-    + "so see that bundles/000{bundle} is sent\n"
-}
-
-test "staff are told to send a bundle whose release was cut off, once" with scenarios {
-  with_inquiry(() => {
-    _ = run_release()
-    earlier = saved_register()
-    write_file("inquiry/orders.txt", name_order)
-    _ = run_release()
-    by_hand(() => io.rename("inquiry/register.json", "inquiry/bundles/0002/register.json"))
-    write_file("inquiry/register.json", earlier)
-
-    write_file("inquiry/recipients.txt", "{recipients}\nrecipient 3\nname: Tom\naudience: public")
-    outcome = run_command("release inquiry")
-    expect outcome.stdout.starts_with("Bundle 3") and outcome.stderr == cut_off_warning(2)
-    expect run_command("release inquiry").stderr == ""
-  })
-}
-
-test "wherever the disk fails, staff are told of each bundle that's recorded" with scenarios {
-  set_time_limit(120s)
-  with_inquiry(() => {
-    for changes in 0..1000 {
-      // Each round has a page to recall or to restore.
-      write_file("inquiry/orders.txt", if changes % 2 == 0 { name_order } else { "" })
-      scenarios.main_host().edit_disk(disk => { disk.failing_changes = [changes] })
-      first = run_command("release inquiry --uncover")
-      has_failed = scenarios.main_host().edit_disk(disk => disk.failing_changes.pop() is none)
-      second = run_command("release inquiry --uncover")
-      told = first.stdout + second.stdout + second.stderr
-      expect second.exit_code == 0 and told.contains("bundles/{(changes + 1).zero_pad(4)}")
-      if changes > 0 and not has_failed { return }
-    }
-
-    panic("a release makes far fewer changes")
-  })
-}
-
-// Runs a release whose report has no reader.
-fn release_unread(options: Str = "") -> CommandResult {
-  process = scenarios.start_command("release inquiry {options}")
-  process.close_output()
-  exit_code = process.wait_for_exit(60s) else panic("a release ends")
-  CommandResult { exit_code, stderr: process.stderr() }
-}
-
-test "a recall whose report was lost is named along with the next bundle" with scenarios {
-  with_inquiry(() => {
-    restrict_after_release("Jane", "word: Jane")
-    lost = release_unread()
-    write_file("inquiry/exhibits/2.txt", "The ferry left.")
-    write_file("inquiry/installments.txt", "installment 1\nto: lawyers, public\nexhibits: 1-2")
-    outcome = run_command("release inquiry")
-    expect outcome.stdout.starts_with("Bundle 3") and outcome.stderr == cut_off_warning(2)
-    expect lost.exit_code == 1 and run_command("release inquiry").stderr == ""
-  })
-}
-
-test "a cut-off bundle is named though it's been moved, or the register is damaged" with scenarios {
-  with_inquiry(() => {
-    restrict_after_release("Jane", "word: Jane")
-    _ = release_unread()
-    by_hand(() => io.remove_tree("inquiry/bundles"))
-    saved = saved_register()
-    write_file("inquiry/register.json", "")
-    expect run_command("release inquiry").stderr
-      .starts_with("{cut_off_warning(2)}exhibits: the register is damaged")
-
-    write_file("inquiry/register.json", saved)
-    write_file("inquiry/orders.txt", "")
-    expect run_command("release inquiry").stderr
-      .starts_with("{cut_off_warning(2)}exhibits: recipient 2, exhibit 1: uncovers page 1\n")
-    expect run_command("release inquiry --uncover").stderr == cut_off_warning(2)
-  })
-}
-
-test "a damaged list of unreported bundles isn't taken for an empty one" with scenarios {
-  with_inquiry(() => {
-    write_file("inquiry/unreported.txt", "two\n")
-    expect run_command("release inquiry")
-      == refusal("unreported.txt: expected a bundle's number on each line")
-  })
-}
-
-type Mishap = nothing | unread | disk_fault(after: u8) | mistaken_order | unknown_zone
-
-fn release_with(mishap: Mishap) -> CommandResult {
-  match mishap {
-    :nothing => run_command("release inquiry")
-    :unread => release_unread()
-    :disk_fault(after) => {
-      scenarios.main_host().edit_disk(disk => { disk.failing_changes = [Int(after) % 80] })
-      outcome = run_command("release inquiry")
-      scenarios.main_host().edit_disk(disk => disk.failing_changes.clear())
-      outcome
-    }
-    :mistaken_order => {
-      write_file("inquiry/orders.txt", "order")
-      outcome = run_command("release inquiry")
-      write_file("inquiry/orders.txt", "")
-      outcome
-    }
-    :unknown_zone => run_command("TZ=Nowhere release inquiry")
-  }
-}
-
-fn count_bundles() -> Int {
-  run_command("history inquiry").stdout.lines().count(line => line.starts_with("Bundle "))
-}
-
-// Gives the next release something to send.
-fn list_only_recipient(number: Int) {
-  write_file("inquiry/recipients.txt", "recipient {number}\nname: Tom\naudience: public")
-}
-
-test "each release warns of just the bundles recorded since the last one that succeeded" (
-  rounds: [(Bool, Mishap); 5],
-) with scenarios {
-  set_time_limit(120s)
-  with_inquiry(() => {
-    var reported = 0
-    for index, (has_news, mishap) in rounds[..] + [(true, :nothing), (false, :nothing)] {
-      if has_news { list_only_recipient(index + 3) }
-      recorded = count_bundles()
-      outcome = release_with(mishap)
-      warnings = outcome.stderr.lines().filter(line => line.contains("cut off"))
-      expect warnings.map(line => "{line}\n")
-        == List.filled_by(recorded - reported, at => cut_off_warning(reported + at + 1))
-      match mishap {
-        :nothing => expect outcome.exit_code == 0
-        :disk_fault(_) => expect outcome.exit_code is 0 | 1
-        else => expect outcome.exit_code == 1
-      }
-
-      if outcome.exit_code == 0 {
-        reported = count_bundles()
-        expect reported == recorded or outcome.stdout.ends_with("bundles/000{reported}.\n")
-      }
-    }
-  })
-}
-
-test "whenever a release is stopped, staff are told of its bundle though another follows"
-    with scenarios {
-  set_time_limit(120s)
-  loses_power = each(false, true)
-  for delay in 0..1000 {
-    var has_ended = false
-    with_inquiry(() => {
-      _ = release_unread()
-      list_only_recipient(3)
-      stopped = scenarios.start_command("release inquiry")
-      has_ended = stopped.wait_for_exit(Duration.from_ms(2 * delay)) is not none
-      if loses_power { scenarios.power_loss() } else { stopped.signal(:kill) }
-
-      list_only_recipient(4)
-      next = run_command("release inquiry")
-      expect next.exit_code == 0 and not (has_ended and next.stderr.contains("cut off"))
-      told = next.stdout
-        + next.stderr
-        + if stopped.stdout().contains("Send each") {
-          stopped.stdout() + stopped.stderr()
-        } else {
-          ""
-        }
-
-      for bundle in 1..=count_bundles() { expect told.contains("bundles/000{bundle}") }
-    })
-
-    if has_ended { return }
-  }
-
-  panic("a release takes far less time")
 }
 
 const statement = "My name is Jane Citizen. Tom Nguyen was the engineer.\n"
@@ -729,20 +430,6 @@ test "a name that's pasted with its sign is hidden without it too" with scenario
     expect run_command("plan inquiry") == CommandResult { stdout }
     _ = run_release()
     expect replacement_pages() == ["# owns the ferry.", "# denies that."]
-  })
-}
-
-test "after a clock that was ahead, correcting the bundle's date lets releases go on"
-    with scenarios {
-  with_inquiry(() => {
-    _ = run_release()
-    saved = saved_register()
-    write_file("inquiry/register.json", saved.replace("2027-03-01", "2037-03-01"))
-    write_file("inquiry/orders.txt", name_order)
-    expect run_command("release inquiry")
-      == refusal("the date is before that of the last bundle, 2037-03-01")
-    write_file("inquiry/register.json", saved)
-    expect run_release().contains("recall page 2 from bundle 1")
   })
 }
 
@@ -1116,17 +803,6 @@ test "a refusal to uncover holds up reminders too" with scenarios {
     // The copies on that reminder aren't on the notice that came with it.
     write_returns([(3, 4, "2027-03-01")])
     expect run_command("plan inquiry").stderr == overdue_warnings([(2, 2), (3, 2)])
-  })
-}
-
-test "a release with reminders takes turns with other commands" with scenarios {
-  set_time_limit(120s)
-  other = each("release inquiry --remind", "outstanding inquiry")
-  with_inquiry(() => {
-    restrict_after_release("Jane", "word: Jane")
-    _ = run_release()
-    set_clock("2027-03-09T00:00:00Z")
-    check_concurrent("release inquiry --remind", other)
   })
 }
 
