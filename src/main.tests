@@ -62,153 +62,10 @@ pub fn restrict_after_release(exhibit: Str, restriction: Str) {
 }
 
 // The public's replacement pages in bundle 2, without their stamps, and with # for a redaction.
-fn replacement_pages() -> List<Text> {
+pub fn replacement_pages() -> List<Text> {
   text = read_file("inquiry/bundles/0002/recipient-2/exhibit-1-replacement-pages.txt")
     else panic("no pages were replaced")
   text.split('\u{c}').map(page => page.lines()[2..].join("\n").replace("█████", "#"))
-}
-
-data SplitPhrase { restriction: Text, exhibit: Text, recalled: Text, replacements: List<Text> }
-
-const split_phrases: List<SplitPhrase> = [
-  SplitPhrase {
-    restriction: "phrase: 0491 570 156",
-    exhibit: "FERRY INQUIRY\nMy number is 0491\nPage 1\n"
-      + "\u{c}FERRY INQUIRY\n570 156 after hours.\nPage 2\n",
-    recalled: "pages 1-2",
-    replacements: ["FERRY INQUIRY\nMy number is #\n#", "#\n# after hours.\nPage 2"],
-  },
-  SplitPhrase {
-    restriction: "phrase: 12 High Street",
-    exhibit: "     she lives at\n     12 High\n5    Street, Manly\n",
-    recalled: "page 1",
-    replacements: ["     she lives at\n     #\n#, Manly"],
-  },
-  SplitPhrase {
-    restriction: "phrase: Jane Citizen",
-    exhibit: "Dear Sir\nI spoke to Jane\n\u{c}- 2 -\n\nCitizen that day.\n",
-    recalled: "pages 1-2",
-    replacements: ["Dear Sir\nI spoke to #", "#\n\n# that day."],
-  },
-  SplitPhrase {
-    restriction: "phrase: Jane Citizen",
-    exhibit: "FERRY INQUIRY\nI saw Jane\nPage 1\n"
-      + "\u{c}FERRY INQUIRY\nCitizen.\nThen I rang Jane\nPage 2\n"
-      + "\u{c}FERRY INQUIRY\nCitizen.\nPage 3\n",
-    recalled: "pages 1-3",
-    replacements: ["FERRY INQUIRY\nI saw #\n#", "#\n#.\nThen I rang #\n#", "#\n#.\nPage 3"],
-  },
-  SplitPhrase {
-    restriction: "word: 14 March 1988",
-    exhibit: "     The hearing resumed.\n\n.FERRY INQUIRY P-100\n"
-      + "\u{c}45   She was born on 14 March\n\n.FERRY INQUIRY P-101 XN\n(COUNSEL ASSISTING)\n"
-      + "\u{c}     1988 in Manly.\n\n.FERRY INQUIRY P-102 XXN\n(COUNSEL FOR THE OPERATOR)\n\u{c}",
-    recalled: "pages 2-3",
-    replacements: [
-      "45   She was born on #\n\n#\n#",
-      "     # in Manly.\n\n.FERRY INQUIRY P-102 XXN\n(COUNSEL FOR THE OPERATOR)",
-    ],
-  },
-  SplitPhrase {
-    restriction: "word: Jane Citizen",
-    exhibit: "Dear Sir\nThe alarm was reported by Jane\n\n"
-      + "Harbour Ferries\n\nWharf Road\nLiability is limited.\n"
-      + "\u{c}Our reference HF/7\n\nPrivate and confidential\nSecond sheet\n\n"
-      + "Citizen on the third.\nYours faithfully\n\u{c}Enclosure: the log.\n",
-    recalled: "pages 1-2",
-    replacements: [
-      "Dear Sir\nThe alarm was reported by #\n\n#\n\n#\n#",
-      "#\n\n#\n#\n\n# on the third.\nYours faithfully",
-    ],
-  },
-  SplitPhrase {
-    restriction: "phrase: 0491 570 156",
-    exhibit: "FERRY INQUIRY\nThe office is on 0491\nPage 1\n"
-      + "\u{c}FERRY INQUIRY\n570 157 in the day.\nPage 2\n"
-      + "\u{c}FERRY INQUIRY\nHer own number is 0491 570 156.\nPage 3\n",
-    recalled: "page 3",
-    replacements: ["FERRY INQUIRY\nHer own number is #.\nPage 3"],
-  },
-  SplitPhrase {
-    restriction: "word: Jane Citizen",
-    exhibit: "１１ I saw Jane\n１２ Citizen leave.\n\u{c}We met Jane １２ Citizen Street.\n",
-    recalled: "page 1",
-    replacements: ["１１ I saw #\n# leave."],
-  },
-  SplitPhrase {
-    restriction: "phrase: Jane Citizen",
-    exhibit: "١١ We rang Jane\n١٢ Citizen twice.\n",
-    recalled: "page 1",
-    replacements: ["١١ We rang #\n# twice."],
-  },
-  SplitPhrase {
-    restriction: "phrase: Acme Holdings",
-    exhibit: "It was sold by Acme\n™\nHoldings in May.\n",
-    recalled: "page 1",
-    replacements: ["It was sold by #\n#\n# in May."],
-  },
-  SplitPhrase {
-    restriction: "word: Acme Holdings",
-    exhibit: "We wrote to Acme\n¹ Holdings twice.\nAcme\n™ and others have large\nholdings.\n",
-    recalled: "page 1",
-    replacements: ["We wrote to #\n# twice.\nAcme\n™ and others have large\nholdings."],
-  },
-  SplitPhrase {
-    restriction: "phrase: CO2 Holdings",
-    exhibit: "CO₂™ Holdings paid.\n\u{c}We wrote to CO₂¹ Holdings.\n\u{c}CO₃™ Holdings refused.\n",
-    recalled: "pages 1-2",
-    replacements: ["# paid.", "We wrote to #."],
-  },
-]
-
-test "just the pages with part of a split phrase are recalled and replaced" with scenarios {
-  split = each(split_phrases)
-  with_inquiry(() => {
-    restrict_after_release(split.exhibit, split.restriction)
-    stdout = """
-      Bundle 2, 2027-03-01
-        recipient 2: Website (public)
-          exhibit 1: recall {split.recalled} from bundle 1
-          exhibit 1: replace {split.recalled} (version 2)
-      {only_a_plan}
-
-      """
-    expect run_command("plan inquiry") == CommandResult { stdout }
-    _ = run_release()
-    expect replacement_pages() == split.replacements
-  })
-}
-
-test "inside a page, a line of other words ends a match" with scenarios {
-  with_inquiry(() => {
-    exhibit =
-      "The vessel is the Lady Jane\nand her master won the award for\nCitizen of the Year.\n"
-    restrict_after_release(exhibit, "phrase: Jane Citizen")
-    expect run_command("plan inquiry") == CommandResult {
-      stdout: "Nothing new on 2027-03-01. The last bundle is 1, of 2027-03-01.\n",
-      stderr: "exhibits: warning: orders.txt line 3 matches nothing in any exhibit\n",
-    }
-  })
-}
-
-// An earlier version of the program wrote this under name_order, and found only the first mention.
-const earlier_register = `{"bundles":[{"number":1,"date":"2027-01-08","new_versions":[{"exhibit":1,`
-  + `"sha256":"8c9694c25df065ab644bc27d216b9d51f2e9354e9b3c9626c388766e80dbc9b3","views":[`
-  + `{"shown":[{"start":5,"end":9},{"start":10,"end":17}]},{"shown":[]},{"shown":[]}]}],`
-  + `"deliveries":[{"to":{"number":2,"name":"Website","audience":"public"},"updates":[`
-  + `{"exhibit":1,"recalls":[],"sent":{"version":1,"pages":[1,2,3],"is_replacement":false}}]}]}]}`
-
-test "a copy that shows a phrase is recalled, though no order has changed" with scenarios {
-  with_inquiry(() => {
-    exhibit = "Dear Jane Citizen\nI spoke to Jane\n\u{c}- 2 -\nCitizen that day.\n\u{c}Enclosure\n"
-    write_file("inquiry/exhibits/1-jane-citizen.txt", exhibit)
-    write_file("inquiry/orders.txt", name_order)
-    write_file("inquiry/register.json", earlier_register)
-    _ = run_release()
-    notice = read_file("inquiry/bundles/0002/recipient-2/recall-notice.txt")
-    expect notice is some(text) and text.contains("Exhibit 1, pages 1-2 from bundle 1 (replaced")
-    expect replacement_pages() == ["Dear #\nI spoke to #", "#\n# that day."]
-  })
 }
 
 pub fn names_in(folder: Path) -> List<Text> {
@@ -233,204 +90,16 @@ pub fn by_hand(change: fn() fails io.Error) {
   scenarios.main_host().run_function(() => change() catch e { panic("{e}") })
 }
 
-const statement = "My name is Jane Citizen. Tom Nguyen was the engineer.\n"
+pub const statement = "My name is Jane Citizen. Tom Nguyen was the engineer.\n"
   + "\u{c}The bilge alarm had failed.\n\u{c}I was treated for insomnia in 2025.\n"
 
-const medical_order = "{name_order}withhold: exhibit 1 page 3\n"
+pub const medical_order = "{name_order}withhold: exhibit 1 page 3\n"
 
 // The public gets the statement without the name on page 1, and without page 3.
-fn release_statement(orders: Str = medical_order) {
+pub fn release_statement(orders: Str = medical_order) {
   write_file("inquiry/exhibits/1-jane-citizen.txt", statement)
   write_file("inquiry/orders.txt", orders)
   _ = run_release()
-}
-
-fn expect_refusal_to_uncover(lines: [Str]) {
-  saved = saved_register()
-  bundles = names_in("inquiry/bundles")
-  stderr = lines.map(line => "exhibits: {line}\n").join("")
-    + "exhibits: nothing was released: check orders.txt, and use --uncover if this is meant\n"
-  expect run_command("release inquiry") == CommandResult { exit_code: 1, stderr }
-  expect saved_register() == saved and names_in("inquiry/bundles") == bundles
-}
-
-test "a slip in orders.txt doesn't publish what it protected" with scenarios {
-  (orders, pages) = each(
-    ("", "pages 1, 3"),
-    (name_order, "page 3"),
-    (medical_order.replace("Jane Citizen", "Tom Nguyen"), "page 1"),
-    (medical_order.replace("Jane Citizen", "Jane"), "page 1"),
-  )
-  with_inquiry(() => {
-    release_statement()
-    write_file("inquiry/orders.txt", orders)
-    expect_refusal_to_uncover(["recipient 2, exhibit 1: uncovers {pages}"])
-  })
-}
-
-test "plan warns of the pages that an order's end will uncover" with scenarios {
-  with_inquiry(() => {
-    release_statement("{medical_order}last day: 2027-03-01")
-    stdout = """
-      Bundle 2, 2027-03-02
-        recipient 2: Website (public)
-          exhibit 1: replace pages 1, 3 (version 1)
-      {only_a_plan}
-
-      """
-    stderr = "exhibits: warning: recipient 2, exhibit 1: uncovers pages 1, 3\n"
-    expect run_command("plan inquiry --date 2027-03-02") == CommandResult { stdout, stderr }
-    set_clock("2027-03-02T00:00:00Z")
-    expect_refusal_to_uncover(["recipient 2, exhibit 1: uncovers pages 1, 3"])
-  })
-}
-
-test "a copy that was recalled still counts, when its holder comes back" with scenarios {
-  with_inquiry(() => {
-    release_statement()
-    write_file("inquiry/recipients.txt", recipients.replace("recipient 2", "recipient 3"))
-    _ = run_release()
-    write_file("inquiry/recipients.txt", recipients.replace("public", "lawyers"))
-    write_file("inquiry/installments.txt", "installment 1\nto: lawyers\nexhibits: 1")
-    write_file("inquiry/orders.txt", medical_order.replace("public", "everyone except lawyers"))
-    expect_refusal_to_uncover(["recipient 2, exhibit 1: uncovers pages 1, 3"])
-  })
-}
-
-test "a refusal lists recipients and exhibits in numerical order" with scenarios {
-  with_inquiry(() => {
-    write_file("inquiry/recipients.txt", "recipient 10\nname: Tom\naudience: public\n{recipients}")
-    write_file("inquiry/installments.txt", "installment 1\nto: lawyers, public\nexhibits: 2, 10")
-    for exhibit in [2, 10] { write_file("inquiry/exhibits/{exhibit}.txt", "Jane Citizen") }
-    release_statement()
-    write_file("inquiry/orders.txt", "")
-    expect_refusal_to_uncover([
-      "recipient 2, exhibit 2: uncovers page 1",
-      "recipient 2, exhibit 10: uncovers page 1",
-      "recipient 10, exhibit 2: uncovers page 1",
-      "recipient 10, exhibit 10: uncovers page 1",
-    ])
-  })
-}
-
-test "--uncover confirms one release, whether or not it uncovers anything" with scenarios {
-  with_inquiry(() => {
-    release_statement()
-    write_file("inquiry/orders.txt", name_order)
-    stdout = """
-      Bundle 2, 2027-03-01
-        recipient 2: Website (public)
-          exhibit 1: replace page 3 (version 3)
-      Send each recipient their own folder from bundles/0002.
-
-      """
-    expect run_command("release inquiry --uncover") == CommandResult { stdout }
-    expect replacement_pages() == ["I was treated for insomnia in 2025."]
-
-    write_file("inquiry/orders.txt", "{name_order}word: bilge")
-    expect run_release("--uncover").contains("recall page 2 from bundle 1")
-    write_file("inquiry/orders.txt", name_order)
-    expect_refusal_to_uncover(["recipient 2, exhibit 1: uncovers page 2"])
-  })
-}
-
-test "a withheld page doesn't go out when its exhibit is tendered again" with scenarios {
-  with_inquiry(() => {
-    release_statement()
-    write_file("inquiry/exhibits/3.txt", statement.replace("bilge", "fire"))
-    write_file("inquiry/installments.txt", "installment 1\nto: lawyers, public\nexhibits: 1, 3")
-    outcome = run_command("release inquiry")
-    expect read_file("inquiry/bundles/0002/recipient-2/exhibit-3.txt") is some(public)
-      and public.ends_with("page 3 of 3 (bundle 2)\n\n[This page is withheld.]\n")
-    expect read_file("inquiry/bundles/0002/recipient-1/exhibit-3.txt") is some(lawyers)
-      and lawyers.contains("insomnia")
-    expect outcome.stderr == "exhibits: warning: order 1 also withholds exhibit 3, page 3\n"
-  })
-}
-
-// The public has been sent the exhibits that are `due`, before the order is made.
-data CopiedPage {
-  exhibits: List<Text>,
-  due: Text,
-  withhold: Text,
-  exhibit: Int,
-  recalled: Text,
-  copies: Text,
-}
-
-const copied_pages: List<CopiedPage> = [
-  CopiedPage {
-    exhibits: [statement, "Annexure A\n\u{c}I WAS TREATED for\n  insomnia, in 2025\n"],
-    due: "2",
-    withhold: "exhibit 1 page 3",
-    exhibit: 2,
-    recalled: "page 2",
-    copies: "page 2",
-  },
-  CopiedPage {
-    exhibits: [
-      "I was treated for insomnia in 2025.\n\u{c}* * *\n",
-      "I was treated for insomnia in 2024.\n\u{c}* * *\n\u{c}I was treated for insomnia in 2025.\n",
-    ],
-    due: "2",
-    withhold: "exhibit 1",
-    exhibit: 2,
-    recalled: "page 3",
-    copies: "page 3",
-  },
-  CopiedPage {
-    exhibits: [
-      "I was treated for insomnia.\n\u{c}See the attachment.\n"
-        + "\u{c}> I was treated\n> for insomnia.\n",
-    ],
-    due: "1",
-    withhold: "exhibit 1 page 1",
-    exhibit: 1,
-    recalled: "pages 1, 3",
-    copies: "page 3",
-  },
-]
-
-test "the copies of a withheld page are recalled and replaced, with a warning" with scenarios {
-  copied = each(copied_pages)
-  with_inquiry(() => {
-    remove_file("inquiry/exhibits/1-jane-citizen.txt")
-    for index, text in copied.exhibits { write_file("inquiry/exhibits/{index + 1}.txt", text) }
-    write_file(
-      "inquiry/installments.txt",
-      "installment 1\nto: lawyers, public\nexhibits: {copied.due}",
-    )
-    _ = run_release()
-    write_file("inquiry/orders.txt", "order 1\nhide from: public\nwithhold: {copied.withhold}")
-    stdout = """
-      Bundle 2, 2027-03-01
-        recipient 2: Website (public)
-          exhibit {copied.exhibit}: recall {copied.recalled} from bundle 1
-          exhibit {copied.exhibit}: replace {copied.recalled} (version 2)
-      {only_a_plan}
-
-      """
-    stderr = "exhibits: warning: order 1 also withholds exhibit {copied.exhibit}, {copied.copies}\n"
-    expect run_command("plan inquiry") == CommandResult { stdout, stderr }
-  })
-}
-
-test "a name that's pasted with its sign is hidden without it too" with scenarios {
-  with_inquiry(() => {
-    exhibit = "Acme™ Holdings owns the ferry.\n\u{c}Acme Marine built it.\n\u{c}Acme Holdings denies that.\n"
-    restrict_after_release(exhibit, "phrase: Acme™ Holdings")
-    stdout = """
-      Bundle 2, 2027-03-01
-        recipient 2: Website (public)
-          exhibit 1: recall pages 1, 3 from bundle 1
-          exhibit 1: replace pages 1, 3 (version 2)
-      {only_a_plan}
-
-      """
-    expect run_command("plan inquiry") == CommandResult { stdout }
-    _ = run_release()
-    expect replacement_pages() == ["# owns the ferry.", "# denies that."]
-  })
 }
 
 test "a notice gives its own recipient's due date, which never moves" with scenarios {
