@@ -102,32 +102,14 @@ pub fn release_statement(orders: Str = medical_order) {
   _ = run_release()
 }
 
-test "a notice gives its own recipient's due date, which never moves" with scenarios {
-  (days, due) = each((0, "2027-03-01"), (1, "2027-03-02"), (365, "2028-02-29"))
-  with_inquiry(() => {
-    _ = run_release()
-    write_file("inquiry/recipients.txt", "{recipients}\ndays to return: {days}")
-    write_file("inquiry/orders.txt", name_order.replace("public", "everyone"))
-    expect run_command("plan inquiry --date 9999-12-31").stdout.contains("recall page 2")
-    _ = run_release()
-    for (recipient, date) in [(1, "2027-03-08"), (2, due)] {
-      expect read_file("inquiry/bundles/0002/recipient-{recipient}/recall-notice.txt") is some(text)
-        and text.contains("\nConfirm by {date} that you have done so.\n")
-    }
-
-    write_file("inquiry/recipients.txt", "{recipients}\ndays to return: 30")
-    expect run_command("outstanding inquiry --recipient 2").stdout.contains("notice 2, due {due}")
-  })
-}
-
-const counsel_and_website: Text = recipients.replace("Website", "Inquiry website")
-const newspaper = "\nrecipient 3\nname: Harbour Times\naudience: public\n"
-const page_order = "order 2\nhide from: public\nwithhold: exhibit 1 page 3\n"
-const engineer_order = "order 3\nhide from: everyone\nphrase: Tom Nguyen\n"
+pub const counsel_and_website: Text = recipients.replace("Website", "Inquiry website")
+pub const newspaper = "\nrecipient 3\nname: Harbour Times\naudience: public\n"
+pub const page_order = "order 2\nhide from: public\nwithhold: exhibit 1 page 3\n"
+pub const engineer_order = "order 3\nhide from: everyone\nphrase: Tom Nguyen\n"
 
 // Notice 2 recalls pages 1 and 3 of exhibit 1, and exhibit 2, from recipients 2 and 3. Notice 3
 // recalls page 2 of exhibit 1, and exhibit 2, from all three recipients.
-fn with_notices(scene: fn()) {
+pub fn with_notices(scene: fn()) {
   with_inquiry(() => {
     write_file(
       "inquiry/exhibits/1-jane-citizen.txt",
@@ -146,7 +128,7 @@ fn with_notices(scene: fn()) {
 const register_without_due_dates: [u8] = embed "testdata/register-without-due-dates.json"
 
 // Each has its recipient, its notice, and its date followed by any other lines.
-fn write_returns(all: [(Int, Int, Str)]) {
+pub fn write_returns(all: [(Int, Int, Str)]) {
   var text = ""
   for index, (recipient, notice, rest) in all {
     text.add("return {index + 1}\n  recipient: {recipient}\n  notice: {notice}\n  date: {rest}\n")
@@ -155,68 +137,7 @@ fn write_returns(all: [(Int, Int, Str)]) {
   write_file("inquiry/returns.txt", text)
 }
 
-test "a mistake in returns.txt stops the command, and is given with its line" with scenarios {
-  (recipient, notice, rest, message) = each(
-    (1, 2, "2027-02-03", "3: recipient 1 wasn't sent a notice in bundle 2"),
-    (2, 1, "2027-02-03", "3: recipient 2 wasn't sent a notice in bundle 1"),
-    (2, 4, "2027-03-03", "3: recipient 2 wasn't sent a notice in bundle 4"),
-    (0, 2, "2027-02-03", "2: expected the recipient's number"),
-    (2, 2, "2027-01-31", "4: the date is before that of notice 2, 2027-02-01"),
-    (2, 2, "Monday", "4: expected a date such as 2027-03-31"),
-    (2, 2, "2027-02-03\nnotice: 3", "5: 'notice' is given twice"),
-    (2, 2, "2037-01-01\nonly: exhibit 3", "5: exhibit 3 isn't on notice 2"),
-    (2, 2, "2027-02-25\nonly: exhibit 1 pages 1-3", "5: exhibit 1, page 2 isn't on notice 2"),
-    (
-      2,
-      3,
-      "2027-02-25\nonly: exhibit 1 pages 2-9223372036854775807",
-      "5: exhibit 1, page 3 isn't on notice 3",
-    ),
-    (
-      2,
-      2,
-      "2027-02-25\nonly: page 1",
-      "5: expected the likes of 'exhibit 3' or 'exhibit 3 pages 2, 5-7'",
-    ),
-  )
-  with_notices(() => {
-    write_returns([(recipient, notice, rest)])
-    for command in ["plan", "release", "outstanding"] {
-      expect run_command("{command} inquiry") == refusal("returns.txt line {message}")
-    }
-
-    expect run_command("history inquiry").exit_code == 0
-  })
-}
-
-test "returns that are out of reach aren't taken for none" with scenarios {
-  with_notices(() => {
-    by_hand(() => file_details.make_symlink("unmounted/returns.txt", "inquiry/returns.txt"))
-    expect run_command("plan inquiry") == refusal("inquiry/returns.txt: no such file or folder")
-  })
-}
-
-test "earlier notices have 7 days, and a copy is overdue only after its due date" with scenarios {
-  with_notices(() => {
-    write_file("inquiry/recipients.txt", "{counsel_and_website}\ndays to return: 60{newspaper}")
-    stdout = """
-      Outstanding on 2027-03-01
-        recipient 2: Inquiry website (public)
-          notice 2, due 2027-02-08
-            exhibit 1: pages 1, 3 from bundle 1 (overdue)
-            exhibit 2: page 1 from bundle 1 (overdue)
-          notice 3, due 2027-03-01
-            exhibit 1: page 2 from bundle 1
-            exhibit 2: page 1 from bundle 2
-
-      """
-    expect run_command("outstanding inquiry --recipient 2") == CommandResult { stdout }
-    expect run_command("outstanding inquiry --recipient 4")
-      == CommandResult { stdout: "Nothing is outstanding on 2027-03-01.\n" }
-  })
-}
-
-fn write_overlapping_returns() {
+pub fn write_overlapping_returns() {
   write_returns([
     (1, 3, "2027-03-03"),
     (2, 2, "2027-02-01"),
@@ -226,32 +147,8 @@ fn write_overlapping_returns() {
   ])
 }
 
-test "a return settles just what it names, from its date" with scenarios {
-  with_notices(() => {
-    write_overlapping_returns()
-    stdout = """
-      Outstanding on 2027-03-02
-        recipient 1: Mei Chen (lawyers)
-          notice 3, due 2027-03-01
-            exhibit 1: page 2 from bundle 1 (overdue)
-            exhibit 2: page 1 from bundle 1 (overdue)
-        recipient 2: Inquiry website (public)
-          notice 3, due 2027-03-01
-            exhibit 1: page 2 from bundle 1 (overdue)
-            exhibit 2: page 1 from bundle 2 (overdue)
-        recipient 3: Harbour Times (public)
-          notice 2, due 2027-02-08
-            exhibit 1: page 1 from bundle 1 (overdue)
-          notice 3, due 2027-03-01
-            exhibit 2: page 1 from bundle 2 (overdue)
-
-      """
-    expect run_command("outstanding inquiry --date 2027-03-02") == CommandResult { stdout }
-  })
-}
-
 // Order 1 has ended, recipient 3 is off the list, and only notice 2 has copies that aren't back.
-fn end_order_and_remove_newspaper() {
+pub fn end_order_and_remove_newspaper() {
   write_file("inquiry/recipients.txt", counsel_and_website)
   write_file("inquiry/orders.txt", "{name_order}last day: 2027-02-28\n{page_order}{engineer_order}")
   write_returns([
@@ -262,236 +159,12 @@ fn end_order_and_remove_newspaper() {
   ])
 }
 
-test "a copy stays outstanding when its order ends or its holder is removed" with scenarios {
-  with_notices(() => {
-    end_order_and_remove_newspaper()
-    stdout = """
-      Outstanding on 2027-03-01
-        recipient 2: Inquiry website (public)
-          notice 2, due 2027-02-08
-            exhibit 1: page 3 from bundle 1 (overdue)
-            exhibit 1: page 1 from bundle 1 (no longer restricted)
-            exhibit 2: page 1 from bundle 1 (overdue)
-        recipient 3: Harbour Times (no longer listed)
-          notice 2, due 2027-02-08
-            exhibit 1: page 1 from bundle 1 (overdue)
-            exhibit 2: page 1 from bundle 1 (overdue)
-
-      """
-    expect run_command("outstanding inquiry") == CommandResult { stdout }
-  })
-}
-
-test "a copy of a withdrawn exhibit stays restricted, though no order is left" with scenarios {
-  with_notices(() => {
-    write_file("inquiry/orders.txt", "")
-    write_file("inquiry/installments.txt", "installment 1\nto: lawyers, public\nexhibits: 1")
-    remove_file("inquiry/exhibits/2.txt")
-    expect run_command("outstanding inquiry --recipient 1 --date 2027-03-02").stdout == """
-      Outstanding on 2027-03-02
-        recipient 1: Mei Chen (lawyers)
-          notice 3, due 2027-03-01
-            exhibit 1: page 2 from bundle 1 (no longer restricted)
-            exhibit 2: page 1 from bundle 1 (overdue)
-
-      """
-  })
-}
-
-test "outstanding checks the folder and the date as plan does" with scenarios {
-  with_notices(() => {
-    expect run_command("outstanding inquiry --date 2027-02-21")
-      == refusal("the date is before that of the last bundle, 2027-02-22")
-    for file in ["exhibits/2.txt", "orders.txt"] {
-      write_file("inquiry/{file}", "Changed")
-      outcome = run_command("outstanding inquiry")
-      expect outcome.exit_code == 1 and outcome == run_command("plan inquiry")
-    }
-  })
-}
-
-fn overdue_warnings(notices: [(Int, Int)]) -> Text {
+pub fn overdue_warnings(notices: [(Int, Int)]) -> Text {
   notices
     .map(((recipient, notice)) => {
       "exhibits: warning: recipient {recipient} is overdue on notice {notice}\n"
     })
     .join("")
-}
-
-test "there's one warning for each notice with overdue copies" with scenarios {
-  command = each("plan", "release")
-  with_notices(() => {
-    expect run_command("{command} inquiry").stderr == overdue_warnings([(2, 2), (3, 2)])
-    write_overlapping_returns()
-    expect run_command("{command} inquiry") == CommandResult {
-      stdout: "Nothing new on 2027-03-01. The last bundle is 3, of 2027-02-22.\n",
-      stderr: overdue_warnings([(3, 2)]),
-    }
-
-    set_clock("2027-03-02T00:00:00Z")
-    expect run_command("{command} inquiry").stderr
-      == overdue_warnings([(1, 3), (2, 3), (3, 2), (3, 3)])
-    write_file("inquiry/orders.txt", "")
-    expect not run_command("{command} inquiry").stderr.contains("overdue")
-  })
-}
-
-const only_reminders = """
-  Bundle 4, 2027-03-03
-    recipient 2: Inquiry website (public)
-      exhibit 1: remind of page 2 from bundle 1
-      exhibit 2: remind of page 1 from bundle 2
-    recipient 3: Harbour Times (public)
-      exhibit 1: remind of page 1 from bundle 1
-      exhibit 2: remind of page 1 from bundle 2
-
-  """
-
-test "--remind plans a bundle, though nothing else has changed" with scenarios {
-  with_notices(() => {
-    write_overlapping_returns()
-    expect run_command("plan inquiry --date 2027-03-03 --remind") == CommandResult {
-      stdout: "{only_reminders}{only_a_plan}\n",
-      stderr: overdue_warnings([(2, 3), (3, 2), (3, 3)]),
-    }
-  })
-}
-
-test "an exhibit's reminders are reported between its recalls and its pages" with scenarios {
-  with_notices(() => {
-    end_order_and_remove_newspaper()
-    stdout = """
-      Bundle 4, 2027-03-01
-        recipient 2: Inquiry website (public)
-          exhibit 1: remind of page 3 from bundle 1
-          exhibit 1: replace page 1 (version 5)
-          exhibit 2: remind of page 1 from bundle 1
-          exhibit 2: replace page 1 (version 3)
-        recipient 3: Harbour Times (no longer listed)
-          exhibit 1: recall pages 1, 3 from bundle 2
-          exhibit 1: recall page 2 from bundle 3
-          exhibit 1: remind of page 1 from bundle 1
-          exhibit 2: recall page 1 from bundle 3
-          exhibit 2: remind of page 1 from bundle 1
-      {only_a_plan}
-
-      """
-    stderr = overdue_warnings([(2, 2), (3, 2)])
-      + "exhibits: warning: recipient 2, exhibit 1: uncovers page 1\n"
-      + "exhibits: warning: recipient 2, exhibit 2: uncovers page 1\n"
-    expect run_command("plan inquiry --remind") == CommandResult { stdout, stderr }
-  })
-}
-
-test "a report has a line for each bundle, whichever notices recalled its copies" with scenarios {
-  with_notices(() => {
-    lines = """
-      recipient 2: Inquiry website (public)
-          exhibit 1: remind of pages 1-3 from bundle 1
-          exhibit 2: remind of page 1 from bundle 1
-          exhibit 2: remind of page 1 from bundle 2
-        recipient 3
-      """
-    expect run_command("plan inquiry --date 2027-03-02 --remind").stdout.contains(lines)
-  })
-}
-
-test "a bundle of only reminders is recorded, and isn't a new notice" with scenarios {
-  with_notices(() => {
-    write_overlapping_returns()
-    set_clock("2027-03-03T00:00:00Z")
-    before = run_command("outstanding inquiry")
-    expect run_release("--remind")
-      == "{only_reminders}Send each recipient their own folder from bundles/0004.\n"
-    expect run_command("history inquiry").stdout.contains("{only_reminders}Versions\n")
-    expect run_command("history inquiry --recipient 3 --exhibit 2").stdout
-      .contains("(public)\n    exhibit 2: remind of page 1 from bundle 2\nVersions\n")
-    expect run_command("outstanding inquiry") == before
-    expect run_release() == "Nothing new on 2027-03-03. The last bundle is 4, of 2027-03-03.\n"
-
-    write_returns([(2, 4, "2027-03-03")])
-    expect run_command("outstanding inquiry")
-      == refusal("returns.txt line 3: recipient 2 wasn't sent a notice in bundle 4")
-
-    notices = [(1, 3), (2, 2), (2, 3), (3, 2), (3, 3)]
-    write_returns(notices.map(((recipient, notice)) => (recipient, notice, "2027-03-03")))
-    expect run_release("--remind").starts_with("Nothing new")
-    expect run_command("outstanding inquiry").stdout == "Nothing is outstanding on 2027-03-03.\n"
-  })
-}
-
-test "someone who is off the list is reminded, without their restricted name" with scenarios {
-  with_notices(() => {
-    write_file("inquiry/recipients.txt", counsel_and_website)
-    write_file("inquiry/orders.txt", "{name_order}word: Harbour\n{page_order}{engineer_order}")
-    _ = run_release()
-    write_returns([
-      (1, 3, "2027-03-01"),
-      (2, 2, "2027-03-01"),
-      (2, 3, "2027-03-01"),
-      (3, 2, "2027-03-01\nonly: exhibit 2"),
-    ])
-
-    // Notice 4 isn't yet due.
-    set_clock("2027-03-08T00:00:00Z")
-    _ = run_release("--remind")
-    heading = "Bundle 5, 2027-03-08\nTo recipient 3: █████ Times\n"
-    cover = "{heading}\nEnclosed:\n  reminder.txt: recalled copies that are overdue\n"
-    text = """
-      REMINDER
-      {heading}
-      The copies listed below were recalled, and are now overdue. Return or destroy them,
-      along with any copies that were made from them, and confirm that you have done so.
-      The top of each page says which bundle it came in.
-
-      Notice 2, due 2027-02-08
-        Exhibit 1, pages 1, 3 from bundle 1
-
-      Notice 3, due 2027-03-01
-        Exhibit 1, page 2 from bundle 1
-        Exhibit 2, page 1 from bundle 2
-
-      """
-    expect files_in_bundle("0005")
-      == Map.of_pairs([("recipient-3/cover.txt", cover), ("recipient-3/reminder.txt", text)])
-  })
-}
-
-test "a refusal to uncover holds up reminders too" with scenarios {
-  with_notices(() => {
-    end_order_and_remove_newspaper()
-    saved = saved_register()
-    outcome = run_command("release inquiry --remind")
-    expect outcome.exit_code == 1 and outcome.stderr.contains("nothing was released")
-    expect saved_register() == saved and not names_in("inquiry").has("bundles")
-
-    _ = run_release("--remind --uncover")
-    expect names_in("inquiry/bundles/0004/recipient-3")
-      == ["cover.txt", "recall-notice.txt", "reminder.txt"]
-
-    // The copies on that reminder aren't on the notice that came with it.
-    write_returns([(3, 4, "2027-03-01")])
-    expect run_command("plan inquiry").stderr == overdue_warnings([(2, 2), (3, 2)])
-  })
-}
-
-test "correcting a bundle's date doesn't move the date that its notices gave" with scenarios {
-  with_inquiry(() => {
-    restrict_after_release("Jane", "word: Jane")
-    _ = run_release()
-    saved = saved_register()
-    write_file("inquiry/register.json", saved.replace("2027-03-01", "2027-02-01"))
-    expect run_command("outstanding inquiry").stdout.contains("notice 2, due 2027-03-08")
-  })
-}
-
-test "a recalled copy that the register never sent is taken to be restricted" with scenarios {
-  with_notices(() => {
-    saved = saved_register()
-    write_file("inquiry/register.json", saved.replace(`3,"bundle":1`, `3,"bundle":9`))
-    write_file("inquiry/orders.txt", "")
-    expect run_command("outstanding inquiry").stdout.contains("page 3 from bundle 9 (overdue)")
-  })
 }
 
 test "a mistake in titles.txt stops the command, and is given with its line" with scenarios {
