@@ -4,8 +4,9 @@ import io
 import server/scenarios { CommandResult, read_file, remove_file, run_command, write_file }
 import ../main {
   by_hand, counsel_and_website, engineer_order, files_in_bundle, name_order, only_a_plan, refusal,
-  run_release, saved_register, set_clock, with_inquiry, with_notices, write_returns,
+  run_release, saved_register, set_clock, with_inquiry,
 }
+import ./two_notices { with_notices, write_returns }
 
 const ferry_titles = """
   exhibit 10

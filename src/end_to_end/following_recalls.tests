@@ -2,9 +2,12 @@
 import file_details
 import server/scenarios { CommandResult, read_file, remove_file, run_command, write_file }
 import ../main {
-  by_hand, counsel_and_website, end_order_and_remove_newspaper, name_order, newspaper,
-  overdue_warnings, recipients, refusal, restrict_after_release, run_release, saved_register,
-  set_clock, with_inquiry, with_notices, write_overlapping_returns, write_returns,
+  by_hand, counsel_and_website, name_order, recipients, refusal, restrict_after_release,
+  run_release, saved_register, set_clock, with_inquiry,
+}
+import ./two_notices {
+  end_order_and_remove_newspaper, newspaper, overdue_warnings, with_notices,
+  write_overlapping_returns, write_returns,
 }
 
 test "a notice gives its own recipient's due date, which never moves" with scenarios {

@@ -1,9 +1,12 @@
 // Reminders of overdue copies, and `--remind`.
 import server/scenarios { CommandResult, run_command, write_file }
 import ../main {
-  counsel_and_website, end_order_and_remove_newspaper, engineer_order, files_in_bundle, name_order,
-  names_in, only_a_plan, overdue_warnings, page_order, refusal, run_release, saved_register,
-  set_clock, with_notices, write_overlapping_returns, write_returns,
+  counsel_and_website, engineer_order, files_in_bundle, name_order, names_in, only_a_plan, refusal,
+  run_release, saved_register, set_clock,
+}
+import ./two_notices {
+  end_order_and_remove_newspaper, overdue_warnings, page_order, with_notices,
+  write_overlapping_returns, write_returns,
 }
 
 const only_reminders = """
