@@ -1,19 +1,19 @@
 #!/usr/bin/env python3
 # Cuts off the built program's report by a full disk and by Ctrl-C, and sees that later releases
 # name those bundles.
-import os
-import pathlib
 import signal
 import subprocess
 
+from inquiries import Inquiry
+
 exhibits = range(1, 201)
-inquiry = pathlib.Path("inquiry")
-command = [os.environ["PROGRAM"], "release", inquiry]
+inquiry = Inquiry(["Jane told Tom and Mei, but not Raj.\n" for _ in exhibits])
 
 
-def release(stdout=subprocess.DEVNULL, stderr=subprocess.PIPE):
-    run = subprocess.run(command, stdout=stdout, stderr=stderr, encoding="utf-8", timeout=60)
-    return run.returncode, [line for line in (run.stderr or "").splitlines() if "cut off" in line]
+def release(**options):
+    """Returns the warnings of bundles that were cut off."""
+    stderr = inquiry.run("release", timeout=60, **options).stderr or ""
+    return [line for line in stderr.splitlines() if "cut off" in line]
 
 
 def warnings(*bundles):
@@ -23,28 +23,21 @@ def warnings(*bundles):
 
 
 def restrict(word):
-    with open(inquiry / "orders.txt", "a") as orders:
-        orders.write(f"word: {word}\n")
+    inquiry.write("orders.txt", inquiry.read("orders.txt") + f"word: {word}\n")
 
 
-(inquiry / "exhibits").mkdir(parents=True)
-for exhibit in exhibits:
-    (inquiry / f"exhibits/{exhibit}.txt").write_text("Jane told Tom and Mei, but not Raj.\n")
-
-(inquiry / "titles.txt").write_text("".join(f"exhibit {n}\ntitle: {'Log ' * 2500}\n" for n in exhibits))
-(inquiry / "recipients.txt").write_text("recipient 1\nname: Website\naudience: public\n")
-(inquiry / "installments.txt").write_text(f"installment 1\nto: public\nexhibits: 1-{len(exhibits)}\n")
-(inquiry / "orders.txt").write_text("order 1\nhide from: public\nword: Raj\n")
-assert release() == (0, [])
+inquiry.write("titles.txt", "".join(f"exhibit {n}\ntitle: {'Log ' * 2500}\n" for n in exhibits))
+inquiry.hide_from_public("word: Raj")
+assert release() == []
 
 restrict("Jane")
 with open("/dev/full", "w") as full:
-    assert release(stdout=full) == (1, [])
+    assert release(stdout=full, exit_code=1) == []
 
 # The titles make the report too long for any pipe, so it waits as it would under a pager.
 restrict("Tom")
 with subprocess.Popen(
-        command, stdout=subprocess.PIPE, stderr=subprocess.DEVNULL,
+        inquiry.command_line("release"), stdout=subprocess.PIPE, stderr=subprocess.DEVNULL,
         preexec_fn=lambda: signal.signal(signal.SIGINT, signal.SIG_DFL)) as paged:
     assert paged.stdout.read(8) == b"Bundle 3"
     paged.send_signal(signal.SIGINT)
@@ -52,8 +45,8 @@ with subprocess.Popen(
 
 # A warning that can't be written hasn't told anyone.
 with open("/dev/full", "w") as full:
-    assert release(stderr=full) == (1, [])
+    release(stderr=full, exit_code=1)
 
 restrict("Mei")
-assert release() == (0, warnings(2, 3))
-assert release() == (0, [])
+assert release() == warnings(2, 3)
+assert release() == []
