@@ -15,6 +15,9 @@ pub const counsel_and_website: Text = recipients.replace("Website", "Inquiry web
 pub const statement = "My name is Jane Citizen. Tom Nguyen was the engineer.\n"
   + "\u{c}The bilge alarm had failed.\n\u{c}I was treated for insomnia in 2025.\n"
 
+pub const four_pages = "My name is Jane Citizen.\n\u{c}Ms Citizen rang the engineer.\n"
+  + "\u{c}I was treated for insomnia.\n\u{c}The alarm had failed.\n"
+
 pub const name_order = "order 1\nhide from: public\nphrase: Jane Citizen\n"
 pub const medical_order = "{name_order}withhold: exhibit 1 page 3\n"
 pub const engineer_order = "order 3\nhide from: everyone\nphrase: Tom Nguyen\n"

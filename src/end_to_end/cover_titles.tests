@@ -333,3 +333,26 @@ test "reminders get titles, but former recipients, history and outstanding get n
     expect commands.map(command => run_command(command)) == titled
   })
 }
+
+test "a blank page keeps its exhibit's title, and a # in that goes out" with scenarios {
+  with_inquiry(() => {
+    report = "The master has depression.\n\u{c}\n\u{c}He takes tablets.\n"
+    write_file("inquiry/exhibits/1-jane-citizen.txt", report)
+    write_file("inquiry/exhibits/2.txt", report)
+    write_file("inquiry/recipients.txt", "recipient 1\nname: Inquiry website\naudience: public")
+    write_file("inquiry/installments.txt", "installment 1\nto: public\nexhibits: 1-2")
+    write_file("inquiry/orders.txt", "order 1\nhide from: public\nwithhold: exhibit 1")
+    write_file("inquiry/titles.txt", "exhibit 1\ntitle: Report #1\nexhibit 2\ntitle: Report #2")
+    stdout = """
+      Bundle 1, 2027-03-01
+        recipient 1: Inquiry website (public)
+          exhibit 1: release pages 1-3 (version 1)
+          exhibit 2: titled Report #2
+          exhibit 2: release pages 1-3 (version 1)
+      {only_a_plan}
+
+      """
+    stderr = "exhibits: warning: order 1 also withholds exhibit 2, pages 1, 3\n"
+    expect run_command("plan inquiry --date 2027-03-01") == CommandResult { stdout, stderr }
+  })
+}

@@ -220,3 +220,14 @@ test "whenever a release is stopped, staff are told of its bundle though another
 
   panic("a release takes far less time")
 }
+
+test "a cut-off bundle is named ahead of a mistake in orders.txt" with scenarios {
+  with_inquiry(() => {
+    _ = run_release()
+    write_file("inquiry/unreported.txt", "1\n")
+    write_file("inquiry/orders.txt", "order 1\nhide from: pubic\nword: Citizen")
+    stderr = cut_off_warning(1)
+      + "exhibits: orders.txt line 2: no recipient or installment has the audience 'pubic'\n"
+    expect run_command("release inquiry") == CommandResult { exit_code: 1, stderr }
+  })
+}

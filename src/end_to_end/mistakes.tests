@@ -1,6 +1,6 @@
 // Mistakes in the exhibits, the orders and the recipients, which stop the command.
 import server/scenarios { read_file, remove_file, run_command, write_file }
-import ../main { name_order, names_in, recipients, refusal, run_release, with_inquiry }
+import ../main { four_pages, name_order, names_in, recipients, refusal, run_release, with_inquiry }
 
 test "orders that are wrong or missing stop the command" with scenarios {
   with_inquiry(() => {
@@ -77,5 +77,24 @@ test "a reused recipient's number, or a clock that went back, stops a release" w
     write_file("inquiry/recipients.txt", recipients)
     expect run_command("TZ=HST10 release inquiry")
       == refusal("the date is before that of the last bundle, 2027-03-01")
+  })
+}
+
+test "plan refuses an exhibit that has gained a page, and a reused recipient's number"
+    with scenarios {
+  with_inquiry(() => {
+    write_file("inquiry/exhibits/1-jane-citizen.txt", four_pages)
+    _ = run_release()
+    write_file("inquiry/exhibits/1-jane-citizen.txt", "Cover\n\u{c}{four_pages}")
+    expect run_command("plan inquiry --date 2027-03-01") == refusal(
+      "exhibit 1 has changed since it was released: "
+        + "restore it, and give the new text a number of its own"
+    )
+    write_file("inquiry/exhibits/1-jane-citizen.txt", four_pages)
+    write_file("inquiry/recipients.txt", recipients.replace("Website", "Harbour Times"))
+    expect run_command("plan inquiry --date 2027-03-01") == refusal(
+      "recipient 2 was 'Website': give a new recipient a new number, "
+        + "or add 'formerly: Website' if only the name has changed"
+    )
   })
 }

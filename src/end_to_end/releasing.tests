@@ -1,7 +1,8 @@
 // What `plan`, `release` and `history` print and write, as orders come and go.
 import server/scenarios { CommandResult, read_file, run_command, write_file }
 import ../main {
-  files_in_bundle, name_order, only_a_plan, recipients, run_release, set_clock, with_inquiry,
+  files_in_bundle, four_pages, name_order, only_a_plan, recipients, run_release, set_clock,
+  with_inquiry,
 }
 
 test "plan shows the next bundle" with scenarios {
@@ -172,5 +173,61 @@ test "a warning doesn't stop the command" with scenarios {
     outcome = run_command("{command} inquiry")
     expect outcome.exit_code == 0 and outcome.stdout.starts_with("Bundle 1")
     expect outcome.stderr == "exhibits: warning: orders.txt line 4 matches nothing in any exhibit\n"
+  })
+}
+
+test "a recipient's history describes only the versions that they were sent" with scenarios {
+  with_inquiry(() => {
+    write_file("inquiry/exhibits/1-jane-citizen.txt", four_pages)
+    write_file(
+      "inquiry/orders.txt",
+      "order 2\nhide from: public\nword: Citizen\nwithhold: exhibit 1 page 3",
+    )
+    _ = run_release()
+    stdout = """
+      Bundle 1, 2027-03-01
+        recipient 2: Website (public)
+          exhibit 1: release pages 1-4 (version 2)
+      Versions
+        exhibit 1, version 2: pages 1-2 redacted; page 3 withheld
+
+      """
+    expect run_command("history inquiry --recipient 2") == CommandResult { stdout }
+  })
+}
+
+test "today's installment goes out, and tomorrow's order only gets a warning" with scenarios {
+  with_inquiry(() => {
+    write_file("inquiry/exhibits/1-jane-citizen.txt", "Jane Citizen spoke.\n")
+    write_file("inquiry/exhibits/2.txt", "The log.\n")
+    write_file("inquiry/recipients.txt", "recipient 1\nname: Inquiry website\naudience: public")
+    write_file(
+      "inquiry/installments.txt",
+      "installment 1\nto: public\nfirst day: 2027-03-01\nexhibits: 1\n"
+        + "installment 2\nto: public\nfirst day: 2027-03-02\nexhibits: 2",
+    )
+    write_file("inquiry/orders.txt", "{name_order}first day: 2027-03-02")
+    stdout = """
+      Bundle 1, 2027-03-01
+        recipient 1: Inquiry website (public)
+          exhibit 1: release page 1 (version 1)
+      {only_a_plan}
+
+      """
+    stderr =
+      "exhibits: warning: order 1 hides nothing until 2027-03-02, so release again on that day\n"
+    expect run_command("plan inquiry --date 2027-03-01") == CommandResult { stdout, stderr }
+  })
+}
+
+test "a phrase that's only in a recipient's new name is said to match nothing" with scenarios {
+  with_inquiry(() => {
+    _ = run_release()
+    write_file("inquiry/recipients.txt", recipients.replace("Website", "Tom Ng\nformerly: Website"))
+    write_file("inquiry/orders.txt", "order 1\nhide from: public\nword: Ng")
+    expect run_command("plan inquiry --date 2027-03-01") == CommandResult {
+      stdout: "Nothing new on 2027-03-01. The last bundle is 1, of 2027-03-01.\n",
+      stderr: "exhibits: warning: orders.txt line 3 matches nothing in any exhibit\n",
+    }
   })
 }

@@ -1,7 +1,7 @@
 // Pages that would show what their last copy hid, and `--uncover`.
 import server/scenarios { CommandResult, run_command, write_file }
 import ../main {
-  medical_order, name_order, names_in, only_a_plan, recipients, release_statement,
+  four_pages, medical_order, name_order, names_in, only_a_plan, recipients, release_statement,
   replacement_pages, run_release, saved_register, set_clock, with_inquiry,
 }
 
@@ -91,5 +91,28 @@ test "--uncover confirms one release, whether or not it uncovers anything" with 
     expect run_release("--uncover").contains("recall page 2 from bundle 1")
     write_file("inquiry/orders.txt", name_order)
     expect_refusal_to_uncover(["recipient 2, exhibit 1: uncovers page 2"])
+  })
+}
+
+test "an order's end uncovers only what no other order protects" with scenarios {
+  with_inquiry(() => {
+    write_file("inquiry/exhibits/1-jane-citizen.txt", four_pages)
+    write_file("inquiry/recipients.txt", "recipient 1\nname: Inquiry website\naudience: public")
+    write_file("inquiry/installments.txt", "installment 1\nto: public\nexhibits: 1")
+    write_file(
+      "inquiry/orders.txt",
+      "{name_order}phrase: Citizen\nwithhold: exhibit 1 pages 3-4\nlast day: 2027-03-01\n"
+        + "order 2\nhide from: everyone\nword: Citizen\nwithhold: exhibit 1 page 3",
+    )
+    _ = run_release()
+    stdout = """
+      Bundle 2, 2027-03-02
+        recipient 1: Inquiry website (public)
+          exhibit 1: replace pages 1, 4 (version 2)
+      {only_a_plan}
+
+      """
+    stderr = "exhibits: warning: recipient 1, exhibit 1: uncovers pages 1, 4\n"
+    expect run_command("plan inquiry --date 2027-03-02") == CommandResult { stdout, stderr }
   })
 }
