@@ -83,7 +83,7 @@ pub fn find(
 // Only a register that was edited by hand recalls a copy that it never sent.
 fn view_of(recalled: RecalledCopy, sent: VersionsSent, catalog: Catalog) -> read View? {
   version = try sent.get((recalled.recipient, recalled.exhibit, recalled.recall.bundle))
-  catalog.view(recalled.exhibit, version, recalled.recall.page)
+  catalog.version(recalled.exhibit, version).view(recalled.recall.page)
 }
 
 fn status_on(date: Date, due: Date, may_be_held: Bool) -> Status {

@@ -43,10 +43,10 @@ fn find_in_delivery(
   var found = List<Uncovered>()
   for update in delivery.updates {
     sent = update.sent else continue
+    version = catalog.version(update.exhibit, sent.version)
     pages = sent.pages.filter(page => {
       last = last_versions.get((update.exhibit, page)) else return false
-      view = catalog.view(update.exhibit, sent.version, page)
-      view.reveals_more_than(catalog.view(update.exhibit, last, page))
+      version.view(page).reveals_more_than(catalog.version(update.exhibit, last).view(page))
     })
 
     if not pages.is_empty() {

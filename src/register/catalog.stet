@@ -36,9 +36,7 @@ pub fn Catalog.version(self, exhibit: Number, number: Number) -> read Version {
   @versions(exhibit).get(number - 1) else panic("a version that was sent is recorded")
 }
 
-pub fn Catalog.view(self, exhibit: Number, version: Number, page: Number) -> read View {
-  @version(exhibit, version).views[page - 1]
-}
+pub fn Version.view(self, page: Number) -> read View { @views[page - 1] }
 
 // All of an exhibit's versions have the same number of pages.
 fn Catalog.page_count(self, exhibit: Number) -> Size { @version(exhibit, 1).views.size }

@@ -256,6 +256,7 @@ fn apply(edit holding: Holding, issued: Issued, catalog: Catalog) {
   }
 
   sent = issued.update.sent else return
+  version = catalog.version(issued.update.exhibit, sent.version)
   spec kept = holding
   for at, page in sent.pages {
     invariant every each: Number {
@@ -263,7 +264,6 @@ fn apply(edit holding: Holding, issued: Issued, catalog: Catalog) {
         == kept.copies(each) + copies_sent(sent.pages[..at], each, copy_of(issued, versions, each))
     }
 
-    view = catalog.view(issued.update.exhibit, sent.version, page)
-    holding.receive(page, PageCopy { bundle: issued.bundle, view })
+    holding.receive(page, PageCopy { bundle: issued.bundle, view: version.view(page) })
   }
 }
