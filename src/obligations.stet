@@ -3,12 +3,12 @@
 import time { Date }
 import ./audiences { Audience }
 import ./copies { is_copy }
-import ./entitlements { is_right_version }
+import ./entitlements { Entitlements, is_covered, is_right_version }
 import ./exhibits { Exhibit, Number, are_distinct }
 import ./inquiry { Inquiry, Recipient, is_due }
 import ./orders { Order, applies_on, applies_to }
 import ./redaction { are_allowed, is_allowed, restricts }
-import ./register { Bundle, Register, Update, Version, versions_of }
+import ./register { Bundle, Catalog, Register, Update, Version, versions_of }
 import ./views { View, hides }
 
 pub spec fn are_met(bundle: Bundle, inquiry: Inquiry, earlier: Register) -> Bool {
@@ -125,6 +125,26 @@ pub spec fn may_keep(
         }
       }
   }
+}
+
+pub proof fn a_covered_copy_may_be_kept(
+  view: View,
+  holder: Number,
+  audience: Audience?,
+  exhibit: Number,
+  page: Number,
+  inquiry: Inquiry,
+  catalog: Catalog,
+  entitlements: Entitlements,
+  date: Date,
+) {
+  require entitlements.are_right(inquiry, catalog, date)
+  require audience is none or any recipient in inquiry.recipients {
+    recipient.number == holder and audience == recipient.audience
+  }
+
+  require is_covered(view, page, entitlements.get(audience, exhibit))
+  claim may_keep(view, holder, exhibit, page, inquiry, date)
 }
 
 pub spec fn recalls_every_revealing_copy(

@@ -74,8 +74,19 @@ pub fn find(
   sent = register.versions_sent()
   returns.unsettled(notices.recalled_copies(register), all_returns, date).map(recalled => {
     audience = audiences.get(recalled.recipient)
+    (exhibit, page) = (recalled.exhibit, recalled.recall.page)
     may_be_held = view_of(recalled, sent, catalog) is some(view)
-      and entitlements.allow(view, audience, recalled.exhibit, recalled.recall.page)
+      and entitlements.allow(view, audience, exhibit, page)
+
+    // Without this step, the proof needs a long search.
+    prove if may_be_held { is_harmless(recalled, inquiry, register, date) } by {
+      if view_of(recalled, sent, catalog) is some(shown) {
+        obligations.a_covered_copy_may_be_kept(
+          shown, recalled.recipient, audience, exhibit, page, inquiry, catalog, entitlements, date,
+        )
+      }
+    }
+
     Outstanding { recalled, status: status_on(date, recalled.due, may_be_held) }
   })
 }

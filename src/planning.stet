@@ -16,7 +16,6 @@ import ./outstanding { Outstanding }
 import ./register { Addressee, Bundle, Catalog, Delivery, Register, Sent, Update }
 import ./reminders { are_alike, reminds_of }
 import ./returns { Return }
-import ./views { View }
 
 // The bundle has no deliveries if everyone is up to date.
 pub data Plan { bundle: Bundle, outstanding: List<Outstanding> }

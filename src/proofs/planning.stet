@@ -181,27 +181,13 @@ proof fn revealing_copies_are_recalled(
   } by {
     if all.first_where(each => each.number == holder) is some(to) {
       if is_covered(held.view, page, entitlements.get(to.audience, exhibit)) {
-        a_covered_copy_may_be_kept(
-          held.view, to, exhibit, page, inquiry, catalog, entitlements, bundle.date,
+        obligations.a_covered_copy_may_be_kept(
+          held.view, holder, to.audience, exhibit, page, inquiry, catalog, entitlements,
+          bundle.date,
         )
       }
     }
   }
-}
-
-proof fn a_covered_copy_may_be_kept(
-  view: View,
-  to: Addressee,
-  exhibit: Number,
-  page: Number,
-  inquiry: Inquiry,
-  catalog: Catalog,
-  entitlements: Entitlements,
-  date: Date,
-) {
-  require entitlements.are_right(inquiry, catalog, date) and is_addressee(to, inquiry)
-  require is_covered(view, page, entitlements.get(to.audience, exhibit))
-  claim obligations.may_keep(view, to.number, exhibit, page, inquiry, date)
 }
 
 proof fn everyone_is_brought_up_to_date(
