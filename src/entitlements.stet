@@ -1,7 +1,7 @@
 // Which version of each exhibit each audience may have on a date.
 import time { Date }
 import ./audiences { Audience }
-import ./exhibits { Exhibit, Number }
+import ./exhibits { Number }
 import ./inquiry { Inquiry, is_due }
 import ./redaction { are_allowed }
 import ./register { Catalog, Version, versions_of }

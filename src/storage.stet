@@ -13,7 +13,7 @@ import ./documents/document { Document }
 import ./exhibits { Exhibit, Number, are_distinct }
 import ./inquiry { Inquiry, Sources }
 import ./obligations
-import ./register { Bundle, Catalog, Delivery, Register }
+import ./register { Bundle, Register }
 import ./returns { Return }
 import ./titles { Titles }
 
